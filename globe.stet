@@ -1,0 +1,3 @@
+// Regions on a sphere, bounded by great-circle edges.
+
+pub module
