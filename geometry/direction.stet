@@ -1,0 +1,128 @@
+// A point on the sphere, as a direction from its center.
+//
+// A direction is stored as the point where it leaves a large cube, rounded to whole numbers. So
+// each direction has one spelling, and questions about sides can be answered exactly.
+import vectors { Vec3, vec3 }
+
+// Half the width of the cube. It's under 2^41, so that a product of three coordinates fits in an
+// i128, and every number up to 16 divides it, so that vectors of small integers aren't rounded.
+internal const cube_radius = 720_720 * 3_000_000
+
+// Angles are rounded to this many steps in a degree, which is finer than the cube's grid. Whole
+// turns can then be removed exactly, so 339.9 and -20.1 are the same longitude.
+const steps_per_degree = 100_000_000_000
+const quarter_turn = 90 * steps_per_degree
+
+internal type Coordinate = Int where -cube_radius <= it <= cube_radius
+internal type Vector = Vec3<F64>
+
+pub type Direction {
+  internal readonly x: Coordinate,
+  internal readonly y: Coordinate,
+  internal readonly z: Coordinate,
+} where x.abs() == cube_radius or y.abs() == cube_radius or z.abs() == cube_radius
+
+pub Direction is Equal
+
+pub type DirectionError = not_finite | zero_vector | latitude_out_of_range
+
+DirectionError is Shown {
+  fn text(self) -> Text {
+    match self {
+      :not_finite => "a coordinate isn't a finite number"
+      :zero_vector => "the zero vector has no direction"
+      :latitude_out_of_range => "a latitude has to be from -90 to 90 degrees"
+    }
+  }
+}
+
+// Takes a vector of any length. The north pole is (0, 0, 1), and (1, 0, 0) is at longitude 0.
+pub fn Direction.from_vector(x: F64, y: F64, z: F64) -> Direction fails DirectionError {
+  if not (x.is_finite() and y.is_finite() and z.is_finite()) { fail :not_finite }
+  nearest_to(vec3(x, y, z)) else fail :zero_vector
+}
+
+// Takes a latitude from -90 to 90, and any longitude, which grows to the east.
+pub fn Direction.from_degrees(latitude: F64, longitude: F64) -> Direction fails DirectionError {
+  if not (latitude.is_finite() and longitude.is_finite()) { fail :not_finite }
+  if latitude.abs() > 90.0 { fail :latitude_out_of_range }
+
+  north = to_steps(latitude)
+  east = to_steps(longitude)
+  vector = vec3(cosine(north) * cosine(east), cosine(north) * sine(east), sine(north))
+  nearest_to(vector) else panic("a sine and a cosine can't both be zero")
+}
+
+// Rounds a finite vector to the grid. Returns none for the zero vector.
+internal fn nearest_to(vector: Vector) -> Direction? {
+  largest = vector.max_abs_component()
+  if largest == 0.0 { return none }
+
+  Direction {
+    x: to_coordinate(vector.x / largest),
+    y: to_coordinate(vector.y / largest),
+    z: to_coordinate(vector.z / largest),
+  }
+}
+
+fn to_coordinate(fraction: F64) -> Coordinate {
+  scaled = (fraction * F64(cube_radius)).round()
+  scaled.to_int(-cube_radius, cube_radius) else panic("the fraction is from -1 to 1")
+}
+
+fn to_steps(degrees: F64) -> Int {
+  within_turn = degrees.abs().floor_mod(360.0).copysign(degrees)
+  (within_turn * F64(steps_per_degree)).round().to_int() else panic("the angle is finite")
+}
+
+// Folds the angle into the first quadrant, so that the sphere's symmetries hold exactly.
+fn sine(steps: Int) -> F64 {
+  within_half_turn = steps.floor_mod(2 * quarter_turn)
+  folded = min(within_half_turn, 2 * quarter_turn - within_half_turn)
+  size = (F64(folded) / F64(steps_per_degree)).to_radians().sin()
+  if steps.floor_mod(4 * quarter_turn) < 2 * quarter_turn { size } else { -size }
+}
+
+fn cosine(steps: Int) -> F64 { sine(quarter_turn - steps) }
+
+// In degrees, from -90 to 90.
+pub fn Direction.latitude(self) -> F64 { F64(@z).atan2(F64(@x).hypot(F64(@y))).to_degrees() }
+
+// In degrees, from -180 to 180. It's 0 at the poles.
+pub fn Direction.longitude(self) -> F64 { F64(@y).atan2(F64(@x)).to_degrees() }
+
+pub fn Direction.unit_vector(self) -> Vec3<F64> {
+  vector = vec3(F64(@x), F64(@y), F64(@z))
+  vector * (1.0 / vector.length())
+}
+
+pub fn Direction.opposite(self) -> Direction { Direction { x: -@x, y: -@y, z: -@z } }
+
+// The distance along a great circle, in radians. The products are exact, so it's as accurate for
+// close or nearly opposite points as for any others.
+pub fn Direction.angle_to(self, other: Direction) -> F64 {
+  dot = i128(@x) * other.x + i128(@y) * other.y + i128(@z) * other.z
+  cross(self, other).to_vector().length().atan2(F64(dot))
+}
+
+Direction is Shown {
+  fn text(self) -> Text { "({@latitude().round_to(9)}, {@longitude().round_to(9)})" }
+}
+
+internal type NormalCoordinate = i128 where -2 * radius_squared <= it <= 2 * radius_squared
+
+const radius_squared: i128 = i128(cube_radius) * cube_radius
+
+// The exact cross product of two directions. It points to the left of travel from the first to the
+// second, and is zero if they're equal or opposite.
+internal data Normal { x: NormalCoordinate, y: NormalCoordinate, z: NormalCoordinate }
+
+internal fn cross(a: Direction, b: Direction) -> Normal {
+  Normal {
+    x: i128(a.y) * b.z - i128(a.z) * b.y,
+    y: i128(a.z) * b.x - i128(a.x) * b.z,
+    z: i128(a.x) * b.y - i128(a.y) * b.x,
+  }
+}
+
+internal fn Normal.to_vector(self) -> Vector { vec3(F64(@x), F64(@y), F64(@z)) }

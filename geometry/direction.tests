@@ -1,0 +1,55 @@
+import math { pi }
+
+type Hundredths = Int where -9000 <= it <= 9000
+
+test "the axes are where a map puts them" {
+  expect Direction.from_degrees(0.0, 0.0) == Direction.from_vector(1.0, 0.0, 0.0)
+  expect Direction.from_degrees(0.0, 90.0) == Direction.from_vector(0.0, 7.0, 0.0)
+  expect Direction.from_degrees(-90.0, 0.0) == Direction.from_vector(0.0, 0.0, -1e-320)
+  expect Direction.from_degrees(0.0, -135.0) == Direction.from_vector(-1e308, -1e308, 0.0)
+}
+
+test "a pole is the same point at every longitude" (longitude: F64) {
+  if not longitude.is_finite() { return }
+  expect Direction.from_degrees(90.0, longitude) == Direction.from_vector(0.0, 0.0, 1.0)
+  expect Direction.from_degrees(-90.0, longitude) == Direction.from_vector(0.0, 0.0, -1.0)
+}
+
+test "whole turns change nothing, and antipodes are exact" (north: Hundredths, east: i16) {
+  latitude = F64(north) / 100.0
+  point = Direction.from_degrees(latitude, F64(east) / 100.0)
+  expect point == Direction.from_degrees(latitude, F64(Int(east) + 36_000) / 100.0)
+  expect point.opposite() == Direction.from_degrees(-latitude, F64(Int(east) - 18_000) / 100.0)
+}
+
+test "rounding moves a point by less than 1e-12 radians" (north: i32, east: i32) {
+  latitude = F64(north) / 2147483648.0 * 90.0
+  longitude = F64(east) / 7000.0
+  (phi, lambda) = (latitude.to_radians(), longitude.floor_mod(360.0).to_radians())
+  wanted = vec3(phi.cos() * lambda.cos(), phi.cos() * lambda.sin(), phi.sin())
+
+  point = Direction.from_degrees(latitude, longitude)
+  expect (point.unit_vector() - wanted).length() < 1e-12
+  expect Direction.from_degrees(point.latitude(), point.longitude()).angle_to(point) < 1e-12
+}
+
+test "numbers that name no direction are refused" {
+  bad = each(F64.nan(), F64.infinity(), -F64.infinity())
+  expect Direction.from_vector(bad, 1.0, 1.0) fails :not_finite
+  expect Direction.from_vector(1.0, bad, 1.0) fails :not_finite
+  expect Direction.from_vector(1.0, 1.0, bad) fails :not_finite
+  expect Direction.from_degrees(bad, 0.0) fails :not_finite
+  expect Direction.from_degrees(0.0, bad) fails :not_finite
+  expect Direction.from_vector(0.0, -0.0, 0.0) fails :zero_vector
+  expect Direction.from_degrees(each(90.001, -90.001), 0.0) fails :latitude_out_of_range
+}
+
+test "angles are accurate from the smallest to the largest" {
+  degrees = each(0.0, 1e-8, 1.0, 90.0, 179.99999999, 180.0)
+  angle = Direction.from_degrees(0.0, 0.0).angle_to(Direction.from_degrees(0.0, degrees))
+  expect (angle - degrees / 180.0 * pi).abs() < 1e-12
+}
+
+test "a direction prints as its latitude and longitude" {
+  expect "{Direction.from_degrees(51.5, 359.875)}" == "(51.5, -0.125)"
+}
