@@ -1,0 +1,82 @@
+// Exact tests on great-circle edges.
+//
+// A point that's exactly on an edge has to count as being on one side of it. So a point that's
+// being classified is nudged by (e, e^2, e^3), for an e too small to matter in any other case. The
+// nudged point is a real place that no edge passes through, so all edges agree about where it is.
+import ./direction { Direction, Normal, cross }
+
+// The shorter arc between two points, which are neither equal nor opposite.
+internal data Edge { start: Direction, end: Direction }
+
+internal fn Edge.reversed(self) -> Edge { Edge { start: @end, end: @start } }
+
+internal fn Edge.normal(self) -> Normal { cross(@start, @end) }
+
+// Returns 1 if c is on the left of travel from a to b, -1 if it's on the right, and 0 if the three
+// are on one great circle.
+internal fn side(a: Direction, b: Direction, c: Direction) -> Int {
+  normal = cross(a, b)
+  Int((normal.x * c.x + normal.y * c.y + normal.z * c.z).sign())
+}
+
+// Whether the nudged point is on the left of the edge's great circle.
+internal fn Edge.has_on_left(self, point: Direction) -> Bool {
+  unnudged = side(@start, @end, point)
+  if unnudged != 0 { return unnudged > 0 }
+
+  normal = @normal()
+  is_toward_nudge(normal.x, normal.y, normal.z)
+}
+
+// Whether a vector's dot product with the nudge is at least zero.
+fn is_toward_nudge(x: i128, y: i128, z: i128) -> Bool {
+  if x != 0 { x > 0 } else if y != 0 { y > 0 } else { z >= 0 }
+}
+
+// Whether the point is exactly on the edge, which includes its ends.
+internal fn Edge.passes_through(self, point: Direction) -> Bool {
+  if point == @start or point == @end { return true }
+  if side(@start, @end, point) != 0 { return false }
+
+  normal = @normal()
+  have_same_signs(cross(@start, point), normal) and have_same_signs(cross(point, @end), normal)
+}
+
+// For parallel vectors, this says whether they point the same way.
+fn have_same_signs(a: Normal, b: Normal) -> Bool {
+  a.x.sign() == b.x.sign() and a.y.sign() == b.y.sign() and a.z.sign() == b.z.sign()
+}
+
+// Whether two edges cross at a point that isn't an end of either.
+internal fn Edge.crosses(self, other: Edge) -> Bool {
+  // Each edge has to straddle the other's great circle. Those circles meet twice, and the signs
+  // match only if both edges pass through the same one of those points.
+  first = side(@start, @end, other.start)
+  first != 0
+    and side(@start, @end, other.end) == -first
+    and side(other.start, other.end, @start) == -first
+    and side(other.start, other.end, @end) == first
+}
+
+// The shorter arc between two nudged points. They may be any points, even equal or opposite ones,
+// since opposite points are no longer opposite once both are nudged the same way.
+internal data Route { from: Direction, to: Direction }
+
+// Returns 1 if the route crosses onto the edge's left, -1 if onto its right, and otherwise 0.
+internal fn Route.crossing(self, edge: Edge) -> Int {
+  starts_on_left = edge.has_on_left(@from)
+  is_crossed = edge.has_on_left(@to) != starts_on_left
+    and @has_on_left(edge.start) != starts_on_left
+    and @has_on_left(edge.end) == starts_on_left
+
+  if not is_crossed { 0 } else if starts_on_left { -1 } else { 1 }
+}
+
+// A vertex that's exactly on the route counts as on its left, for every edge that ends there.
+fn Route.has_on_left(self, vertex: Direction) -> Bool {
+  unnudged = side(@from, @to, vertex)
+  if unnudged != 0 { return unnudged > 0 }
+
+  (to, from) = (cross(@to, vertex), cross(@from, vertex))
+  is_toward_nudge(to.x - from.x, to.y - from.y, to.z - from.z)
+}

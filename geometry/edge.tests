@@ -1,0 +1,68 @@
+import random
+import ./samples { anywhere, at, lattice, toward }
+
+const equator = Edge { start: at(0.0, 0.0), end: at(0.0, 90.0) }
+
+test "north is on the left of an edge that runs east" {
+  expect equator.has_on_left(at(1e-10, 45.0))
+  expect not equator.has_on_left(at(-1e-10, 45.0))
+}
+
+test "a point on an edge is on the left in just one direction of travel" {
+  point = at(0.0, each(0.0, 45.0, 90.0, 180.0))
+  expect equator.has_on_left(point) != equator.reversed().has_on_left(point)
+}
+
+test "an edge passes through the points between its ends" {
+  expect equator.passes_through(at(0.0, each(0.0, 1e-10, 45.0, 90.0)))
+  expect not equator.passes_through(at(0.0, each(-1e-10, 91.0, 180.0, 225.0, 270.0)))
+  expect not equator.passes_through(at(1e-10, 45.0))
+}
+
+test "edges that touch, or that straddle each other from opposite sides, don't cross" {
+  expect equator.crosses(Edge { start: at(-1.0, 45.0), end: at(1.0, 45.0) })
+  expect not equator.crosses(Edge { start: at(0.0, 45.0), end: at(1.0, 45.0) })
+  expect not equator.crosses(Edge { start: at(-1.0, 225.0), end: at(1.0, 225.0) })
+  expect not equator.crosses(Edge { start: at(0.0, 45.0), end: at(0.0, 135.0) })
+}
+
+// Finds where the two great circles meet, and checks that it's no detour for either edge.
+fn crosses_by_distance(a: Edge, b: Edge) -> Bool {
+  line = a.normal().to_vector().cross(b.normal().to_vector())
+  meeting = Direction.from_vector(line.x, line.y, line.z) catch _ { return false }
+  [meeting, meeting.opposite()].any(point => [a, b].all(edge => {
+    edge.start.angle_to(point) + point.angle_to(edge.end) < edge.start.angle_to(edge.end) + 1e-12
+  }))
+}
+
+test "edges cross when their great circles meet on both of them" (seed: Int) {
+  var rng = random.new(seed)
+  for _ in 0..20 {
+    a = Edge { start: anywhere(edit rng), end: anywhere(edit rng) }
+    b = Edge { start: anywhere(edit rng), end: anywhere(edit rng) }
+    expect a.crosses(b) == crosses_by_distance(a, b)
+    expect (Route { from: a.start, to: a.end }.crossing(b) != 0) == a.crosses(b)
+  }
+}
+
+// These routes run through vertices, along edges and between opposite points.
+test "the crossings on a route say whether it entered or left a triangle" {
+  (a, b, c) = each(
+    (toward(1, 0, 0), toward(0, 1, 0), toward(0, 0, 1)),
+    (toward(-1, 0, 0), toward(1, -1, 1), toward(0, 1, 1)),
+    (toward(1, 1, -1), toward(1, -1, -1), toward(-1, 0, -1)),
+  )
+
+  edges = [Edge { start: a, end: b }, Edge { start: b, end: c }, Edge { start: c, end: a }]
+  expect side(a, b, c) == 1
+
+  points = lattice(2)
+  for from in points {
+    was_inside = edges.all(edge => edge.has_on_left(from))
+    for to in points {
+      is_inside = edges.all(edge => edge.has_on_left(to))
+      route = Route { from, to }
+      expect edges.sum(edge => route.crossing(edge)) == Int(is_inside) - Int(was_inside)
+    }
+  }
+}

@@ -1,0 +1,29 @@
+// Points and loops that the tests share.
+import random { Rng }
+import ./direction { Direction }
+
+pub fn at(latitude: F64, longitude: F64) -> Direction {
+  Direction.from_degrees(latitude, longitude) catch e { panic("{e}") }
+}
+
+pub fn toward(x: Int, y: Int, z: Int) -> Direction {
+  Direction.from_vector(F64(x), F64(y), F64(z)) catch e { panic("{e}") }
+}
+
+// Every direction whose coordinates are at most `limit`. Many of them share a great circle.
+pub fn lattice(limit: Int) -> List<Direction> {
+  var points = Set<Direction>()
+  for x in -limit..=limit {
+    for y in -limit..=limit {
+      for z in -limit..=limit {
+        if (x, y, z) != (0, 0, 0) { points.add(toward(x, y, z)) }
+      }
+    }
+  }
+
+  points.keys()
+}
+
+pub fn anywhere(edit rng: Rng) -> Direction {
+  Direction.from_vector(rng.normal(), rng.normal(), rng.normal()) catch e { panic("{e}") }
+}
