@@ -2,7 +2,53 @@
 
 pub module
 
+import ./geometry/boundary { Boundary }
 import ./geometry/direction
+import ./geometry/outline { Outline }
 
 pub type Direction = direction.Direction
 pub type DirectionError = direction.DirectionError
+pub type EdgeId = outline.EdgeId
+pub type LoopError = outline.LoopError
+
+// A part of the sphere. It never changes, and its copies and its complement share its memory.
+pub type Region {
+  boundary: Frozen<Boundary>,
+  is_reversed: Bool,  // Whether the region is on the right of the boundary's loops.
+}
+
+// The region on the left of every loop, as seen from outside the sphere. So a small island runs
+// counterclockwise, and a lake in it runs clockwise. Each point is joined to the next by the
+// shorter arc, and the last to the first. With no loops, the region is empty.
+pub fn Region.from_loops(loops: [List<Direction>]) -> Region fails LoopError {
+  Region { boundary: Frozen.of(Boundary.of(Outline.of(loops))), is_reversed: false }
+}
+
+// The region on the left of one loop.
+pub fn Region.from_loop(points: [Direction]) -> Region fails LoopError {
+  Region.from_loops([copy points])
+}
+
+pub fn Region.empty() -> Region {
+  nothing = Boundary.of(Outline { edges: [], ids: [], loops: [] })
+  Region { boundary: Frozen.of(nothing), is_reversed: false }
+}
+
+pub fn Region.whole_sphere() -> Region { Region.empty().complement() }
+
+// The rest of the sphere. This takes constant time.
+pub fn Region.complement(self) -> Region {
+  Region { boundary: @boundary, is_reversed: not @is_reversed }
+}
+
+// A point that's exactly on the border belongs to just one of the regions that meet there.
+pub fn Region.contains(self, point: Direction) -> Bool { @boundary.encloses(point) != @is_reversed }
+
+// Returns loops that have the region on their left, without repeated points. The empty region and
+// the whole sphere both have none.
+pub fn Region.loops(self) -> List<List<Direction>> {
+  @boundary.outline.loops.map(span => {
+    points = @boundary.outline.edges_of(span).map(edge => edge.start)
+    if @is_reversed { points.reversed() } else { points }
+  })
+}

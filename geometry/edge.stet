@@ -6,7 +6,7 @@
 import ./direction { Direction, Normal, cross }
 
 // The shorter arc between two points, which are neither equal nor opposite.
-internal data Edge { start: Direction, end: Direction }
+pub data Edge { start: Direction, end: Direction }
 
 internal fn Edge.reversed(self) -> Edge { Edge { start: @end, end: @start } }
 

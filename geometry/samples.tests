@@ -27,3 +27,13 @@ pub fn lattice(limit: Int) -> List<Direction> {
 pub fn anywhere(edit rng: Rng) -> Direction {
   Direction.from_vector(rng.normal(), rng.normal(), rng.normal()) catch e { panic("{e}") }
 }
+
+// Runs counterclockwise around the corners of a box of latitudes and longitudes.
+pub fn box(south: F64, west: F64, north: F64, east: F64) -> List<Direction> {
+  [at(south, west), at(south, east), at(north, east), at(north, west)]
+}
+
+// Runs east through evenly spaced points at one latitude, so the north pole is on its left.
+pub fn ring(latitude: F64, count: Size) -> List<Direction> {
+  List.filled_by(count, i => at(latitude, 360.0 * F64(i) / F64(count)))
+}

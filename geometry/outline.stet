@@ -1,0 +1,73 @@
+// Turns the caller's loops into edges, and says why loops can be refused.
+import ./direction { Direction }
+import ./edge { Edge }
+
+// Points that were meant to be opposite can miss by some rounding, which would then decide the
+// edge's whole route. This many steps of the grid is about 5e-10 radians.
+const opposite_tolerance = 1024
+
+// The edge from `loops[loop_index][index]` to the point after it in that loop.
+pub data EdgeId { loop_index: Size, index: Size }
+
+EdgeId is Shown {
+  fn text(self) -> Text { "edge {@index} of loop {@loop_index}" }
+}
+
+pub type LoopError = opposite_ends(EdgeId) | too_few_points(loop_index: Size)
+
+LoopError is Shown {
+  fn text(self) -> Text {
+    match self {
+      :opposite_ends(edge) => "{edge} joins opposite points, so it needs a point in between"
+      :too_few_points(index) => "loop {index} has fewer than three different points"
+    }
+  }
+}
+
+// The positions from `start` up to `end`, in a list of edges.
+pub data Span { start: Size, end: Size }
+
+// The edges of every loop in one list, with what the caller knows each one as.
+pub data Outline { edges: List<Edge>, ids: List<EdgeId>, loops: List<Span> }
+
+// A point that repeats the one before it is skipped. That covers a loop that ends with its first
+// point, and a pole that's given once for each of two meridians.
+pub fn Outline.of(loops: [List<Direction>]) -> Outline fails LoopError {
+  if find_opposite_ends(loops) is some(edge) { fail :opposite_ends(edge) }
+
+  var outline = Outline { edges: [], ids: [], loops: [] }
+  for loop_index, points in loops {
+    first = outline.edges.size
+    for index, start in points {
+      end = point_after(points, index)
+      if start == end { continue }
+      outline.edges.push(Edge { start, end })
+      outline.ids.push(EdgeId { loop_index, index })
+    }
+
+    if outline.edges.size - first < 3 { fail :too_few_points(loop_index) }
+    outline.loops.push(Span { start: first, end: outline.edges.size })
+  }
+
+  outline
+}
+
+fn find_opposite_ends(loops: [List<Direction>]) -> EdgeId? {
+  for loop_index, points in loops {
+    for index, start in points {
+      if are_opposite(start, point_after(points, index)) { return EdgeId { loop_index, index } }
+    }
+  }
+
+  none
+}
+
+fn point_after(points: [Direction], index: Size) -> Direction {
+  points[if index + 1 == points.size { 0 } else { index + 1 }]
+}
+
+fn are_opposite(a: Direction, b: Direction) -> Bool {
+  max((a.x + b.x).abs(), max((a.y + b.y).abs(), (a.z + b.z).abs())) <= opposite_tolerance
+}
+
+pub fn Outline.edges_of(self, span: Span) -> [Edge] { @edges[span.start..span.end] }

@@ -1,0 +1,20 @@
+// The edges that meet at a point, seen as the spokes of a wheel around it.
+import ./direction { Direction }
+import ./edge { Edge, side }
+
+// The part of an edge that arrives at the hub, or that leaves it. `edge` is the edge's position.
+internal data Spoke { toward: Direction, edge: Size, is_leaving: Bool }
+
+// Sorts spokes counterclockwise, starting from the direction in which the hub is nudged.
+internal fn sort_around(hub: Direction, edit spokes: [Spoke]) {
+  spokes.sort_with((a, b) => {
+    half = half_turn_of(a, hub)
+    other_half = half_turn_of(b, hub)
+    if half != other_half { half < other_half } else { side(hub, a.toward, b.toward) > 0 }
+  })
+}
+
+// The nudged hub is on the right of each spoke in the first half turn, and on the left of the rest.
+fn half_turn_of(spoke: Spoke, hub: Direction) -> Int {
+  Int(Edge { start: hub, end: spoke.toward }.has_on_left(hub))
+}
