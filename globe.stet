@@ -5,6 +5,7 @@ pub module
 import ./geometry/boundary { Boundary }
 import ./geometry/direction
 import ./geometry/outline { Outline }
+import ./geometry/validation
 
 pub type Direction = direction.Direction
 pub type DirectionError = direction.DirectionError
@@ -20,8 +21,12 @@ pub type Region {
 // The region on the left of every loop, as seen from outside the sphere. So a small island runs
 // counterclockwise, and a lake in it runs clockwise. Each point is joined to the next by the
 // shorter arc, and the last to the first. With no loops, the region is empty.
+//
+// Loops may touch themselves and each other at points, but may not cross or share a stretch.
 pub fn Region.from_loops(loops: [List<Direction>]) -> Region fails LoopError {
-  Region { boundary: Frozen.of(Boundary.of(Outline.of(loops))), is_reversed: false }
+  border = Boundary.of(Outline.of(loops))
+  validation.validate(border)
+  Region { boundary: Frozen.of(border), is_reversed: false }
 }
 
 // The region on the left of one loop.

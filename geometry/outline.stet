@@ -13,13 +13,21 @@ EdgeId is Shown {
   fn text(self) -> Text { "edge {@index} of loop {@loop_index}" }
 }
 
-pub type LoopError = opposite_ends(EdgeId) | too_few_points(loop_index: Size)
+pub type LoopError =
+  | opposite_ends(EdgeId)
+  | too_few_points(loop_index: Size)
+  | edges_cross(EdgeId, EdgeId)
+  | edges_overlap(EdgeId, EdgeId)
+  | wrong_way(loop_index: Size)
 
 LoopError is Shown {
   fn text(self) -> Text {
     match self {
       :opposite_ends(edge) => "{edge} joins opposite points, so it needs a point in between"
       :too_few_points(index) => "loop {index} has fewer than three different points"
+      :edges_cross(first, second) => "{first} crosses {second}"
+      :edges_overlap(first, second) => "{first} runs along {second}"
+      :wrong_way(index) => "loop {index} and loop 0 disagree about which side is inside"
     }
   }
 }
@@ -71,3 +79,9 @@ fn are_opposite(a: Direction, b: Direction) -> Bool {
 }
 
 pub fn Outline.edges_of(self, span: Span) -> [Edge] { @edges[span.start..span.end] }
+
+// The position of the edge that follows this one in its loop.
+pub fn Outline.edge_after(self, position: Size) -> Size {
+  span = @loops[@ids[position].loop_index]
+  if position + 1 == span.end { span.start } else { position + 1 }
+}

@@ -18,3 +18,8 @@ internal fn sort_around(hub: Direction, edit spokes: [Spoke]) {
 fn half_turn_of(spoke: Spoke, hub: Direction) -> Int {
   Int(Edge { start: hub, end: spoke.toward }.has_on_left(hub))
 }
+
+// Whether two spokes leave the hub in exactly the same direction.
+internal fn coincide(hub: Direction, a: Spoke, b: Spoke) -> Bool {
+  side(hub, a.toward, b.toward) == 0 and half_turn_of(a, hub) == half_turn_of(b, hub)
+}

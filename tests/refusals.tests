@@ -1,4 +1,5 @@
-import ../geometry/samples { at, box, ring }
+import random { Rng }
+import ../geometry/samples { at, box, lattice, ring }
 import ../globe { Direction, EdgeId, LoopError, Region }
 
 fn edge(loop_index: Size, index: Size) -> EdgeId { EdgeId { loop_index, index } }
@@ -32,8 +33,87 @@ test "a loop needs three different points" {
   expect refusal([ring(80.0, 3), points]) == :too_few_points(1)
 }
 
+test "a loop that crosses itself or another is refused" {
+  bow_tie = [at(0.0, 0.0), at(0.0, 0.0), at(10.0, 10.0), at(0.0, 10.0), at(10.0, 0.0)]
+  expect refusal([bow_tie]) == :edges_cross(edge(0, 1), edge(0, 3))
+  expect refusal([box(0.0, 0.0, 10.0, 10.0), box(5.0, 5.0, 15.0, 15.0)])
+    == :edges_cross(edge(0, 1), edge(1, 0))
+}
+
+test "a crossing is refused when it's exactly at a vertex" {
+  (hub, south, north) = (at(0.0, 0.0), at(-5.0, 0.0), at(5.0, 0.0))
+  (west, east) = (at(0.0, -5.0), at(0.0, 5.0))
+  expect refusal([[west, hub, east, north, hub, south]]) == :edges_cross(edge(0, 1), edge(0, 4))
+  expect refusal([[west, east, north, hub, south]]) == :edges_cross(edge(0, 0), edge(0, 3))
+}
+
+test "a stretch that's traveled twice is refused" {
+  spike = [at(0.0, 0.0), at(0.0, 20.0), at(0.0, 10.0), at(10.0, 5.0)]
+  expect refusal([spike]) == :edges_overlap(edge(0, 0), edge(0, 1))
+  expect refusal([[at(0.0, 0.0), at(0.0, 10.0), at(0.0, 20.0)]]) is some(:edges_overlap(_, _))
+  expect refusal([ring(0.0, 3), ring(0.0, 3)]) is some(:edges_overlap(_, _))
+  expect refusal([box(0.0, 0.0, 10.0, 10.0), box(-10.0, 2.0, 0.0, 8.0)])
+    == :edges_overlap(edge(0, 0), edge(1, 2))
+}
+
+test "loops may touch at a point" {
+  square = box(0.0, 0.0, 10.0, 10.0)
+  expect refusal([square, box(-10.0, -10.0, 0.0, 0.0)]) is none
+  expect refusal([square, [at(0.0, 5.0), at(5.0, 3.0), at(5.0, 7.0)]]) is none
+  expect refusal([square + [at(0.0, 0.0), at(0.0, -10.0), at(-10.0, 0.0)]]) is none
+}
+
+test "a loop that runs the wrong way is refused" {
+  square = box(0.0, 0.0, 10.0, 10.0)
+  expect refusal([square, box(2.0, 2.0, 8.0, 8.0)]) == :wrong_way(1)
+  expect refusal([square, ring(80.0, 3), box(20.0, 20.0, 30.0, 30.0).reversed()]) == :wrong_way(2)
+  expect refusal([square, [at(0.0, 5.0), at(5.0, 7.0), at(5.0, 3.0)]]) == :wrong_way(1)
+}
+
+fn random_loops(edit rng: Rng, points: [Direction]) -> List<List<Direction>> {
+  var loops = List<List<Direction>>()
+  for _ in 0..=rng.below(2) {
+    loops.push(List.filled_by(3 + rng.below(4), _ => points[rng.below(points.size)]))
+  }
+
+  loops
+}
+
+// A point just beside an edge, on its left if the offset is positive.
+fn beside(start: Direction, end: Direction, fraction: F64, offset: F64) -> Direction {
+  (a, b) = (start.unit_vector(), end.unit_vector())
+  point = a.mix(b, fraction) + a.cross(b) * offset
+  Direction.from_vector(point.x, point.y, point.z) catch e { panic("{e}") }
+}
+
+// With so few points to choose from, the loops often touch, overlap and cross at vertices.
+test "any loops that are accepted have the inside on their left all the way" (seed: Int) {
+  var rng = random.new(seed), accepted = 0
+  points = lattice(1)
+  while accepted < 10 {
+    loops = random_loops(edit rng, points)
+    region = Region.from_loops(loops) catch _ { continue }
+    accepted += 1
+    for corners in loops {
+      for i, start in corners {
+        end = corners[(i + 1) % corners.size]
+        if start == end { continue }
+        for fraction in [0.001, 0.31, 0.57, 0.999] {
+          expect region.contains(beside(start, end, fraction, 1e-7))
+          expect not region.contains(beside(start, end, fraction, -1e-7))
+        }
+      }
+    }
+  }
+}
+
 test "a refusal says where the trouble is" {
   expect "{LoopError.opposite_ends(edge(1, 2))}"
     == "edge 2 of loop 1 joins opposite points, so it needs a point in between"
   expect "{LoopError.too_few_points(3)}" == "loop 3 has fewer than three different points"
+  expect "{LoopError.edges_cross(edge(0, 1), edge(2, 3))}"
+    == "edge 1 of loop 0 crosses edge 3 of loop 2"
+  expect "{LoopError.edges_overlap(edge(0, 1), edge(2, 3))}"
+    == "edge 1 of loop 0 runs along edge 3 of loop 2"
+  expect "{LoopError.wrong_way(2)}" == "loop 2 and loop 0 disagree about which side is inside"
 }
