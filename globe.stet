@@ -4,6 +4,7 @@ pub module
 
 import ./geometry/boundary { Boundary }
 import ./geometry/direction
+import ./geometry/measure { Areas }
 import ./geometry/outline { Outline }
 import ./geometry/validation
 
@@ -12,10 +13,14 @@ pub type DirectionError = direction.DirectionError
 pub type EdgeId = outline.EdgeId
 pub type LoopError = outline.LoopError
 
+// The area of the whole sphere, which is 4 pi steradians.
+pub const sphere_area = measure.sphere_area
+
 // A part of the sphere. It never changes, and its copies and its complement share its memory.
 pub type Region {
   boundary: Frozen<Boundary>,
   is_reversed: Bool,  // Whether the region is on the right of the boundary's loops.
+  areas: Areas,       // The left one is the region's own.
 }
 
 // The region on the left of every loop, as seen from outside the sphere. So a small island runs
@@ -26,7 +31,7 @@ pub type Region {
 pub fn Region.from_loops(loops: [List<Direction>]) -> Region fails LoopError {
   border = Boundary.of(Outline.of(loops))
   validation.validate(border)
-  Region { boundary: Frozen.of(border), is_reversed: false }
+  left_of(border)
 }
 
 // The region on the left of one loop.
@@ -34,20 +39,30 @@ pub fn Region.from_loop(points: [Direction]) -> Region fails LoopError {
   Region.from_loops([copy points])
 }
 
+fn left_of(take border: Boundary) -> Region {
+  areas = measure.areas(border)
+  Region { boundary: Frozen.of(border), is_reversed: false, areas }
+}
+
 pub fn Region.empty() -> Region {
-  nothing = Boundary.of(Outline { edges: [], ids: [], loops: [] })
-  Region { boundary: Frozen.of(nothing), is_reversed: false }
+  left_of(Boundary.of(Outline { edges: [], ids: [], loops: [] }))
 }
 
 pub fn Region.whole_sphere() -> Region { Region.empty().complement() }
 
 // The rest of the sphere. This takes constant time.
 pub fn Region.complement(self) -> Region {
-  Region { boundary: @boundary, is_reversed: not @is_reversed }
+  Region { boundary: @boundary, is_reversed: not @is_reversed, areas: @areas.swapped() }
 }
 
 // A point that's exactly on the border belongs to just one of the regions that meet there.
 pub fn Region.contains(self, point: Direction) -> Bool { @boundary.encloses(point) != @is_reversed }
+
+// In steradians. Multiply it by the square of your sphere's radius.
+pub fn Region.area(self) -> F64 { @areas.left }
+
+// The length of all the loops, in radians. Multiply it by your sphere's radius.
+pub fn Region.perimeter(self) -> F64 { measure.perimeter(@boundary.value) }
 
 // Returns loops that have the region on their left, without repeated points. The empty region and
 // the whole sphere both have none.

@@ -91,10 +91,9 @@ pub fn Direction.latitude(self) -> F64 { F64(@z).atan2(F64(@x).hypot(F64(@y))).t
 // In degrees, from -180 to 180. It's 0 at the poles.
 pub fn Direction.longitude(self) -> F64 { F64(@y).atan2(F64(@x)).to_degrees() }
 
-pub fn Direction.unit_vector(self) -> Vec3<F64> {
-  vector = vec3(F64(@x), F64(@y), F64(@z))
-  vector * (1.0 / vector.length())
-}
+pub fn Direction.unit_vector(self) -> Vec3<F64> { @on_cube() * (1.0 / @on_cube().length()) }
+
+internal fn Direction.on_cube(self) -> Vector { vec3(F64(@x), F64(@y), F64(@z)) }
 
 pub fn Direction.opposite(self) -> Direction { Direction { x: -@x, y: -@y, z: -@z } }
 

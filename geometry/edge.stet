@@ -3,7 +3,8 @@
 // A point that's exactly on an edge has to count as being on one side of it. So a point that's
 // being classified is nudged by (e, e^2, e^3), for an e too small to matter in any other case. The
 // nudged point is a real place that no edge passes through, so all edges agree about where it is.
-import ./direction { Direction, Normal, cross }
+import vectors { vec3 }
+import ./direction { Direction, Normal, Vector, cross }
 
 // The shorter arc between two points, which are neither equal nor opposite.
 pub data Edge { start: Direction, end: Direction }
@@ -31,6 +32,12 @@ internal fn Edge.has_on_left(self, point: Direction) -> Bool {
 // Whether a vector's dot product with the nudge is at least zero.
 fn is_toward_nudge(x: i128, y: i128, z: i128) -> Bool {
   if x != 0 { x > 0 } else if y != 0 { y > 0 } else { z >= 0 }
+}
+
+// Returns a vector along the cross product of a point and the nudge.
+internal fn nudge_normal(point: Direction) -> Vector {
+  is_on_x_axis = point.y == 0 and point.z == 0
+  point.unit_vector().cross(if is_on_x_axis { vec3(0.0, 1.0, 0.0) } else { vec3(1.0, 0.0, 0.0) })
 }
 
 // Whether the point is exactly on the edge, which includes its ends.

@@ -1,0 +1,121 @@
+// A model that needs no geometry. The sphere is cut into 96 triangular tiles, and a region is a set
+// of them. The loops around such a set are full of hard cases: they touch at vertices and in the
+// middle of edges, pass through the poles, and share stretches with the loops of other sets.
+import math { pi }
+import random { Rng }
+import ../geometry/samples { toward }
+import ../globe { Direction, Region }
+
+type Corner = [Int; 3]
+
+// Its corners are in counterclockwise order.
+pub data Tile { a: Corner, b: Corner, c: Corner }
+
+// Cuts each face of a cube into four squares, and each square into four triangles. A random shear
+// then tilts the edges, and keeps every coordinate a small whole number.
+pub fn all_tiles(edit rng: Rng) -> List<Tile> {
+  shear = [rng.between(-1, 1), rng.between(-1, 1), rng.between(-1, 1)]
+  around = [(-1, -1), (1, -1), (1, 1), (-1, 1), (-1, -1)]
+  var tiles = List<Tile>()
+  for face in 0..6 {
+    for (u, v) in around[..4] {
+      for i in 0..4 {
+        tiles.push(Tile {
+          a: corner(face, u, v, shear),
+          b: corner(face, u + around[i].0, v + around[i].1, shear),
+          c: corner(face, u + around[i + 1].0, v + around[i + 1].1, shear),
+        })
+      }
+    }
+  }
+
+  tiles
+}
+
+fn corner(face: Int, u: Int, v: Int, shear: [Int; 3]) -> Corner {
+  p = if face < 3 { [2, u, v] } else { [-2, v, u] }
+  (x, y, z) = (p[face % 3], p[(face + 1) % 3], p[(face + 2) % 3])
+  [x + shear[0] * y + shear[1] * z, y + shear[2] * z, z]
+}
+
+// Picks none, all, a scattering, or those on one side of a plane.
+pub fn some_of(tiles: [Tile], edit rng: Rng) -> List<Tile> {
+  if rng.chance(0.6) {
+    density = [0.0, 0.02, 0.1, 0.5, 0.9, 0.98, 1.0][rng.below(7)]
+    return tiles.filter(_ => rng.chance(density))
+  }
+
+  (axis, level) = (rng.below(3), rng.between(-2, 2))
+  tiles.filter(tile => tile.a[axis] > level)
+}
+
+pub fn Tile.center(self) -> Direction {
+  toward(@a[0] + @b[0] + @c[0], @a[1] + @b[1] + @c[1], @a[2] + @b[2] + @c[2])
+}
+
+pub fn Tile.corners(self) -> List<Direction> { [@a, @b, @c].map(p => toward(p[0], p[1], p[2])) }
+
+// By Girard's theorem, with the angles from the law of cosines.
+pub fn Tile.area(self) -> F64 {
+  corner_angle(@a, @b, @c) + corner_angle(@b, @c, @a) + corner_angle(@c, @a, @b) - pi
+}
+
+fn corner_angle(at: Corner, p: Corner, q: Corner) -> F64 {
+  (first, second) = (distance(at, p), distance(at, q))
+  ((distance(p, q).cos() - first.cos() * second.cos()) / (first.sin() * second.sin())).acos()
+}
+
+fn distance(p: Corner, q: Corner) -> F64 { (dot(p, q) / (dot(p, p) * dot(q, q)).sqrt()).acos() }
+fn dot(p: Corner, q: Corner) -> F64 { F64(p[0] * q[0] + p[1] * q[1] + p[2] * q[2]) }
+
+// Maps each side of a tile, in its direction of travel, to the tile's third corner.
+fn sides_of(tiles: [Tile]) -> Map<(Corner, Corner), Corner> {
+  var sides = Map<(Corner, Corner), Corner>()
+  for tile in tiles {
+    sides[(tile.a, tile.b)] = tile.c
+    sides[(tile.b, tile.c)] = tile.a
+    sides[(tile.c, tile.a)] = tile.b
+  }
+
+  sides
+}
+
+pub fn perimeter_of(tiles: [Tile]) -> F64 {
+  sides = sides_of(tiles)
+  var total = 0.0
+  for (p, q), _ in sides {
+    if not sides.has((q, p)) { total += distance(p, q) }
+  }
+
+  total
+}
+
+// Follows the sides that only one tile has. Most corners in a straight line are left out.
+pub fn loops_around(tiles: [Tile], edit rng: Rng) -> List<List<Direction>> {
+  sides = sides_of(tiles)
+  var border = sides.keys().filter(((p, q)) => not sides.has((q, p)))
+  rng.shuffle(edit border)
+
+  var loops = List<List<Direction>>(), done = Set<(Corner, Corner)>()
+  for first in border {
+    var points = List<Direction>(), from = first.0, to = first.1
+    while not done.has((from, to)) {
+      done.add((from, to))
+      var next = sides.get((from, to)) else panic("it's a tile's side")
+      while sides.get((next, to)) is some(third) { next = third }
+
+      is_straight = [0, 1, 2].all(axis => from[axis] + next[axis] == 2 * to[axis])
+      if not is_straight or rng.chance(0.3) { points.push(toward(to[0], to[1], to[2])) }
+      (from, to) = (to, next)
+    }
+
+    if not points.is_empty() { loops.push(points) }
+  }
+
+  loops
+}
+
+pub fn region_of(tiles: [Tile], edit rng: Rng) -> Region {
+  if tiles.size == 96 { return Region.whole_sphere() }
+  Region.from_loops(loops_around(tiles, edit rng)) catch e { panic("refused: {e}") }
+}
