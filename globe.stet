@@ -6,6 +6,7 @@ import ./geometry/boundary { Boundary }
 import ./geometry/direction
 import ./geometry/measure { Areas }
 import ./geometry/outline { Outline }
+import ./geometry/overlay { Overlay }
 import ./geometry/validation
 
 pub type Direction = direction.Direction
@@ -15,6 +16,14 @@ pub type LoopError = outline.LoopError
 
 // The area of the whole sphere, which is 4 pi steradians.
 pub const sphere_area = measure.sphere_area
+
+// How one region lies against another. Only area counts, so a shared border isn't an overlap.
+pub type Relation =
+  | apart        // They share no area.
+  | overlapping  // They share some, and each has some of its own.
+  | contains     // The other region is nested in this one.
+  | within       // This region is nested in the other.
+  | equal
 
 // A part of the sphere. It never changes, and its copies and its complement share its memory.
 pub type Region {
@@ -63,6 +72,25 @@ pub fn Region.area(self) -> F64 { @areas.left }
 
 // The length of all the loops, in radians. Multiply it by your sphere's radius.
 pub fn Region.perimeter(self) -> F64 { measure.perimeter(@boundary.value) }
+
+// The empty region is apart from every region but itself.
+pub fn Region.relation_to(self, other: Region) -> Relation {
+  both = Overlay.of(@boundary.value, other.boundary.value)
+  (inside, inside_other) = (not @is_reversed, not other.is_reversed)
+  relation(
+    has_shared: both.has(inside, inside_other),
+    has_own: both.has(inside, not inside_other),
+    other_has_own: both.has(not inside, inside_other),
+  )
+}
+
+table relation(has_shared: Bool, has_own: Bool, other_has_own: Bool) -> Relation {
+  _     | false | false => :equal
+  false | _     | _     => :apart
+  true  | true  | true  => :overlapping
+  true  | true  | false => :contains
+  true  | false | true  => :within
+}
 
 // Returns loops that have the region on their left, without repeated points. The empty region and
 // the whole sphere both have none.

@@ -2,7 +2,7 @@
 import ./direction { Direction }
 import ./edge { Route }
 import ./outline { Outline }
-import ./spoke { Spoke, sort_around }
+import ./spoke { Spoke, comes_before }
 
 // A point that's known to be inside or outside, once it's nudged.
 pub data Reference { point: Direction, is_inside: Bool }
@@ -48,6 +48,6 @@ pub fn Boundary.spokes_at(self, hub: Direction) -> List<Spoke> {
     }
   }
 
-  sort_around(hub, edit spokes)
+  spokes.sort_with((a, b) => comes_before(hub, a, b))
   spokes
 }

@@ -85,3 +85,5 @@ pub fn Outline.edge_after(self, position: Size) -> Size {
   span = @loops[@ids[position].loop_index]
   if position + 1 == span.end { span.start } else { position + 1 }
 }
+
+pub fn Outline.loop_starts(self) -> List<Direction> { @loops.map(span => @edges[span.start].start) }

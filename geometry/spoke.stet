@@ -5,13 +5,10 @@ import ./edge { Edge, side }
 // The part of an edge that arrives at the hub, or that leaves it. `edge` is the edge's position.
 internal data Spoke { toward: Direction, edge: Size, is_leaving: Bool }
 
-// Sorts spokes counterclockwise, starting from the direction in which the hub is nudged.
-internal fn sort_around(hub: Direction, edit spokes: [Spoke]) {
-  spokes.sort_with((a, b) => {
-    half = half_turn_of(a, hub)
-    other_half = half_turn_of(b, hub)
-    if half != other_half { half < other_half } else { side(hub, a.toward, b.toward) > 0 }
-  })
+// Orders spokes counterclockwise, starting from the direction in which the hub is nudged.
+internal fn comes_before(hub: Direction, a: Spoke, b: Spoke) -> Bool {
+  (half, other_half) = (half_turn_of(a, hub), half_turn_of(b, hub))
+  if half != other_half { half < other_half } else { side(hub, a.toward, b.toward) > 0 }
 }
 
 // The nudged hub is on the right of each spoke in the first half turn, and on the left of the rest.
