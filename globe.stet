@@ -3,12 +3,14 @@
 pub module
 
 import ./geometry/boundary { Boundary }
+import ./geometry/cap
 import ./geometry/direction
 import ./geometry/measure { Areas }
 import ./geometry/outline { Outline }
 import ./geometry/overlay { Overlay }
 import ./geometry/validation
 
+pub type Cap = cap.Cap
 pub type Direction = direction.Direction
 pub type DirectionError = direction.DirectionError
 pub type EdgeId = outline.EdgeId
@@ -72,6 +74,10 @@ pub fn Region.area(self) -> F64 { @areas.left }
 
 // The length of all the loops, in radians. Multiply it by your sphere's radius.
 pub fn Region.perimeter(self) -> F64 { measure.perimeter(@boundary.value) }
+
+// Returns a cap that holds the region and its border, or none if the region is empty. It's the
+// smallest one if the region is inside a hemisphere, and may be larger than it has to be otherwise.
+pub fn Region.bounding_cap(self) -> Cap? { cap.around(@boundary.value, @is_reversed) }
 
 // The empty region is apart from every region but itself.
 pub fn Region.relation_to(self, other: Region) -> Relation {

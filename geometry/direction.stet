@@ -53,6 +53,8 @@ pub fn Direction.from_degrees(latitude: F64, longitude: F64) -> Direction fails 
   nearest_to(vector) else panic("a sine and a cosine can't both be zero")
 }
 
+pub fn Direction.north_pole() -> Direction { Direction { x: 0, y: 0, z: cube_radius } }
+
 // Rounds a finite vector to the grid. Returns none for the zero vector.
 internal fn nearest_to(vector: Vector) -> Direction? {
   largest = vector.max_abs_component()

@@ -1,5 +1,7 @@
 // Points and loops that the tests share.
+import math { tau }
 import random { Rng }
+import vectors { Vec3 }
 import ./direction { Direction }
 
 pub fn at(latitude: F64, longitude: F64) -> Direction {
@@ -36,4 +38,20 @@ pub fn box(south: F64, west: F64, north: F64, east: F64) -> List<Direction> {
 // Runs east through evenly spaced points at one latitude, so the north pole is on its left.
 pub fn ring(latitude: F64, count: Size) -> List<Direction> {
   List.filled_by(count, i => at(latitude, 360.0 * F64(i) / F64(count)))
+}
+
+// A jagged loop that runs counterclockwise around a center. `size` is the tangent of the largest
+// angle between them.
+pub fn star(center: Direction, size: F64, count: Size, edit rng: Rng) -> List<Direction> {
+  up = center.unit_vector()
+  east = up.unit_perpendicular() else panic("it's a unit vector")
+  List.filled_by(count, i => {
+    turn = tau * (F64(i) + 0.4 * rng.float()) / F64(count)
+    offset = (east * turn.cos() + up.cross(east) * turn.sin()) * (size * (0.3 + 0.7 * rng.float()))
+    along(up + offset)
+  })
+}
+
+pub fn along(vector: Vec3<F64>) -> Direction {
+  Direction.from_vector(vector.x, vector.y, vector.z) catch e { panic("{e}") }
 }

@@ -1,0 +1,88 @@
+import math { pi }
+import random
+import ../geometry/samples { along, anywhere, at, ring, star }
+import ../globe { Cap, Direction, Region }
+import ./tiles { all_tiles, region_of, some_of }
+
+fn cap_of(region: Region) -> Cap { region.bounding_cap() else panic("the region is empty") }
+
+fn is_about(cap: Cap, center: Direction, degrees: F64) -> Bool {
+  cap.center.angle_to(center) < 1e-9 and (cap.radius - degrees.to_radians()).abs() < 1e-9
+}
+
+test "the empty region has no cap, and the whole sphere's holds everything" {
+  expect Region.empty().bounding_cap() is none
+  cap = cap_of(Region.whole_sphere())
+  expect cap.radius == pi and cap.contains(cap.center.opposite())
+}
+
+test "a ring's cap is centered on its pole" {
+  latitude = each(89.0, 60.0, 0.0)
+  cap = cap_of(Region.from_loop(ring(latitude, 7)))
+  expect is_about(cap, at(90.0, 0.0), 90.0 - latitude)
+  expect not cap.contains(at(latitude - 1e-6, 0.0))
+}
+
+test "a long triangle's cap is centered on its longest edge" {
+  triangle = Region.from_loop([at(0.0, 170.0), at(0.0, -150.0), at(3.0, 175.0)])
+  expect is_about(cap_of(triangle), at(0.0, -170.0), 20.0)
+}
+
+test "a cap beyond a hemisphere reaches the middle of an edge" {
+  // These edges come within atan(cos(45)) of the south pole.
+  most = Region.from_loop(ring(-45.0, 4))
+  expect is_about(cap_of(most), at(90.0, 0.0), 180.0 - 0.5.sqrt().atan().to_degrees())
+  expect is_about(cap_of(most.complement()), at(-90.0, 0.0), 45.0)
+}
+
+test "a band around the globe gets a cap that leaves out a pole" {
+  band = Region.from_loops([ring(-10.0, 360), ring(10.0, 360).reversed()])
+  expect cap_of(band).radius.to_degrees() < 100.01
+}
+
+fn holds_border(cap: Cap, region: Region) -> Bool {
+  for corners in region.loops() {
+    for i, start in corners {
+      end = corners[(i + 1) % corners.size]
+      if not cap.contains(start) { return false }
+
+      // These points are rounded to the grid, which can take them just outside the region.
+      for step in 1..8 {
+        point = along(start.unit_vector().mix(end.unit_vector(), F64(step) / 8.0))
+        if cap.center.angle_to(point) > cap.radius + 1e-12 { return false }
+      }
+    }
+  }
+
+  true
+}
+
+test "a set of tiles is inside its cap" (seed: Int) {
+  var rng = random.new(seed)
+  chosen = some_of(all_tiles(edit rng), edit rng)
+  region = region_of(chosen, edit rng)
+  expect (region.bounding_cap() is none) == chosen.is_empty()
+
+  cap = region.bounding_cap() else return
+  expect holds_border(cap, region)
+  expect chosen.all(
+    tile => cap.contains(tile.center()) and tile.corners().all(p => cap.contains(p))
+  )
+}
+
+test "a star of any size has a cap that no nearby center improves on" (seed: Int) {
+  var rng = random.new(seed)
+  (center, size) = (anywhere(edit rng), 10.0.powi(rng.between(-9, 2)))
+  corners = star(center, size, rng.between(4, 30), edit rng)
+  region = Region.from_loop(corners)
+  cap = cap_of(region)
+  expect holds_border(cap, region) and cap.contains(center)
+  expect holds_border(cap_of(region.complement()), region)
+  expect cap_of(region.complement()).contains(center.opposite())
+
+  for _ in 0..20 {
+    rival =
+      along(cap.center.unit_vector() + anywhere(edit rng).unit_vector() * (cap.radius / 1000.0))
+    expect corners.any(corner => rival.angle_to(corner) > cap.radius - 1e-12)
+  }
+}
