@@ -1,0 +1,111 @@
+// A tree of boxes over short runs of edges, for finding the edges near an arc or a point.
+import ./bounds { Arc, Bounds, far_pair, stretch_between }
+import ./direction { Direction, Vector }
+import ./outline { Outline, Span }
+
+const edges_per_run = 8
+
+// The nodes are in preorder, so a node's first child is the next one. `after` is the node that
+// follows its subtree, and `first_run` is the first run in that subtree.
+data Node { bounds: Bounds, after: Size, first_run: Size }
+
+pub type EdgeTree {
+  nodes: List<Node>,
+
+  // One for each leaf. A run stays within a loop, and is usually close to the run before it.
+  pub readonly runs: List<Span>,
+}
+
+// A run that's waiting to be placed in the tree.
+data Piece { run: Span, points: List<Vector>, center: Vector, stretch: F64 }
+
+pub fn EdgeTree.of(outline: Outline) -> EdgeTree {
+  var pieces = List<Piece>()
+  for span in outline.loops {
+    for start in span.start..span.end by edges_per_run {
+      pieces.push(piece_of(outline, Span { start, end: min(start + edges_per_run, span.end) }))
+    }
+  }
+
+  var tree = EdgeTree { nodes: [], runs: [] }
+  if not pieces.is_empty() { tree.add_subtree(edit pieces) }
+  tree
+}
+
+fn piece_of(outline: Outline, run: Span) -> Piece {
+  var points: List<Vector> = [outline.edges[run.start].start.unit_vector()]
+  var total = Vector.zero(), stretch = 1.0
+  for edge in outline.edges_of(run) {
+    end = edge.end.unit_vector()
+    stretch = max(stretch, stretch_between(points[points.size - 1], end))
+    points.push(end)
+    total += end
+  }
+
+  Piece { run, points, center: total * (1.0 / F64(run.end - run.start)), stretch }
+}
+
+// Halves the pieces at each level, so the depth is logarithmic.
+fn EdgeTree.add_subtree(edit self, edit pieces: [Piece]) {
+  position = @nodes.size
+  @nodes.push(Node { bounds: bounds_of(pieces), after: position + 1, first_run: @runs.size })
+  if pieces.size == 1 { return @runs.push(pieces[0].run) }
+
+  (a, b) = far_pair(pieces.map(piece => piece.center))
+  pieces.sort_by(piece => piece.center.dot(b - a))
+  half = pieces.size / 2
+  @add_subtree(edit pieces[..half])
+  @add_subtree(edit pieces[half..])
+  @nodes[position].after = @nodes.size
+}
+
+fn bounds_of(pieces: [Piece]) -> Bounds {
+  var points = List<Vector>(), stretch = 1.0
+  for piece in pieces {
+    points.extend(piece.points)
+    stretch = max(stretch, piece.stretch)
+  }
+
+  Bounds.around(points, stretch)
+}
+
+// Returns the positions of all the edges that touch the arc, and of some others, in no set order.
+// The arc's ends may be equal or opposite.
+pub fn EdgeTree.edges_near(self, from: Direction, to: Direction) -> List<Size> {
+  arc = Arc.between(from, to)
+  var found = List<Size>(), position = 0
+  while position < @nodes.size {
+    node = @nodes[position]
+    if not node.bounds.may_touch(arc) {
+      position = node.after
+      continue
+    }
+
+    if @is_leaf(position) {
+      run = @runs[node.first_run]
+      for edge in run.start..run.end { found.push(edge) }
+    }
+
+    position += 1
+  }
+
+  found
+}
+
+// Returns the index of a run that's close to the point, though not always the closest.
+pub fn EdgeTree.run_near(self, point: Direction) -> Size? {
+  if @nodes.is_empty() { return none }
+
+  target = point.unit_vector()
+  var position = 0
+  while not @is_leaf(position) {
+    (first, second) = (position + 1, @nodes[position + 1].after)
+    is_first_closer =
+      @nodes[first].bounds.distances_to(target) < @nodes[second].bounds.distances_to(target)
+    position = if is_first_closer { first } else { second }
+  }
+
+  @nodes[position].first_run
+}
+
+fn EdgeTree.is_leaf(self, position: Size) -> Bool { @nodes[position].after == position + 1 }
