@@ -40,9 +40,9 @@ pub type Region {
 //
 // Loops may touch themselves and each other at points, but may not cross or share a stretch.
 pub fn Region.from_loops(loops: [List<Direction>]) -> Region fails LoopError {
-  border = Boundary.of(Outline.of(loops))
-  validation.validate(border)
-  left_of(border)
+  border = validation.checked_boundary(Outline.of(loops))
+  areas = measure.areas(border)
+  Region { boundary: Frozen.of(border), is_reversed: false, areas }
 }
 
 // The region on the left of one loop.
@@ -50,13 +50,8 @@ pub fn Region.from_loop(points: [Direction]) -> Region fails LoopError {
   Region.from_loops([copy points])
 }
 
-fn left_of(take border: Boundary) -> Region {
-  areas = measure.areas(border)
-  Region { boundary: Frozen.of(border), is_reversed: false, areas }
-}
-
 pub fn Region.empty() -> Region {
-  left_of(Boundary.of(Outline { edges: [], ids: [], loops: [] }))
+  Region.from_loops([]) catch _ { panic("there's no loop to refuse") }
 }
 
 pub fn Region.whole_sphere() -> Region { Region.empty().complement() }

@@ -32,9 +32,14 @@ pub fn Overlay.of(first: Boundary, second: Boundary) -> Overlay {
 
 // Returns the vertices of either boundary that are on the other, or none if two edges cross.
 fn touching_points(first: Boundary, second: Boundary) -> Set<Direction>? {
+  is_first_shorter = first.outline.edges.size <= second.outline.edges.size
+  shorter = if is_first_shorter { first } else { second }
+  longer = if is_first_shorter { second } else { first }
+
   var points = Set<Direction>()
-  for edge in first.outline.edges {
-    for other in second.outline.edges {
+  for edge in shorter.outline.edges {
+    for position in longer.tree.edges_near(edge.start, edge.end) {
+      other = longer.outline.edges[position]
       if edge.crosses(other) { return none }
       if other.passes_through(edge.start) { points.add(edge.start) }
       if edge.passes_through(other.start) { points.add(other.start) }

@@ -3,7 +3,7 @@ import ./direction { Direction }
 import ./edge { Edge, side }
 
 // The part of an edge that arrives at the hub, or that leaves it. `edge` is the edge's position.
-internal data Spoke { toward: Direction, edge: Size, is_leaving: Bool }
+internal data Spoke { toward: Direction, edge: Size }
 
 // Orders spokes counterclockwise, starting from the direction in which the hub is nudged.
 internal fn comes_before(hub: Direction, a: Spoke, b: Spoke) -> Bool {

@@ -1,35 +1,38 @@
 // Checks that loops divide the sphere into an inside and an outside.
 import ./boundary { Boundary }
 import ./direction { Direction }
+import ./edge_tree { EdgeTree }
 import ./outline { EdgeId, LoopError, Outline }
-import ./spoke { Spoke, coincide }
+import ./spoke { Spoke, coincide, comes_before }
 
 // Each check relies on the ones before it.
-pub fn validate(boundary: Boundary) fails LoopError {
-  for junction in check_edges(boundary) {
-    spokes = boundary.spokes_at(junction)
+pub fn checked_boundary(take outline: Outline) -> Boundary fails LoopError {
+  // Crossings come first, since on a tangle of edges every later search would visit most of them.
+  tree = EdgeTree.of(outline)
+  junctions = check_edges(outline, tree)
+
+  boundary = Boundary.of(outline, tree)
+  for junction in junctions {
+    var spokes = boundary.spokes_at(junction)
+    spokes.sort_with((a, b) => comes_before(junction, a, b))
     check_no_overlap(boundary.outline, junction, spokes)
     check_no_interleaving(boundary.outline, junction, spokes)
   }
 
   check_orientation(boundary)
+  boundary
 }
 
 // Refuses edges that cross away from their ends. Returns the junctions, which are the vertices that
 // the loops visit more than once. Any other crossing or overlap shows at one of those.
-fn check_edges(boundary: Boundary) -> Set<Direction> fails LoopError {
-  outline = boundary.outline
+fn check_edges(outline: Outline, tree: EdgeTree) -> Set<Direction> fails LoopError {
   var junctions = Set<Direction>()
   for position, edge in outline.edges {
-    var edges_at_start = 0
-    for other_position, other in outline.edges {
-      if other_position > position and edge.crosses(other) {
-        fail :edges_cross(outline.ids[position], outline.ids[other_position])
-      }
+    nearby = tree.edges_near(edge.start, edge.end)
+    crossed = nearby.filter(other => other > position and edge.crosses(outline.edges[other]))
+    if crossed.min() is some(other) { fail :edges_cross(outline.ids[position], outline.ids[other]) }
 
-      if other.passes_through(edge.start) { edges_at_start += 1 }
-    }
-
+    edges_at_start = nearby.count(other => outline.edges[other].passes_through(edge.start))
     if edges_at_start > 2 { junctions.add(edge.start) }
   }
 
@@ -74,10 +77,22 @@ fn ids_in_order(outline: Outline, a: Size, b: Size) -> (EdgeId, EdgeId) {
   (outline.ids[min(a, b)], outline.ids[max(a, b)])
 }
 
-// Counting crossings from the first loop has to put the inside on the left of every other loop.
+// Counting crossings from one reference point to the next has to give the status that the next one
+// got from its own loop. Wherever it doesn't, the two loops run opposite ways.
 fn check_orientation(boundary: Boundary) fails LoopError {
-  for loop_index, span in boundary.outline.loops {
-    reference = boundary.reference_at(span.start)
-    if boundary.encloses(reference.point) != reference.is_inside { fail :wrong_way(loop_index) }
+  references = boundary.references
+  var is_flipped = false, flipped_loops = List.filled(boundary.outline.loops.size, false)
+  for i, run in boundary.tree.runs {
+    if i > 0
+        and boundary.is_inside_from(references[i - 1], references[i].point)
+          != references[i].is_inside {
+      is_flipped = not is_flipped
+    }
+
+    flipped_loops[boundary.outline.ids[run.start].loop_index] = is_flipped
+  }
+
+  if flipped_loops.find_where(flipped => flipped != flipped_loops[0]) is some(loop_index) {
+    fail :wrong_way(loop_index)
   }
 }
