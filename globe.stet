@@ -2,11 +2,12 @@
 
 pub module
 
+import math { pi }
 import ./geometry/boundary { Boundary }
 import ./geometry/cap
 import ./geometry/direction
 import ./geometry/measure { Areas }
-import ./geometry/outline { Outline }
+import ./geometry/outline { Outline, has_opposite_edge, is_first_opposite_edge }
 import ./geometry/overlay { Overlay }
 import ./geometry/validation
 
@@ -40,6 +41,9 @@ pub type Region {
 //
 // Loops may touch themselves and each other at points, but may not cross or share a stretch.
 pub fn Region.from_loops(loops: [List<Direction>]) -> Region fails LoopError {
+  claim if has_opposite_edge(loops) { fails :opposite_ends(_) }
+  claim if fails :opposite_ends(edge) { is_first_opposite_edge(loops, edge) }
+
   border = validation.checked_boundary(Outline.of(loops))
   areas = measure.areas(border)
   Region { boundary: Frozen.of(border), is_reversed: false, areas }
@@ -58,6 +62,9 @@ pub fn Region.whole_sphere() -> Region { Region.empty().complement() }
 
 // The rest of the sphere. This takes constant time.
 pub fn Region.complement(self) -> Region {
+  claim every point: Direction { result.contains(point) != @contains(point) }
+  claim (result.area() + @area() - 4.0 * pi).abs() <= 1e-14
+
   Region { boundary: @boundary, is_reversed: not @is_reversed, areas: @areas.swapped() }
 }
 
@@ -65,7 +72,11 @@ pub fn Region.complement(self) -> Region {
 pub fn Region.contains(self, point: Direction) -> Bool { @boundary.encloses(point) != @is_reversed }
 
 // In steradians. Multiply it by the square of your sphere's radius.
-pub fn Region.area(self) -> F64 { @areas.left }
+pub fn Region.area(self) -> F64 {
+  claim 0.0 <= result <= 4.0 * pi
+
+  @areas.left
+}
 
 // The length of all the loops, in radians. Multiply it by your sphere's radius.
 pub fn Region.perimeter(self) -> F64 { measure.perimeter(@boundary.value) }

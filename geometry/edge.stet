@@ -16,6 +16,8 @@ internal fn Edge.normal(self) -> Normal { cross(@start, @end) }
 // Returns 1 if c is on the left of travel from a to b, -1 if it's on the right, and 0 if the three
 // are on one great circle.
 internal fn side(a: Direction, b: Direction, c: Direction) -> Int {
+  claim never panics
+
   normal = cross(a, b)
   Int((normal.x * c.x + normal.y * c.y + normal.z * c.z).sign())
 }
@@ -42,6 +44,8 @@ internal fn nudge_normal(point: Direction) -> Vector {
 
 // Whether the point is exactly on the edge, which includes its ends.
 internal fn Edge.passes_through(self, point: Direction) -> Bool {
+  claim never panics
+
   if point == @start or point == @end { return true }
   if side(@start, @end, point) != 0 { return false }
 
@@ -56,6 +60,8 @@ fn have_same_signs(a: Normal, b: Normal) -> Bool {
 
 // Whether two edges cross at a point that isn't an end of either.
 internal fn Edge.crosses(self, other: Edge) -> Bool {
+  claim never panics
+
   // Each edge has to straddle the other's great circle. Those circles meet twice, and the signs
   // match only if both edges pass through the same one of those points.
   first = side(@start, @end, other.start)
@@ -67,10 +73,12 @@ internal fn Edge.crosses(self, other: Edge) -> Bool {
 
 // The shorter arc between two nudged points. They may be any points, even equal or opposite ones,
 // since opposite points are no longer opposite once both are nudged the same way.
-internal data Route { from: Direction, to: Direction }
+pub data Route { from: Direction, to: Direction }
 
 // Returns 1 if the route crosses onto the edge's left, -1 if onto its right, and otherwise 0.
 internal fn Route.crossing(self, edge: Edge) -> Int {
+  claim never panics
+
   starts_on_left = edge.has_on_left(@from)
   is_crossed = edge.has_on_left(@to) != starts_on_left
     and @has_on_left(edge.start) != starts_on_left
@@ -86,4 +94,18 @@ fn Route.has_on_left(self, vertex: Direction) -> Bool {
 
   (to, from) = (cross(@to, vertex), cross(@from, vertex))
   is_toward_nudge(to.x - from.x, to.y - from.y, to.z - from.z)
+}
+
+// No point is on both sides of an edge, or on neither, even if it's exactly on the edge.
+pub proof fn reversing_swaps_sides(edge: Edge, point: Direction) {
+  require edge.start != edge.end, edge.start != edge.end.opposite()
+
+  claim edge.reversed().has_on_left(point) != edge.has_on_left(point)
+}
+
+// So two regions that share an edge count the same crossings of it.
+pub proof fn reversing_negates_crossings(edge: Edge, route: Route) {
+  require edge.start != edge.end, edge.start != edge.end.opposite()
+
+  claim route.crossing(edge.reversed()) == -route.crossing(edge)
 }

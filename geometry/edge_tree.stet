@@ -47,6 +47,10 @@ fn piece_of(outline: Outline, run: Span) -> Piece {
 
 // Halves the pieces at each level, so the depth is logarithmic.
 fn EdgeTree.add_subtree(edit self, edit pieces: [Piece]) {
+  require not pieces.is_empty()
+
+  decreases pieces.size
+
   position = @nodes.size
   @nodes.push(Node { bounds: bounds_of(pieces), after: position + 1, first_run: @runs.size })
   if pieces.size == 1 { return @runs.push(pieces[0].run) }

@@ -8,6 +8,8 @@ pub const sphere_area = 4.0 * pi
 
 // The areas on the two sides of a boundary.
 pub type Areas { pub readonly left: F64, pub readonly right: F64 }
+  claim 0.0 <= @left <= sphere_area and 0.0 <= @right <= sphere_area
+  claim (@left + @right - sphere_area).abs() <= 1e-14
 
 pub fn perimeter(boundary: Boundary) -> F64 {
   var total = ExactSum.new()

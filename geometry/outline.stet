@@ -41,6 +41,9 @@ pub data Outline { edges: List<Edge>, ids: List<EdgeId>, loops: List<Span> }
 // A point that repeats the one before it is skipped. That covers a loop that ends with its first
 // point, and a pole that's given once for each of two meridians.
 pub fn Outline.of(loops: [List<Direction>]) -> Outline fails LoopError {
+  claim if has_opposite_edge(loops) { fails :opposite_ends(_) }
+  claim if fails :opposite_ends(edge) { is_first_opposite_edge(loops, edge) }
+
   if find_opposite_ends(loops) is some(edge) { fail :opposite_ends(edge) }
 
   var outline = Outline { edges: [], ids: [], loops: [] }
@@ -61,6 +64,12 @@ pub fn Outline.of(loops: [List<Direction>]) -> Outline fails LoopError {
 }
 
 fn find_opposite_ends(loops: [List<Direction>]) -> EdgeId? {
+  claim if result is some(edge) {
+    is_first_opposite_edge(loops, edge)
+  } else {
+    not has_opposite_edge(loops)
+  }
+
   for loop_index, points in loops {
     for index, start in points {
       if are_opposite(start, point_after(points, index)) { return EdgeId { loop_index, index } }
@@ -87,3 +96,26 @@ pub fn Outline.edge_after(self, position: Size) -> Size {
 }
 
 pub fn Outline.loop_starts(self) -> List<Direction> { @loops.map(span => @edges[span.start].start) }
+
+// The claims are written in terms of these definitions, which share nothing with the code.
+
+// Whether an edge's ends add up to zero, give or take 1024 steps of the grid.
+pub spec fn joins_opposites(points: [Direction], index: Int) -> Bool {
+  if not (0 <= index < points.size) { return false }
+  a = points[index]
+  b = if index < points.size - 1 { points[index + 1] } else { points[0] }
+  -1024 <= a.x + b.x <= 1024 and -1024 <= a.y + b.y <= 1024 and -1024 <= a.z + b.z <= 1024
+}
+
+pub spec fn has_opposite_edge(loops: [List<Direction>]) -> Bool {
+  any points in loops {
+    any index in 0..points.size { joins_opposites(points, index) }
+  }
+}
+
+pub spec fn is_first_opposite_edge(loops: [List<Direction>], edge: EdgeId) -> Bool {
+  edge.loop_index < loops.size
+    and joins_opposites(loops[edge.loop_index], edge.index)
+    and (every index in 0..edge.index { not joins_opposites(loops[edge.loop_index], index) })
+    and not has_opposite_edge(loops[..edge.loop_index])
+}
