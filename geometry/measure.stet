@@ -52,14 +52,28 @@ fn with_left(area: F64) -> Areas {
 
 pub fn Areas.swapped(self) -> Areas { Areas { left: @right, right: @left } }
 
-// Uses tan(area / 2) = det(apex, a, b) / ((apex + a) . (apex + b)), which holds for unit vectors.
 fn signed_triangle_area(apex: Direction, edge: Edge) -> F64 {
-  a = offset_from(apex, edge.start)
-  b = offset_from(apex, edge.end)
-  area = 2.0 * a.across.cross(b.across).length().atan2(a.across.dot(b.across) + a.along * b.along)
+  // The formula loses digits if its last two corners are nearly opposite. So a long edge's farther
+  // end goes first, unless an end is exactly opposite the apex, where only the nudge gives an
+  // answer.
+  Edge { start, end } = edge
+  is_long = start.on_cube().dot(end.on_cube()) < 0.0
+  area = if not is_long or start == apex.opposite() or end == apex.opposite() {
+    triangle_area(apex, start, end)
+  } else if apex.angle_to(start) > apex.angle_to(end) {
+    triangle_area(start, end, apex)
+  } else {
+    triangle_area(end, apex, start)
+  }
 
   // The sign jumps where an edge passes the far point, so it has to match the count of crossings.
   if edge.has_on_left(apex.opposite()) { -area } else { area }
+}
+
+// Uses tan(area / 2) = det(apex, a, b) / ((apex + a) . (apex + b)), which holds for unit vectors.
+fn triangle_area(apex: Direction, first: Direction, second: Direction) -> F64 {
+  (a, b) = (offset_from(apex, first), offset_from(apex, second))
+  2.0 * a.across.cross(b.across).length().atan2(a.across.dot(b.across) + a.along * b.along)
 }
 
 // The sum of a vertex and the apex as unit vectors, in two parts that are each accurate however

@@ -1,6 +1,6 @@
 import math { pi }
 import random
-import ../geometry/samples { anywhere, at, box, ring }
+import ../geometry/samples { along, anywhere, at, box, ring }
 import ../globe { Direction, Region, sphere_area }
 import ./tiles { all_tiles, perimeter_of, region_of, some_of }
 
@@ -60,6 +60,24 @@ test "a vertex may be very close to the point opposite another" {
   south = at(-90.0 + each(1e-10, 1e-8, 1e-6), each(0.0, 45.0, 180.0, 200.0))
   lune = Region.from_loop([at(90.0, 0.0), at(0.0, 0.0), south, at(0.0, 90.0)])
   expect is_close(lune.area(), pi, 4.0 * south.angle_to(at(-90.0, 0.0)))
+}
+
+test "an edge's ends may be nearly opposite" {
+  gap = each(1e-7, 1e-4, 0.1)
+  corners = [at(90.0, 0.0), at(gap - 90.0, 0.0), at(0.0, 90.0)]
+  for start in 0..3 {
+    triangle = Region.from_loop(List.filled_by(3, i => corners[(start + i) % 3]))
+    expect is_close(triangle.area(), pi - gap.to_radians(), 1e-12)
+  }
+}
+
+test "the two sides of a loop with a very long edge add up to the sphere" (seed: Int) {
+  var rng = random.new(seed)
+  start = anywhere(edit rng)
+  gap = anywhere(edit rng).unit_vector() * 10.0.powi(rng.between(-8, -1))
+  corners = [start, along(gap - start.unit_vector()), anywhere(edit rng)]
+  region = Region.from_loop(corners) catch :opposite_ends(_) { return }
+  expect is_close(region.area() + Region.from_loop(corners.reversed()).area(), 4.0 * pi, 1e-13)
 }
 
 // The middle point is only off the line by rounding, so the inside could be on either side.

@@ -23,6 +23,13 @@ test "ends that are opposite but for rounding are refused, and a long edge isn't
   expect refusal([[at(0.0, 0.0), at(0.0, 179.9999999), at(45.0, 90.0)]]) is none
 }
 
+test "opposite vectors are refused whatever their lengths" (seed: Int) {
+  var rng = random.new(seed)
+  (x, y, z, scale) = (rng.normal(), rng.normal(), rng.normal(), -(20.0 * rng.normal()).exp())
+  ends = [Direction.from_vector(x, y, z), Direction.from_vector(x * scale, y * scale, z * scale)]
+  expect refusal([[ends[0], ends[1], at(1.0, 2.0)]]) == :opposite_ends(edge(0, 0))
+}
+
 test "a loop may have opposite points that no edge joins" {
   expect refusal([[at(90.0, 0.0), at(0.0, 0.0), at(-90.0, 0.0), at(0.0, 30.0)]]) is none
 }
