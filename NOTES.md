@@ -6,6 +6,8 @@
 - **How close to opposite is "opposite"?** Points that were meant to be opposite seldom are after
   rounding, and rounding would then choose the edge's route. So an edge is also refused if its ends
   are within about 5e-10 radians (3 mm on Earth) of opposite.
+- **Is a touch a crossing?** Here it isn't, so a hole may touch its shore at a point. A stretch
+  that's traveled twice is refused, even a seam that flat map data cuts to a pole.
 
 ## Rules that must always hold
 1. A point is in a region when it's on the left of the loops, wherever they are: around a pole,
@@ -18,3 +20,14 @@
 6. No point of a region is outside its bounding cap.
 7. Regions that are called apart share no point, and a region that's called nested has no point
    outside the other.
+
+## Other rules
+- The empty region is apart from every other region, and equal to itself.
+- No loops make the empty region. So `loops()` can't tell it from the whole sphere.
+- Which side owns a point on a border depends only on the border's course at that point.
+- If loops have several faults, opposite ends are reported first, then too few points, then
+  crossings and overlaps, and last a loop that runs the wrong way.
+- A crossing at a vertex is reported by the two edges that leave that vertex or pass through it.
+- A direction is refused if a number isn't finite, the vector is zero, or the latitude is beyond 90
+  degrees.
+- Degrees are rounded to 11 decimal places, so longitudes that differ by whole turns are the same.

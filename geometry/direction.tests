@@ -50,6 +50,12 @@ test "angles are accurate from the smallest to the largest" {
   expect (angle - degrees / 180.0 * pi).abs() < 1e-12
 }
 
+test "a refusal says what's wrong" {
+  expect "{DirectionError.not_finite}" == "a coordinate isn't a finite number"
+  expect "{DirectionError.zero_vector}" == "the zero vector has no direction"
+  expect "{DirectionError.latitude_out_of_range}" == "a latitude has to be from -90 to 90 degrees"
+}
+
 test "a direction prints as its latitude and longitude" {
   expect "{Direction.from_degrees(51.5, 359.875)}" == "(51.5, -0.125)"
 }
