@@ -1,7 +1,6 @@
 // Boxes around edges, for ruling out the ones that an arc can't touch.
 //
 // The tests here use floats, so they lean toward "may touch", and exact tests have the last word.
-import arrays
 import ./direction { Direction, Vector, cross }
 
 // This is well above the rounding error in a dot product of unit vectors.
@@ -41,16 +40,18 @@ internal type Bounds { axes: [Vector; 3], intervals: [Interval; 3] }
 // Holds every arc that joins two of the points, if it stretches no more than the given amount.
 internal fn Bounds.around(points: [Vector], stretch: F64) -> Bounds {
   axes = fitted_axes(points)
-  intervals = arrays.map(axes, axis => {
-    var low = F64.infinity(), high = -F64.infinity()
-    for point in points {
-      (low, high) = (min(low, point.dot(axis)), max(high, point.dot(axis)))
-    }
-
-    Interval { low, high }.bulged(stretch)
-  })
-
+  var intervals = [Interval { low: 0.0, high: 0.0 }; 3]
+  for i, axis in axes { intervals[i] = extent_along(axis, points).bulged(stretch) }
   Bounds { axes, intervals }
+}
+
+fn extent_along(axis: Vector, points: [Vector]) -> Interval {
+  var low = F64.infinity(), high = -F64.infinity()
+  for point in points {
+    (low, high) = (min(low, point.dot(axis)), max(high, point.dot(axis)))
+  }
+
+  Interval { low, high }
 }
 
 // Returns unit vectors at right angles, which run across the points, along them and up from them.
