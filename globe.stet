@@ -7,7 +7,9 @@ import ./geometry/boundary { Boundary }
 import ./geometry/cap
 import ./geometry/direction
 import ./geometry/measure { Areas }
-import ./geometry/outline { Outline, has_opposite_edge, is_first_opposite_edge }
+import ./geometry/outline {
+  Outline, has_opposite_edge, has_short_loop, is_first_opposite_edge, is_first_short_loop,
+}
 import ./geometry/overlay { Overlay }
 import ./geometry/validation
 
@@ -43,6 +45,8 @@ pub type Region {
 pub fn Region.from_loops(loops: [List<Direction>]) -> Region fails LoopError {
   claim if has_opposite_edge(loops) { fails :opposite_ends(_) }
   claim if fails :opposite_ends(edge) { is_first_opposite_edge(loops, edge) }
+  claim if has_short_loop(loops) and not has_opposite_edge(loops) { fails :too_few_points(_) }
+  claim if fails :too_few_points(loop_index) { is_first_short_loop(loops, loop_index) }
 
   border = validation.checked_boundary(Outline.of(loops))
   areas = measure.areas(border)

@@ -43,8 +43,13 @@ pub data Outline { edges: List<Edge>, ids: List<EdgeId>, loops: List<Span> }
 pub fn Outline.of(loops: [List<Direction>]) -> Outline fails LoopError {
   claim if has_opposite_edge(loops) { fails :opposite_ends(_) }
   claim if fails :opposite_ends(edge) { is_first_opposite_edge(loops, edge) }
+  claim if has_short_loop(loops) and not has_opposite_edge(loops) { fails :too_few_points(_) }
+  claim if fails :too_few_points(loop_index) { is_first_short_loop(loops, loop_index) }
 
   if find_opposite_ends(loops) is some(edge) { fail :opposite_ends(edge) }
+  if loops.find_where(points => not has_three_points(points)) is some(loop_index) {
+    fail :too_few_points(loop_index)
+  }
 
   var outline = Outline { edges: [], ids: [], loops: [] }
   for loop_index, points in loops {
@@ -56,7 +61,6 @@ pub fn Outline.of(loops: [List<Direction>]) -> Outline fails LoopError {
       outline.ids.push(EdgeId { loop_index, index })
     }
 
-    if outline.edges.size - first < 3 { fail :too_few_points(loop_index) }
     outline.loops.push(Span { start: first, end: outline.edges.size })
   }
 
@@ -77,6 +81,14 @@ fn find_opposite_ends(loops: [List<Direction>]) -> EdgeId? {
   }
 
   none
+}
+
+fn has_three_points(points: [Direction]) -> Bool {
+  claim result == not is_short(points)
+
+  first = points.first() else return false
+  second = points.first_where(point => point != first) else return false
+  points.any(point => point != first and point != second)
 }
 
 fn point_after(points: [Direction], index: Size) -> Direction {
@@ -118,4 +130,23 @@ pub spec fn is_first_opposite_edge(loops: [List<Direction>], edge: EdgeId) -> Bo
     and joins_opposites(loops[edge.loop_index], edge.index)
     and (every index in 0..edge.index { not joins_opposites(loops[edge.loop_index], index) })
     and not has_opposite_edge(loops[..edge.loop_index])
+}
+
+// Whether a loop has fewer than three different points.
+pub spec fn is_short(points: [Direction]) -> Bool {
+  every a in points {
+    every b in points {
+      every c in points { a == b or b == c or c == a }
+    }
+  }
+}
+
+pub spec fn has_short_loop(loops: [List<Direction>]) -> Bool {
+  any points in loops { is_short(points) }
+}
+
+pub spec fn is_first_short_loop(loops: [List<Direction>], loop_index: Int) -> Bool {
+  0 <= loop_index < loops.size
+    and is_short(loops[loop_index])
+    and every earlier in 0..loop_index { not is_short(loops[earlier]) }
 }

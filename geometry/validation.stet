@@ -7,6 +7,9 @@ import ./spoke { Spoke, coincide, comes_before }
 
 // Each check relies on the ones before it.
 pub fn checked_boundary(take outline: Outline) -> Boundary fails LoopError {
+  claim never fails :opposite_ends(_)
+  claim never fails :too_few_points(_)
+
   // Crossings come first, since on a tangle of edges every later search would visit most of them.
   tree = EdgeTree.of(outline)
   junctions = check_edges(outline, tree)

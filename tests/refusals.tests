@@ -36,7 +36,7 @@ test "a loop may have opposite points that no edge joins" {
 
 test "a loop needs three different points" {
   (a, b) = (at(0.0, 0.0), at(1.0, 1.0))
-  points: List<Direction> = each([], [a], [a, a, a], [a, b], [a, b, b, a])
+  points: List<Direction> = each([], [a], [a, a, a], [a, b], [a, b, b, a], [a, b, a, b])
   expect refusal([ring(80.0, 3), points]) == :too_few_points(1)
 }
 
@@ -75,6 +75,50 @@ test "a loop that runs the wrong way is refused" {
   expect refusal([square, box(2.0, 2.0, 8.0, 8.0)]) == :wrong_way(1)
   expect refusal([square, ring(80.0, 3), box(20.0, 20.0, 30.0, 30.0).reversed()]) == :wrong_way(2)
   expect refusal([square, [at(0.0, 5.0), at(5.0, 7.0), at(5.0, 3.0)]]) == :wrong_way(1)
+}
+
+// In the order that they're reported, except that crossings and overlaps tie.
+type Fault = opposite | short | crossing | crossing_at_vertex | overlap | backward
+
+// Each of these is far from the others, and has just the one fault.
+table loop_with(fault: Fault) -> List<Direction> {
+  :opposite           => [at(0.0, 100.0), at(0.0, -80.0), at(-60.0, -170.0)]
+  :short              => [at(20.0, 0.0), at(21.0, 0.0), at(20.0, 0.0), at(21.0, 0.0)]
+  :crossing           => [at(0.0, 20.0), at(5.0, 25.0), at(0.0, 25.0), at(5.0, 20.0)]
+  :crossing_at_vertex => [at(0.0, 30.0), at(0.0, 34.0), at(2.0, 32.0), at(0.0, 32.0), at(-2.0, 32.0)]
+  :overlap            => [at(0.0, 40.0), at(0.0, 44.0), at(0.0, 42.0), at(5.0, 42.0)]
+  :backward           => box(0.0, 50.0, 5.0, 55.0).reversed()
+}
+
+fn reports(error: LoopError?, fault: Fault, loop_index: Size) -> Bool {
+  reason = error else return false
+  match reason {
+    :opposite_ends(first) => fault == :opposite and first.loop_index == loop_index
+    :too_few_points(index) => fault == :short and index == loop_index
+    :edges_cross(first, _) =>
+      (fault is :crossing | :crossing_at_vertex) and first.loop_index == loop_index
+    :edges_overlap(first, _) => fault == :overlap and first.loop_index == loop_index
+    :wrong_way(index) => fault == :backward and index == loop_index
+  }
+}
+
+test "of two faults, the same one is reported whichever loop comes first" {
+  (first, second) = (each(Fault.all), each(Fault.all))
+  sound = ring(80.0, 3)
+  expect reports(refusal([sound, loop_with(first)]), first, 1)
+
+  do_tie = [first, second].all(fault => fault is :crossing | :crossing_at_vertex | :overlap)
+  if Int(first) >= Int(second) or do_tie { return }
+  expect reports(refusal([sound, loop_with(first), loop_with(second)]), first, 1)
+  expect reports(refusal([sound, loop_with(second), loop_with(first)]), first, 2)
+}
+
+test "of several loops with the same fault, the first is reported" {
+  (sound, a, b) = (ring(80.0, 3), at(0.0, 0.0), at(1.0, 1.0))
+  expect refusal([sound, [a, b], [a]]) == :too_few_points(1)
+
+  backward = List.filled_by(6, i => box(0.0, 10.0 * F64(i), 5.0, 10.0 * F64(i) + 5.0).reversed())
+  expect refusal([sound] + each(backward, backward.reversed())) == :wrong_way(1)
 }
 
 fn random_loops(edit rng: Rng, points: [Direction]) -> List<List<Direction>> {
