@@ -73,7 +73,12 @@ pub fn Region.complement(self) -> Region {
 }
 
 // A point that's exactly on the border belongs to just one of the regions that meet there.
-pub fn Region.contains(self, point: Direction) -> Bool { @boundary.encloses(point) != @is_reversed }
+pub fn Region.contains(self, point: Direction) -> Bool {
+  claim never panics
+  claim terminates
+
+  @boundary.encloses(point) != @is_reversed
+}
 
 // In steradians. Multiply it by the square of your sphere's radius.
 pub fn Region.area(self) -> F64 {

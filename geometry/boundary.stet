@@ -15,11 +15,13 @@ pub type Boundary {
   // The start of each of the tree's runs, so that there's a reference point near any border.
   pub readonly references: List<Reference>,
 }
+  claim @tree.edge_count == @outline.edges.size and @references.size == @tree.runs.size
 
 pub fn Boundary.of(take outline: Outline, take tree: EdgeTree) -> Boundary {
-  var boundary = Boundary { outline, tree, references: [] }
-  boundary.references = boundary.tree.runs.map(run => boundary.reference_at(run.start))
-  boundary
+  require tree.edge_count == outline.edges.size
+
+  references = tree.runs.map(run => reference_at(outline, tree, run.start))
+  Boundary { outline, tree, references }
 }
 
 // With no loops, nothing is inside.
@@ -36,10 +38,12 @@ pub fn Boundary.is_inside_from(self, reference: Reference, point: Direction) -> 
 }
 
 // Classifies an edge's start, given only that the edge has the inside on its left.
-fn Boundary.reference_at(self, position: Size) -> Reference {
-  Edge { start, end } = @outline.edges[position]
+fn reference_at(outline: Outline, tree: EdgeTree, position: Size) -> Reference {
+  require tree.edge_count == outline.edges.size, position < outline.edges.size
+
+  Edge { start, end } = outline.edges[position]
   own = Spoke { toward: end, edge: position }
-  spokes_before = @spokes_at(start).count(spoke => comes_before(start, spoke, own))
+  spokes_before = find_spokes(outline, tree, start).count(spoke => comes_before(start, spoke, own))
 
   // Going counterclockwise from the nudged point, we cross those spokes and then the edge itself,
   // and end up inside.
@@ -47,10 +51,15 @@ fn Boundary.reference_at(self, position: Size) -> Reference {
 }
 
 // Returns the spokes in no set order. There are none unless the point is exactly on the boundary.
-pub fn Boundary.spokes_at(self, hub: Direction) -> List<Spoke> {
+pub fn Boundary.spokes_at(self, hub: Direction) -> List<Spoke> { find_spokes(@outline, @tree, hub) }
+
+fn find_spokes(outline: Outline, tree: EdgeTree, hub: Direction) -> List<Spoke> {
+  require tree.edge_count == outline.edges.size
+  claim every spoke in result { spoke.edge < outline.edges.size }
+
   var spokes = List<Spoke>()
-  for position in @tree.edges_near(hub, hub) {
-    edge = @outline.edges[position]
+  for position in tree.edges_near(hub, hub) {
+    edge = outline.edges[position]
     if not edge.passes_through(hub) { continue }
     if edge.start != hub { spokes.push(Spoke { toward: edge.start, edge: position }) }
     if edge.end != hub { spokes.push(Spoke { toward: edge.end, edge: position }) }

@@ -14,25 +14,47 @@ pub type EdgeTree {
 
   // One for each leaf. A run stays within a loop, and is usually close to the run before it.
   pub readonly runs: List<Span>,
+  pub readonly edge_count: Size,
+}
+  claim every position in 0..@nodes.size { is_linked(@nodes, position, @runs.size) }
+  claim every run in @runs { run.end <= @edge_count }
+
+// Whether a node leads only to later nodes, and to a run and two children that exist.
+spec fn is_linked(nodes: [Node], position: Int, run_count: Int) -> Bool {
+  require 0 <= position < nodes.size
+
+  node = nodes[position]
+  position < node.after <= nodes.size
+    and node.first_run < run_count
+    and (node.after == position + 1 or nodes[position + 1].after < node.after)
 }
 
 // A run that's waiting to be placed in the tree.
 data Piece { run: Span, points: List<Vector>, center: Vector, stretch: F64 }
 
 pub fn EdgeTree.of(outline: Outline) -> EdgeTree {
+  claim result.edge_count == outline.edges.size
+
   var pieces = List<Piece>()
   for span in outline.loops {
+    invariant every piece in pieces { piece.run.end <= outline.edges.size }
+
     for start in span.start..span.end by edges_per_run {
+      invariant every piece in pieces { piece.run.end <= outline.edges.size }
+
       pieces.push(piece_of(outline, Span { start, end: min(start + edges_per_run, span.end) }))
     }
   }
 
-  var tree = EdgeTree { nodes: [], runs: [] }
-  if not pieces.is_empty() { tree.add_subtree(edit pieces) }
-  tree
+  var nodes = List<Node>(), runs = List<Span>()
+  if not pieces.is_empty() { add_subtree(edit nodes, edit runs, edit pieces) }
+  EdgeTree { nodes, runs, edge_count: outline.edges.size }
 }
 
 fn piece_of(outline: Outline, run: Span) -> Piece {
+  require run.end <= outline.edges.size
+  claim result.run == run
+
   var points: List<Vector> = [outline.edges[run.start].start.unit_vector()]
   var total = Vector.zero(), stretch = 1.0
   for edge in outline.edges_of(run) {
@@ -46,21 +68,31 @@ fn piece_of(outline: Outline, run: Span) -> Piece {
 }
 
 // Halves the pieces at each level, so the depth is logarithmic.
-fn EdgeTree.add_subtree(edit self, edit pieces: [Piece]) {
+fn add_subtree(edit nodes: List<Node>, edit runs: List<Span>, edit pieces: [Piece]) {
   require not pieces.is_empty()
+  claim (old nodes).size < nodes.size and nodes[(old nodes).size].after == nodes.size
+  claim every position, node in old nodes { identical(nodes[position], node) }
+  claim every position in (old nodes).size..nodes.size { is_linked(nodes, position, runs.size) }
+  claim runs.size > (old runs).size
+  claim every limit: Int {
+    if (old runs).all(run => run.end <= limit)
+        and (old pieces).all(piece => piece.run.end <= limit) {
+      runs.all(run => run.end <= limit)
+    }
+  }
 
   decreases pieces.size
 
-  position = @nodes.size
-  @nodes.push(Node { bounds: bounds_of(pieces), after: position + 1, first_run: @runs.size })
-  if pieces.size == 1 { return @runs.push(pieces[0].run) }
+  position = nodes.size
+  nodes.push(Node { bounds: bounds_of(pieces), after: position + 1, first_run: runs.size })
+  if pieces.size == 1 { return runs.push(pieces[0].run) }
 
   (a, b) = far_pair(pieces.map(piece => piece.center))
   pieces.sort_by(piece => piece.center.dot(b - a))
   half = pieces.size / 2
-  @add_subtree(edit pieces[..half])
-  @add_subtree(edit pieces[half..])
-  @nodes[position].after = @nodes.size
+  add_subtree(edit nodes, edit runs, edit pieces[..half])
+  add_subtree(edit nodes, edit runs, edit pieces[half..])
+  nodes[position].after = nodes.size
 }
 
 fn bounds_of(pieces: [Piece]) -> Bounds {
@@ -76,9 +108,13 @@ fn bounds_of(pieces: [Piece]) -> Bounds {
 // Returns the positions of all the edges that touch the arc, and of some others, in no set order.
 // The arc's ends may be equal or opposite.
 pub fn EdgeTree.edges_near(self, from: Direction, to: Direction) -> List<Size> {
+  claim every position in result { position < @edge_count }
+
   arc = Arc.between(from, to)
   var found = List<Size>(), position = 0
   while position < @nodes.size {
+    decreases @nodes.size - position
+
     node = @nodes[position]
     if not node.bounds.may_touch(arc) {
       position = node.after
@@ -98,11 +134,16 @@ pub fn EdgeTree.edges_near(self, from: Direction, to: Direction) -> List<Size> {
 
 // Returns the index of a run that's close to the point, though not always the closest.
 pub fn EdgeTree.run_near(self, point: Direction) -> Size? {
+  claim if result is some(run) { run < @runs.size }
+
   if @nodes.is_empty() { return none }
 
   target = point.unit_vector()
   var position = 0
   while not @is_leaf(position) {
+    invariant position < @nodes.size
+    decreases @nodes.size - position
+
     (first, second) = (position + 1, @nodes[position + 1].after)
     is_first_closer =
       @nodes[first].bounds.distances_to(target) < @nodes[second].bounds.distances_to(target)
@@ -112,4 +153,8 @@ pub fn EdgeTree.run_near(self, point: Direction) -> Size? {
   @nodes[position].first_run
 }
 
-fn EdgeTree.is_leaf(self, position: Size) -> Bool { @nodes[position].after == position + 1 }
+fn EdgeTree.is_leaf(self, position: Size) -> Bool {
+  require position < @nodes.size
+
+  @nodes[position].after == position + 1
+}

@@ -33,10 +33,21 @@ LoopError is Shown {
 }
 
 // The positions from `start` up to `end`, in a list of edges.
-pub data Span { start: Size, end: Size }
+pub data Span { start: Size, end: Size } where start < end
+
+pub spec fn Span.has(self, position: Int) -> Bool { @start <= position < @end }
 
 // The edges of every loop in one list, with what the caller knows each one as.
-pub data Outline { edges: List<Edge>, ids: List<EdgeId>, loops: List<Span> }
+pub type Outline {
+  pub readonly edges: List<Edge>,
+  pub readonly ids: List<EdgeId>,
+  pub readonly loops: List<Span>,
+}
+  claim @ids.size == @edges.size
+  claim every span in @loops { span.end <= @edges.size }
+  claim every position, id in @ids {
+    id.loop_index < @loops.size and @loops[id.loop_index].has(position)
+  }
 
 // A point that repeats the one before it is skipped. That covers a loop that ends with its first
 // point, and a pole that's given once for each of two meridians.
@@ -51,20 +62,38 @@ pub fn Outline.of(loops: [List<Direction>]) -> Outline fails LoopError {
     fail :too_few_points(loop_index)
   }
 
-  var outline = Outline { edges: [], ids: [], loops: [] }
+  var edges = List<Edge>(), ids = List<EdgeId>(), spans = List<Span>()
   for loop_index, points in loops {
-    first = outline.edges.size
-    for index, start in points {
-      end = point_after(points, index)
-      if start == end { continue }
-      outline.edges.push(Edge { start, end })
-      outline.ids.push(EdgeId { loop_index, index })
+    invariant spans.size == loop_index and ids.size == edges.size
+    invariant every span in spans { span.end <= edges.size }
+    invariant every position, id in ids {
+      id.loop_index < spans.size and spans[id.loop_index].has(position)
     }
 
-    outline.loops.push(Span { start: first, end: outline.edges.size })
+    first = edges.size
+    for index, start in points {
+      invariant ids.size == edges.size and first <= edges.size
+      invariant every position, id in ids {
+        if position < first {
+          id.loop_index < spans.size and spans[id.loop_index].has(position)
+        } else {
+          id.loop_index == loop_index
+        }
+      }
+
+      invariant edges.size > first
+        or every i in 0..min(index + 1, points.size) { points[i] == points[0] }
+
+      end = point_after(points, index)
+      if start == end { continue }
+      edges.push(Edge { start, end })
+      ids.push(EdgeId { loop_index, index })
+    }
+
+    spans.push(Span { start: first, end: edges.size })
   }
 
-  outline
+  Outline { edges, ids, loops: spans }
 }
 
 fn find_opposite_ends(loops: [List<Direction>]) -> EdgeId? {
@@ -92,6 +121,8 @@ fn has_three_points(points: [Direction]) -> Bool {
 }
 
 fn point_after(points: [Direction], index: Size) -> Direction {
+  require index < points.size
+
   points[if index + 1 == points.size { 0 } else { index + 1 }]
 }
 
@@ -99,10 +130,17 @@ fn are_opposite(a: Direction, b: Direction) -> Bool {
   max((a.x + b.x).abs(), max((a.y + b.y).abs(), (a.z + b.z).abs())) <= opposite_tolerance
 }
 
-pub fn Outline.edges_of(self, span: Span) -> [Edge] { @edges[span.start..span.end] }
+pub fn Outline.edges_of(self, span: Span) -> [Edge] {
+  require span.end <= @edges.size
+
+  @edges[span.start..span.end]
+}
 
 // The position of the edge that follows this one in its loop.
 pub fn Outline.edge_after(self, position: Size) -> Size {
+  require position < @edges.size
+  claim result < @edges.size
+
   span = @loops[@ids[position].loop_index]
   if position + 1 == span.end { span.start } else { position + 1 }
 }
