@@ -2,6 +2,8 @@
 
 pub module
 
+must only panic explicitly
+
 import math { pi }
 import ./geometry/boundary { Boundary }
 import ./geometry/cap
@@ -47,6 +49,8 @@ pub fn Region.from_loops(loops: [List<Direction>]) -> Region fails LoopError {
   claim if fails :opposite_ends(edge) { is_first_opposite_edge(loops, edge) }
   claim if has_short_loop(loops) and not has_opposite_edge(loops) { fails :too_few_points(_) }
   claim if fails :too_few_points(loop_index) { is_first_short_loop(loops, loop_index) }
+  claim if loops.is_empty() { succeeds }
+  claim terminates
 
   border = validation.checked_boundary(Outline.of(loops))
   areas = measure.areas(border)
@@ -59,7 +63,7 @@ pub fn Region.from_loop(points: [Direction]) -> Region fails LoopError {
 }
 
 pub fn Region.empty() -> Region {
-  Region.from_loops([]) catch _ { panic("there's no loop to refuse") }
+  Region.from_loops([]) catch _ { never }
 }
 
 pub fn Region.whole_sphere() -> Region { Region.empty().complement() }
@@ -88,14 +92,27 @@ pub fn Region.area(self) -> F64 {
 }
 
 // The length of all the loops, in radians. Multiply it by your sphere's radius.
-pub fn Region.perimeter(self) -> F64 { measure.perimeter(@boundary.value) }
+pub fn Region.perimeter(self) -> F64 {
+  claim never panics
+  claim terminates
+
+  measure.perimeter(@boundary.value)
+}
 
 // Returns a cap that holds the region and its border, or none if the region is empty. It's the
 // smallest one if the region is inside a hemisphere, and may be larger than it has to be otherwise.
-pub fn Region.bounding_cap(self) -> Cap? { cap.around(@boundary.value, @is_reversed) }
+pub fn Region.bounding_cap(self) -> Cap? {
+  claim never panics
+  claim terminates
+
+  cap.around(@boundary.value, @is_reversed)
+}
 
 // The empty region is apart from every region but itself.
 pub fn Region.relation_to(self, other: Region) -> Relation {
+  claim never panics
+  claim terminates
+
   both = Overlay.of(@boundary.value, other.boundary.value)
   (inside, inside_other) = (not @is_reversed, not other.is_reversed)
   relation(
@@ -116,6 +133,9 @@ table relation(has_shared: Bool, has_own: Bool, other_has_own: Bool) -> Relation
 // Returns loops that have the region on their left, without repeated points. The empty region and
 // the whole sphere both have none.
 pub fn Region.loops(self) -> List<List<Direction>> {
+  claim never panics
+  claim terminates
+
   @boundary.outline.loops.map(span => {
     points = @boundary.outline.edges_of(span).map(edge => edge.start)
     if @is_reversed { points.reversed() } else { points }

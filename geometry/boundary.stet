@@ -51,7 +51,11 @@ fn reference_at(outline: Outline, tree: EdgeTree, position: Size) -> Reference {
 }
 
 // Returns the spokes in no set order. There are none unless the point is exactly on the boundary.
-pub fn Boundary.spokes_at(self, hub: Direction) -> List<Spoke> { find_spokes(@outline, @tree, hub) }
+pub fn Boundary.spokes_at(self, hub: Direction) -> List<Spoke> {
+  claim every spoke in result { spoke.edge < @outline.edges.size }
+
+  find_spokes(@outline, @tree, hub)
+}
 
 fn find_spokes(outline: Outline, tree: EdgeTree, hub: Direction) -> List<Spoke> {
   require tree.edge_count == outline.edges.size

@@ -39,6 +39,8 @@ internal type Bounds { axes: [Vector; 3], intervals: [Interval; 3] }
 
 // Holds every arc that joins two of the points, if it stretches no more than the given amount.
 internal fn Bounds.around(points: [Vector], stretch: F64) -> Bounds {
+  require not points.is_empty()
+
   axes = fitted_axes(points)
   var intervals = [Interval { low: 0.0, high: 0.0 }; 3]
   for i, axis in axes { intervals[i] = extent_along(axis, points).bulged(stretch) }
@@ -56,6 +58,8 @@ fn extent_along(axis: Vector, points: [Vector]) -> Interval {
 
 // Returns unit vectors at right angles, which run across the points, along them and up from them.
 fn fitted_axes(points: [Vector]) -> [Vector; 3] {
+  require not points.is_empty()
+
   (a, b) = far_pair(points)
   along = (b - a).normalize() else panic("an edge's ends are different")
 
@@ -73,12 +77,16 @@ fn fitted_axes(points: [Vector]) -> [Vector; 3] {
 
 // Returns two of the points that are about as far apart as any.
 internal fn far_pair(points: [Vector]) -> (Vector, Vector) {
+  require not points.is_empty()
+
   a = farthest_from(points[0], points)
   (a, farthest_from(a, points))
 }
 
 internal fn farthest_from(origin: Vector, points: [Vector]) -> Vector {
-  points.max_by(point => (point - origin).length_squared()) else panic("there's a point")
+  require not points.is_empty()
+
+  points.max_by(point => (point - origin).length_squared()) else never
 }
 
 internal fn Bounds.may_touch(self, arc: Arc) -> Bool {

@@ -4,6 +4,7 @@
 // one can make a cap loose, but never wrong.
 import math { pi }
 import ./boundary { Boundary }
+import ./bounds { farthest_from }
 import ./direction { Direction, Vector, nearest_to }
 import ./edge { Edge }
 
@@ -19,15 +20,15 @@ pub fn Cap.contains(self, point: Direction) -> Bool { @center.angle_to(point) <=
 // that's empty.
 pub fn around(boundary: Boundary, is_reversed: Bool) -> Cap? {
   edges = boundary.outline.edges
+  whole_sphere = Cap { center: Direction.north_pole(), radius: pi }
   if edges.is_empty() {
-    return if is_reversed { Cap { center: Direction.north_pole(), radius: pi } } else { none }
+    return if is_reversed { whole_sphere } else { none }
   }
 
   // The first of these is the best center for a region that fits in a hemisphere. For others, the
   // centroid suits most, and the axis of a loop suits a band around the globe, which has no
   // centroid.
-  largest =
-    boundary.outline.loops.max_by(span => span.end - span.start) else panic("there's an edge")
+  largest = boundary.outline.loops.max_by(span => span.end - span.start) else never
   axes = [middle_of_vertices(edges), moment(edges), moment(boundary.outline.edges_of(largest))]
   centers = axes.filter_map(nearest_to).flat_map(center => [center, center.opposite()])
 
@@ -36,7 +37,7 @@ pub fn around(boundary: Boundary, is_reversed: Bool) -> Cap? {
     Cap { center, radius: if covers_far_point { pi } else { radius_from(center, edges) } }
   })
 
-  caps.min_by(cap => cap.radius) else panic("the middle of the vertices is never zero")
+  caps.min_by(cap => cap.radius) else whole_sphere
 }
 
 // If a region leaves out the point opposite the center, then its farthest point is on its border.
@@ -69,27 +70,33 @@ fn moment(edges: [Edge]) -> Vector {
   total
 }
 
+type Support = List<Vector> where 2 <= it.size <= 3
+
 // A circle through two or three points. `reach` is its radius as a straight line, squared.
 data Circle { center: Vector, reach: F64, support: List<Vector> }
 
 // Finds the center of the smallest circle around the vertices, if they fit in a hemisphere. The
 // circle takes in the farthest vertex until that no longer makes it grow (Elzinga and Hearn).
 fn middle_of_vertices(edges: [Edge]) -> Vector {
+  require not edges.is_empty()
+
   vertices = edges.map(edge => edge.start.unit_vector())
   var circle = Circle { center: vertices[0], reach: 0.0, support: [vertices[0]] }
   loop {
-    farthest = vertices.max_by(vertex => (vertex - circle.center).length_squared())
-      else panic("there's a vertex")
+    // A larger positive float has larger bits, and there are only so many.
+    invariant circle.reach > 0.0 or circle.reach.bits() == 0
+    decreases u64.max_value() - circle.reach.bits()
 
-    grown = grow(circle, farthest) else return circle.center
-    if grown.reach <= circle.reach { return circle.center }
+    grown = grow(circle, farthest_from(circle.center, vertices)) else return circle.center
+    has_grown = grown.reach > circle.reach
+    if not has_grown { return circle.center }
     circle = grown
   }
 }
 
 // The smallest circle that passes through a new point and holds those that supported the old one.
 fn grow(circle: Circle, point: Vector) -> Circle? {
-  var supports = List<List<Vector>>()
+  var supports = List<Support>()
   for i, first in circle.support {
     supports.push([point, first])
     for second in circle.support[..i] { supports.push([point, first, second]) }
@@ -107,6 +114,8 @@ fn grow(circle: Circle, point: Vector) -> Circle? {
 
 // The midpoint of two points, or the circumcenter of three. It's zero if they're on a line.
 fn equidistant_point(points: [Vector]) -> Vector {
+  require points.size >= 2
+
   if points.size == 2 { return points[0].mix(points[1], 0.5) }
 
   (u, v) = (points[1] - points[0], points[2] - points[0])

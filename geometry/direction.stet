@@ -16,6 +16,9 @@ const quarter_turn = 90 * steps_per_degree
 internal type Coordinate = Int where -cube_radius <= it <= cube_radius
 internal type Vector = Vec3<F64>
 
+// An angle of up to a turn in either direction.
+type Steps = Int where -4 * quarter_turn <= it <= 4 * quarter_turn
+
 pub type Direction {
   internal readonly x: Coordinate,
   internal readonly y: Coordinate,
@@ -55,10 +58,16 @@ pub fn Direction.from_degrees(latitude: F64, longitude: F64) -> Direction fails 
 
 pub fn Direction.north_pole() -> Direction { Direction { x: 0, y: 0, z: cube_radius } }
 
-// Rounds a finite vector to the grid. Returns none for the zero vector.
+// Rounds a vector to the grid. Returns none if it's zero, or isn't finite.
 internal fn nearest_to(vector: Vector) -> Direction? {
   largest = vector.max_abs_component()
-  if largest == 0.0 { return none }
+  if largest == 0.0 or not vector.is_finite() { return none }
+
+  proof {
+    divides_to_fraction(vector.x, largest)
+    divides_to_fraction(vector.y, largest)
+    divides_to_fraction(vector.z, largest)
+  }
 
   Direction {
     x: to_coordinate(vector.x / largest),
@@ -67,14 +76,32 @@ internal fn nearest_to(vector: Vector) -> Direction? {
   }
 }
 
-fn to_coordinate(fraction: F64) -> Coordinate {
-  scaled = (fraction * F64(cube_radius)).round()
-  scaled.to_int(-cube_radius, cube_radius) else panic("the fraction is from -1 to 1")
+// So the largest component lands exactly on the cube, and no other is beyond it.
+proof fn divides_to_fraction(component: F64, largest: F64) {
+  require largest.is_finite(), largest > 0.0, component.abs() <= largest
+  claim -1.0 <= component / largest <= 1.0
+  claim if component.abs() == largest { (component / largest).abs() == 1.0 }
+
+  if component != 0.0 { divides_to_one(component) }
+  prove if component.abs() == largest { identical(component.abs(), largest) }
 }
 
-fn to_steps(degrees: F64) -> Int {
+proof fn divides_to_one(number: F64) {
+  require number.is_finite(), number != 0.0
+  claim (number / number.abs()).abs() == 1.0
+}
+
+fn to_coordinate(fraction: F64) -> Coordinate {
+  require -1.0 <= fraction <= 1.0
+  claim if fraction.abs() == 1.0 { result.abs() == cube_radius }
+
+  (fraction * F64(cube_radius)).round().to_int(-cube_radius, cube_radius) else never
+}
+
+fn to_steps(degrees: F64) -> Steps {
   within_turn = degrees.abs().floor_mod(360.0).copysign(degrees)
-  (within_turn * F64(steps_per_degree)).round().to_int() else panic("the angle is finite")
+  steps = (within_turn * F64(steps_per_degree)).round()
+  steps.to_int(-4 * quarter_turn, 4 * quarter_turn) else panic("the angle is finite")
 }
 
 // Folds the angle into the first quadrant, so that the sphere's symmetries hold exactly.
@@ -85,7 +112,7 @@ fn sine(steps: Int) -> F64 {
   if steps.floor_mod(4 * quarter_turn) < 2 * quarter_turn { size } else { -size }
 }
 
-fn cosine(steps: Int) -> F64 { sine(quarter_turn - steps) }
+fn cosine(steps: Steps) -> F64 { sine(quarter_turn - steps) }
 
 // In degrees, from -90 to 90.
 pub fn Direction.latitude(self) -> F64 { F64(@z).atan2(F64(@x).hypot(F64(@y))).to_degrees() }

@@ -78,6 +78,7 @@ pub data Route { from: Direction, to: Direction }
 // Returns 1 if the route crosses onto the edge's left, -1 if onto its right, and otherwise 0.
 internal fn Route.crossing(self, edge: Edge) -> Int {
   claim never panics
+  claim -1 <= result <= 1
 
   starts_on_left = edge.has_on_left(@from)
   is_crossed = edge.has_on_left(@to) != starts_on_left

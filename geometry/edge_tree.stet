@@ -31,6 +31,7 @@ spec fn is_linked(nodes: [Node], position: Int, run_count: Int) -> Bool {
 
 // A run that's waiting to be placed in the tree.
 data Piece { run: Span, points: List<Vector>, center: Vector, stretch: F64 }
+  where not points.is_empty()
 
 pub fn EdgeTree.of(outline: Outline) -> EdgeTree {
   claim result.edge_count == outline.edges.size
@@ -96,6 +97,8 @@ fn add_subtree(edit nodes: List<Node>, edit runs: List<Span>, edit pieces: [Piec
 }
 
 fn bounds_of(pieces: [Piece]) -> Bounds {
+  require not pieces.is_empty()
+
   var points = List<Vector>(), stretch = 1.0
   for piece in pieces {
     points.extend(piece.points)

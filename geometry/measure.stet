@@ -6,6 +6,8 @@ import ./edge { Edge, Route, nudge_normal }
 
 pub const sphere_area = 4.0 * pi
 
+type Area = F64 where 0.0 <= it <= sphere_area
+
 // The areas on the two sides of a boundary.
 pub type Areas { pub readonly left: F64, pub readonly right: F64 }
   claim 0.0 <= @left <= sphere_area and 0.0 <= @right <= sphere_area
@@ -26,7 +28,11 @@ pub fn areas(boundary: Boundary) -> Areas {
   probe = outline.edges.first()?.start else return with_left(0.0)
 
   var fans = ExactSum.new(), missing_spheres = Int(boundary.encloses(probe))
-  for span in outline.loops {
+  for done, span in outline.loops {
+    spec edges_done = if done == 0 { 0 } else { outline.loops[done - 1].end }
+
+    invariant -edges_done <= missing_spheres <= edges_done + 1
+
     edges = outline.edges_of(span)
     apex = edges[0].start
     for edge in edges { fans.add(signed_triangle_area(apex, edge)) }
@@ -41,14 +47,11 @@ pub fn areas(boundary: Boundary) -> Areas {
 
   // The smaller side is kept, since it has more accurate digits. Rounding can take a sliver's area
   // just below zero.
-  if left <= right { with_left(max(left, 0.0)) } else { with_left(max(right, 0.0)).swapped() }
+  smaller = Area.of(max(min(left, right), 0.0)) else panic("the two sides add up to the sphere")
+  if left <= right { with_left(smaller) } else { with_left(smaller).swapped() }
 }
 
-fn with_left(area: F64) -> Areas {
-  require 0.0 <= area <= sphere_area
-
-  Areas { left: area, right: sphere_area - area }
-}
+fn with_left(area: Area) -> Areas { Areas { left: area, right: sphere_area - area } }
 
 pub fn Areas.swapped(self) -> Areas { Areas { left: @right, right: @left } }
 

@@ -45,6 +45,7 @@ pub type Outline {
 }
   claim @ids.size == @edges.size
   claim every span in @loops { span.end <= @edges.size }
+  claim every i in 1..@loops.size { @loops[i].start == @loops[i - 1].end }
   claim every position, id in @ids {
     id.loop_index < @loops.size and @loops[id.loop_index].has(position)
   }
@@ -66,6 +67,8 @@ pub fn Outline.of(loops: [List<Direction>]) -> Outline fails LoopError {
   for loop_index, points in loops {
     invariant spans.size == loop_index and ids.size == edges.size
     invariant every span in spans { span.end <= edges.size }
+    invariant every i in 1..spans.size { spans[i].start == spans[i - 1].end }
+    invariant edges.size == if spans.last() is some(span) { span.end } else { 0 }
     invariant every position, id in ids {
       id.loop_index < spans.size and spans[id.loop_index].has(position)
     }

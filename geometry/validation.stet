@@ -29,6 +29,8 @@ pub fn checked_boundary(take outline: Outline) -> Boundary fails LoopError {
 // Refuses edges that cross away from their ends. Returns the junctions, which are the vertices that
 // the loops visit more than once. Any other crossing or overlap shows at one of those.
 fn check_edges(outline: Outline, tree: EdgeTree) -> Set<Direction> fails LoopError {
+  require tree.edge_count == outline.edges.size
+
   var junctions = Set<Direction>()
   for position, edge in outline.edges {
     nearby = tree.edges_near(edge.start, edge.end)
@@ -44,6 +46,8 @@ fn check_edges(outline: Outline, tree: EdgeTree) -> Set<Direction> fails LoopErr
 
 // A stretch that's traveled twice would have the same status on both of its sides.
 fn check_no_overlap(outline: Outline, hub: Direction, spokes: [Spoke]) fails LoopError {
+  proved require every spoke in spokes { spoke.edge < outline.edges.size }
+
   for i in 1..spokes.size {
     if coincide(hub, spokes[i - 1], spokes[i]) {
       (first, second) = ids_in_order(outline, spokes[i - 1].edge, spokes[i].edge)
@@ -54,6 +58,8 @@ fn check_no_overlap(outline: Outline, hub: Direction, spokes: [Spoke]) fails Loo
 
 // Each visit to a junction has two spokes. Visits only touch if those pairs nest like brackets.
 fn check_no_interleaving(outline: Outline, hub: Direction, spokes: [Spoke]) fails LoopError {
+  proved require every spoke in spokes { spoke.edge < outline.edges.size }
+
   var open_visits = List<Size>(), seen = Set<Size>()
   for spoke in spokes {
     visit = leaving_edge(outline, hub, spoke)
@@ -73,10 +79,15 @@ fn check_no_interleaving(outline: Outline, hub: Direction, spokes: [Spoke]) fail
 
 // The edge by which a spoke's visit leaves the hub.
 fn leaving_edge(outline: Outline, hub: Direction, spoke: Spoke) -> Size {
+  require spoke.edge < outline.edges.size
+  claim result < outline.edges.size
+
   if outline.edges[spoke.edge].end == hub { outline.edge_after(spoke.edge) } else { spoke.edge }
 }
 
 fn ids_in_order(outline: Outline, a: Size, b: Size) -> (EdgeId, EdgeId) {
+  require a < outline.edges.size, b < outline.edges.size
+
   (outline.ids[min(a, b)], outline.ids[max(a, b)])
 }
 
