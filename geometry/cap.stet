@@ -82,15 +82,16 @@ fn middle_of_vertices(edges: [Edge]) -> Vector {
 
   vertices = edges.map(edge => edge.start.unit_vector())
   var circle = Circle { center: vertices[0], reach: 0.0, support: [vertices[0]] }
+
+  // A reach is never negative, so its bits grow when it does, and they can't do that forever.
+  var reach_bits: u64 = 0
   loop {
-    // A larger positive float has larger bits, and there are only so many.
-    invariant circle.reach > 0.0 or circle.reach.bits() == 0
-    decreases u64.max_value() - circle.reach.bits()
+    decreases u64.max_value() - reach_bits
 
     grown = grow(circle, farthest_from(circle.center, vertices)) else return circle.center
-    has_grown = grown.reach > circle.reach
-    if not has_grown { return circle.center }
-    circle = grown
+    grown_bits = grown.reach.bits()
+    if grown_bits <= reach_bits { return circle.center }
+    (circle, reach_bits) = (grown, grown_bits)
   }
 }
 

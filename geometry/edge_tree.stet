@@ -5,9 +5,9 @@ import ./outline { Outline, Span }
 
 const edges_per_run = 8
 
-// The nodes are in preorder, so a node's first child is the next one. `after` is the node that
-// follows its subtree, and `first_run` is the first run in that subtree.
-data Node { bounds: Bounds, after: Size, first_run: Size }
+// The nodes are in preorder, so a node's first child is the next one, and its descendants all come
+// straight after it. `first_run` is the first run in its subtree.
+data Node { bounds: Bounds, descendants: Size, first_run: Size }
 
 pub type EdgeTree {
   nodes: List<Node>,
@@ -24,9 +24,9 @@ spec fn is_linked(nodes: [Node], position: Int, run_count: Int) -> Bool {
   require 0 <= position < nodes.size
 
   node = nodes[position]
-  position < node.after <= nodes.size
+  position + node.descendants < nodes.size
     and node.first_run < run_count
-    and (node.after == position + 1 or nodes[position + 1].after < node.after)
+    and (node.descendants == 0 or nodes[position + 1].descendants + 1 < node.descendants)
 }
 
 // A run that's waiting to be placed in the tree.
@@ -71,7 +71,8 @@ fn piece_of(outline: Outline, run: Span) -> Piece {
 // Halves the pieces at each level, so the depth is logarithmic.
 fn add_subtree(edit nodes: List<Node>, edit runs: List<Span>, edit pieces: [Piece]) {
   require not pieces.is_empty()
-  claim (old nodes).size < nodes.size and nodes[(old nodes).size].after == nodes.size
+  claim (old nodes).size < nodes.size
+  claim nodes[(old nodes).size].descendants == nodes.size - (old nodes).size - 1
   claim every position, node in old nodes { identical(nodes[position], node) }
   claim every position in (old nodes).size..nodes.size { is_linked(nodes, position, runs.size) }
   claim runs.size > (old runs).size
@@ -85,7 +86,7 @@ fn add_subtree(edit nodes: List<Node>, edit runs: List<Span>, edit pieces: [Piec
   decreases pieces.size
 
   position = nodes.size
-  nodes.push(Node { bounds: bounds_of(pieces), after: position + 1, first_run: runs.size })
+  nodes.push(Node { bounds: bounds_of(pieces), descendants: 0, first_run: runs.size })
   if pieces.size == 1 { return runs.push(pieces[0].run) }
 
   (a, b) = far_pair(pieces.map(piece => piece.center))
@@ -93,7 +94,7 @@ fn add_subtree(edit nodes: List<Node>, edit runs: List<Span>, edit pieces: [Piec
   half = pieces.size / 2
   add_subtree(edit nodes, edit runs, edit pieces[..half])
   add_subtree(edit nodes, edit runs, edit pieces[half..])
-  nodes[position].after = nodes.size
+  nodes[position].descendants = nodes.size - position - 1
 }
 
 fn bounds_of(pieces: [Piece]) -> Bounds {
@@ -120,11 +121,11 @@ pub fn EdgeTree.edges_near(self, from: Direction, to: Direction) -> List<Size> {
 
     node = @nodes[position]
     if not node.bounds.may_touch(arc) {
-      position = node.after
+      position += 1 + node.descendants
       continue
     }
 
-    if @is_leaf(position) {
+    if node.descendants == 0 {
       run = @runs[node.first_run]
       for edge in run.start..run.end { found.push(edge) }
     }
@@ -143,21 +144,16 @@ pub fn EdgeTree.run_near(self, point: Direction) -> Size? {
 
   target = point.unit_vector()
   var position = 0
-  while not @is_leaf(position) {
+  while @nodes[position].descendants > 0 {
     invariant position < @nodes.size
     decreases @nodes.size - position
 
-    (first, second) = (position + 1, @nodes[position + 1].after)
+    first = position + 1
+    second = first + 1 + @nodes[first].descendants
     is_first_closer =
       @nodes[first].bounds.distances_to(target) < @nodes[second].bounds.distances_to(target)
     position = if is_first_closer { first } else { second }
   }
 
   @nodes[position].first_run
-}
-
-fn EdgeTree.is_leaf(self, position: Size) -> Bool {
-  require position < @nodes.size
-
-  @nodes[position].after == position + 1
 }

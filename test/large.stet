@@ -99,7 +99,8 @@ fn refuse_tangle(count: Size, edit rng: Rng) {
 
 fn main() {
   count = if Env.args() is [argument] {
-    argument.to_int() else panic("not a number")
+    number = argument.to_int() else panic("not a number")
+    Size.of(number) else panic("not a count")
   } else {
     100_000
   }
