@@ -102,6 +102,21 @@ pub fn Region.perimeter(self) -> F64 {
 // Returns a cap that holds the region and its border, or none if the region is empty. It's the
 // smallest one if the region is inside a hemisphere, and may be larger than it has to be otherwise.
 pub fn Region.bounding_cap(self) -> Cap? {
+  claim if result is none {
+    every point: Direction { not @contains(point) }
+  }
+
+  claim if result is some(bound) {
+    every points in @loops() {
+      every point in points { bound.contains(point) }
+    }
+  }
+
+  // So a cap is never drawn around the wrong side of the border.
+  claim if result is some(bound) and @contains(bound.center.opposite()) {
+    every point: Direction { bound.contains(point) }
+  }
+
   claim never panics
   claim terminates
 

@@ -14,11 +14,16 @@ const rounding_margin = 1e-14
 // The points within `radius` radians of the center. A radius of pi covers the whole sphere.
 pub data Cap { center: Direction, radius: F64 }
 
-pub fn Cap.contains(self, point: Direction) -> Bool { @center.angle_to(point) <= @radius }
+pub fn Cap.contains(self, point: Direction) -> Bool {
+  @radius >= pi or @center.angle_to(point) <= @radius
+}
 
 // Bounds what's on the left of the loops, or on their right if they're reversed. Returns none if
 // that's empty.
 pub fn around(boundary: Boundary, is_reversed: Bool) -> Cap? {
+  claim (result is none) == (boundary.outline.edges.is_empty() and not is_reversed)
+  claim if result is some(cap) { is_bound(cap, boundary, is_reversed) }
+
   edges = boundary.outline.edges
   whole_sphere = Cap { center: Direction.north_pole(), radius: pi }
   if edges.is_empty() {
@@ -32,23 +37,43 @@ pub fn around(boundary: Boundary, is_reversed: Bool) -> Cap? {
   axes = [middle_of_vertices(edges), moment(edges), moment(boundary.outline.edges_of(largest))]
   centers = axes.filter_map(nearest_to).flat_map(center => [center, center.opposite()])
 
-  caps = centers.map(center => {
-    covers_far_point = boundary.encloses(center.opposite()) != is_reversed
-    Cap { center, radius: if covers_far_point { pi } else { radius_from(center, edges) } }
-  })
-
+  caps = centers.map(center => centered_at(center, boundary, is_reversed))
   caps.min_by(cap => cap.radius) else whole_sphere
+}
+
+// Whether a cap holds the region's vertices, and is the whole sphere if the region has the point
+// that's farthest from its center.
+spec fn is_bound(cap: Cap, boundary: Boundary, is_reversed: Bool) -> Bool {
+  (every edge in boundary.outline.edges { cap.contains(edge.start) })
+    and (cap.radius == pi or boundary.encloses(cap.center.opposite()) == is_reversed)
+}
+
+fn centered_at(center: Direction, boundary: Boundary, is_reversed: Bool) -> Cap {
+  claim is_bound(result, boundary, is_reversed)
+
+  covers_far_point = boundary.encloses(center.opposite()) != is_reversed
+  radius = if covers_far_point { pi } else { radius_from(center, boundary.outline.edges) }
+  Cap { center, radius }
 }
 
 // If a region leaves out the point opposite the center, then its farthest point is on its border.
 fn radius_from(center: Direction, edges: [Edge]) -> F64 {
+  claim result == pi or every edge in edges { center.angle_to(edge.start) <= result }
+
   var radius = 0.0
-  for edge in edges { radius = max(radius, farthest_angle(center, edge)) }
-  min(radius + rounding_margin, pi)
+  for done, edge in edges {
+    invariant radius.is_nan() or every i in 0..done { center.angle_to(edges[i].start) <= radius }
+
+    radius = max(radius, farthest_angle(center, edge))
+  }
+
+  if radius + rounding_margin < pi { radius + rounding_margin } else { pi }
 }
 
 // Leaves out the edge's end, which is the start of the next edge.
 fn farthest_angle(center: Direction, edge: Edge) -> F64 {
+  claim result.is_nan() or center.angle_to(edge.start) <= result
+
   normal = edge.normal().to_vector()
   target = center.unit_vector()
 
@@ -56,8 +81,9 @@ fn farthest_angle(center: Direction, edge: Edge) -> F64 {
   has_peak = normal.cross(edge.start.on_cube()).dot(target) < 0.0
     and normal.cross(edge.end.on_cube()).dot(target) > 0.0
 
-  if not has_peak { return center.angle_to(edge.start) }
-  pi - normal.dot(target).abs().atan2(normal.cross(target).length())
+  to_start = center.angle_to(edge.start)
+  if not has_peak { return to_start }
+  max(to_start, pi - normal.dot(target).abs().atan2(normal.cross(target).length()))
 }
 
 // Points at the centroid of what's on the left of some whole loops.

@@ -2,7 +2,7 @@
 import math { tau }
 import random { Rng }
 import vectors { Vec3 }
-import ./direction { Direction }
+import ./direction { Direction, cross }
 
 pub fn at(latitude: F64, longitude: F64) -> Direction {
   Direction.from_degrees(latitude, longitude) catch e { panic("{e}") }
@@ -54,4 +54,19 @@ pub fn star(center: Direction, size: F64, count: Size, edit rng: Rng) -> List<Di
 
 pub fn along(vector: Vec3<F64>) -> Direction {
   Direction.from_vector(vector.x, vector.y, vector.z) catch e { panic("{e}") }
+}
+
+// One or two short loops through some of the points. Most of them have a fault.
+pub fn random_loops(edit rng: Rng, points: [Direction]) -> List<List<Direction>> {
+  var loops = List<List<Direction>>()
+  for _ in 0..=rng.below(2) {
+    loops.push(List.filled_by(3 + rng.below(4), _ => points[rng.below(points.size)]))
+  }
+
+  loops
+}
+
+// The unit vector along which an edge leaves its start.
+pub fn heading(start: Direction, end: Direction) -> Vec3<F64> {
+  cross(start, end).to_vector().normalize_or_zero().cross(start.unit_vector())
 }

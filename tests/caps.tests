@@ -1,6 +1,6 @@
 import math { pi }
 import random
-import ../geometry/samples { along, anywhere, at, ring, star }
+import ../geometry/samples { along, anywhere, at, heading, lattice, random_loops, ring, star }
 import ../globe { Cap, Direction, Region }
 import ./tiles { all_tiles, region_of, some_of }
 
@@ -37,6 +37,22 @@ test "a cap beyond a hemisphere reaches the middle of an edge" {
 
 test "a band around the globe gets a cap that leaves out a pole" {
   band = Region.from_loops([ring(-10.0, 360), ring(10.0, 360).reversed()])
+  expect cap_of(band).radius.to_degrees() < 100.01
+}
+
+// The vertices aren't in one hemisphere, and the longest loop is a lake far from the axis. So the
+// centroid is the only good center.
+test "a large region with a lake gets a cap around its centroid" {
+  var rng = random.new(1)
+  lake = star(at(20.0, each(0.0, 45.0, 200.0)), 0.01, 50, edit rng).reversed()
+  cap = cap_of(Region.from_loops([ring(-30.0, 24), lake]))
+  expect cap.center.latitude() > 89.9 and cap.radius.to_degrees() < 120.4
+}
+
+test "a band's cap follows its longest loop, and not a lake in it" {
+  var rng = random.new(1)
+  lake = star(at(0.0, 40.0), 0.01, 5, edit rng).reversed()
+  band = Region.from_loops([lake, ring(-10.0, 360), ring(10.0, 360).reversed()])
   expect cap_of(band).radius.to_degrees() < 100.01
 }
 
@@ -84,5 +100,39 @@ test "a star of any size has a cap that no nearby center improves on" (seed: Int
     rival =
       along(cap.center.unit_vector() + anywhere(edit rng).unit_vector() * (cap.radius / 1000.0))
     expect corners.any(corner => rival.angle_to(corner) > cap.radius - 1e-12)
+  }
+}
+
+// Many of these points are exactly on an edge, and some are where the cap's rim touches it.
+test "a cap holds every point that its region contains" (seed: Int) {
+  var rng = random.new(seed), accepted = 0
+  (corners, points) = (lattice(1), lattice(2))
+  while accepted < 3 {
+    region = Region.from_loops(random_loops(edit rng, corners)) catch _ { continue }
+    accepted += 1
+    for side in [region, region.complement()] {
+      cap = cap_of(side)
+      expect points.all(point => cap.contains(point) or not side.contains(point))
+      expect holds_border(cap, side)
+    }
+  }
+}
+
+test "a cap holds a lune whose edges are nearly half a turn long" (seed: Int) {
+  var rng = random.new(seed)
+  (start, aside) = (anywhere(edit rng), anywhere(edit rng))
+  gap = anywhere(edit rng).unit_vector() * 10.0.powi(rng.between(-8, -1))
+  end = along(gap - start.unit_vector())
+  region = Region.from_loop([start, end, aside]) catch :opposite_ends(_) { return }
+
+  // The ends' unit vectors nearly cancel, so the long edge is followed by its heading.
+  ahead = heading(start, end)
+  for side in [region, region.complement()] {
+    cap = cap_of(side)
+    for step in 0..=32 {
+      angle = start.angle_to(end) * F64(step) / 32.0
+      point = along(start.unit_vector() * angle.cos() + ahead * angle.sin())
+      expect cap.center.angle_to(point) <= cap.radius + 1e-12
+    }
   }
 }

@@ -1,5 +1,5 @@
-import random { Rng }
-import ../geometry/samples { at, box, lattice, ring }
+import random
+import ../geometry/samples { at, box, lattice, random_loops, ring }
 import ../globe { Direction, EdgeId, LoopError, Region }
 
 fn edge(loop_index: Size, index: Size) -> EdgeId { EdgeId { loop_index, index } }
@@ -119,15 +119,6 @@ test "of several loops with the same fault, the first is reported" {
 
   backward = List.filled_by(6, i => box(0.0, 10.0 * F64(i), 5.0, 10.0 * F64(i) + 5.0).reversed())
   expect refusal([sound] + each(backward, backward.reversed())) == :wrong_way(1)
-}
-
-fn random_loops(edit rng: Rng, points: [Direction]) -> List<List<Direction>> {
-  var loops = List<List<Direction>>()
-  for _ in 0..=rng.below(2) {
-    loops.push(List.filled_by(3 + rng.below(4), _ => points[rng.below(points.size)]))
-  }
-
-  loops
 }
 
 // A point just beside an edge, on its left if the offset is positive.
