@@ -15,10 +15,10 @@ pub type Boundary {
   // The start of each of the tree's runs, so that there's a reference point near any border.
   pub readonly references: List<Reference>,
 }
-  claim @tree.edge_count == @outline.edges.size and @references.size == @tree.runs.size
+  claim @tree.edges == @outline.edges and @references.size == @tree.runs.size
 
 pub fn Boundary.of(take outline: Outline, take tree: EdgeTree) -> Boundary {
-  require tree.edge_count == outline.edges.size
+  proved require tree.edges == outline.edges
 
   references = tree.runs.map(run => reference_at(outline, tree, run.start))
   Boundary { outline, tree, references }
@@ -39,7 +39,8 @@ pub fn Boundary.is_inside_from(self, reference: Reference, point: Direction) -> 
 
 // Classifies an edge's start, given only that the edge has the inside on its left.
 fn reference_at(outline: Outline, tree: EdgeTree, position: Size) -> Reference {
-  require tree.edge_count == outline.edges.size, position < outline.edges.size
+  proved require tree.edges == outline.edges
+  require position < outline.edges.size
 
   Edge { start, end } = outline.edges[position]
   own = Spoke { toward: end, edge: position }
@@ -58,7 +59,7 @@ pub fn Boundary.spokes_at(self, hub: Direction) -> List<Spoke> {
 }
 
 fn find_spokes(outline: Outline, tree: EdgeTree, hub: Direction) -> List<Spoke> {
-  require tree.edge_count == outline.edges.size
+  proved require tree.edges == outline.edges
   claim every spoke in result { spoke.edge < outline.edges.size }
 
   var spokes = List<Spoke>()

@@ -97,6 +97,17 @@ fn Route.has_on_left(self, vertex: Direction) -> Bool {
   is_toward_nudge(to.x - from.x, to.y - from.y, to.z - from.z)
 }
 
+// Whether the edge crosses or touches the arc between two points, which may be equal or opposite.
+// This is what a search for edges mustn't miss.
+internal fn Edge.meets(self, from: Direction, to: Direction) -> Bool {
+  arc = Edge { start: from, end: to }
+  Route { from, to }.crossing(self) != 0
+    or @crosses(arc)
+    or @passes_through(from)
+    or @passes_through(to)
+    or (from != to and from != to.opposite() and arc.passes_through(@start))
+}
+
 // No point is on both sides of an edge, or on neither, even if it's exactly on the edge.
 pub proof fn reversing_swaps_sides(edge: Edge, point: Direction) {
   require edge.start != edge.end, edge.start != edge.end.opposite()

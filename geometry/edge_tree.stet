@@ -1,7 +1,8 @@
 // A tree of boxes over short runs of edges, for finding the edges near an arc or a point.
 import ./bounds { Arc, Bounds, far_pair, stretch_between }
 import ./direction { Direction, Vector }
-import ./outline { Outline, Span }
+import ./edge { Edge }
+import ./outline { Outline, Span, edges_before }
 
 const edges_per_run = 8
 
@@ -14,18 +15,52 @@ pub type EdgeTree {
 
   // One for each leaf. A run stays within a loop, and is usually close to the run before it.
   pub readonly runs: List<Span>,
-  pub readonly edge_count: Size,
+
+  // The edges that the runs refer to.
+  pub readonly edges: ProofOnly<List<Edge>>,
 }
   claim every position in 0..@nodes.size { is_linked(@nodes, position, @runs.size) }
-  claim every run in @runs { run.end <= @edge_count }
+  claim runs_before(@nodes, 0, @runs.size) == 0
+  claim every run in @runs { run.end <= @edges.size }
+  claim every edge in 0..@edges.size { @runs.count(run => run.has(edge)) == 1 }
 
-// Whether a node leads only to later nodes, and to a run and two children that exist.
+// Whether no box rules out an arc that meets an edge beneath it. That rests on rounding errors that
+// the prover can't follow, so it's only tested, and each claim that needs it has it as a condition.
+pub spec fn EdgeTree.boxes_hold(self) -> Bool {
+  every position in 0..@nodes.size {
+    every edge in 0..@edges.size {
+      every from: Direction {
+        every to: Direction {
+          if @is_beneath(position, edge) and @edges[edge].meets(from, to) {
+            @nodes[position].bounds.may_touch(Arc.between(from, to))
+          }
+        }
+      }
+    }
+  }
+}
+
+spec fn EdgeTree.is_beneath(self, position: Int, edge: Int) -> Bool {
+  require 0 <= position < @nodes.size
+
+  node = @nodes[position]
+  end = runs_before(@nodes, position + 1 + node.descendants, @runs.size)
+  any run in node.first_run..min(end, @runs.size) { @runs[run].has(edge) }
+}
+
+// The number of leaves before a node, or in all if it's past the last.
+spec fn runs_before(nodes: [Node], position: Int, run_count: Int) -> Int {
+  if 0 <= position < nodes.size { nodes[position].first_run } else { run_count }
+}
+
+// Whether a node leads only to later nodes, and to two children or a run of its own.
 spec fn is_linked(nodes: [Node], position: Int, run_count: Int) -> Bool {
   require 0 <= position < nodes.size
 
   node = nodes[position]
   position + node.descendants < nodes.size
-    and node.first_run < run_count
+    and node.first_run < runs_before(nodes, position + 1 + node.descendants, run_count) <= run_count
+    and runs_before(nodes, position + 1, run_count) == node.first_run + Int(node.descendants == 0)
     and (node.descendants == 0 or nodes[position + 1].descendants + 1 < node.descendants)
 }
 
@@ -34,14 +69,14 @@ data Piece { run: Span, points: List<Vector>, center: Vector, stretch: F64 }
   where not points.is_empty()
 
 pub fn EdgeTree.of(outline: Outline) -> EdgeTree {
-  claim result.edge_count == outline.edges.size
+  claim result.edges == outline.edges
 
   var pieces = List<Piece>()
-  for span in outline.loops {
-    invariant every piece in pieces { piece.run.end <= outline.edges.size }
+  for done, span in outline.loops {
+    invariant covers_once(pieces, edges_before(outline.loops, done))
 
     for start in span.start..span.end by edges_per_run {
-      invariant every piece in pieces { piece.run.end <= outline.edges.size }
+      invariant covers_once(pieces, start)
 
       pieces.push(piece_of(outline, Span { start, end: min(start + edges_per_run, span.end) }))
     }
@@ -49,8 +84,17 @@ pub fn EdgeTree.of(outline: Outline) -> EdgeTree {
 
   var nodes = List<Node>(), runs = List<Span>()
   if not pieces.is_empty() { add_subtree(edit nodes, edit runs, edit pieces) }
-  EdgeTree { nodes, runs, edge_count: outline.edges.size }
+  EdgeTree { nodes, runs, edges: proof_only(outline.edges) }
 }
+
+// Whether the pieces have each of the first `count` edges once, and no others.
+spec fn covers_once(pieces: [Piece], count: Int) -> Bool {
+  (every piece in pieces { piece.run.end <= count }) and every edge: Size {
+    times_in(pieces, edge) == Int(edge < count)
+  }
+}
+
+spec fn times_in(pieces: [Piece], edge: Int) -> Int { pieces.count(piece => piece.run.has(edge)) }
 
 fn piece_of(outline: Outline, run: Span) -> Piece {
   require run.end <= outline.edges.size
@@ -75,7 +119,12 @@ fn add_subtree(edit nodes: List<Node>, edit runs: List<Span>, edit pieces: [Piec
   claim nodes[(old nodes).size].descendants == nodes.size - (old nodes).size - 1
   claim every position, node in old nodes { identical(nodes[position], node) }
   claim every position in (old nodes).size..nodes.size { is_linked(nodes, position, runs.size) }
-  claim runs.size > (old runs).size
+  claim nodes[(old nodes).size].first_run == (old runs).size < runs.size
+  claim every edge: Size {
+    runs.count(run => run.has(edge))
+      == (old runs).count(run => run.has(edge)) + times_in(old pieces, edge)
+  }
+
   claim every limit: Int {
     if (old runs).all(run => run.end <= limit)
         and (old pieces).all(piece => piece.run.end <= limit) {
@@ -92,7 +141,14 @@ fn add_subtree(edit nodes: List<Node>, edit runs: List<Span>, edit pieces: [Piec
   (a, b) = far_pair(pieces.map(piece => piece.center))
   pieces.sort_by(piece => piece.center.dot(b - a))
   half = pieces.size / 2
+  spec sorted = pieces
+  prove every edge: Size { times_in(sorted, edge) == times_in(old pieces, edge) }
+  prove every edge: Size {
+    times_in(sorted, edge) == times_in(sorted[..half], edge) + times_in(sorted[half..], edge)
+  }
+
   add_subtree(edit nodes, edit runs, edit pieces[..half])
+  prove identical(pieces[half..], sorted[half..])
   add_subtree(edit nodes, edit runs, edit pieces[half..])
   nodes[position].descendants = nodes.size - position - 1
 }
@@ -112,11 +168,27 @@ fn bounds_of(pieces: [Piece]) -> Bounds {
 // Returns the positions of all the edges that touch the arc, and of some others, in no set order.
 // The arc's ends may be equal or opposite.
 pub fn EdgeTree.edges_near(self, from: Direction, to: Direction) -> List<Size> {
-  claim every position in result { position < @edge_count }
+  claim every position in result { position < @edges.size }
+  claim if @boxes_hold() {
+    every position, edge in @edges {
+      if edge.meets(from, to) { result.count_of(position) == 1 }
+    }
+  }
 
   arc = Arc.between(from, to)
   var found = List<Size>(), position = 0
   while position < @nodes.size {
+    spec passed = runs_before(@nodes, position, @runs.size)
+
+    invariant position <= @nodes.size and passed <= @runs.size
+    invariant if @boxes_hold() {
+      every i, edge in @edges {
+        if edge.meets(from, to) {
+          found.count_of(i) == @runs[..passed].count(run => run.has(i))
+        }
+      }
+    }
+
     decreases @nodes.size - position
 
     node = @nodes[position]
@@ -127,7 +199,14 @@ pub fn EdgeTree.edges_near(self, from: Direction, to: Direction) -> List<Size> {
 
     if node.descendants == 0 {
       run = @runs[node.first_run]
-      for edge in run.start..run.end { found.push(edge) }
+      spec before = found
+      for edge in run.start..run.end {
+        invariant every i in 0..@edges.size {
+          found.count_of(i) == before.count_of(i) + Int(run.start <= i < edge)
+        }
+
+        found.push(edge)
+      }
     }
 
     position += 1

@@ -1,18 +1,11 @@
 import random { Rng }
-import ./edge { Edge, Route }
 import ./samples { anywhere, lattice, ring, star }
 
 // The plain version: tries every edge, and expects the tree to have found those that matter.
 fn finds_all(tree: EdgeTree, outline: Outline, from: Direction, to: Direction) -> Bool {
   found = tree.edges_near(from, to)
-  arc = Edge { start: from, end: to }
   for position, edge in outline.edges {
-    matters = Route { from, to }.crossing(edge) != 0
-      or edge.passes_through(from)
-      or edge.passes_through(to)
-      or (from != to and from != to.opposite() and arc.passes_through(edge.start))
-
-    if matters and not found.has(position) { return false }
+    if edge.meets(from, to) and not found.has(position) { return false }
   }
 
   Set.of(found).size == found.size

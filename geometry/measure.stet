@@ -3,6 +3,7 @@ import math { ExactSum, pi }
 import ./boundary { Boundary }
 import ./direction { Direction, Vector, cross }
 import ./edge { Edge, Route, nudge_normal }
+import ./outline { edges_before }
 
 pub const sphere_area = 4.0 * pi
 
@@ -29,7 +30,7 @@ pub fn areas(boundary: Boundary) -> Areas {
 
   var fans = ExactSum.new(), missing_spheres = Int(boundary.encloses(probe))
   for done, span in outline.loops {
-    spec edges_done = if done == 0 { 0 } else { outline.loops[done - 1].end }
+    spec edges_done = edges_before(outline.loops, done)
 
     invariant -edges_done <= missing_spheres <= edges_done + 1
 

@@ -45,10 +45,16 @@ pub type Outline {
 }
   claim @ids.size == @edges.size
   claim every span in @loops { span.end <= @edges.size }
-  claim every i in 1..@loops.size { @loops[i].start == @loops[i - 1].end }
+  claim every i, span in @loops { span.start == edges_before(@loops, i) }
+  claim @edges.size == edges_before(@loops, @loops.size)
   claim every position, id in @ids {
     id.loop_index < @loops.size and @loops[id.loop_index].has(position)
   }
+
+// Where a loop starts, if each follows straight after the one before it.
+pub spec fn edges_before(loops: [Span], loop_index: Int) -> Int {
+  if 0 < loop_index <= loops.size { loops[loop_index - 1].end } else { 0 }
+}
 
 // A point that repeats the one before it is skipped. That covers a loop that ends with its first
 // point, and a pole that's given once for each of two meridians.
@@ -67,8 +73,8 @@ pub fn Outline.of(loops: [List<Direction>]) -> Outline fails LoopError {
   for loop_index, points in loops {
     invariant spans.size == loop_index and ids.size == edges.size
     invariant every span in spans { span.end <= edges.size }
-    invariant every i in 1..spans.size { spans[i].start == spans[i - 1].end }
-    invariant edges.size == if spans.last() is some(span) { span.end } else { 0 }
+    invariant every i, span in spans { span.start == edges_before(spans, i) }
+    invariant edges.size == edges_before(spans, spans.size)
     invariant every position, id in ids {
       id.loop_index < spans.size and spans[id.loop_index].has(position)
     }

@@ -29,7 +29,7 @@ pub fn checked_boundary(take outline: Outline) -> Boundary fails LoopError {
 // Refuses edges that cross away from their ends. Returns the junctions, which are the vertices that
 // the loops visit more than once. Any other crossing or overlap shows at one of those.
 fn check_edges(outline: Outline, tree: EdgeTree) -> Set<Direction> fails LoopError {
-  require tree.edge_count == outline.edges.size
+  proved require tree.edges == outline.edges
 
   var junctions = Set<Direction>()
   for position, edge in outline.edges {
