@@ -89,9 +89,8 @@ pub fn EdgeTree.of(outline: Outline) -> EdgeTree {
 
 // Whether the pieces have each of the first `count` edges once, and no others.
 spec fn covers_once(pieces: [Piece], count: Int) -> Bool {
-  (every piece in pieces { piece.run.end <= count }) and every edge: Size {
-    times_in(pieces, edge) == Int(edge < count)
-  }
+  (every piece in pieces { piece.run.end <= count })
+    and every edge: Size { times_in(pieces, edge) == Int(edge < count) }
 }
 
 spec fn times_in(pieces: [Piece], edge: Int) -> Int { pieces.count(piece => piece.run.has(edge)) }

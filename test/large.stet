@@ -49,6 +49,25 @@ fn archipelago(count: Size) -> List<List<Direction>> {
   loops
 }
 
+// A point just beside the middle of an edge, on its left if the offset is positive.
+fn beside(start: Direction, end: Direction, offset: F64) -> Direction {
+  (a, b) = (start.unit_vector(), end.unit_vector())
+  point = a.mix(b, 0.5) + a.cross(b).normalize_or_zero() * offset
+  Direction.from_vector(point.x, point.y, point.z)
+}
+
+// An edge that a search missed would have the same answer on both of its sides.
+fn check_sides(name: Str, region: Region, edit rng: Rng) {
+  for points in region.loops() {
+    for i, start in points {
+      if not rng.chance(0.1) { continue }
+      end = points[(i + 1) % points.size]
+      check(region.contains(beside(start, end, 1e-11)), "{name}: left of edge {i}")
+      check(not region.contains(beside(start, end, -1e-11)), "{name}: right of edge {i}")
+    }
+  }
+}
+
 // Each of these shapes holds the Arctic, and is north of 70 degrees south.
 fn exercise(name: Str, loops: [List<Direction>], edit rng: Rng) {
   started = Clock.monotonic()
@@ -77,6 +96,7 @@ fn exercise(name: Str, loops: [List<Direction>], edit rng: Rng) {
   arctic = Region.from_loop([0.0, 120.0, 240.0].map(east => Direction.from_degrees(70.0, east)))
   check(region.relation_to(arctic) == :contains, "{name}: Arctic")
 
+  check_sides(name, region, edit rng)
   Console.print(
     "{name}: built in {built - started}, contains {(sampled - built) / samples}, "
       + "cap {bounded - sampled}, against its complement {related - bounded}"
@@ -97,6 +117,20 @@ fn refuse_tangle(count: Size, edit rng: Rng) {
   fail WrongAnswer { question: "tangle: accepted" }
 }
 
+// Lays a tiny triangle across one edge, which is then the only fault.
+fn refuse_one_crossing(count: Size, edit rng: Rng) {
+  points = coast(count)
+  index = rng.below(count - 1)
+  (start, end) = (points[index], points[index + 1])
+  left = beside(start, end, 1e-9)
+  triangle = [left, beside(start, end, -1e-9), beside(start, beside(start, end, 0.0), -1e-9)]
+  _ = Region.from_loops([points, triangle]) catch e {
+    return check(e is :edges_cross(first, _) and first.index == index, "one crossing: reason")
+  }
+
+  fail WrongAnswer { question: "one crossing: accepted" }
+}
+
 fn main() {
   count = if Env.args() is [argument] {
     number = argument.to_int() else panic("not a number")
@@ -110,4 +144,5 @@ fn main() {
   exercise("archipelago", archipelago(count), edit rng)
   exercise("urchin", [urchin(count, edit rng)], edit rng)
   refuse_tangle(count, edit rng)
+  refuse_one_crossing(count, edit rng)
 }
