@@ -10,7 +10,8 @@ import ./geometry/cap
 import ./geometry/direction
 import ./geometry/measure { Areas }
 import ./geometry/outline {
-  Outline, has_opposite_edge, has_short_loop, is_first_opposite_edge, is_first_short_loop,
+  Outline, has_opposite_edge, has_short_loop, have_crossing, is_first_opposite_edge,
+  is_first_short_loop,
 }
 import ./geometry/overlay { Overlay }
 import ./geometry/validation
@@ -39,6 +40,10 @@ pub type Region {
   areas: Areas,       // The left one is the region's own.
 }
 
+// Whether the boxes in the region's search tree never rule out an arc that meets an edge. They're
+// built so that it's always true, but that's only tested, so it's a condition of some claims.
+pub spec fn Region.boxes_hold(self) -> Bool { @boundary.tree.boxes_hold() }
+
 // The region on the left of every loop, as seen from outside the sphere. So a small island runs
 // counterclockwise, and a lake in it runs clockwise. Each point is joined to the next by the
 // shorter arc, and the last to the first. With no loops, the region is empty.
@@ -49,6 +54,12 @@ pub fn Region.from_loops(loops: [List<Direction>]) -> Region fails LoopError {
   claim if fails :opposite_ends(edge) { is_first_opposite_edge(loops, edge) }
   claim if has_short_loop(loops) and not has_opposite_edge(loops) { fails :too_few_points(_) }
   claim if fails :too_few_points(loop_index) { is_first_short_loop(loops, loop_index) }
+  claim if succeeds and result.boxes_hold() {
+    every first in loops {
+      every second in loops { not have_crossing(first, second) }
+    }
+  }
+
   claim if loops.is_empty() { succeeds }
   claim terminates
 

@@ -19,6 +19,7 @@ pub type Boundary {
 
 pub fn Boundary.of(take outline: Outline, take tree: EdgeTree) -> Boundary {
   proved require tree.edges == outline.edges
+  claim result.outline == outline and identical(result.tree, tree)
 
   references = tree.runs.map(run => reference_at(outline, tree, run.start))
   Boundary { outline, tree, references }

@@ -27,6 +27,8 @@ pub type EdgeTree {
 // Whether no box rules out an arc that meets an edge beneath it. That rests on rounding errors that
 // the prover can't follow, so it's only tested, and each claim that needs it has it as a condition.
 pub spec fn EdgeTree.boxes_hold(self) -> Bool {
+  opaque
+
   every position in 0..@nodes.size {
     every edge in 0..@edges.size {
       every from: Direction {

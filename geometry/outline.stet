@@ -1,6 +1,6 @@
 // Turns the caller's loops into edges, and says why loops can be refused.
 import ./direction { Direction }
-import ./edge { Edge }
+import ./edge { Edge, cross_midway }
 
 // Points that were meant to be opposite can miss by some rounding, which would then decide the
 // edge's whole route. This many steps of the grid is about 5e-10 radians.
@@ -63,6 +63,9 @@ pub fn Outline.of(loops: [List<Direction>]) -> Outline fails LoopError {
   claim if fails :opposite_ends(edge) { is_first_opposite_edge(loops, edge) }
   claim if has_short_loop(loops) and not has_opposite_edge(loops) { fails :too_few_points(_) }
   claim if fails :too_few_points(loop_index) { is_first_short_loop(loops, loop_index) }
+  claim if succeeds {
+    every points in loops { has_edges(result.edges, points, points.size) }
+  }
 
   if find_opposite_ends(loops) is some(edge) { fail :opposite_ends(edge) }
   if loops.find_where(points => not has_three_points(points)) is some(loop_index) {
@@ -71,6 +74,7 @@ pub fn Outline.of(loops: [List<Direction>]) -> Outline fails LoopError {
 
   var edges = List<Edge>(), ids = List<EdgeId>(), spans = List<Span>()
   for loop_index, points in loops {
+    invariant every i in 0..loop_index { has_edges(edges, loops[i], loops[i].size) }
     invariant spans.size == loop_index and ids.size == edges.size
     invariant every span in spans { span.end <= edges.size }
     invariant every i, span in spans { span.start == edges_before(spans, i) }
@@ -81,6 +85,8 @@ pub fn Outline.of(loops: [List<Direction>]) -> Outline fails LoopError {
 
     first = edges.size
     for index, start in points {
+      invariant every i in 0..loop_index { has_edges(edges, loops[i], loops[i].size) }
+      invariant has_edges(edges, points, index)
       invariant ids.size == edges.size and first <= edges.size
       invariant every position, id in ids {
         if position < first {
@@ -196,4 +202,27 @@ pub spec fn is_first_short_loop(loops: [List<Direction>], loop_index: Int) -> Bo
   0 <= loop_index < loops.size
     and is_short(loops[loop_index])
     and every earlier in 0..loop_index { not is_short(loops[earlier]) }
+}
+
+pub spec fn edge_at(points: [Direction], index: Int) -> Edge {
+  require 0 <= index < points.size
+
+  Edge {
+    start: points[index],
+    end: if index < points.size - 1 { points[index + 1] } else { points[0] },
+  }
+}
+
+// Whether a list has the first `count` edges of a loop, apart from those with no length.
+pub spec fn has_edges(edges: [Edge], points: [Direction], count: Int) -> Bool {
+  every index in 0..min(count, points.size) {
+    edge = edge_at(points, index)
+    edge.start == edge.end or edges.has(edge)
+  }
+}
+
+pub spec fn have_crossing(first: [Direction], second: [Direction]) -> Bool {
+  any i in 0..first.size {
+    any j in 0..second.size { cross_midway(edge_at(first, i), edge_at(second, j)) }
+  }
 }

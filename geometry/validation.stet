@@ -1,6 +1,7 @@
 // Checks that loops divide the sphere into an inside and an outside.
 import ./boundary { Boundary }
 import ./direction { Direction }
+import ./edge { Edge, cross_midway }
 import ./edge_tree { EdgeTree }
 import ./outline { EdgeId, LoopError, Outline }
 import ./spoke { Spoke, coincide, comes_before }
@@ -9,6 +10,12 @@ import ./spoke { Spoke, coincide, comes_before }
 pub fn checked_boundary(take outline: Outline) -> Boundary fails LoopError {
   claim never fails :opposite_ends(_)
   claim never fails :too_few_points(_)
+  claim if succeeds { result.outline == outline }
+  claim if succeeds and result.tree.boxes_hold() {
+    every a in outline.edges {
+      every b in outline.edges { not cross_midway(a, b) }
+    }
+  }
 
   // Crossings come first, since on a tangle of edges every later search would visit most of them.
   tree = EdgeTree.of(outline)
@@ -30,9 +37,12 @@ pub fn checked_boundary(take outline: Outline) -> Boundary fails LoopError {
 // the loops visit more than once. Any other crossing or overlap shows at one of those.
 fn check_edges(outline: Outline, tree: EdgeTree) -> Set<Direction> fails LoopError {
   proved require tree.edges == outline.edges
+  claim if succeeds and tree.boxes_hold() { are_uncrossed(outline.edges, outline.edges.size) }
 
   var junctions = Set<Direction>()
   for position, edge in outline.edges {
+    invariant if tree.boxes_hold() { are_uncrossed(outline.edges, position) }
+
     nearby = tree.edges_near(edge.start, edge.end)
     crossed = nearby.filter(other => other > position and edge.crosses(outline.edges[other]))
     if crossed.min() is some(other) { fail :edges_cross(outline.ids[position], outline.ids[other]) }
@@ -42,6 +52,15 @@ fn check_edges(outline: Outline, tree: EdgeTree) -> Set<Direction> fails LoopErr
   }
 
   junctions
+}
+
+// Whether none of the first `count` edges crosses a later one.
+spec fn are_uncrossed(edges: [Edge], count: Int) -> Bool {
+  every i in 0..min(count, edges.size) {
+    every j in i + 1..edges.size {
+      not cross_midway(edges[i], edges[j]) and not cross_midway(edges[j], edges[i])
+    }
+  }
 }
 
 // A stretch that's traveled twice would have the same status on both of its sides.
