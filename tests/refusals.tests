@@ -54,6 +54,14 @@ test "a crossing is refused when it's exactly at a vertex" {
   expect refusal([[west, east, north, hub, south]]) == :edges_cross(edge(0, 0), edge(0, 3))
 }
 
+// Arrivals and departures alternate around the hub, so every side has the right status.
+test "three passes that cross at one vertex are refused" {
+  (hub, rim) = (at(90.0, 0.0), ring(80.0, 6))
+  expect refusal([[hub, rim[0], rim[1], hub, rim[4], rim[5], hub, rim[2], rim[3]]])
+    is some(:edges_cross(_, _))
+  expect refusal([[hub, rim[0], rim[1], hub, rim[2], rim[3], hub, rim[4], rim[5]]]) is none
+}
+
 test "a stretch that's traveled twice is refused" {
   spike = [at(0.0, 0.0), at(0.0, 20.0), at(0.0, 10.0), at(10.0, 5.0)]
   expect refusal([spike]) == :edges_overlap(edge(0, 0), edge(0, 1))

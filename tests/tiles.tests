@@ -6,7 +6,7 @@ import random { Rng }
 import ../geometry/samples { toward }
 import ../globe { Direction, Region }
 
-type Corner = [Int; 3]
+pub type Corner = [Int; 3]
 
 // Its corners are in counterclockwise order.
 pub data Tile { a: Corner, b: Corner, c: Corner }
@@ -69,7 +69,7 @@ fn distance(p: Corner, q: Corner) -> F64 { (dot(p, q) / (dot(p, p) * dot(q, q)).
 fn dot(p: Corner, q: Corner) -> F64 { F64(p[0] * q[0] + p[1] * q[1] + p[2] * q[2]) }
 
 // Maps each side of a tile, in its direction of travel, to the tile's third corner.
-fn sides_of(tiles: [Tile]) -> Map<(Corner, Corner), Corner> {
+pub fn sides_of(tiles: [Tile]) -> Map<(Corner, Corner), Corner> {
   var sides = Map<(Corner, Corner), Corner>()
   for tile in tiles {
     sides[(tile.a, tile.b)] = tile.c
