@@ -3,7 +3,7 @@
 // A point that's exactly on an edge has to count as being on one side of it. So a point that's
 // being classified is nudged by (e, e^2, e^3), for an e too small to matter in any other case. The
 // nudged point is a real place that no edge passes through, so all edges agree about where it is.
-part proofs/edge
+part proofs/edge, proofs/route
 
 import vectors { vec3 }
 import ./direction { Direction, Normal, Vector, cross }

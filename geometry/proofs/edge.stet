@@ -11,6 +11,11 @@ pub spec fn volume(a: Ray, b: Ray, c: Ray) -> Int {
   (a.y * b.z - a.z * b.y) * c.x + (a.z * b.x - a.x * b.z) * c.y + (a.x * b.y - a.y * b.x) * c.z
 }
 
+proof fn side_is_sign(a: Direction, b: Direction, c: Direction) {
+  spec height = volume(ray(a), ray(b), ray(c))
+  claim side(a, b, c) == Int(height > 0) - Int(height < 0)
+}
+
 // The directions between an edge's ends are the sums of positive multiples of those ends.
 pub spec data Weights { start: Int, end: Int } where start > 0 and end > 0
 
