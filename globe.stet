@@ -2,15 +2,18 @@
 
 pub module
 
+part laws
+
 must only panic explicitly
 
 import math { pi }
-import ./geometry/boundary { Boundary }
+import ./geometry/boundary { Boundary, changes_at_each_edge }
 import ./geometry/cap
 import ./geometry/direction
+import ./geometry/edge { Edge, count_crossings, cross_midway }
 import ./geometry/measure { Areas }
 import ./geometry/outline {
-  Outline, has_opposite_edge, has_short_loop, have_crossing, is_first_opposite_edge,
+  Outline, border_of, has_opposite_edge, has_short_loop, is_first_opposite_edge,
   is_first_short_loop,
 }
 import ./geometry/overlay { Overlay }
@@ -39,6 +42,10 @@ pub type Region {
   is_reversed: Bool,  // Whether the region is on the right of the boundary's loops.
   areas: Areas,       // The left one is the region's own.
 }
+  claim if @boxes_hold() { @boundary.references_agree(@boundary.references.size) }
+
+// The edges that the region was built from, which its complement shares.
+spec fn Region.edges(self) -> [Edge] { @boundary.outline.edges }
 
 // Whether the boxes in the region's search tree never rule out an arc that meets an edge. They're
 // built so that it's always true, but that's only tested, so it's a condition of some claims.
@@ -54,12 +61,15 @@ pub fn Region.from_loops(loops: [List<Direction>]) -> Region fails LoopError {
   claim if fails :opposite_ends(edge) { is_first_opposite_edge(loops, edge) }
   claim if has_short_loop(loops) and not has_opposite_edge(loops) { fails :too_few_points(_) }
   claim if fails :too_few_points(loop_index) { is_first_short_loop(loops, loop_index) }
+
+  // Edges that cross midway never become a region.
   claim if succeeds and result.boxes_hold() {
-    every first in loops {
-      every second in loops { not have_crossing(first, second) }
+    every a in border_of(loops) {
+      every b in border_of(loops) { not cross_midway(a, b) }
     }
   }
 
+  claim if succeeds { result.edges() == border_of(loops) }
   claim if loops.is_empty() { succeeds }
   claim terminates
 
@@ -83,6 +93,7 @@ pub fn Region.whole_sphere() -> Region { Region.empty().complement() }
 pub fn Region.complement(self) -> Region {
   claim every point: Direction { result.contains(point) != @contains(point) }
   claim (result.area() + @area() - 4.0 * pi).abs() <= 1e-14
+  claim result.edges() == @edges() and result.boxes_hold() == @boxes_hold()
 
   Region { boundary: @boundary, is_reversed: not @is_reversed, areas: @areas.swapped() }
 }

@@ -1,6 +1,8 @@
 // A region's loops, and which points are on their left.
+part proofs/boundary
+
 import ./direction { Direction }
-import ./edge { Edge, Route }
+import ./edge { Edge, Route, count_crossings, round_trips_are_even }
 import ./edge_tree { EdgeTree }
 import ./outline { Outline }
 import ./spoke { Spoke, comes_before }
@@ -32,10 +34,25 @@ pub fn Boundary.encloses(self, point: Direction) -> Bool {
 
 // Each edge on the way from the reference to the point swaps inside and outside.
 pub fn Boundary.is_inside_from(self, reference: Reference, point: Direction) -> Bool {
+  claim if @tree.boxes_hold() { result == @status_from(reference, point) }
+
   route = Route { from: reference.point, to: point }
   nearby = @tree.edges_near(route.from, route.to)
+  proof if @tree.boxes_hold() { counts_agree(@outline.edges, nearby, route) }
   crossings = nearby.count(position => route.crossing(@outline.edges[position]) != 0)
   reference.is_inside == (crossings % 2 == 0)
+}
+
+// The same, by trying every edge.
+pub spec fn Boundary.status_from(self, reference: Reference, point: Direction) -> Bool {
+  reference.is_inside == (count_crossings(@outline.edges, reference.point, point) % 2 == 0)
+}
+
+// Whether each of the first `count` references follows from the one before it.
+pub spec fn Boundary.references_agree(self, count: Int) -> Bool {
+  every i in 1..min(count, @references.size) {
+    @status_from(@references[i - 1], @references[i].point) == @references[i].is_inside
+  }
 }
 
 // Classifies an edge's start, given only that the edge has the inside on its left.

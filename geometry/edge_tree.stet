@@ -218,7 +218,7 @@ pub fn EdgeTree.edges_near(self, from: Direction, to: Direction) -> List<Size> {
 
 // Returns the index of a run that's close to the point, though not always the closest.
 pub fn EdgeTree.run_near(self, point: Direction) -> Size? {
-  claim if result is some(run) { run < @runs.size }
+  claim if result is some(run) { run < @runs.size } else { @runs.is_empty() }
 
   if @nodes.is_empty() { return none }
 

@@ -1,6 +1,8 @@
 // Turns the caller's loops into edges, and says why loops can be refused.
+part proofs/outline
+
 import ./direction { Direction }
-import ./edge { Edge, cross_midway }
+import ./edge { Edge, are_closed }
 
 // Points that were meant to be opposite can miss by some rounding, which would then decide the
 // edge's whole route. This many steps of the grid is about 5e-10 radians.
@@ -43,6 +45,7 @@ pub type Outline {
   pub readonly ids: List<EdgeId>,
   pub readonly loops: List<Span>,
 }
+  claim are_closed(@edges), every edge in @edges { edge.is_proper() }
   claim @ids.size == @edges.size
   claim every span in @loops { span.end <= @edges.size }
   claim every i, span in @loops { span.start == edges_before(@loops, i) }
@@ -63,9 +66,7 @@ pub fn Outline.of(loops: [List<Direction>]) -> Outline fails LoopError {
   claim if fails :opposite_ends(edge) { is_first_opposite_edge(loops, edge) }
   claim if has_short_loop(loops) and not has_opposite_edge(loops) { fails :too_few_points(_) }
   claim if fails :too_few_points(loop_index) { is_first_short_loop(loops, loop_index) }
-  claim if succeeds {
-    every points in loops { has_edges(result.edges, points, points.size) }
-  }
+  claim if succeeds { result.edges == border_of(loops) }
 
   if find_opposite_ends(loops) is some(edge) { fail :opposite_ends(edge) }
   if loops.find_where(points => not has_three_points(points)) is some(loop_index) {
@@ -74,7 +75,7 @@ pub fn Outline.of(loops: [List<Direction>]) -> Outline fails LoopError {
 
   var edges = List<Edge>(), ids = List<EdgeId>(), spans = List<Span>()
   for loop_index, points in loops {
-    invariant every i in 0..loop_index { has_edges(edges, loops[i], loops[i].size) }
+    invariant edges == border_of(loops[..loop_index])
     invariant spans.size == loop_index and ids.size == edges.size
     invariant every span in spans { span.end <= edges.size }
     invariant every i, span in spans { span.start == edges_before(spans, i) }
@@ -85,8 +86,7 @@ pub fn Outline.of(loops: [List<Direction>]) -> Outline fails LoopError {
 
     first = edges.size
     for index, start in points {
-      invariant every i in 0..loop_index { has_edges(edges, loops[i], loops[i].size) }
-      invariant has_edges(edges, points, index)
+      invariant edges == border_of(loops[..loop_index]) + first_edges(points, index)
       invariant ids.size == edges.size and first <= edges.size
       invariant every position, id in ids {
         if position < first {
@@ -108,6 +108,7 @@ pub fn Outline.of(loops: [List<Direction>]) -> Outline fails LoopError {
     spans.push(Span { start: first, end: edges.size })
   }
 
+  proof border_is_closed(loops)
   Outline { edges, ids, loops: spans }
 }
 
@@ -204,7 +205,7 @@ pub spec fn is_first_short_loop(loops: [List<Direction>], loop_index: Int) -> Bo
     and every earlier in 0..loop_index { not is_short(loops[earlier]) }
 }
 
-pub spec fn edge_at(points: [Direction], index: Int) -> Edge {
+spec fn edge_at(points: [Direction], index: Int) -> Edge {
   require 0 <= index < points.size
 
   Edge {
@@ -213,16 +214,15 @@ pub spec fn edge_at(points: [Direction], index: Int) -> Edge {
   }
 }
 
-// Whether a list has the first `count` edges of a loop, apart from those with no length.
-pub spec fn has_edges(edges: [Edge], points: [Direction], count: Int) -> Bool {
-  every index in 0..min(count, points.size) {
-    edge = edge_at(points, index)
-    edge.start == edge.end or edges.has(edge)
-  }
+// The first `count` edges of a loop, apart from those with no length.
+spec fn first_edges(points: [Direction], count: Int) -> [Edge] {
+  if not (0 < count <= points.size) { return [] }
+  last = edge_at(points, count - 1)
+  first_edges(points, count - 1) + if last.start == last.end { [] } else { [last] }
 }
 
-pub spec fn have_crossing(first: [Direction], second: [Direction]) -> Bool {
-  any i in 0..first.size {
-    any j in 0..second.size { cross_midway(edge_at(first, i), edge_at(second, j)) }
-  }
+// The edges of all the loops, in order.
+pub spec fn border_of(loops: [List<Direction>]) -> [Edge] {
+  last = loops.last() else return []
+  border_of(loops[..loops.size - 1]) + first_edges(last, last.size)
 }

@@ -10,7 +10,9 @@ import ./spoke { Spoke, coincide, comes_before }
 pub fn checked_boundary(take outline: Outline) -> Boundary fails LoopError {
   claim never fails :opposite_ends(_)
   claim never fails :too_few_points(_)
+  claim if outline.edges.is_empty() { succeeds }
   claim if succeeds { result.outline == outline }
+  claim if succeeds and result.tree.boxes_hold() { result.references_agree(result.references.size) }
   claim if succeeds and result.tree.boxes_hold() {
     every a in outline.edges {
       every b in outline.edges { not cross_midway(a, b) }
@@ -37,6 +39,7 @@ pub fn checked_boundary(take outline: Outline) -> Boundary fails LoopError {
 // the loops visit more than once. Any other crossing or overlap shows at one of those.
 fn check_edges(outline: Outline, tree: EdgeTree) -> Set<Direction> fails LoopError {
   proved require tree.edges == outline.edges
+  claim if outline.edges.is_empty() { succeeds and result.is_empty() }
   claim if succeeds and tree.boxes_hold() { are_uncrossed(outline.edges, outline.edges.size) }
 
   var junctions = Set<Direction>()
@@ -113,19 +116,34 @@ fn ids_in_order(outline: Outline, a: Size, b: Size) -> (EdgeId, EdgeId) {
 // Counting crossings from one reference point to the next has to give the status that the next one
 // got from its own loop. Wherever it doesn't, the two loops run opposite ways.
 fn check_orientation(boundary: Boundary) fails LoopError {
-  references = boundary.references
-  var is_flipped = false, flipped_loops = List.filled(boundary.outline.loops.size, false)
+  claim if boundary.outline.edges.is_empty() { succeeds }
+  claim if succeeds and boundary.tree.boxes_hold() {
+    boundary.references_agree(boundary.references.size)
+  }
+
+  // Holds the first loop that runs the same way as the first run does, and the first that doesn't.
+  (references, loop_count) = (boundary.references, boundary.outline.loops.size)
+  var is_flipped = false, first_loops = [loop_count; 2]
   for i, run in boundary.tree.runs {
+    invariant i == 0 or first_loops[0] < loop_count
+    invariant first_loops[1] < loop_count or not is_flipped
+    invariant if first_loops[1] >= loop_count and boundary.tree.boxes_hold() {
+      boundary.references_agree(i)
+    }
+
+    invariant i > 0 or not is_flipped
+
     if i > 0
         and boundary.is_inside_from(references[i - 1], references[i].point)
           != references[i].is_inside {
       is_flipped = not is_flipped
     }
 
-    flipped_loops[boundary.outline.ids[run.start].loop_index] = is_flipped
+    edit first = first_loops[Int(is_flipped)]
+    first = min(first, boundary.outline.ids[run.start].loop_index)
   }
 
-  if flipped_loops.find_where(flipped => flipped != flipped_loops[0]) is some(loop_index) {
-    fail :wrong_way(loop_index)
-  }
+  // One of the two is loop 0.
+  loop_index = max(first_loops[0], first_loops[1])
+  if loop_index < loop_count { fail :wrong_way(loop_index) }
 }
