@@ -7,7 +7,9 @@ part laws
 must only panic explicitly
 
 import math { pi }
-import ./geometry/boundary { Boundary, changes_at_each_edge }
+import ./geometry/boundary {
+  Boundary, changes_at_each_edge, first_corner_is_right, is_left_of_corner, is_plain_corner,
+}
 import ./geometry/cap
 import ./geometry/direction
 import ./geometry/edge { Edge, count_crossings, cross_midway }
@@ -69,7 +71,10 @@ pub fn Region.from_loops(loops: [List<Direction>]) -> Region fails LoopError {
     }
   }
 
-  claim if succeeds { result.edges() == border_of(loops) }
+  claim if succeeds {
+    result.edges() == border_of(loops) and not result.is_reversed
+  }
+
   claim if loops.is_empty() { succeeds }
   claim terminates
 

@@ -2,7 +2,10 @@
 part proofs/boundary
 
 import ./direction { Direction }
-import ./edge { Edge, Route, count_crossings, round_trips_are_even }
+import ./edge {
+  Edge, Route, count_crossings, round_trips_are_even, reversing_swaps_sides, side,
+  swapping_negates_side,
+}
 import ./edge_tree { EdgeTree }
 import ./outline { Outline }
 import ./spoke { Spoke, comes_before }
@@ -18,6 +21,7 @@ pub type Boundary {
   pub readonly references: List<Reference>,
 }
   claim @tree.edges == @outline.edges and @references.size == @tree.runs.size
+  claim every i, run in @tree.runs { is_reference(@references[i], @tree, run.start) }
 
 pub fn Boundary.of(take outline: Outline, take tree: EdgeTree) -> Boundary {
   proved require tree.edges == outline.edges
@@ -59,10 +63,22 @@ pub spec fn Boundary.references_agree(self, count: Int) -> Bool {
 fn reference_at(outline: Outline, tree: EdgeTree, position: Size) -> Reference {
   proved require tree.edges == outline.edges
   require position < outline.edges.size
+  claim is_reference(result, tree, position)
 
   Edge { start, end } = outline.edges[position]
   own = Spoke { toward: end, edge: position }
-  spokes_before = find_spokes(outline, tree, start).count(spoke => comes_before(start, spoke, own))
+  spokes = find_spokes(outline, tree, start)
+  spokes_before = spokes.count(spoke => comes_before(start, spoke, own))
+  prove every arriving in 0..outline.edges.size {
+    if tree.boxes_hold() and is_plain_corner(outline.edges, arriving, position) {
+      (spokes_before % 2 == 1)
+        == is_left_of_corner(outline.edges[arriving], outline.edges[position])
+    }
+  } by {
+    if tree.boxes_hold() and is_plain_corner(outline.edges, arriving, position) {
+      corner_by_spokes(outline, spokes, arriving, position)
+    }
+  }
 
   // Going counterclockwise from the nudged point, we cross those spokes and then the edge itself,
   // and end up inside.
@@ -71,17 +87,27 @@ fn reference_at(outline: Outline, tree: EdgeTree, position: Size) -> Reference {
 
 // Returns the spokes in no set order. There are none unless the point is exactly on the boundary.
 pub fn Boundary.spokes_at(self, hub: Direction) -> List<Spoke> {
-  claim every spoke in result { spoke.edge < @outline.edges.size }
+  claim every spoke in result { spoke.is_at(hub, @outline.edges) }
+  claim if @tree.boxes_hold() { has_each_spoke(result, hub, @outline.edges) }
 
   find_spokes(@outline, @tree, hub)
 }
 
 fn find_spokes(outline: Outline, tree: EdgeTree, hub: Direction) -> List<Spoke> {
   proved require tree.edges == outline.edges
-  claim every spoke in result { spoke.edge < outline.edges.size }
+  claim every spoke in result { spoke.is_at(hub, outline.edges) }
+  claim if tree.boxes_hold() { has_each_spoke(result, hub, outline.edges) }
 
   var spokes = List<Spoke>()
-  for position in tree.edges_near(hub, hub) {
+  nearby = tree.edges_near(hub, hub)
+  for done, position in nearby {
+    invariant every spoke in spokes { spoke.is_at(hub, outline.edges) }
+    invariant every spoke: Spoke {
+      if spoke.is_at(hub, outline.edges) {
+        spokes.count_of(spoke) == nearby[..done].count_of(spoke.edge)
+      }
+    }
+
     edge = outline.edges[position]
     if not edge.passes_through(hub) { continue }
     if edge.start != hub { spokes.push(Spoke { toward: edge.start, edge: position }) }
@@ -89,4 +115,32 @@ fn find_spokes(outline: Outline, tree: EdgeTree, hub: Direction) -> List<Spoke> 
   }
 
   spokes
+}
+
+pub spec fn has_each_spoke(spokes: [Spoke], hub: Direction, edges: [Edge]) -> Bool {
+  every spoke: Spoke {
+    if spoke.is_at(hub, edges) { spokes.count_of(spoke) == 1 }
+  }
+}
+
+// Whether the border turns where one edge leads into another, and nothing else touches it there.
+pub spec fn is_plain_corner(edges: [Edge], arriving: Int, leaving: Int) -> Bool {
+  if not (0 <= arriving < edges.size and 0 <= leaving < edges.size) { return false }
+  corner = edges[leaving].start
+  edges[arriving].end == corner
+    and side(edges[arriving].start, corner, edges[leaving].end) != 0
+    and every i, edge in edges {
+      i == arriving or i == leaving or not edge.passes_through(corner)
+    }
+}
+
+// Whether a corner, once it's nudged, is on the left of the path through it. That takes both edges
+// at a left turn, and either one at a right turn.
+pub spec fn is_left_of_corner(arriving: Edge, leaving: Edge) -> Bool {
+  corner = leaving.start
+  if side(arriving.start, corner, leaving.end) > 0 {
+    arriving.has_on_left(corner) and leaving.has_on_left(corner)
+  } else {
+    arriving.has_on_left(corner) or leaving.has_on_left(corner)
+  }
 }

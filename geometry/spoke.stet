@@ -5,6 +5,14 @@ import ./edge { Edge, side }
 // The part of an edge that arrives at the hub, or that leaves it. `edge` is the edge's position.
 internal data Spoke { toward: Direction, edge: Size }
 
+// Whether the spoke is part of an edge that passes through the hub.
+internal spec fn Spoke.is_at(self, hub: Direction, edges: [Edge]) -> Bool {
+  edges.get(@edge) is some(whole)
+    and whole.passes_through(hub)
+    and @toward != hub
+    and (@toward == whole.start or @toward == whole.end)
+}
+
 // Orders spokes counterclockwise, starting from the direction in which the hub is nudged.
 internal fn comes_before(hub: Direction, a: Spoke, b: Spoke) -> Bool {
   (half, other_half) = (half_turn_of(a, hub), half_turn_of(b, hub))

@@ -45,6 +45,72 @@ proof fn one_more_edge(edges: [Edge], nearby: [Size], route: Route, position: Si
   }
 }
 
+// Whether a reference is an edge's start, with the right status if that's a plain corner.
+spec fn is_reference(reference: Reference, tree: EdgeTree, leaving: Int) -> Bool {
+  0 <= leaving < tree.edges.size
+    and reference.point == tree.edges[leaving].start
+    and every arriving in 0..tree.edges.size {
+      if tree.boxes_hold() and is_plain_corner(tree.edges, arriving, leaving) {
+        reference.is_inside == is_left_of_corner(tree.edges[arriving], tree.edges[leaving])
+      }
+    }
+}
+
+proof fn corner_by_spokes(outline: Outline, spokes: [Spoke], arriving: Size, leaving: Size) {
+  spec edges = outline.edges
+
+  require is_plain_corner(edges, arriving, leaving)
+
+  spec corner = edges[leaving].start
+  spec ahead = Spoke { toward: edges[leaving].end, edge: leaving }
+
+  require has_each_spoke(spokes, corner, edges),
+    every spoke in spokes { spoke.is_at(corner, edges) }
+
+  claim spokes.count(spoke => comes_before(corner, spoke, ahead))
+    == Int(is_left_of_corner(edges[arriving], edges[leaving]))
+
+  back = Spoke { toward: edges[arriving].start, edge: arriving }
+  prove back.is_at(corner, edges) and ahead.is_at(corner, edges)
+  prove every spoke in spokes { spoke == back or spoke == ahead }
+  order_at_corner(edges[arriving], edges[leaving], back, ahead)
+  count_same(
+    spokes,
+    spoke => comes_before(corner, spoke, ahead),
+    spoke => spoke == back and comes_before(corner, back, ahead),
+  )
+}
+
+proof fn order_at_corner(arriving: Edge, leaving: Edge, back: Spoke, ahead: Spoke) {
+  require arriving.is_proper(), arriving.end == leaving.start
+  require side(arriving.start, leaving.start, leaving.end) != 0
+  require back.toward == arriving.start, ahead.toward == leaving.end
+  claim not comes_before(leaving.start, ahead, ahead)
+  claim comes_before(leaving.start, back, ahead) == is_left_of_corner(arriving, leaving)
+
+  reversing_swaps_sides(arriving, leaving.start)
+  swapping_negates_side(arriving.start, leaving.start, leaving.end)
+}
+
+pub proof fn first_corner_is_right(boundary: Boundary, arriving: Int) {
+  spec edges = boundary.outline.edges
+
+  require boundary.tree.boxes_hold(), boundary.references_agree(boundary.references.size)
+  require is_plain_corner(edges, arriving, 0)
+
+  claim if boundary.encloses(edges[0].start) returns is_inside {
+    is_inside == is_left_of_corner(edges[arriving], edges[0])
+  }
+
+  corner = edges[0].start
+  prove boundary.tree.runs.count(run => run.has(0)) == 1
+  if boundary.tree.runs.find_where(run => run.has(0)) is some(first) {
+    any_reference_will_do(boundary, first, corner)
+    if boundary.tree.run_near(corner) is some(run) { any_reference_will_do(boundary, run, corner) }
+    detours_keep_parity(boundary.outline, corner, corner, corner)
+  }
+}
+
 pub proof fn changes_at_each_edge(boundary: Boundary, a: Direction, b: Direction) {
   require boundary.tree.boxes_hold(), boundary.references_agree(boundary.references.size)
   claim if boundary.encloses(a) returns has_a and boundary.encloses(b) returns has_b {

@@ -16,6 +16,17 @@ proof fn side_is_sign(a: Direction, b: Direction, c: Direction) {
   claim side(a, b, c) == Int(height > 0) - Int(height < 0)
 }
 
+pub proof fn swapping_negates_side(a: Direction, b: Direction, c: Direction) {
+  claim side(b, a, c) == -side(a, b, c),
+    side(a, c, b) == -side(a, b, c),
+    side(c, b, a) == -side(a, b, c)
+
+  side_is_sign(a, b, c)
+  side_is_sign(b, a, c)
+  side_is_sign(a, c, b)
+  side_is_sign(c, b, a)
+}
+
 // The directions between an edge's ends are the sums of positive multiples of those ends.
 pub spec data Weights { start: Int, end: Int } where start > 0 and end > 0
 
