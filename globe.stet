@@ -9,10 +9,11 @@ must only panic explicitly
 import math { pi }
 import ./geometry/boundary {
   Boundary, changes_at_each_edge, first_corner_is_right, is_left_of_corner, is_plain_corner,
+  reversing_swaps_corner,
 }
 import ./geometry/cap
 import ./geometry/direction
-import ./geometry/edge { Edge, count_crossings, cross_midway }
+import ./geometry/edge { Edge, count_crossings, cross_midway, reversing_keeps_count }
 import ./geometry/measure { Areas }
 import ./geometry/outline {
   Outline, border_of, has_opposite_edge, has_short_loop, is_first_opposite_edge,

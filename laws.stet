@@ -24,3 +24,36 @@ pub proof fn inside_is_on_the_left(region: Region, arriving: Int) {
 
   first_corner_is_right(region.boundary.value, arriving)
 }
+
+// Regions that were built from the same edges, each traveled the other way, are complements. They
+// have to start at the same corner, since that's where the inside is known to be on the left.
+pub proof fn reversed_loops_give_complement(
+  first: Region,
+  second: Region,
+  arriving: Int,
+  returning: Int,
+  point: Direction,
+) {
+  spec forward = first.edges()
+  spec backward = second.edges()
+
+  require first.boxes_hold(), second.boxes_hold(), not first.is_reversed, not second.is_reversed
+  require is_permutation(backward, forward.map(edge => edge.reversed()))
+  require is_plain_corner(forward, arriving, 0), is_plain_corner(backward, returning, 0)
+  require backward[0] == forward[arriving].reversed(), backward[returning] == forward[0].reversed()
+
+  spec corner = forward[0].start
+
+  require first.contains(corner) returns _, second.contains(corner) returns _
+
+  claim if first.contains(point) returns in_first and second.contains(point) returns in_second {
+    in_first != in_second
+  }
+
+  inside_is_on_the_left(first, arriving)
+  inside_is_on_the_left(second, returning)
+  reversing_swaps_corner(forward[arriving], forward[0])
+  answer_changes_at_each_edge(first, corner, point)
+  answer_changes_at_each_edge(second, corner, point)
+  reversing_keeps_count(forward, backward, corner, point)
+}

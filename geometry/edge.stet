@@ -11,7 +11,7 @@ import ./direction { Direction, Normal, Vector, cross }
 // The shorter arc between two points, which are neither equal nor opposite.
 pub data Edge { start: Direction, end: Direction }
 
-internal fn Edge.reversed(self) -> Edge { Edge { start: @end, end: @start } }
+pub fn Edge.reversed(self) -> Edge { Edge { start: @end, end: @start } }
 
 internal fn Edge.normal(self) -> Normal { cross(@start, @end) }
 

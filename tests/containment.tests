@@ -1,4 +1,6 @@
-import ../geometry/samples { at, box, lattice, ring, toward }
+import math { pi }
+import random
+import ../geometry/samples { at, box, lattice, random_loops, ring, toward }
 import ../globe { Direction, Region }
 
 test "the inside is on the left of travel" {
@@ -57,6 +59,29 @@ test "reversed loops give the complement, even on the border" {
   for point in lattice(2) {
     expect reversed.contains(point) != region.contains(point)
     expect reversed.contains(point) == region.complement().contains(point)
+  }
+}
+
+// The proof needs both regions to start at the same corner. These start anywhere, and at junctions.
+test "any loops give the complement when they're reversed and reordered" (seed: Int) {
+  var rng = random.new(seed), accepted = 0
+  (corners, points) = (lattice(1), lattice(2))
+  while accepted < 3 {
+    loops = random_loops(edit rng, corners)
+    region = Region.from_loops(loops) catch _ { continue }
+    accepted += 1
+
+    rest = Region.from_loops(loops.reversed().map(forward => {
+      cut = rng.below(forward.size)
+      forward[..cut].reversed() + forward[cut..].reversed()
+    }))
+
+    expect points.all(point => rest.contains(point) != region.contains(point))
+    expect (rest.area() + region.area() - 4.0 * pi).abs() < 1e-13
+    expect (rest.area() - region.complement().area()).abs() < 1e-13
+    expect (rest.perimeter() - region.complement().perimeter()).abs() < 1e-13
+    expect rest.relation_to(region.complement()) == :equal
+    expect Region.from_loops(rest.complement().loops()).relation_to(region) == :equal
   }
 }
 

@@ -151,3 +151,14 @@ proof fn detours_keep_parity(outline: Outline, from: Direction, via: Direction, 
   round_trips_are_even(edges, from, to, to)
   round_trips_are_even(edges, to, to, to)
 }
+
+pub proof fn reversing_swaps_corner(arriving: Edge, leaving: Edge) {
+  require arriving.is_proper(), leaving.is_proper(), arriving.end == leaving.start
+  require side(arriving.start, leaving.start, leaving.end) != 0
+  claim is_left_of_corner(leaving.reversed(), arriving.reversed())
+    != is_left_of_corner(arriving, leaving)
+
+  reversing_swaps_sides(arriving, leaving.start)
+  reversing_swaps_sides(leaving, leaving.start)
+  swapping_negates_side(arriving.start, leaving.start, leaving.end)
+}

@@ -24,6 +24,22 @@ pub proof fn round_trips_are_even(edges: [Edge], a: Direction, b: Direction, c: 
   crossings_match_ends(edges, a, b, c)
 }
 
+pub proof fn reversing_keeps_count(
+  forward: [Edge],
+  backward: [Edge],
+  from: Direction,
+  to: Direction,
+) {
+  require is_permutation(backward, forward.map(edge => edge.reversed()))
+  require every edge in forward { edge.is_proper() }
+  claim count_crossings(backward, from, to) == count_crossings(forward, from, to)
+
+  route = Route { from, to }
+  prove every edge in forward { route.crossing(edge.reversed()) == -route.crossing(edge) } by {
+    reversing_negates_crossings(edge, route)
+  }
+}
+
 proof fn crossings_match_ends(edges: [Edge], a: Direction, b: Direction, c: Direction) {
   require every edge in edges { edge.is_proper() }
   claim (
