@@ -57,3 +57,21 @@ pub proof fn reversed_loops_give_complement(
   answer_changes_at_each_edge(second, corner, point)
   reversing_keeps_count(forward, backward, corner, point)
 }
+
+// How a relation changes when a region is swapped for its complement.
+pub proof fn complements_change_relations(a: Region, b: Region) {
+  claim if a.relation_to(b) returns plain
+      and a.relation_to(b.complement()) returns to_rest
+      and a.complement().relation_to(b) returns from_rest
+      and a.complement().relation_to(b.complement()) returns between_rests {
+    match plain {
+      :equal => between_rests == :equal
+      :within => to_rest == :apart and between_rests is :contains | :apart
+      :contains => from_rest == :apart and between_rests is :within | :apart
+      :overlapping =>
+        (to_rest is :overlapping | :contains) and (from_rest is :overlapping | :within)
+      :apart =>
+        (to_rest is :within | :equal | :apart) and (from_rest is :contains | :equal | :apart)
+    }
+  }
+}

@@ -1,5 +1,5 @@
-import random
-import ../geometry/samples { box, ring }
+import random { Rng }
+import ../geometry/samples { box, lattice, random_loops, ring }
 import ../globe { Direction, Region, Relation }
 import ./tiles { Tile, all_tiles, region_of, some_of }
 
@@ -68,4 +68,53 @@ test "regions made of tiles relate as their sets of tiles do" (seed: Int) {
   expect b.relation_to(a) == relation_of_sets(second, first)
   expect a.complement().relation_to(b) == relation_of_sets(rest, second)
   expect b.relation_to(a.complement()) == relation_of_sets(second, rest)
+
+  // Shared borders run through these points, at vertices and in the middle of edges.
+  on_borders = Set.of(first.flat_map(tile => tile.corners() + tile.midpoints())).keys()
+  expect_points_fit(a, b, on_borders)
+}
+
+// Whether a point's membership of two regions is possible, given their relation.
+table allows(relation: Relation, in_first: Bool, in_second: Bool) -> Bool {
+  :apart              | true  | true  => false
+  :within or :equal   | true  | false => false
+  :contains or :equal | false | true  => false
+  _                   | _     | _     => true
+}
+
+fn expect_points_fit(a: Region, b: Region, points: [Direction]) {
+  found = Set.of(points.map(point => (a.contains(point), b.contains(point))))
+  for (in_a, in_b) in found {
+    expect allows(a.relation_to(b), in_a, in_b)
+    expect allows(b.relation_to(a), in_b, in_a)
+    expect allows(a.relation_to(b.complement()), in_a, not in_b)
+    expect allows(a.complement().relation_to(b), not in_a, in_b)
+    expect allows(a.complement().relation_to(b.complement()), not in_a, not in_b)
+  }
+}
+
+test "a point on a shared border is in just one neighbor, and in whatever holds that one" {
+  (west, east) = (box(0.0, 0.0, 45.0, 45.0), box(0.0, 45.0, 45.0, 90.0))
+  both = Region.from_loop([west[0], east[1], east[2], east[3], west[3]])
+  (a, b) = (Region.from_loop(west), Region.from_loop(east))
+  expect a.relation_to(b) == :apart and a.relation_to(both) == :within
+  expect both.relation_to(b) == :contains
+
+  for point in lattice(3) {
+    expect Int(a.contains(point)) + Int(b.contains(point)) == Int(both.contains(point))
+  }
+}
+
+fn random_region(corners: [Direction], edit rng: Rng) -> Region {
+  loop {
+    region = Region.from_loops(random_loops(edit rng, corners)) catch _ { continue }
+    return region
+  }
+}
+
+// With so few corners to choose from, the borders often touch and share stretches.
+test "no point contradicts a relation, even if it's exactly on both borders" (seed: Int) {
+  var rng = random.new(seed)
+  corners = rng.sample(lattice(1), 8)
+  expect_points_fit(random_region(corners, edit rng), random_region(corners, edit rng), lattice(2))
 }

@@ -55,6 +55,10 @@ pub fn Tile.center(self) -> Direction {
 
 pub fn Tile.corners(self) -> List<Direction> { [@a, @b, @c].map(p => toward(p[0], p[1], p[2])) }
 
+pub fn Tile.midpoints(self) -> List<Direction> {
+  [(@a, @b), (@b, @c), (@c, @a)].map(((p, q)) => toward(p[0] + q[0], p[1] + q[1], p[2] + q[2]))
+}
+
 // By Girard's theorem, with the angles from the law of cosines.
 pub fn Tile.area(self) -> F64 {
   corner_angle(@a, @b, @c) + corner_angle(@b, @c, @a) + corner_angle(@c, @a, @b) - pi
