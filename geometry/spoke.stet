@@ -1,6 +1,8 @@
 // The edges that meet at a point, seen as the spokes of a wheel around it.
+part proofs/spoke
+
 import ./direction { Direction }
-import ./edge { Edge, side }
+import ./edge { Edge, misses_opposite_of_ends, side, swapping_negates_side, turns_add_up }
 
 // The part of an edge that arrives at the hub, or that leaves it. `edge` is the edge's position.
 internal data Spoke { toward: Direction, edge: Size }

@@ -253,3 +253,44 @@ proof fn signs_enter_or_leave(whole: Int, n: Ray, s: Ray, t: Ray) {
 
   cases n.x > 0, n.y > 0, n.z > 0
 }
+
+// Among points on one side of the nudged hub, turning counterclockwise twice is still doing so.
+pub proof fn turns_add_up(hub: Direction, a: Direction, b: Direction, c: Direction) {
+  spec (to_a, to_b, to_c) =
+    (Edge { start: hub, end: a }, Edge { start: hub, end: b }, Edge { start: hub, end: c })
+
+  require to_a.is_proper(), to_b.is_proper(), to_c.is_proper()
+  require to_a.has_on_left(hub) == to_b.has_on_left(hub),
+    to_b.has_on_left(hub) == to_c.has_on_left(hub)
+  require side(hub, a, b) >= 0, side(hub, b, c) >= 0
+
+  claim side(hub, a, c) >= 0
+
+  side_of_edge(to_a, hub)
+  side_of_edge(to_b, hub)
+  side_of_edge(to_c, hub)
+  side_is_sign(hub, a, b)
+  side_is_sign(hub, b, c)
+  side_is_sign(hub, a, c)
+  volumes_add_up(ray(hub), ray(a), ray(b), ray(c), nudged(hub))
+}
+
+proof fn volumes_add_up(hub: Ray, a: Ray, b: Ray, c: Ray, mark: Ray) {
+  spec (at_a, at_b, at_c) = (volume(hub, a, mark), volume(hub, b, mark), volume(hub, c, mark))
+
+  require at_a > 0 and at_b > 0 and at_c > 0 or at_a < 0 and at_b < 0 and at_c < 0
+  require volume(hub, a, b) >= 0, volume(hub, b, c) >= 0
+
+  claim volume(hub, a, c) >= 0
+
+  prove volume(hub, a, c) * at_b == volume(hub, a, b) * at_c + volume(hub, b, c) * at_a
+}
+
+// An edge is less than half a turn long.
+pub proof fn misses_opposite_of_ends(edge: Edge) {
+  require edge.is_proper()
+  claim not edge.passes_through(edge.start.opposite()), not edge.passes_through(edge.end.opposite())
+
+  reversing_swaps_sides(edge, edge.start)
+  prove edge.normal().x != 0 or edge.normal().y != 0 or edge.normal().z != 0
+}
