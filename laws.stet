@@ -75,3 +75,19 @@ pub proof fn complements_change_relations(a: Region, b: Region) {
     }
   }
 }
+
+pub proof fn swapping_mirrors_relations(a: Region, b: Region) {
+  require a.boxes_hold(), b.boxes_hold()
+  claim if a.relation_to(b) returns there and b.relation_to(a) returns back {
+    match there {
+      :contains => back == :within
+      :within => back == :contains
+      :apart | :overlapping | :equal => back == there
+    }
+  }
+
+  swapping_mirrors(a.boundary.value, b.boundary.value, true, true)
+  swapping_mirrors(a.boundary.value, b.boundary.value, true, false)
+  swapping_mirrors(a.boundary.value, b.boundary.value, false, true)
+  swapping_mirrors(a.boundary.value, b.boundary.value, false, false)
+}

@@ -1,7 +1,10 @@
 // Lays one boundary over another, to find which combinations of their sides have any area.
+part proofs/overlay
+
 import ./boundary { Boundary }
 import ./direction { Direction }
-import ./spoke { coincide, comes_before }
+import ./edge { Edge }
+import ./spoke { Spoke, coincide, comes_before, order_is_transitive, spoke_leaves, ties_coincide }
 
 pub type Overlay { found: [Bool; 4] }
 
@@ -11,6 +14,12 @@ pub fn Overlay.has(self, in_first: Bool, in_second: Bool) -> Bool {
 }
 
 fn Overlay.add(edit self, in_first: Bool, in_second: Bool) {
+  claim every a: Bool {
+    every b: Bool {
+      @has(a, b) == ((old self).has(a, b) or a == in_first and b == in_second)
+    }
+  }
+
   @found[slot(in_first, in_second)] = true
 }
 
@@ -19,26 +28,101 @@ fn slot(in_first: Bool, in_second: Bool) -> Size { 2 * Int(in_first) + Int(in_se
 // Along a loop, the combinations on its two sides can only change where it meets the other
 // boundary. So it's enough to look around those points, and around one point of each loop.
 pub fn Overlay.of(first: Boundary, second: Boundary) -> Overlay {
+  claim if first.tree.boxes_hold() and second.tree.boxes_hold() {
+    every a: Bool {
+      every b: Bool { result.has(a, b) == is_found(first, second, a, b) }
+    }
+  }
+
   // All four combinations meet at a crossing.
-  var hubs = touching_points(first, second) else return Overlay { found: [true; 4] }
-  hubs.extend(first.outline.loop_starts())
-  hubs.extend(second.outline.loop_starts())
+  touching = touching_points(first, second) else return Overlay { found: [true; 4] }
+  hubs = add_loop_starts(touching, first, second)
+
+  proof if first.tree.boxes_hold() and second.tree.boxes_hold() {
+    prove every a: Bool {
+      every b: Bool {
+        is_found(first, second, a, b)
+          == (hubs.is_empty() and not a and not b
+            or any hub in hubs { has_sector(first, second, hub, a, b) })
+      }
+    } by {
+      hubs_are_enough(first, second, hubs, a, b)
+    }
+  }
 
   var overlay = Overlay { found: [false; 4] }
   if hubs.is_empty() { overlay.add(false, false) }
-  for hub in hubs { overlay.look_around(hub, first, second) }
+  overlay.look_around_each(hubs, first, second)
   overlay
+}
+
+fn add_loop_starts(
+  take points: Set<Direction>,
+  first: Boundary,
+  second: Boundary,
+) -> List<Direction> {
+  claim every point: Direction {
+    result.has(point)
+      == (points.has(point) or starts_loop(first, point) or starts_loop(second, point))
+  }
+
+  var hubs = points
+  hubs.extend(first.outline.loop_starts())
+  hubs.extend(second.outline.loop_starts())
+  hubs.keys()
+}
+
+fn Overlay.look_around_each(edit self, hubs: [Direction], first: Boundary, second: Boundary) {
+  claim every a: Bool {
+    every b: Bool {
+      @has(a, b)
+        == ((old self).has(a, b) or any hub in hubs { has_sector(first, second, hub, a, b) })
+    }
+  }
+
+  for done, hub in hubs {
+    invariant every a: Bool {
+      every b: Bool {
+        @has(a, b)
+          == ((old self).has(a, b) or any i in 0..done { has_sector(first, second, hubs[i], a, b) })
+      }
+    }
+
+    @look_around(hub, first, second)
+  }
 }
 
 // Returns the vertices of either boundary that are on the other, or none if two edges cross.
 fn touching_points(first: Boundary, second: Boundary) -> Set<Direction>? {
+  claim if first.tree.boxes_hold() and second.tree.boxes_hold() {
+    if result is some(points) {
+      not do_cross(first, second)
+        and every point: Direction { points.has(point) == do_touch_at(first, second, point) }
+    } else {
+      do_cross(first, second)
+    }
+  }
+
   is_first_shorter = first.outline.edges.size <= second.outline.edges.size
   shorter = if is_first_shorter { first } else { second }
   longer = if is_first_shorter { second } else { first }
 
   var points = Set<Direction>()
-  for edge in shorter.outline.edges {
-    for position in longer.tree.edges_near(edge.start, edge.end) {
+  for done, edge in shorter.outline.edges {
+    invariant every point in points { do_touch_at(first, second, point) }
+    invariant if longer.tree.boxes_hold() {
+      every i in 0..done {
+        every other in longer.outline.edges { is_settled(shorter.outline.edges[i], other, points) }
+      }
+    }
+
+    spec before = points
+    nearby = longer.tree.edges_near(edge.start, edge.end)
+    for seen, position in nearby {
+      invariant every point in points { do_touch_at(first, second, point) }
+      invariant every point in before { points.has(point) }
+      invariant every i in 0..seen { is_settled(edge, longer.outline.edges[nearby[i]], points) }
+
       other = longer.outline.edges[position]
       if edge.crosses(other) { return none }
       if other.passes_through(edge.start) { points.add(edge.start) }
@@ -51,14 +135,51 @@ fn touching_points(first: Boundary, second: Boundary) -> Set<Direction>? {
 
 // Walks once around the hub, starting from where it's nudged to, and adds each sector on the way.
 fn Overlay.look_around(edit self, hub: Direction, first: Boundary, second: Boundary) {
+  claim every a: Bool {
+    every b: Bool {
+      @has(a, b) == ((old self).has(a, b) or has_sector(first, second, hub, a, b))
+    }
+  }
+
   var spokes = first.spokes_at(hub).map(spoke => (spoke, true))
   spokes.append(second.spokes_at(hub).map(spoke => (spoke, false)))
+  prove every (spoke, is_of_first) in spokes { spoke.leaves(hub) } by {
+    spoke_leaves(spoke, hub, if is_of_first { first.outline.edges } else { second.outline.edges })
+  }
+
+  proof order_is_valid(hub, spokes)
   spokes.sort_with(((a, _), (b, _)) => comes_before(hub, a, b))
 
   var in_first = first.encloses(hub), in_second = second.encloses(hub)
+  spec (start_first, start_second) = (in_first, in_second)
   for i, (spoke, is_of_first) in spokes {
+    invariant in_first == (start_first != is_odd(spokes[..i].count(marked => marked.1)))
+    invariant in_second == (start_second != is_odd(spokes[..i].count(marked => not marked.1)))
+    invariant every a: Bool {
+      every b: Bool {
+        @has(a, b)
+          == ((old self).has(a, b)
+            or any j in 0..i { is_sector(first, second, hub, spokes[j].0, a, b) })
+      }
+    }
+
+    proof count_before(hub, spokes, i)
+    proof count_by_mark(hub, spokes, first.spokes_at(hub), second.spokes_at(hub), spoke)
+    proof if i > 0 {
+      count_by_mark(hub, spokes, first.spokes_at(hub), second.spokes_at(hub), spokes[i - 1].0)
+    }
+
     // There's no sector between the spokes of a shared border.
     if i == 0 or not coincide(hub, spokes[i - 1].0, spoke) { @add(in_first, in_second) }
     if is_of_first { in_first = not in_first } else { in_second = not in_second }
+  }
+
+  prove every a: Bool {
+    every b: Bool {
+      has_sector(first, second, hub, a, b)
+        == any j in 0..spokes.size { is_sector(first, second, hub, spokes[j].0, a, b) }
+    }
+  } by {
+    sectors_by_mark(first, second, hub, spokes, a, b)
   }
 }

@@ -1,0 +1,210 @@
+// What an overlay finds, said in a way that treats the two boundaries alike.
+part of overlay
+
+spec fn is_found(first: Boundary, second: Boundary, in_first: Bool, in_second: Bool) -> Bool {
+  has_no_loops = first.outline.loops.is_empty() and second.outline.loops.is_empty()
+  do_cross(first, second)
+    or (has_no_loops and not in_first and not in_second)
+    or any hub: Direction {
+      is_hub(first, second, hub) and has_sector(first, second, hub, in_first, in_second)
+    }
+}
+
+pub spec fn do_cross(first: Boundary, second: Boundary) -> Bool {
+  any a in first.outline.edges {
+    any b in second.outline.edges { a.crosses(b) }
+  }
+}
+
+// Whether the point is a vertex of one boundary, and exactly on the other.
+pub spec fn do_touch_at(first: Boundary, second: Boundary, point: Direction) -> Bool {
+  any a in first.outline.edges {
+    any b in second.outline.edges {
+      (point == a.start and b.passes_through(point))
+        or (point == b.start and a.passes_through(point))
+    }
+  }
+}
+
+// Whether two edges don't cross, and the points have any start of one that's on the other.
+spec fn is_settled(a: Edge, b: Edge, points: Set<Direction>) -> Bool {
+  not a.crosses(b)
+    and not b.crosses(a)
+    and (points.has(a.start) or not b.passes_through(a.start))
+    and (points.has(b.start) or not a.passes_through(b.start))
+}
+
+spec fn is_hub(first: Boundary, second: Boundary, point: Direction) -> Bool {
+  do_touch_at(first, second, point) or starts_loop(first, point) or starts_loop(second, point)
+}
+
+spec fn starts_loop(boundary: Boundary, point: Direction) -> Bool {
+  any span in boundary.outline.loops { boundary.outline.edges[span.start].start == point }
+}
+
+spec fn has_sector(
+  first: Boundary,
+  second: Boundary,
+  hub: Direction,
+  in_first: Bool,
+  in_second: Bool,
+) -> Bool {
+  opaque
+
+  (any spoke in first.spokes_at(hub) { is_sector(first, second, hub, spoke, in_first, in_second) })
+    or any spoke in second.spokes_at(hub) {
+      is_sector(first, second, hub, spoke, in_first, in_second)
+    }
+}
+
+// Whether the sector that ends at a spoke is inside or outside each boundary, as given.
+spec fn is_sector(
+  first: Boundary,
+  second: Boundary,
+  hub: Direction,
+  end: Spoke,
+  in_first: Bool,
+  in_second: Bool,
+) -> Bool {
+  is_inside_before(first, hub, end) == in_first and is_inside_before(second, hub, end) == in_second
+}
+
+spec fn is_inside_before(boundary: Boundary, hub: Direction, end: Spoke) -> Bool {
+  boundary.encloses(hub)
+    != is_odd(boundary.spokes_at(hub).count(spoke => comes_before(hub, spoke, end)))
+}
+
+spec fn is_odd(count: Int) -> Bool { count % 2 == 1 }
+
+// A spoke, and whether it's of the first boundary.
+type Marked = (Spoke, Bool)
+
+spec fn marked_before(hub: Direction, spokes: [Marked], mark: Bool, end: Spoke) -> Int {
+  spokes.count(marked => marked.1 == mark and comes_before(hub, marked.0, end))
+}
+
+proof fn order_is_valid(hub: Direction, spokes: [Marked]) {
+  require every marked in spokes { marked.0.leaves(hub) }
+  claim is_strict_weak_order(spokes, (a, b) => comes_before(hub, a.0, b.0))
+
+  prove every a in spokes {
+    every b in spokes {
+      not (comes_before(hub, a.0, b.0) and comes_before(hub, b.0, a.0))
+    }
+  } by {
+    ties_coincide(hub, a.0, b.0)
+  }
+
+  prove every a in spokes {
+    every b in spokes {
+      every c in spokes {
+        if comes_before(hub, a.0, c.0) {
+          comes_before(hub, a.0, b.0) or comes_before(hub, b.0, c.0)
+        }
+      }
+    }
+  } by {
+    order_is_transitive(hub, c.0, b.0, a.0)
+  }
+}
+
+// Once they're sorted, the spokes that come before one are the earlier ones, apart from its ties.
+proof fn count_before(hub: Direction, spokes: [Marked], i: Int) {
+  require 0 <= i < spokes.size, every marked in spokes { marked.0.leaves(hub) }
+  require spokes.sorted((a, b) => comes_before(hub, a.0, b.0))
+
+  spec end = spokes[i].0
+  claim if i > 0 and coincide(hub, spokes[i - 1].0, end) {
+    marked_before(hub, spokes, true, end) == marked_before(hub, spokes, true, spokes[i - 1].0)
+      and marked_before(hub, spokes, false, end)
+        == marked_before(hub, spokes, false, spokes[i - 1].0)
+  } else {
+    marked_before(hub, spokes, true, end) == spokes[..i].count(marked => marked.1)
+      and marked_before(hub, spokes, false, end) == spokes[..i].count(marked => not marked.1)
+  }
+
+  ties_coincide(hub, end, end)
+  if i > 0 { ties_coincide(hub, spokes[i - 1].0, end) }
+  if i > 0 and coincide(hub, spokes[i - 1].0, end) {
+    prove every marked in spokes {
+      comes_before(hub, marked.0, end) == comes_before(hub, marked.0, spokes[i - 1].0)
+    } by {
+      order_is_transitive(hub, end, spokes[i - 1].0, marked.0)
+      order_is_transitive(hub, spokes[i - 1].0, end, marked.0)
+    }
+  } else {
+    prove every j in 0..i { comes_before(hub, spokes[j].0, end) } by {
+      order_is_transitive(hub, end, spokes[j].0, spokes[i - 1].0)
+    }
+
+    prove spokes == spokes[..i] + spokes[i..]
+    prove every mark: Bool { marked_before(hub, spokes[i..], mark, end) == 0 }
+  }
+}
+
+proof fn count_by_mark(
+  hub: Direction,
+  spokes: [Marked],
+  first: [Spoke],
+  second: [Spoke],
+  end: Spoke,
+) {
+  require is_permutation(
+    spokes,
+    first.map(spoke => (spoke, true)) + second.map(spoke => (spoke, false)),
+  )
+  claim marked_before(hub, spokes, true, end) == first.count(spoke => comes_before(hub, spoke, end))
+  claim marked_before(hub, spokes, false, end)
+    == second.count(spoke => comes_before(hub, spoke, end))
+}
+
+proof fn sectors_by_mark(
+  first: Boundary,
+  second: Boundary,
+  hub: Direction,
+  spokes: [Marked],
+  a: Bool,
+  b: Bool,
+) {
+  require first.encloses(hub) returns _, second.encloses(hub) returns _
+
+  spec (own, other) = (first.spokes_at(hub), second.spokes_at(hub))
+
+  require is_permutation(
+    spokes,
+    own.map(spoke => (spoke, true)) + other.map(spoke => (spoke, false)),
+  )
+
+  claim has_sector(first, second, hub, a, b)
+    == any j in 0..spokes.size { is_sector(first, second, hub, spokes[j].0, a, b) }
+
+  unfold has_sector(first, second, hub, a, b)
+  prove spokes.count(marked => is_sector(first, second, hub, marked.0, a, b))
+    == own.count(spoke => is_sector(first, second, hub, spoke, a, b))
+      + other.count(spoke => is_sector(first, second, hub, spoke, a, b))
+  count_range(spokes, marked => is_sector(first, second, hub, marked.0, a, b))
+  count_range(own, spoke => is_sector(first, second, hub, spoke, a, b))
+  count_range(other, spoke => is_sector(first, second, hub, spoke, a, b))
+}
+
+proof fn hubs_are_enough(first: Boundary, second: Boundary, hubs: [Direction], a: Bool, b: Bool) {
+  require not do_cross(first, second)
+  require every point: Direction { hubs.has(point) == is_hub(first, second, point) }
+  claim is_found(first, second, a, b)
+    == (hubs.is_empty() and not a and not b
+      or any hub in hubs { has_sector(first, second, hub, a, b) })
+
+  if first.outline.loops.first() is some(span) {
+    prove is_hub(first, second, first.outline.edges[span.start].start)
+  }
+
+  if second.outline.loops.first() is some(span) {
+    prove is_hub(first, second, second.outline.edges[span.start].start)
+  }
+
+  prove every hub in hubs { is_hub(first, second, hub) }
+}
+
+pub proof fn swapping_mirrors(first: Boundary, second: Boundary, a: Bool, b: Bool) {
+  claim is_found(first, second, a, b) == is_found(second, first, b, a)
+}
