@@ -91,3 +91,29 @@ pub proof fn swapping_mirrors_relations(a: Region, b: Region) {
   swapping_mirrors(a.boundary.value, b.boundary.value, false, true)
   swapping_mirrors(a.boundary.value, b.boundary.value, false, false)
 }
+
+// Where a vertex of one region is exactly on the other's border, `contains` agrees with the
+// relation.
+pub proof fn relations_hold_on_shared_borders(a: Region, b: Region, point: Direction) {
+  require a.boxes_hold(), b.boxes_hold(), do_touch_at(a.boundary.value, b.boundary.value, point)
+  claim if a.relation_to(b) returns found
+      and a.contains(point) returns in_a
+      and b.contains(point) returns in_b {
+    match found {
+      :apart => not (in_a and in_b)
+      :within => in_b or not in_a
+      :contains => in_a or not in_b
+      :equal => in_a == in_b
+      :overlapping => true
+    }
+  }
+}
+
+pub proof fn crossed_borders_overlap(a: Region, b: Region) {
+  require a.boxes_hold(), b.boxes_hold()
+  require any edge in a.edges() {
+    any other in b.edges() { cross_midway(edge, other) }
+  }
+
+  claim if a.relation_to(b) returns found { found == :overlapping }
+}

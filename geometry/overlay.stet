@@ -34,6 +34,12 @@ pub fn Overlay.of(first: Boundary, second: Boundary) -> Overlay {
     }
   }
 
+  claim if first.tree.boxes_hold() and second.tree.boxes_hold() {
+    every point: Direction {
+      if do_touch_at(first, second, point) { result.has_place_for(point, first, second) }
+    }
+  }
+
   // All four combinations meet at a crossing.
   touching = touching_points(first, second) else return Overlay { found: [true; 4] }
   hubs = add_loop_starts(touching, first, second)
@@ -80,7 +86,15 @@ fn Overlay.look_around_each(edit self, hubs: [Direction], first: Boundary, secon
     }
   }
 
+  claim every hub in hubs {
+    if is_on_border(first, hub) { @has_place_for(hub, first, second) }
+  }
+
   for done, hub in hubs {
+    invariant every i in 0..done {
+      if is_on_border(first, hubs[i]) { @has_place_for(hubs[i], first, second) }
+    }
+
     invariant every a: Bool {
       every b: Bool {
         @has(a, b)
@@ -141,6 +155,9 @@ fn Overlay.look_around(edit self, hub: Direction, first: Boundary, second: Bound
     }
   }
 
+  claim if is_on_border(first, hub) { @has_place_for(hub, first, second) }
+
+  proof if is_on_border(first, hub) { border_has_spokes(first, hub) }
   var spokes = first.spokes_at(hub).map(spoke => (spoke, true))
   spokes.append(second.spokes_at(hub).map(spoke => (spoke, false)))
   prove every (spoke, is_of_first) in spokes { spoke.leaves(hub) } by {
@@ -153,6 +170,7 @@ fn Overlay.look_around(edit self, hub: Direction, first: Boundary, second: Bound
   var in_first = first.encloses(hub), in_second = second.encloses(hub)
   spec (start_first, start_second) = (in_first, in_second)
   for i, (spoke, is_of_first) in spokes {
+    invariant i == 0 or @has(start_first, start_second)
     invariant in_first == (start_first != is_odd(spokes[..i].count(marked => marked.1)))
     invariant in_second == (start_second != is_odd(spokes[..i].count(marked => not marked.1)))
     invariant every a: Bool {

@@ -34,6 +34,32 @@ spec fn is_settled(a: Edge, b: Edge, points: Set<Direction>) -> Bool {
     and (points.has(b.start) or not a.passes_through(b.start))
 }
 
+// Whether the overlay has the combination that the two boundaries give for a point.
+pub spec fn Overlay.has_place_for(
+  self,
+  point: Direction,
+  first: Boundary,
+  second: Boundary,
+) -> Bool {
+  @has(first.encloses(point), second.encloses(point))
+}
+
+// Whether a search will find an edge through the point.
+spec fn is_on_border(boundary: Boundary, point: Direction) -> Bool {
+  boundary.tree.boxes_hold() and any edge in boundary.outline.edges { edge.passes_through(point) }
+}
+
+proof fn border_has_spokes(boundary: Boundary, hub: Direction) {
+  require is_on_border(boundary, hub)
+  claim if boundary.spokes_at(hub) returns spokes { not spokes.is_empty() }
+
+  edges = boundary.outline.edges
+  if edges.find_where(edge => edge.passes_through(hub)) is some(edge) {
+    toward = if edges[edge].start == hub { edges[edge].end } else { edges[edge].start }
+    prove Spoke { toward, edge }.is_at(hub, edges)
+  }
+}
+
 spec fn is_hub(first: Boundary, second: Boundary, point: Direction) -> Bool {
   do_touch_at(first, second, point) or starts_loop(first, point) or starts_loop(second, point)
 }
