@@ -1,4 +1,6 @@
 // A tree of boxes over short runs of edges, for finding the edges near an arc or a point.
+part proofs/edge_tree
+
 import ./bounds { Arc, Bounds, far_pair, stretch_between }
 import ./direction { Direction, Vector }
 import ./edge { Edge }
@@ -50,22 +52,6 @@ spec fn EdgeTree.is_beneath(self, position: Int, edge: Int) -> Bool {
   any run in node.first_run..min(end, @runs.size) { @runs[run].has(edge) }
 }
 
-// The number of leaves before a node, or in all if it's past the last.
-spec fn runs_before(nodes: [Node], position: Int, run_count: Int) -> Int {
-  if 0 <= position < nodes.size { nodes[position].first_run } else { run_count }
-}
-
-// Whether a node leads only to later nodes, and to two children or a run of its own.
-spec fn is_linked(nodes: [Node], position: Int, run_count: Int) -> Bool {
-  require 0 <= position < nodes.size
-
-  node = nodes[position]
-  position + node.descendants < nodes.size
-    and node.first_run < runs_before(nodes, position + 1 + node.descendants, run_count) <= run_count
-    and runs_before(nodes, position + 1, run_count) == node.first_run + Int(node.descendants == 0)
-    and (node.descendants == 0 or nodes[position + 1].descendants + 1 < node.descendants)
-}
-
 // A run that's waiting to be placed in the tree.
 data Piece { run: Span, points: List<Vector>, center: Vector, stretch: F64 }
   where not points.is_empty()
@@ -88,14 +74,6 @@ pub fn EdgeTree.of(outline: Outline) -> EdgeTree {
   if not pieces.is_empty() { add_subtree(edit nodes, edit runs, edit pieces) }
   EdgeTree { nodes, runs, edges: proof_only(outline.edges) }
 }
-
-// Whether the pieces have each of the first `count` edges once, and no others.
-spec fn covers_once(pieces: [Piece], count: Int) -> Bool {
-  (every piece in pieces { piece.run.end <= count })
-    and every edge: Size { times_in(pieces, edge) == Int(edge < count) }
-}
-
-spec fn times_in(pieces: [Piece], edge: Int) -> Int { pieces.count(piece => piece.run.has(edge)) }
 
 fn piece_of(outline: Outline, run: Span) -> Piece {
   require run.end <= outline.edges.size
@@ -179,14 +157,10 @@ pub fn EdgeTree.edges_near(self, from: Direction, to: Direction) -> List<Size> {
   arc = Arc.between(from, to)
   var found = List<Size>(), position = 0
   while position < @nodes.size {
-    spec passed = runs_before(@nodes, position, @runs.size)
-
-    invariant position <= @nodes.size and passed <= @runs.size
+    invariant position <= @nodes.size
     invariant if @boxes_hold() {
       every i, edge in @edges {
-        if edge.meets(from, to) {
-          found.count_of(i) == @runs[..passed].count(run => run.has(i))
-        }
+        if edge.meets(from, to) { found.count_of(i) == @times_before(position, i) }
       }
     }
 
@@ -194,10 +168,12 @@ pub fn EdgeTree.edges_near(self, from: Direction, to: Direction) -> List<Size> {
 
     node = @nodes[position]
     if not node.bounds.may_touch(arc) {
+      proof if @boxes_hold() { skips_nothing(self, position, from, to) }
       position += 1 + node.descendants
       continue
     }
 
+    proof passes_own_run(self, position)
     if node.descendants == 0 {
       run = @runs[node.first_run]
       spec before = found
