@@ -53,6 +53,8 @@ pub proof fn reversed_loops_give_complement(
   inside_is_on_the_left(first, arriving)
   inside_is_on_the_left(second, returning)
   reversing_swaps_corner(forward[arriving], forward[0])
+
+  // They disagree at the corner, and both change at the same edges on the way from there.
   answer_changes_at_each_edge(first, corner, point)
   answer_changes_at_each_edge(second, corner, point)
   reversing_keeps_count(forward, backward, corner, point)

@@ -2,10 +2,7 @@
 part proofs/boundary
 
 import ./direction { Direction }
-import ./edge {
-  Edge, Route, count_crossings, round_trips_are_even, reversing_swaps_sides, side,
-  swapping_negates_side,
-}
+import ./edge { Edge, Route, count_crossings, round_trips_are_even, reversing_swaps_sides, side }
 import ./edge_tree { EdgeTree }
 import ./outline { Outline }
 import ./spoke { Spoke, comes_before }
@@ -101,7 +98,6 @@ fn find_spokes(outline: Outline, tree: EdgeTree, hub: Direction) -> List<Spoke> 
   var spokes = List<Spoke>()
   nearby = tree.edges_near(hub, hub)
   for done, position in nearby {
-    invariant every spoke in spokes { spoke.is_at(hub, outline.edges) }
     invariant every spoke: Spoke {
       if spoke.is_at(hub, outline.edges) {
         spokes.count_of(spoke) == nearby[..done].count_of(spoke.edge)

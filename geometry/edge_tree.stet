@@ -121,7 +121,6 @@ fn add_subtree(edit nodes: List<Node>, edit runs: List<Span>, edit pieces: [Piec
   pieces.sort_by(piece => piece.center.dot(b - a))
   half = pieces.size / 2
   spec sorted = pieces
-  prove every edge: Size { times_in(sorted, edge) == times_in(old pieces, edge) }
   prove every edge: Size {
     times_in(sorted, edge) == times_in(sorted[..half], edge) + times_in(sorted[half..], edge)
   }
@@ -157,7 +156,6 @@ pub fn EdgeTree.edges_near(self, from: Direction, to: Direction) -> List<Size> {
   arc = Arc.between(from, to)
   var found = List<Size>(), position = 0
   while position < @nodes.size {
-    invariant position <= @nodes.size
     invariant if @boxes_hold() {
       every i, edge in @edges {
         if edge.meets(from, to) { found.count_of(i) == @times_before(position, i) }
@@ -173,7 +171,6 @@ pub fn EdgeTree.edges_near(self, from: Direction, to: Direction) -> List<Size> {
       continue
     }
 
-    proof passes_own_run(self, position)
     if node.descendants == 0 {
       run = @runs[node.first_run]
       spec before = found
@@ -201,7 +198,6 @@ pub fn EdgeTree.run_near(self, point: Direction) -> Size? {
   target = point.unit_vector()
   var position = 0
   while @nodes[position].descendants > 0 {
-    invariant position < @nodes.size
     decreases @nodes.size - position
 
     first = position + 1

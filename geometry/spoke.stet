@@ -2,7 +2,7 @@
 part proofs/spoke
 
 import ./direction { Direction }
-import ./edge { Edge, misses_opposite_of_ends, side, swapping_negates_side, turns_add_up }
+import ./edge { Edge, misses_opposite_of_ends, side, turns_add_up }
 
 // The part of an edge that arrives at the hub, or that leaves it. `edge` is the edge's position.
 internal data Spoke { toward: Direction, edge: Size }

@@ -72,7 +72,6 @@ proof fn corner_by_spokes(outline: Outline, spokes: [Spoke], arriving: Size, lea
 
   back = Spoke { toward: edges[arriving].start, edge: arriving }
   prove back.is_at(corner, edges) and ahead.is_at(corner, edges)
-  prove every spoke in spokes { spoke == back or spoke == ahead }
   order_at_corner(edges[arriving], edges[leaving], back, ahead)
   count_same(
     spokes,
@@ -89,7 +88,6 @@ proof fn order_at_corner(arriving: Edge, leaving: Edge, back: Spoke, ahead: Spok
   claim comes_before(leaving.start, back, ahead) == is_left_of_corner(arriving, leaving)
 
   reversing_swaps_sides(arriving, leaving.start)
-  swapping_negates_side(arriving.start, leaving.start, leaving.end)
 }
 
 pub proof fn first_corner_is_right(boundary: Boundary, arriving: Int) {
@@ -160,5 +158,4 @@ pub proof fn reversing_swaps_corner(arriving: Edge, leaving: Edge) {
 
   reversing_swaps_sides(arriving, leaving.start)
   reversing_swaps_sides(leaving, leaving.start)
-  swapping_negates_side(arriving.start, leaving.start, leaving.end)
 }

@@ -16,17 +16,6 @@ proof fn side_is_sign(a: Direction, b: Direction, c: Direction) {
   claim side(a, b, c) == Int(height > 0) - Int(height < 0)
 }
 
-pub proof fn swapping_negates_side(a: Direction, b: Direction, c: Direction) {
-  claim side(b, a, c) == -side(a, b, c),
-    side(a, c, b) == -side(a, b, c),
-    side(c, b, a) == -side(a, b, c)
-
-  side_is_sign(a, b, c)
-  side_is_sign(b, a, c)
-  side_is_sign(a, c, b)
-  side_is_sign(c, b, a)
-}
-
 // The directions between an edge's ends are the sums of positive multiples of those ends.
 pub spec data Weights { start: Int, end: Int } where start > 0 and end > 0
 
@@ -55,7 +44,6 @@ pub proof fn crossings_are_seen(first: Edge, second: Edge) {
   }
 
   if cross_midway(first, second) {
-    unfold cross_midway(first, second)
     prove every own: Weights {
       every other: Weights {
         if blend(first, own) == blend(second, other) { first.crosses(second) }
@@ -75,7 +63,6 @@ pub proof fn seen_crossings_are_real(first: Edge, second: Edge) {
 
   (a, b, c, d) = (ray(first.start), ray(first.end), ray(second.start), ray(second.end))
   (abc, abd, cda, cdb) = (volume(a, b, c), volume(a, b, d), volume(c, d, a), volume(c, d, b))
-  unfold cross_midway(first, second)
   if abc > 0 {
     prove blend(first, Weights { start: cdb, end: -cda })
       == blend(second, Weights { start: -abd, end: abc })
@@ -91,15 +78,14 @@ proof fn shared_point_is_seen(first: Edge, own: Weights, second: Edge, other: We
   claim first.crosses(second)
 
   (a, b, c, d) = (ray(first.start), ray(first.end), ray(second.start), ray(second.end))
+
+  // The shared point has the same height above any great circle, whichever edge it's blended from.
   volume_of_blend(a, b, first, own)
   volume_of_blend(a, b, second, other)
-  prove other.start * volume(a, b, c) + other.end * volume(a, b, d) == 0
   volume_of_blend(c, d, first, own)
   volume_of_blend(c, d, second, other)
-  prove own.start * volume(c, d, a) + own.end * volume(c, d, b) == 0
   volume_of_blend(a, c, first, own)
   volume_of_blend(a, c, second, other)
-  prove own.end * volume(a, b, c) + other.end * volume(c, d, a) == 0
   signs_are_opposite(other.start, volume(a, b, c), other.end, volume(a, b, d))
   signs_are_opposite(own.start, volume(c, d, a), own.end, volume(c, d, b))
   signs_are_opposite(own.end, volume(a, b, c), other.end, volume(c, d, a))

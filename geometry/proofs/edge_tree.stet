@@ -30,20 +30,6 @@ spec fn EdgeTree.times_before(self, position: Int, edge: Int) -> Int {
   @runs[..min(runs_before(@nodes, position, @runs.size), @runs.size)].count(run => run.has(edge))
 }
 
-proof fn passes_own_run(tree: EdgeTree, position: Size) {
-  require position < tree.nodes.size
-
-  spec node = tree.nodes[position]
-  claim node.first_run < tree.runs.size
-  claim every i in 0..tree.edges.size {
-    tree.times_before(position + 1, i)
-      == tree.times_before(position, i)
-        + Int(node.descendants == 0 and tree.runs[node.first_run].has(i))
-  }
-
-  prove is_linked(tree.nodes, position, tree.runs.size)
-}
-
 proof fn skips_nothing(tree: EdgeTree, position: Size, from: Direction, to: Direction) {
   require tree.boxes_hold(), position < tree.nodes.size
 

@@ -115,14 +115,6 @@ proof fn order_is_valid(hub: Direction, spokes: [Marked]) {
 
   prove every a in spokes {
     every b in spokes {
-      not (comes_before(hub, a.0, b.0) and comes_before(hub, b.0, a.0))
-    }
-  } by {
-    ties_coincide(hub, a.0, b.0)
-  }
-
-  prove every a in spokes {
-    every b in spokes {
       every c in spokes {
         if comes_before(hub, a.0, c.0) {
           comes_before(hub, a.0, b.0) or comes_before(hub, b.0, c.0)

@@ -19,9 +19,11 @@ pub proof fn round_trips_are_even(edges: [Edge], a: Direction, b: Direction, c: 
       % 2
     == 0
 
+  crossings_match_ends(edges, a, b, c)
+
+  // Each vertex is both a start and an end, so the two cancel.
   (starts, ends) = (edges.map(edge => edge.start), edges.map(edge => edge.end))
   permutation_sum(starts, ends, point => in_triangle(a, b, c, point))
-  crossings_match_ends(edges, a, b, c)
 }
 
 pub proof fn reversing_keeps_count(
@@ -36,6 +38,7 @@ pub proof fn reversing_keeps_count(
 
   route = Route { from, to }
   prove every edge in forward { route.crossing(edge.reversed()) == -route.crossing(edge) } by {
+    // Each edge is crossed the other way, or still not at all.
     reversing_negates_crossings(edge, route)
   }
 }
@@ -166,7 +169,6 @@ proof fn side_of_edge(edge: Edge, point: Direction) {
   side_is_sign(edge.start, edge.end, point)
   reversing_swaps_sides(edge, point)
   normal = edge.normal()
-  prove normal.x != 0 or normal.y != 0 or normal.z != 0
   volume_of_moved(ray(edge.start), ray(edge.end), ray(point), 1 << 258, nudge())
   volume_by_normal(edge.start, edge.end, nudge())
   nudge_only_breaks_ties(
@@ -190,7 +192,6 @@ proof fn side_of_route(route: Route, vertex: Direction) {
   total = (1 << 258) * unnudged
     + volume(ray(route.to), ray(vertex), nudge())
     - volume(ray(route.from), ray(vertex), nudge())
-  prove height == (1 << 258) * total
   nudge_only_breaks_ties(total, unnudged, Ray {
     x: to.x - from.x,
     y: to.y - from.y,
@@ -250,8 +251,6 @@ proof fn signs_enter_or_leave(whole: Int, n: Ray, s: Ray, t: Ray) {
       + crossing_from(n.y, n.z, s.x, t.x)
       + crossing_from(n.z, n.x, s.y, t.y)
     == winding(whole, s.z, s.x, s.y) - winding(whole, t.z, t.x, t.y)
-
-  cases n.x > 0, n.y > 0, n.z > 0
 }
 
 // Among points on one side of the nudged hub, turning counterclockwise twice is still doing so.
@@ -271,7 +270,6 @@ pub proof fn turns_add_up(hub: Direction, a: Direction, b: Direction, c: Directi
   side_of_edge(to_c, hub)
   side_is_sign(hub, a, b)
   side_is_sign(hub, b, c)
-  side_is_sign(hub, a, c)
   volumes_add_up(ray(hub), ray(a), ray(b), ray(c), nudged(hub))
 }
 
@@ -292,5 +290,4 @@ pub proof fn misses_opposite_of_ends(edge: Edge) {
   claim not edge.passes_through(edge.start.opposite()), not edge.passes_through(edge.end.opposite())
 
   reversing_swaps_sides(edge, edge.start)
-  prove edge.normal().x != 0 or edge.normal().y != 0 or edge.normal().z != 0
 }

@@ -16,17 +16,12 @@ internal proof fn spoke_leaves(spoke: Spoke, hub: Direction, edges: [Edge]) {
 internal proof fn ties_coincide(hub: Direction, a: Spoke, b: Spoke) {
   claim not (comes_before(hub, a, b) and comes_before(hub, b, a))
   claim coincide(hub, a, b) == (not comes_before(hub, a, b) and not comes_before(hub, b, a))
-
-  swapping_negates_side(hub, a.toward, b.toward)
 }
 
 internal proof fn order_is_transitive(hub: Direction, a: Spoke, b: Spoke, c: Spoke) {
   require a.leaves(hub), b.leaves(hub), c.leaves(hub)
   claim if comes_before(hub, c, a) { comes_before(hub, b, a) or comes_before(hub, c, b) }
 
-  swapping_negates_side(hub, a.toward, b.toward)
-  swapping_negates_side(hub, b.toward, c.toward)
-  swapping_negates_side(hub, a.toward, c.toward)
   if half_turn_of(a, hub) == half_turn_of(b, hub)
       and half_turn_of(b, hub) == half_turn_of(c, hub)
       and side(hub, a.toward, b.toward) >= 0
