@@ -55,6 +55,20 @@ test "a search looks at few of a long loop's edges" {
   expect (run.start - 2004).abs() <= 2 * edges_per_run
 }
 
+test "islands that are given in any order are grouped by where they are" {
+  var rng = random.new(1)
+  tree =
+    EdgeTree.of(Outline.of(List.filled_by(512, _ => star(anywhere(edit rng), 0.01, 4, edit rng))))
+  var boxes_touched = 0
+  for _ in 0..20 {
+    point = anywhere(edit rng)
+    boxes_touched += tree.nodes.count(node => node.bounds.may_touch(Arc.between(point, point)))
+  }
+
+  // That's about one box at each level of the tree.
+  expect boxes_touched < 20 * 12
+}
+
 // The rest of these test `boxes_hold`, which the proofs take on trust. They aim arcs at chosen
 // edges, so they can afford long loops.
 

@@ -35,6 +35,17 @@ test "a cap beyond a hemisphere reaches the middle of an edge" {
   expect is_about(cap_of(most.complement()), at(-90.0, 0.0), 45.0)
 }
 
+test "a cap is as tight for a complement as for the same region built directly" {
+  most = Region.from_loop(ring(-45.0, 4).reversed()).complement()
+  expect is_about(cap_of(most), at(90.0, 0.0), 180.0 - 0.5.sqrt().atan().to_degrees())
+}
+
+test "a cap includes its rim" {
+  (center, rim) = (at(10.0, 20.0), at(30.0, 40.0))
+  expect Cap { center, radius: center.angle_to(rim) }.contains(rim)
+  expect not Cap { center, radius: center.angle_to(rim) - 1e-15 }.contains(rim)
+}
+
 test "a band around the globe gets a cap that leaves out a pole" {
   band = Region.from_loops([ring(-10.0, 360), ring(10.0, 360).reversed()])
   expect cap_of(band).radius.to_degrees() < 100.01

@@ -56,6 +56,14 @@ test "a lune's area is twice its angle, from whichever vertex its loop starts" {
   }
 }
 
+test "a lune's long edge may start or end opposite the loop's first vertex" {
+  (tip, width) = (at(90.0, 0.0), each(30.0, 90.0, 200.0))
+  (first, second) = (each(40.0, -40.0), each(40.0, -40.0))
+  west = each(0.0, 70.0, 180.0)
+  lune = Region.from_loop([tip, at(first, west), tip.opposite(), at(second, west + width)])
+  expect is_close(lune.area(), 2.0 * width.to_radians(), 1e-11)
+}
+
 test "a vertex may be very close to the point opposite another" {
   south = at(-90.0 + each(1e-10, 1e-8, 1e-6), each(0.0, 45.0, 180.0, 200.0))
   lune = Region.from_loop([at(90.0, 0.0), at(0.0, 0.0), south, at(0.0, 90.0)])

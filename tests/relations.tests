@@ -1,5 +1,5 @@
 import random { Rng }
-import ../geometry/samples { box, lattice, random_loops, ring }
+import ../geometry/samples { at, box, lattice, random_loops, ring }
 import ../globe { Direction, Region, Relation }
 import ./tiles { Tile, all_tiles, region_of, some_of }
 
@@ -23,6 +23,13 @@ test "a shared border or corner isn't an overlap" {
   expect relation(square, box(-10.0, 22.0, 0.0, 28.0)) == :apart
   expect relation(square, box(0.0, 22.0, 5.0, 28.0)) == :contains
   expect relation(square, square.reversed()) == :apart
+}
+
+// Only the diamond's east and west corners are on the other border, and it starts at neither.
+test "borders can cross where a vertex of either is in the middle of the other's edge" {
+  diamond = [at(-5.0, 30.0), at(0.0, 35.0), at(5.0, 30.0), at(0.0, 25.0)]
+  north = ring(0.0, each(3, 5))
+  expect relation(diamond, north) == :overlapping and relation(north, diamond) == :overlapping
 }
 
 test "regions can overlap though their borders never meet" {
