@@ -1,5 +1,7 @@
 import random
-import ./samples { along, anywhere, at }
+import vectors { vec3 }
+import ./edge { Edge }
+import ./samples { along, anywhere, at, toward }
 
 fn box_around(path: [Direction]) -> Bounds {
   points = path.map(point => point.unit_vector())
@@ -50,4 +52,16 @@ test "a box rules out arcs that stop short of it, or pass it by" {
   expect not bounds.may_touch(Arc.between(at(5.0, 20.0 * side), at(5.0, 40.0 * side)))
   expect not bounds.may_touch(Arc.between(at(5.0 + 20.0 * side, 0.0), at(5.0 + 40.0 * side, 0.0)))
   expect not bounds.may_touch(Arc.between(at(5.0, 30.0 * side), at(30.0, 0.0)))
+}
+
+// Fitted axes put the points near the middle of a box, which would hide a wrong center.
+test "a box that's off to one side of its axes lets in just the arcs that reach it" {
+  (south, point, north) = (toward(1, 2, 1), toward(1, 2, 3), toward(1, 2, 5))
+  expect Edge { start: south, end: north }.passes_through(point)
+
+  axes = [vec3(1.0, 0.0, 0.0), vec3(0.0, 1.0, 0.0), vec3(0.0, 0.0, 1.0)]
+  extents = axes.map(axis => extent_along(axis, [point.unit_vector()]).bulged(1.0))
+  bounds = Bounds { axes, intervals: [extents[0], extents[1], extents[2]] }
+  expect bounds.may_touch(Arc.between(south, north))
+  expect not bounds.may_touch(Arc.between(south, toward(4, 9, 20)))
 }

@@ -63,7 +63,8 @@ test "a large region with a lake gets a cap around its centroid" {
 test "a band's cap follows its longest loop, and not a lake in it" {
   var rng = random.new(1)
   lake = star(at(0.0, 40.0), 0.01, 5, edit rng).reversed()
-  band = Region.from_loops([lake, ring(-10.0, 360), ring(10.0, 360).reversed()])
+  shores = [ring(-10.0, 360), ring(10.0, 360).reversed()]
+  band = Region.from_loops(each([lake, shores[0], shores[1]], [shores[0], shores[1], lake]))
   expect cap_of(band).radius.to_degrees() < 100.01
 }
 
