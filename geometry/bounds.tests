@@ -13,7 +13,8 @@ fn box_around(path: [Direction]) -> Bounds {
   Bounds.around(points, stretch)
 }
 
-// The test against an arc's plane is only right for such axes.
+// The test against an arc's plane is only right for such axes. The worst case is the square of the
+// first, a product of two normalized vectors, which takes in about 20 roundings of half an epsilon.
 test "a box's axes are unit vectors at right angles, even between opposite points" (seed: Int) {
   var rng = random.new(seed)
   start = anywhere(edit rng)
@@ -27,7 +28,9 @@ test "a box's axes are unit vectors at right angles, even between opposite point
     if end == start { continue }
     axes = fitted_axes([start.unit_vector(), end.unit_vector()])
     for i, a in axes {
-      for j, b in axes { expect (a.dot(b) - F64(Int(i == j))).abs() < margin / 10.0 }
+      for j, b in axes {
+        expect (a.dot(b) - F64(Int(i == j))).abs() < 10.0 * F64.epsilon()
+      }
     }
   }
 }
