@@ -2,6 +2,7 @@
 part of boundary
 
 proof fn counts_agree(edges: [Edge], nearby: [Size], route: Route) {
+  require edges.size <= 1 << 48
   require every position in nearby { position < edges.size }
   require every position, edge in edges {
     if route.crossing(edge) != 0 { nearby.count_of(position) == 1 }
@@ -13,8 +14,8 @@ proof fn counts_agree(edges: [Edge], nearby: [Size], route: Route) {
   counts_agree_below(edges, nearby, route, edges.size)
 }
 
-proof fn counts_agree_below(edges: [Edge], nearby: [Size], route: Route, limit: Int) {
-  require 0 <= limit <= edges.size
+proof fn counts_agree_below(edges: [Edge], nearby: [Size], route: Route, limit: Size) {
+  require limit <= edges.size
   require every position, edge in edges {
     if route.crossing(edge) != 0 { nearby.count_of(position) == 1 }
   }
