@@ -27,6 +27,8 @@
 - Which side owns a point on a border depends only on the border's course at that point.
 - If loops have several faults, opposite ends are reported first, then too few points, then
   crossings and overlaps, and last a loop that runs the wrong way.
+- Of several edges with opposite ends, loops with too few points or loops that run the wrong way,
+  the first is reported.
 - A crossing at a vertex is reported by the two edges that leave that vertex or pass through it.
 - A direction is refused if a number isn't finite, the vector is zero, or the latitude is beyond 90
   degrees.

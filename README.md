@@ -61,11 +61,40 @@ A bounding cap is the smallest one, within rounding, if the region is inside a h
 On one core, a coastline of a million vertices takes about 1.3 s to build, and `contains` takes a microsecond or two. Many long edges that lie close together are slower: a million needle-thin spikes take 15 s. The time is quadratic where thousands of loops meet at one point or nest inside each other, so 3,600 that meet take 3 s.
 
 ## What's proved
-- `contains` gives opposite answers for a region and its `complement()`, at every point. That it returns at all, and that its answer is the right one, are only tested.
-- The areas of a region and its `complement()` add up to 4 pi within 1e-14, and each is from 0 to 4 pi. That each is the true area is only tested.
-- `from_loops` refuses loops as `:opposite_ends` exactly when one of their edges has opposite ends, within the tolerance above, and it names the first such edge. That's about the rounded points. That opposite inputs stay opposite is only tested.
-- Reversing an edge moves every point to its other side, even a point that's on it, and changes only the sign of a crossing.
-- The integer tests for sides, touches and crossings never overflow.
+These are about the rounded points. None covers running out of memory.
+
+- **Queries return.** `contains`, `relation_to`, `bounding_cap`, `perimeter` and `loops` always end, and never panic. `from_loops` always ends. No index, sum or conversion in the package can go out of range.
+- **Refusals.** `from_loops` refuses loops as `:opposite_ends` exactly when an edge has opposite ends, within the tolerance above, and names the first such edge. Otherwise it refuses them as `:too_few_points` exactly when a loop has fewer than three different points, and names the first such loop.
+- **Complements.** `contains` gives opposite answers for a region and its `complement()`, at every point. Their areas add up to 4 pi within 1e-14, and each is from 0 to 4 pi. That an area is the true one is only tested.
+- **Caps.** A cap contains every vertex in `loops()`. If the region contains the point opposite the cap's center, the cap is the whole sphere. A region with no cap contains no point. That a cap holds the rest of the edges and the inside is only tested.
+- **Relations and complements.** A nested region is apart from the other's complement, and equal regions have equal complements. A region that's apart from another neither overlaps nor contains the other's complement, and one that overlaps another does one of those.
+- **Edges.** The test for crossing edges is true exactly when two edges on different great circles share a point that's between the ends of both. Reversing an edge moves every point to its other side, even a point that's on it.
+
+### Proved if the boxes hold
+Edges are found through a tree of boxes, and the test of an arc against a box uses floats. **That a box never rules out an arc that meets an edge beneath it is only tested.** The claims call that condition `boxes_hold`, and each of these depends on it.
+
+- **Searches.** A search finds each edge that crosses its arc, starts on it or passes through one of its ends, once, however many edges there are.
+- **Crossings.** Loops never become a region if two of their edges cross between their ends. Refusing a crossing at a vertex, or an overlap, is only tested.
+- **Containment.** Two points get different answers from `contains` exactly when the arc between them crosses the loops an odd number of times. That includes points on the border, which count as nudged off it by a fixed, tiny amount.
+- **Which side is inside.** The inside is on the left at the first loop's first point, if the border turns there and nothing else touches that point. With the rule above, that fixes every answer. Other first points are only tested, and so is the inside being on the left of every other edge.
+- **Reversed loops.** A region that's built from another's edges, each reversed, contains exactly the points that the other doesn't, if both start at the same such corner. Starting elsewhere, and the two areas adding up, are only tested.
+- **Relations.** Swapping two regions swaps `:contains` with `:within`, and changes no other relation. Regions whose edges cross between their ends are `:overlapping`. At a vertex of one region that's exactly on the other's border, regions that are apart don't both contain it, a nested one doesn't contain it unless the other does, and equal ones agree. That this holds at every other point is only tested.
+
+The rules that compare several calls are in laws.stet, and their lemmas are in geometry/proofs/.
+
+## What's checked at run time
+Six calls of `panic` remain, for facts that aren't proved. No input is known to reach one.
+
+- `Direction.from_degrees` has two: its angles fit in a turn, and its vector isn't zero.
+- `from_loops` has four: two that a box has axes, one that an area is in range, and one that each pass through a junction has two ends.
+
+`stet add` also counts one unproved guard, without naming it. `stet review --guards` lists none that the proofs leave. To rule the guards out, `stet prove` in your own project proves a few of this package's claims again, which takes about half a minute the first time.
 
 ## What's only tested
-Everything else. Containment, area, perimeter and relations are compared with a model in which a region is a set of tiles, and containment, crossings, small areas and relations with flat geometry. Caps are checked against the regions' borders and tiles. The search tree is compared with trying every edge, and test/large.stet runs regions of 100,000 vertices.
+Everything else, including that valid loops are accepted, that the test for a point being exactly on an edge is right, that crossings and overlaps are reported before a loop that runs the wrong way, and that opposite inputs stay opposite when they're rounded.
+
+- Containment, area, perimeter and relations are compared with a model in which a region is a set of tiles. Containment, crossings, small areas and relations are also compared with flat geometry.
+- Refusals are compared with walks along the tiles, whose faults can be told without geometry, and each pair of faults that has an order is tried both ways around.
+- Relations and caps are set beside `contains` at points that are exactly on borders.
+- The boxes are tried with arcs aimed at the edges of loops of up to 1,500 vertices, at every scale.
+- test/large.stet runs regions of 100,000 vertices. It tries both sides of a tenth of their edges, and plants one crossing.

@@ -12,7 +12,8 @@ pub proof fn answer_changes_at_each_edge(region: Region, a: Direction, b: Direct
   changes_at_each_edge(region.boundary.value, a, b)
 }
 
-// And the inside is on the left at the first corner, so together these fix the answer everywhere.
+// The inside is on the left at the first vertex, if that's a plain corner. With the rule above,
+// that fixes the answer everywhere.
 pub proof fn inside_is_on_the_left(region: Region, arriving: Int) {
   spec edges = region.edges()
 
@@ -60,7 +61,8 @@ pub proof fn reversed_loops_give_complement(
   reversing_keeps_count(forward, backward, corner, point)
 }
 
-// How a relation changes when a region is swapped for its complement.
+// How a relation changes when a region is swapped for its complement. Some cases allow :apart as
+// well, since the empty region is apart from a region and never within it.
 pub proof fn complements_change_relations(a: Region, b: Region) {
   claim if a.relation_to(b) returns plain
       and a.relation_to(b.complement()) returns to_rest
