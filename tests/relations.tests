@@ -1,5 +1,5 @@
 import random { Rng }
-import ../geometry/samples { at, box, lattice, random_loops, ring }
+import ../geometry/samples { at, box, lattice, random_loops, ring, toward }
 import ../globe { Direction, Region, Relation }
 import ./tiles { Tile, all_tiles, region_of, some_of }
 
@@ -30,6 +30,23 @@ test "borders can cross where a vertex of either is in the middle of the other's
   diamond = [at(-5.0, 30.0), at(0.0, 35.0), at(5.0, 30.0), at(0.0, 25.0)]
   north = ring(0.0, each(3, 5))
   expect relation(diamond, north) == :overlapping and relation(north, diamond) == :overlapping
+}
+
+fn region_on_plane(loops: [List<(Int, Int)>]) -> Region {
+  Region.from_loops(loops.map(corners => corners.map(((x, y)) => toward(x, y, 8))))
+}
+
+// Both trace the same border, which has six edges at (0, 0). One goes straight through that point
+// along the x axis, and the other along the y axis.
+test "edges can cross at a junction without the regions overlapping" {
+  (shore, lake) = ([(-2, 0), (2, 0), (3, 3), (-2, 3)], [(0, 0), (0, 2), (2, 2)])
+  along_x = region_on_plane([shore, lake, [(0, 0), (-2, -2), (0, -2)]])
+  along_y = region_on_plane([
+    [(0, -2), (0, 2), (2, 2), (0, 0), (2, 0), (3, 3), (-2, 3), (-2, 0), (0, 0), (-2, -2)],
+  ])
+
+  expect along_x.relation_to(along_y) == :equal and along_y.relation_to(along_x) == :equal
+  expect along_x.relation_to(along_y.complement()) == :apart
 }
 
 test "regions can overlap though their borders never meet" {
