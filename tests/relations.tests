@@ -98,6 +98,25 @@ test "regions made of tiles relate as their sets of tiles do" (seed: Int) {
   expect_points_fit(a, b, on_borders)
 }
 
+// Eight tiles meet at the hub, so these borders pass through it up to four times, often straight.
+test "a relation doesn't depend on how the borders are traced through a junction" (seed: Int) {
+  var rng = random.new(seed)
+  every_tile = all_tiles(edit rng)
+  around = every_tile.flat_map(tile => [(tile.b, tile), (tile.c, tile)]).group_by(((hub, _)) => hub)
+  fans = around.values().filter(fan => fan.size == 8)
+  fan = fans[rng.below(fans.size)].map(((_, tile)) => tile)
+
+  for _ in 0..20 {
+    first = fan.filter(_ => rng.chance(0.5))
+    second = fan.filter(tile => first.has(tile) != rng.chance(0.15))
+    rest = every_tile.filter(tile => not second.has(tile))
+
+    (a, b) = (region_of(first, edit rng), region_of(second, edit rng))
+    expect a.relation_to(b) == relation_of_sets(first, second)
+    expect a.relation_to(b.complement()) == relation_of_sets(first, rest)
+  }
+}
+
 // Whether a point's membership of two regions is possible, given their relation.
 table allows(relation: Relation, in_first: Bool, in_second: Bool) -> Bool {
   :apart              | true  | true  => false

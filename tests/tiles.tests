@@ -7,6 +7,9 @@ import ../geometry/samples { toward }
 import ../globe { Direction, Region }
 
 pub type Corner = [Int; 3]
+pub type Side = (Corner, Corner)
+
+fn direction_of(p: Corner) -> Direction { toward(p[0], p[1], p[2]) }
 
 // Its corners are in counterclockwise order.
 pub data Tile { a: Corner, b: Corner, c: Corner }
@@ -53,7 +56,7 @@ pub fn Tile.center(self) -> Direction {
   toward(@a[0] + @b[0] + @c[0], @a[1] + @b[1] + @c[1], @a[2] + @b[2] + @c[2])
 }
 
-pub fn Tile.corners(self) -> List<Direction> { [@a, @b, @c].map(p => toward(p[0], p[1], p[2])) }
+pub fn Tile.corners(self) -> List<Direction> { [@a, @b, @c].map(direction_of) }
 
 pub fn Tile.midpoints(self) -> List<Direction> {
   [(@a, @b), (@b, @c), (@c, @a)].map(((p, q)) => toward(p[0] + q[0], p[1] + q[1], p[2] + q[2]))
@@ -73,8 +76,8 @@ fn distance(p: Corner, q: Corner) -> F64 { (dot(p, q) / (dot(p, p) * dot(q, q)).
 fn dot(p: Corner, q: Corner) -> F64 { F64(p[0] * q[0] + p[1] * q[1] + p[2] * q[2]) }
 
 // Maps each side of a tile, in its direction of travel, to the tile's third corner.
-pub fn sides_of(tiles: [Tile]) -> Map<(Corner, Corner), Corner> {
-  var sides = Map<(Corner, Corner), Corner>()
+pub fn sides_of(tiles: [Tile]) -> Map<Side, Corner> {
+  var sides = Map<Side, Corner>()
   for tile in tiles {
     sides[(tile.a, tile.b)] = tile.c
     sides[(tile.b, tile.c)] = tile.a
@@ -94,22 +97,50 @@ pub fn perimeter_of(tiles: [Tile]) -> F64 {
   total
 }
 
+// Maps each side of the border to the corner that comes after it. Where the border meets itself,
+// the sides may be joined in any way that doesn't cross.
+fn next_corners(border: Set<Side>, edit rng: Rng) -> Map<Side, Corner> {
+  var next = Map<Side, Corner>()
+  for hub, arrivals in border.keys().group_by(((_, to)) => to) {
+    var ends = arrivals.map(((from, _)) => from)
+    for (from, to) in border {
+      if from == hub { ends.push(to) }
+    }
+
+    // Around a corner, arrivals and departures alternate, so any two neighbors can be joined.
+    ends.sort_by(end => bearing(hub, end))
+    while not ends.is_empty() {
+      i = rng.below(ends.size - 1)
+      (a, b) = (ends.remove(i), ends.remove(i))
+      if border.has((a, hub)) { next[(a, hub)] = b } else { next[(b, hub)] = a }
+    }
+  }
+
+  next
+}
+
+// The angle at which a side leaves a corner, from an arbitrary zero.
+fn bearing(hub: Corner, end: Corner) -> F64 {
+  (up, ahead) = (direction_of(hub).unit_vector(), direction_of(end).unit_vector())
+  east = up.unit_perpendicular() else panic("it's a unit vector")
+  ahead.dot(up.cross(east)).atan2(ahead.dot(east))
+}
+
 // Follows the sides that only one tile has. Most corners in a straight line are left out.
 pub fn loops_around(tiles: [Tile], edit rng: Rng) -> List<List<Direction>> {
   sides = sides_of(tiles)
   var border = sides.keys().filter(((p, q)) => not sides.has((q, p)))
   rng.shuffle(edit border)
+  after = next_corners(Set.of(border), edit rng)
 
-  var loops = List<List<Direction>>(), done = Set<(Corner, Corner)>()
+  var loops = List<List<Direction>>(), done = Set<Side>()
   for first in border {
     var points = List<Direction>(), from = first.0, to = first.1
     while not done.has((from, to)) {
       done.add((from, to))
-      var next = sides.get((from, to)) else panic("it's a tile's side")
-      while sides.get((next, to)) is some(third) { next = third }
-
+      next = after.get((from, to)) else panic("a border is closed")
       is_straight = [0, 1, 2].all(axis => from[axis] + next[axis] == 2 * to[axis])
-      if not is_straight or rng.chance(0.3) { points.push(toward(to[0], to[1], to[2])) }
+      if not is_straight or rng.chance(0.3) { points.push(direction_of(to)) }
       (from, to) = (to, next)
     }
 
