@@ -78,7 +78,7 @@ Edges are found through a tree of boxes, and the test of an arc against a box us
 - **Containment.** Two points get different answers from `contains` exactly when the arc between them crosses the loops an odd number of times. That includes points on the border, which count as nudged off it by a fixed, tiny amount.
 - **Which side is inside.** The inside is on the left at the first loop's first point, if the border turns there and nothing else touches that point. With the rule above, that fixes every answer. Other first points are only tested, and so is the inside being on the left of every other edge.
 - **Reversed loops.** A region that's built from another's edges, each reversed, contains exactly the points that the other doesn't, if both start at the same such corner. Starting elsewhere, and the two areas adding up, are only tested.
-- **Relations.** Swapping two regions swaps `:contains` with `:within`, and changes no other relation. Regions whose edges cross between their ends are `:overlapping`. At a vertex of one region that's exactly on the other's border, regions that are apart don't both contain it, a nested one doesn't contain it unless the other does, and equal ones agree. That this holds at every other point is only tested.
+- **Relations.** Swapping two regions swaps `:contains` with `:within`, and changes no other relation. Regions whose edges cross between their ends are `:overlapping`, unless both also have a vertex at that crossing. At a vertex of one region that's exactly on the other's border, regions that are apart don't both contain it, a nested one doesn't contain it unless the other does, and equal ones agree. That this holds at every other point is only tested, and so is that regions which are called `:overlapping` really do overlap.
 
 The rules that compare several calls are in laws.stet, and their lemmas are in geometry/proofs/.
 
@@ -93,7 +93,7 @@ Six calls of `panic` remain, for facts that aren't proved. No input is known to 
 ## What's only tested
 Everything else, including that valid loops are accepted, that the test for a point being exactly on an edge is right, that crossings and overlaps are reported before a loop that runs the wrong way, and that opposite inputs stay opposite when they're rounded.
 
-- Containment, area, perimeter and relations are compared with a model in which a region is a set of tiles. Containment, crossings, small areas and relations are also compared with flat geometry.
+- Containment, area, perimeter and relations are compared with a model in which a region is a set of tiles, whose border is traced through its junctions in any valid way. Containment, crossings, small areas and relations are also compared with flat geometry.
 - Refusals are compared with walks along the tiles, whose faults can be told without geometry, and each pair of faults that has an order is tried both ways around.
 - Relations and caps are set beside `contains` at points that are exactly on borders.
 - The boxes are tried with arcs aimed at the edges of loops of up to 1,500 vertices, at every scale.

@@ -19,7 +19,7 @@ import ./geometry/outline {
   Outline, border_of, has_opposite_edge, has_short_loop, is_first_opposite_edge,
   is_first_short_loop,
 }
-import ./geometry/overlay { Overlay, do_touch_at, swapping_mirrors }
+import ./geometry/overlay { Overlay, do_touch_at, has_start_on, swapping_mirrors }
 import ./geometry/validation
 
 pub type Cap = cap.Cap

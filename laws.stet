@@ -113,10 +113,14 @@ pub proof fn relations_hold_on_shared_borders(a: Region, b: Region, point: Direc
   }
 }
 
+// Borders that cross overlap, unless both have a vertex at the crossing, where they may only touch.
 pub proof fn crossed_borders_overlap(a: Region, b: Region) {
   require a.boxes_hold(), b.boxes_hold()
   require any edge in a.edges() {
-    any other in b.edges() { cross_midway(edge, other) }
+    any other in b.edges() {
+      cross_midway(edge, other)
+        and not (has_start_on(edge, other, a.edges()) and has_start_on(edge, other, b.edges()))
+    }
   }
 
   claim if a.relation_to(b) returns found { found == :overlapping }

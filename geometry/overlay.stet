@@ -40,7 +40,7 @@ pub fn Overlay.of(first: Boundary, second: Boundary) -> Overlay {
     }
   }
 
-  // All four combinations meet at a crossing.
+  // All four combinations meet at a plain crossing.
   touching = touching_points(first, second) else return Overlay { found: [true; 4] }
   hubs = add_loop_starts(touching, first, second)
 
@@ -106,7 +106,7 @@ fn Overlay.look_around_each(edit self, hubs: [Direction], first: Boundary, secon
   }
 }
 
-// Returns the vertices of either boundary that are on the other, or none if two edges cross.
+// Returns the vertices of either boundary that are on the other, or none at a plain crossing.
 fn touching_points(first: Boundary, second: Boundary) -> Set<Direction>? {
   claim if first.tree.boxes_hold() and second.tree.boxes_hold() {
     if result is some(points) {
@@ -124,9 +124,11 @@ fn touching_points(first: Boundary, second: Boundary) -> Set<Direction>? {
   var points = Set<Direction>()
   for done, edge in shorter.outline.edges {
     invariant every point in points { do_touch_at(first, second, point) }
-    invariant if longer.tree.boxes_hold() {
+    invariant if first.tree.boxes_hold() and second.tree.boxes_hold() {
       every i in 0..done {
-        every other in longer.outline.edges { is_settled(shorter.outline.edges[i], other, points) }
+        every other in longer.outline.edges {
+          is_settled(shorter.outline.edges[i], other, points, first, second)
+        }
       }
     }
 
@@ -135,16 +137,41 @@ fn touching_points(first: Boundary, second: Boundary) -> Set<Direction>? {
     for seen, position in nearby {
       invariant every point in points { do_touch_at(first, second, point) }
       invariant every point in before { points.has(point) }
-      invariant every i in 0..seen { is_settled(edge, longer.outline.edges[nearby[i]], points) }
+      invariant if first.tree.boxes_hold() and second.tree.boxes_hold() {
+        every i in 0..seen {
+          is_settled(edge, longer.outline.edges[nearby[i]], points, first, second)
+        }
+      }
 
       other = longer.outline.edges[position]
-      if edge.crosses(other) { return none }
+      if is_plain_crossing(edge, other, first, second) { return none }
       if other.passes_through(edge.start) { points.add(edge.start) }
       if edge.passes_through(other.start) { points.add(other.start) }
     }
   }
 
   points
+}
+
+// Where both boundaries have a vertex at a crossing, each one's other edges can run along the edge
+// that crosses it, so the regions may even be equal. Such a point is a hub like any other.
+fn is_plain_crossing(a: Edge, b: Edge, first: Boundary, second: Boundary) -> Bool {
+  proved require a.is_proper()
+  claim if first.tree.boxes_hold() and second.tree.boxes_hold() {
+    result == cross_plainly(a, b, first.outline.edges, second.outline.edges)
+  }
+
+  a.crosses(b) and not (has_vertex_at(a, b, first) and has_vertex_at(a, b, second))
+}
+
+fn has_vertex_at(a: Edge, b: Edge, boundary: Boundary) -> Bool {
+  proved require a.is_proper()
+  claim if boundary.tree.boxes_hold() { result == has_start_on(a, b, boundary.outline.edges) }
+
+  boundary.tree.edges_near(a.start, a.end).any(position => {
+    vertex = boundary.outline.edges[position].start
+    a.passes_through(vertex) and b.passes_through(vertex)
+  })
 }
 
 // Walks once around the hub, starting from where it's nudged to, and adds each sector on the way.

@@ -12,7 +12,21 @@ spec fn is_found(first: Boundary, second: Boundary, in_first: Bool, in_second: B
 
 pub spec fn do_cross(first: Boundary, second: Boundary) -> Bool {
   any a in first.outline.edges {
-    any b in second.outline.edges { a.crosses(b) }
+    any b in second.outline.edges {
+      cross_plainly(a, b, first.outline.edges, second.outline.edges)
+    }
+  }
+}
+
+// Whether two edges cross, at a point that isn't a vertex of both borders.
+pub spec fn cross_plainly(a: Edge, b: Edge, first: [Edge], second: [Edge]) -> Bool {
+  a.crosses(b) and not (has_start_on(a, b, first) and has_start_on(a, b, second))
+}
+
+// Whether one of the edges starts at a point that's on both a and b.
+pub spec fn has_start_on(a: Edge, b: Edge, edges: [Edge]) -> Bool {
+  any edge in edges {
+    a.passes_through(edge.start) and b.passes_through(edge.start)
   }
 }
 
@@ -26,10 +40,16 @@ pub spec fn do_touch_at(first: Boundary, second: Boundary, point: Direction) -> 
   }
 }
 
-// Whether two edges don't cross, and the points have any start of one that's on the other.
-spec fn is_settled(a: Edge, b: Edge, points: Set<Direction>) -> Bool {
-  not a.crosses(b)
-    and not b.crosses(a)
+// Whether two edges don't cross plainly, and the points have any start of one that's on the other.
+spec fn is_settled(
+  a: Edge,
+  b: Edge,
+  points: Set<Direction>,
+  first: Boundary,
+  second: Boundary,
+) -> Bool {
+  not cross_plainly(a, b, first.outline.edges, second.outline.edges)
+    and not cross_plainly(b, a, first.outline.edges, second.outline.edges)
     and (points.has(a.start) or not b.passes_through(a.start))
     and (points.has(b.start) or not a.passes_through(b.start))
 }
