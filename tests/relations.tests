@@ -25,6 +25,14 @@ test "a shared border or corner isn't an overlap" {
   expect relation(square, square.reversed()) == :apart
 }
 
+test "neighbors share a border though one counts longitude from -180 and the other from 0" {
+  meridian = 360.0 * F64(each(20_001..20_017)) / 32_768.0
+  west = box(10.0, meridian - 1.0, 20.0, meridian)
+  east = box(10.0, meridian - 360.0, 20.0, meridian - 359.0)
+  expect relation(west, east) == :apart
+  expect (west[1], west[2]) == (east[0], east[3])
+}
+
 // Only the diamond's east and west corners are on the other border, and it starts at neither.
 test "borders can cross where a vertex of either is in the middle of the other's edge" {
   diamond = [at(-5.0, 30.0), at(0.0, 35.0), at(5.0, 30.0), at(0.0, 25.0)]
