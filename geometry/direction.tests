@@ -1,4 +1,5 @@
 import math { pi }
+import random { Rng }
 
 type Hundredths = Int where -9000 <= it <= 9000
 
@@ -20,6 +21,26 @@ test "whole turns change nothing, and antipodes are exact" (north: Hundredths, e
   point = Direction.from_degrees(latitude, F64(east) / 100.0)
   expect point == Direction.from_degrees(latitude, F64(Int(east) + 36_000) / 100.0)
   expect point.opposite() == Direction.from_degrees(-latitude, F64(Int(east) - 18_000) / 100.0)
+}
+
+// An angle with up to 40 binary places, so that adding a few turns to it is exact.
+fn binary_degrees(limit: Int, edit rng: Rng) -> F64 {
+  scale = 1 << rng.between(0, 40)
+  F64(rng.between(-limit * scale, limit * scale)) / F64(scale)
+}
+
+test "rounding keeps the sphere's symmetries, however many digits an angle has" (seed: Int) {
+  var rng = random.new(seed)
+  for _ in 0..100 {
+    (north, east) = (binary_degrees(90, edit rng), binary_degrees(360, edit rng))
+    point = Direction.from_degrees(north, east)
+    (x, y, z) = (point.x, point.y, point.z)
+
+    expect Direction.from_degrees(north, east + 360.0 * F64(rng.between(-5, 5))) == point
+    expect Direction.from_degrees(-north, east - 180.0) == point.opposite()
+    expect Direction.from_degrees(north, east + 90.0) == Direction { x: -y, y: x, z }
+    expect Direction.from_degrees(north, -east) == Direction { x, y: -y, z }
+  }
 }
 
 test "rounding moves a point by less than 1e-12 radians" (north: i32, east: i32) {
