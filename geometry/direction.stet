@@ -100,7 +100,11 @@ fn to_coordinate(fraction: F64) -> Coordinate {
 
 fn to_steps(degrees: F64) -> Steps {
   within_turn = degrees.abs().floor_mod(360.0).copysign(degrees)
-  steps = (within_turn * F64(steps_per_degree)).round()
+
+  // Only the part past the nearest whole degree is rounded. It's found exactly, so two angles that
+  // are whole degrees apart round the same way, even at a tie.
+  whole = within_turn.round()
+  steps = whole * F64(steps_per_degree) + ((within_turn - whole) * F64(steps_per_degree)).round()
   steps.to_int(-4 * quarter_turn, 4 * quarter_turn) else panic("the angle is finite")
 }
 
