@@ -28,6 +28,17 @@ test "a long triangle's cap is centered on its longest edge" {
   expect is_about(cap_of(triangle), at(0.0, -170.0), 20.0)
 }
 
+test "a zone that runs from pole to pole fits in a hemisphere" {
+  south = at(each(-90.0, -89.9999999), 0.0)
+  zone = Region.from_loop([at(90.0, 0.0), at(60.0, -40.0), at(50.0, 0.0), south, at(0.0, 10.0)])
+  expect cap_of(zone).radius < pi / 2.0 + 1e-12
+}
+
+test "a cap takes in a corner that's barely outside the circle on the longest edge" {
+  (west, east, north) = (at(0.0, -20.0), at(0.0, 20.0), at(20.0 + 1e-7, 0.0))
+  expect cap_of(Region.from_loop([west, east, north])).radius < (20.0).to_radians() + 1e-12
+}
+
 test "a cap beyond a hemisphere reaches the middle of an edge" {
   // These edges come within atan(cos(45)) of the south pole.
   most = Region.from_loop(ring(-45.0, 4))
