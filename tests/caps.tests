@@ -1,5 +1,5 @@
-import math { pi }
-import random
+import math { pi, tau }
+import random { Rng }
 import ../geometry/samples { along, anywhere, at, heading, lattice, random_loops, ring, star }
 import ../globe { Cap, Direction, Region }
 import ./tiles { all_tiles, region_of, some_of }
@@ -123,6 +123,45 @@ test "a star of any size has a cap that no nearby center improves on" (seed: Int
     rival =
       along(cap.center.unit_vector() + anywhere(edit rng).unit_vector() * (cap.radius / 1000.0))
     expect corners.any(corner => rival.angle_to(corner) > cap.radius - 1e-12)
+  }
+}
+
+// Zero, or a fraction of any size.
+fn slack(edit rng: Rng) -> F64 {
+  if rng.chance(0.4) { 0.0 } else { 0.9 * rng.float() * 10.0.powi(rng.between(-12, 0)) }
+}
+
+// The corners are on or near the rim, and often opposite each other, so many circles nearly tie.
+test "a cap is no larger than a circle that its region was drawn in" (seed: Int) {
+  var rng = random.new(seed)
+  for _ in 0..10 {
+    (center, size) = (anywhere(edit rng), 10.0.powi(rng.between(-9, 0)))
+    radius = if rng.chance(0.5) { size } else { pi / 2.0 - size / 100.0 }
+    (up, east) = (center.unit_vector(), heading(center, anywhere(edit rng)))
+    count = rng.between(4, 12)
+    corners = List.filled_by(count, i => {
+      (turn, reach) =
+        (tau * (F64(i) + slack(edit rng)) / F64(count), radius * (1.0 - slack(edit rng)))
+      along(up * reach.cos() + (east * turn.cos() + up.cross(east) * turn.sin()) * reach.sin())
+    })
+
+    cap = cap_of(Region.from_loop(corners))
+    expect corners.any(corner => cap.radius < center.angle_to(corner) + 1e-12)
+  }
+}
+
+test "a region that's within a hemisphere gets no larger a cap, even if it's on the rim" (
+  seed: Int,
+) {
+  var rng = random.new(seed), accepted = 0
+  points = lattice(1)
+  pole = points[rng.below(points.size)]
+  corners = points.filter(point => pole.angle_to(point) <= pi / 2.0)
+  while accepted < 10 {
+    region = Region.from_loops(random_loops(edit rng, corners)) catch _ { continue }
+    accepted += 1
+    inner = if region.contains(pole.opposite()) { region.complement() } else { region }
+    expect cap_of(inner).radius < pi / 2.0 + 1e-12
   }
 }
 
