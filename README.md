@@ -56,7 +56,7 @@ A direction is rounded once, by less than 1e-12 radians (6 micrometers on Earth)
 
 Neighbors should use the same vertices along a shared border. A vertex in the middle of a neighbor's edge is usually off it by rounding, which leaves a hairline gap or overlap.
 
-A bounding cap is the smallest one, within rounding, if the region is inside a hemisphere. Otherwise it may be loose, and even the whole sphere.
+A bounding cap is the smallest one, within rounding, if the region fits in a hemisphere, rim included. That rounding is under 1e-12 radians, unless the cap is all but a hemisphere and an edge's ends are all but opposite. Any other region's cap may be loose, and even the whole sphere.
 
 On one core, a coastline of a million vertices takes about 1.3 s to build, and `contains` takes a microsecond or two. Many long edges that lie close together are slower: a million needle-thin spikes take 15 s. The time is quadratic where thousands of loops meet at one point or nest inside each other, so 3,600 that meet take 3 s.
 
@@ -66,7 +66,7 @@ These are about the rounded points. None covers running out of memory.
 - **Queries return.** `contains`, `relation_to`, `bounding_cap`, `perimeter` and `loops` always end, and never panic. `from_loops` always ends. No index, sum or conversion in the package can go out of range.
 - **Refusals.** `from_loops` refuses loops as `:opposite_ends` exactly when an edge has opposite ends, within the tolerance above, and names the first such edge. Otherwise it refuses them as `:too_few_points` exactly when a loop has fewer than three different points, and names the first such loop.
 - **Complements.** `contains` gives opposite answers for a region and its `complement()`, at every point. Their areas add up to 4 pi within 1e-14, and each is from 0 to 4 pi. That an area is the true one is only tested.
-- **Caps.** A cap contains every vertex in `loops()`. If the region contains the point opposite the cap's center, the cap is the whole sphere. A region with no cap contains no point. That a cap holds the rest of the edges and the inside is only tested.
+- **Caps.** A cap contains every vertex in `loops()`. If the region contains the point opposite the cap's center, the cap is the whole sphere. A region with no cap contains no point. That a cap holds the rest of the edges and the inside is only tested, and so is how small it is.
 - **Relations and complements.** A nested region is apart from the other's complement, and equal regions have equal complements. A region that's apart from another neither overlaps nor contains the other's complement, and one that overlaps another does one of those.
 - **Edges.** The test for crossing edges is true exactly when two edges on different great circles share a point that's between the ends of both. Reversing an edge moves every point to its other side, even a point that's on it.
 
@@ -96,5 +96,6 @@ Everything else, including that valid loops are accepted, that the test for a po
 - Containment, area, perimeter and relations are compared with a model in which a region is a set of tiles, whose border is traced through its junctions in any valid way. Containment, crossings, small areas and relations are also compared with flat geometry.
 - Refusals are compared with walks along the tiles, whose faults can be told without geometry, and each pair of faults that has an order is tried both ways around.
 - Relations and caps are set beside `contains` at points that are exactly on borders.
+- Caps are compared with circles of every size that their regions were drawn in.
 - The boxes are tried with arcs aimed at the edges of loops of up to 1,500 vertices, at every scale.
 - test/large.stet runs regions of 100,000 vertices. It tries both sides of a tenth of their edges, and plants one crossing.

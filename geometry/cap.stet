@@ -5,11 +5,14 @@
 import math { pi }
 import ./boundary { Boundary }
 import ./bounds { farthest_from }
-import ./direction { Direction, Vector, nearest_to }
+import ./direction { Direction, Vector, cross, nearest_to }
 import ./edge { Edge }
 
 // Covers the rounding in an angle, both when the radius is measured and when a point is tested.
 const rounding_margin = 1e-14
+
+// A circle whose `reach` is more than this is larger than a hemisphere.
+const hemisphere_reach = 2.0 + rounding_margin
 
 // The points within `radius` radians of the center. A radius of pi covers the whole sphere.
 pub data Cap { center: Direction, radius: F64 }
@@ -96,59 +99,66 @@ fn moment(edges: [Edge]) -> Vector {
   total
 }
 
-type Support = List<Vector> where 2 <= it.size <= 3
-
-// A circle through two or three points. `reach` is its radius as a straight line, squared.
-data Circle { center: Vector, reach: F64, support: List<Vector> }
-
-// Finds the center of the smallest circle around the vertices, if they fit in a hemisphere. The
-// circle takes in the farthest vertex until that no longer makes it grow (Elzinga and Hearn).
+// Finds the center of the smallest circle around the vertices, if they fit in a hemisphere. It fits
+// a circle to a few of them, and adds the farthest one until that's already among the few.
+//
+// A circle can be far from the best and yet grow by less than rounding when a vertex is added. So
+// growth can't say when to stop, or which of the few are no longer needed.
 fn middle_of_vertices(edges: [Edge]) -> Vector {
   require not edges.is_empty()
 
   vertices = edges.map(edge => edge.start.unit_vector())
-  var circle = Circle { center: vertices[0], reach: 0.0, support: [vertices[0]] }
+  var held: List<Direction> = [edges[0].start, edges[0].end]
+  var center = midpoint(edges[0].start, edges[0].end)
+  for _ in 0..edges.size {
+    position = vertices.find_max_by(vertex => (vertex - center).length_squared()) else never
+    farthest = edges[position].start
+    if held.has(farthest) { break }
 
-  // A reach is never negative, so its bits grow when it does, and they can't do that forever.
-  var reach_bits: u64 = 0
-  loop {
-    decreases u64.max_value() - reach_bits
-
-    grown = grow(circle, farthest_from(circle.center, vertices)) else return circle.center
-    grown_bits = grown.reach.bits()
-    if grown_bits <= reach_bits { return circle.center }
-    (circle, reach_bits) = (grown, grown_bits)
-  }
-}
-
-// The smallest circle that passes through a new point and holds those that supported the old one.
-fn grow(circle: Circle, point: Vector) -> Circle? {
-  var supports = List<Support>()
-  for i, first in circle.support {
-    supports.push([point, first])
-    for second in circle.support[..i] { supports.push([point, first, second]) }
+    // The new vertex is on the next circle's rim, unless this circle holds it, or this is a great
+    // circle whose other side does.
+    centers = centers_through(farthest, held) + [center, -center]
+    held.push(farthest)
+    points = held.map(point => point.unit_vector())
+    center = centers.min_by(each_center => reach(each_center, points)) else never
+    if reach(center, points) > hemisphere_reach { break }
   }
 
-  circles = supports.filter_map(support => {
-    center = try equidistant_point(support).normalize()
-    var reach = (point - center).length_squared()
-    for held in circle.support { reach = max(reach, (held - center).length_squared()) }
-    Circle { center, reach, support }
-  })
-
-  circles.min_by(each_circle => each_circle.reach)
+  center
 }
 
-// The midpoint of two points, or the circumcenter of three. It's zero if they're on a line.
-fn equidistant_point(points: [Vector]) -> Vector {
-  require points.size >= 2
+// The radius of a circle that holds the points, as a straight line, squared.
+fn reach(center: Vector, points: [Vector]) -> F64 {
+  require not points.is_empty()
 
-  if points.size == 2 { return points[0].mix(points[1], 0.5) }
+  (farthest_from(center, points) - center).length_squared()
+}
 
-  (u, v) = (points[1] - points[0], points[2] - points[0])
-  normal = u.cross(v)
-  if normal.length_squared() == 0.0 { return Vector.zero() }
+// The centers of the circles whose rims pass through a point and one or two of the others. Each
+// pair is taken in both orders, since chords from a thin triangle's sharp corner are nearly
+// parallel, and give a poor center.
+fn centers_through(point: Direction, others: [Direction]) -> List<Vector> {
+  var axes = List<Vector>()
+  for first in others {
+    axes.push(midpoint(point, first))
+    for second in others {
+      axis = along_chord(first, point).cross(along_chord(first, second))
+      axes.extend([axis, -axis])
+    }
+  }
 
-  offset = (v * u.length_squared() - u * v.length_squared()).cross(normal)
-  points[0] + offset * (0.5 / normal.length_squared())
+  axes.filter_map(axis => axis.normalize())
+}
+
+// It's zero if the two are opposite.
+fn midpoint(a: Direction, b: Direction) -> Vector {
+  along_chord(a, b).cross(cross(a, b).to_vector()).normalize_or_zero()
+}
+
+// The unit vector from one point straight toward another, or zero if they're equal. Subtracting
+// close points would lose digits, so for those it's found from their exact cross product.
+fn along_chord(from: Direction, to: Direction) -> Vector {
+  (a, b) = (from.unit_vector(), to.unit_vector())
+  chord = if a.dot(b) < 0.0 { b - a } else { cross(from, to).to_vector().cross(a + b) }
+  chord.normalize_or_zero()
 }
