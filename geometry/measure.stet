@@ -58,11 +58,10 @@ pub fn Areas.swapped(self) -> Areas { Areas { left: @right, right: @left } }
 
 fn signed_triangle_area(apex: Direction, edge: Edge) -> F64 {
   // The formula loses digits if its last two corners are nearly opposite. So a long edge's farther
-  // end goes first, unless an end is exactly opposite the apex, where only the nudge gives an
-  // answer.
+  // end goes first.
   Edge { start, end } = edge
   is_long = start.on_cube().dot(end.on_cube()) < 0.0
-  area = if not is_long or start == apex.opposite() or end == apex.opposite() {
+  area = if not is_long {
     triangle_area(apex, start, end)
   } else if apex.angle_to(start) > apex.angle_to(end) {
     triangle_area(start, end, apex)

@@ -1,6 +1,6 @@
 import math { pi }
-import random
-import ../geometry/samples { along, anywhere, at, box, ring }
+import random { Rng }
+import ../geometry/samples { along, anywhere, at, box, heading, lattice, ring }
 import ../globe { Direction, Region, sphere_area }
 import ./tiles { all_tiles, perimeter_of, region_of, some_of }
 
@@ -86,6 +86,37 @@ test "the two sides of a loop with a very long edge add up to the sphere" (seed:
   corners = [start, along(gap - start.unit_vector()), anywhere(edit rng)]
   region = Region.from_loop(corners) catch :opposite_ends(_) { return }
   expect is_close(region.area() + Region.from_loop(corners.reversed()).area(), 4.0 * pi, 1e-13)
+}
+
+// By the Gauss-Bonnet theorem, a loop's area is a whole turn less the angles that it turns through.
+fn area_by_turning(corners: [Direction]) -> F64 {
+  var area = 2.0 * pi
+  for i, start in corners {
+    (corner, end) = (corners[(i + 1) % corners.size], corners[(i + 2) % corners.size])
+    (arriving, leaving) = (-heading(corner, start), heading(corner, end))
+    area -= arriving.cross(leaving).dot(corner.unit_vector()).atan2(arriving.dot(leaving))
+  }
+
+  area
+}
+
+// A point that's at the pole, opposite it, or any distance from one of those.
+fn by_axis(pole: Direction, edit rng: Rng) -> Direction {
+  end = if rng.chance(0.5) { pole } else { pole.opposite() }
+  if rng.chance(0.3) { return end }
+  along(end.unit_vector() + anywhere(edit rng).unit_vector() * 10.0.powi(rng.between(-9, 1)))
+}
+
+test "an area matches its loop's turning, however nearly opposite the vertices are" (seed: Int) {
+  var rng = random.new(seed), accepted = 0
+  pole = if rng.chance(0.5) { anywhere(edit rng) } else { rng.sample(lattice(1), 1)[0] }
+  while accepted < 10 {
+    corners = List.filled_by(rng.between(3, 6), _ => by_axis(pole, edit rng))
+    if Set.of(corners).size < corners.size { continue }
+    region = Region.from_loop(corners) catch _ { continue }
+    accepted += 1
+    expect is_close(region.area(), area_by_turning(corners), 1e-13)
+  }
 }
 
 // The middle point is only off the line by rounding, so the inside could be on either side.
