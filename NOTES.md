@@ -8,6 +8,19 @@
   are within about 5e-10 radians (3 mm on Earth) of opposite.
 - **Is a touch a crossing?** Here it isn't, so a hole may touch its shore at a point. A stretch
   that's traveled twice is refused, even a seam that flat map data cuts to a pole.
+- **Should a vertex that's a rounding error from an edge count as on it?** Here it doesn't. So a zone
+  whose corners are partway along a neighbor's edge is often called overlapping, by a strip
+  micrometers wide. That happened on 260 of 360 meridians, for zones between 50 and 60 degrees
+  north. Snapping within a tolerance would call them apart, but would move borders.
+- **Should `loops()` tell the whole sphere from the empty region?** Here both have no loops, and no
+  loops make the empty region. So a whole sphere that's saved by its loops comes back empty, with no
+  error. The alternative is a result with a case for the whole sphere, which callers must handle.
+- **How tight must a cap be, for a region that doesn't fit in a hemisphere?** Here it's the best of
+  a few guesses, and may be the whole sphere. The smallest would take a search for the largest
+  circle outside the region.
+- **Do thousands of loops that nest or meet at one point have to be fast?** The spec gives no sizes.
+  Here they take quadratic time to build, and so does a spiral (README.md has times). That matters
+  if strangers supply the loops. The alternative is to find crossings by a sweep.
 
 ## Rules that must always hold
 1. A point is in a region when it's on the left of the loops, wherever they are: around a pole,
@@ -20,10 +33,10 @@
 6. No point of a region is outside its bounding cap.
 7. Regions that are called apart share no point, and a region that's called nested has no point
    outside the other.
+8. A relation depends only on the two areas, and not on how their loops are joined where they touch.
 
 ## Other rules
 - The empty region is apart from every other region, and equal to itself.
-- No loops make the empty region. So `loops()` can't tell it from the whole sphere.
 - Which side owns a point on a border depends only on the border's course at that point.
 - If loops have several faults, opposite ends are reported first, then too few points, then
   crossings and overlaps, and last a loop that runs the wrong way.

@@ -26,6 +26,7 @@ demo/main.stet is a longer program, which draws some zones on a map.
 |-|-|
 | `Direction.from_degrees(latitude, longitude)` | A point. Any longitude will do. For the sky, pass declination and right ascension. |
 | `Direction.from_vector(x, y, z)` | A point, from a vector of any length. The north pole is +z. |
+| `Direction.north_pole()` | The point at latitude 90. |
 | `latitude()`, `longitude()`, `unit_vector()`, `opposite()`, `angle_to(other)` | A point's degrees, its vector, its antipode, and a distance in radians. |
 | `Region.from_loop(points)`, `Region.from_loops(loops)` | The region on the left of every loop. |
 | `Region.empty()`, `Region.whole_sphere()` | The two regions that have no border. |
@@ -34,7 +35,7 @@ demo/main.stet is a longer program, which draws some zones on a map.
 | `area()`, `perimeter()` | Steradians and radians. Multiply by your radius squared, and by your radius. |
 | `bounding_cap()` | A `Cap` with a `center`, a `radius` in radians and `contains(point)`, or none for the empty region. |
 | `relation_to(other)` | `:apart`, `:overlapping`, `:contains`, `:within` or `:equal`. |
-| `loops()` | The border, with the region on its left. |
+| `loops()` | The border, with the region on its left. The whole sphere has none, so its loops rebuild as the empty region. |
 
 ## Loops
 **The direction of travel matters.** Seen from outside the sphere, an island runs counterclockwise and a lake runs clockwise. A star chart is seen from inside, so there it's the other way around. If an area is nearly `sphere_area` and you meant a small one, the loop is backward.
@@ -54,11 +55,11 @@ A `LoopError` names an edge by an `EdgeId`, whose `loop_index` and `index` give 
 ## Precision and speed
 A direction is rounded once, by less than 1e-12 radians (6 micrometers on Earth). After that, sides and crossings are decided in exact integer arithmetic. A point that's exactly on a border belongs to just one of the regions that meet there.
 
-Neighbors should use the same vertices along a shared border. A vertex in the middle of a neighbor's edge is usually off it by rounding, which leaves a hairline gap or overlap.
+Neighbors should use the same vertices along a shared border. A vertex in the middle of a neighbor's edge is usually off it by rounding, which leaves a hairline gap or overlap, and `relation_to` reports even that as `:overlapping`.
 
 A bounding cap is the smallest one, within rounding, if the region fits in a hemisphere, rim included. That rounding is under 1e-12 radians, unless the cap is all but a hemisphere and an edge's ends are all but opposite. Any other region's cap may be loose, and even the whole sphere.
 
-On one core, a coastline of a million vertices takes about 1.3 s to build, and `contains` takes a microsecond or two. Many long edges that lie close together are slower: a million needle-thin spikes take 15 s. The time is quadratic where thousands of loops meet at one point or nest inside each other, so 3,600 that meet take 3 s.
+On one core, a coastline of a million vertices takes about 1.3 s to build, and `contains` takes a microsecond or two. Many long edges that lie close together are slower: a million needle-thin spikes take 15 s. The time is quadratic where thousands of loops meet at one point or nest inside each other, or where one loop spirals. So 4,000 triangles that meet take 4 s, 4,000 nested rings of 64 vertices take 6 s, and a square spiral of 32,000 vertices takes 5 s.
 
 ## What's proved
 These are about the rounded points. None covers running out of memory.
