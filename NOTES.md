@@ -1,13 +1,6 @@
 # Notes
 
 ## Open questions
-- **Do two regions that share only a border overlap?** The spec doesn't say. Here they're apart, so
-  that neighboring zones aren't reported as a conflict.
-- **How close to opposite is "opposite"?** Points that were meant to be opposite seldom are after
-  rounding, and rounding would then choose the edge's route. So an edge is also refused if its ends
-  are within about 5e-10 radians (3 mm on Earth) of opposite.
-- **Is a touch a crossing?** Here it isn't, so a hole may touch its shore at a point. A stretch
-  that's traveled twice is refused, even a seam that flat map data cuts to a pole.
 - **Should a vertex that's a rounding error from an edge count as on it?** Here it doesn't. So a zone
   whose corners are partway along a neighbor's edge is often called overlapping, by a strip
   micrometers wide. That happened on 260 of 360 meridians, for zones between 50 and 60 degrees
@@ -15,12 +8,6 @@
 - **Should `loops()` tell the whole sphere from the empty region?** Here both have no loops, and no
   loops make the empty region. So a whole sphere that's saved by its loops comes back empty, with no
   error. The alternative is a result with a case for the whole sphere, which callers must handle.
-- **How tight must a cap be, for a region that doesn't fit in a hemisphere?** Here it's the best of
-  a few guesses, and may be the whole sphere. The smallest would take a search for the largest
-  circle outside the region.
-- **Do thousands of loops that nest or meet at one point have to be fast?** The spec gives no sizes.
-  Here they take quadratic time to build, and so does a spiral (README.md has times). That matters
-  if strangers supply the loops. The alternative is to find crossings by a sweep.
 
 ## Rules that must always hold
 1. A point is in a region when it's on the left of the loops, wherever they are: around a pole,
@@ -28,7 +15,8 @@
 2. Every point, even one on the border, is in exactly one of a region and its complement.
 3. A region's area and its complement's add up to the whole sphere, and a tiny region is never
    taken for a huge one.
-4. An edge between opposite points is refused, and the refusal gives its index.
+4. An edge whose ends are opposite, or within about 5e-10 radians of that, is refused, and the
+   refusal gives its index.
 5. Loops that cross, or that disagree about which side is inside, never become a region.
 6. No point of a region is outside its bounding cap.
 7. Regions that are called apart share no point, and a region that's called nested has no point
@@ -36,6 +24,11 @@
 8. A relation depends only on the two areas, and not on how their loops are joined where they touch.
 
 ## Other rules
+- Regions that share only a border are apart.
+- A touch isn't a crossing, so a hole may touch its shore at a point. A stretch that's traveled twice
+  is refused.
+- The cap of a region that doesn't fit in a hemisphere may be loose.
+- Thousands of loops that nest, meet or spiral may take quadratic time.
 - The empty region is apart from every other region, and equal to itself.
 - Which side owns a point on a border depends only on the border's course at that point.
 - If loops have several faults, opposite ends are reported first, then too few points, then
