@@ -176,6 +176,11 @@ table relation(has_shared: Bool, has_own: Bool, other_has_own: Bool) -> Relation
 // Returns loops that have the region on their left, without repeated points. The empty region and
 // the whole sphere both have none.
 pub fn Region.loops(self) -> List<List<Direction>> {
+  // No loops build the empty region, so no other region may give that list.
+  claim if result.is_empty() {
+    every point: Direction { not @contains(point) }
+  }
+
   claim never panics
   claim terminates
 
