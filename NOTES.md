@@ -5,9 +5,6 @@
   whose corners are partway along a neighbor's edge is often called overlapping, by a strip
   micrometers wide. That happened on 260 of 360 meridians, for zones between 50 and 60 degrees
   north. Snapping within a tolerance would call them apart, but would move borders.
-- **Should `loops()` tell the whole sphere from the empty region?** Here both have no loops, and no
-  loops make the empty region. So a whole sphere that's saved by its loops comes back empty, with no
-  error. The alternative is a result with a case for the whole sphere, which callers must handle.
 
 ## Rules that must always hold
 1. A point is in a region when it's on the left of the loops, wherever they are: around a pole,
@@ -22,6 +19,7 @@
 7. Regions that are called apart share no point, and a region that's called nested has no point
    outside the other.
 8. A relation depends only on the two areas, and not on how their loops are joined where they touch.
+9. Any loops that a region gives rebuild that same region.
 
 ## Other rules
 - Regions that share only a border are apart.

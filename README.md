@@ -35,7 +35,7 @@ demo/main.stet is a longer program, which draws some zones on a map.
 | `area()`, `perimeter()` | Steradians and radians. Multiply by your radius squared, and by your radius. |
 | `bounding_cap()` | A `Cap` with a `center`, a `radius` in radians and `contains(point)`, or none for the empty region. |
 | `relation_to(other)` | `:apart`, `:overlapping`, `:contains`, `:within` or `:equal`. |
-| `loops()` | The border, with the region on its left. The whole sphere has none, so its loops rebuild as the empty region. |
+| `loops()` | Loops that `from_loops` builds the same region from, or none for the whole sphere, which no loops build. The empty region gives a list of no loops. |
 
 ## Loops
 **The direction of travel matters.** Seen from outside the sphere, an island runs counterclockwise and a lake runs clockwise. A star chart is seen from inside, so there it's the other way around. If an area is nearly `sphere_area` and you meant a small one, the loop is backward.
@@ -68,6 +68,7 @@ These are about the rounded points. None covers running out of memory.
 - **Refusals.** `from_loops` refuses loops as `:opposite_ends` exactly when an edge has opposite ends, within the tolerance above, and names the first such edge. Otherwise it refuses them as `:too_few_points` exactly when a loop has fewer than three different points, and names the first such loop.
 - **Complements.** `contains` gives opposite answers for a region and its `complement()`, at every point. Their areas add up to 4 pi within 1e-14, and each is from 0 to 4 pi. That an area is the true one is only tested.
 - **Caps.** A cap contains every vertex in `loops()`. If the region contains the point opposite the cap's center, the cap is the whole sphere. A region with no cap contains no point. That a cap holds the rest of the edges and the inside is only tested, and so is how small it is.
+- **Saving.** `loops()` is none only for a region that contains every point, and a list of no loops only for one that contains no point. That other loops rebuild their region is only tested.
 - **Relations and complements.** A nested region is apart from the other's complement, and equal regions have equal complements. A region that's apart from another neither overlaps nor contains the other's complement, and one that overlaps another does one of those.
 - **Edges.** The test for crossing edges is true exactly when two edges on different great circles share a point that's between the ends of both. Reversing an edge moves every point to its other side, even a point that's on it.
 

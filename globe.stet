@@ -134,8 +134,8 @@ pub fn Region.bounding_cap(self) -> Cap? {
     every point: Direction { not @contains(point) }
   }
 
-  claim if result is some(bound) {
-    every points in @loops() {
+  claim if result is some(bound) and @loops() is some(loops) {
+    every points in loops {
       every point in points { bound.contains(point) }
     }
   }
@@ -173,17 +173,22 @@ table relation(has_shared: Bool, has_own: Bool, other_has_own: Bool) -> Relation
   true  | false | true  => :within
 }
 
-// Returns loops that have the region on their left, without repeated points. The empty region and
-// the whole sphere both have none.
-pub fn Region.loops(self) -> List<List<Direction>> {
+// Returns loops that have the region on their left, without repeated points. The empty region gives
+// a list of no loops. The whole sphere gives none, since no list of loops would build it again.
+pub fn Region.loops(self) -> List<List<Direction>>? {
+  claim if result is none {
+    every point: Direction { @contains(point) }
+  }
+
   // No loops build the empty region, so no other region may give that list.
-  claim if result.is_empty() {
+  claim if result is some(loops) and loops.is_empty() {
     every point: Direction { not @contains(point) }
   }
 
   claim never panics
   claim terminates
 
+  if @is_reversed and @boundary.outline.loops.is_empty() { return none }
   @boundary.outline.loops.map(span => {
     points = @boundary.outline.edges_of(span).map(edge => edge.start)
     if @is_reversed { points.reversed() } else { points }

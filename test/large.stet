@@ -58,7 +58,8 @@ fn beside(start: Direction, end: Direction, offset: F64) -> Direction {
 
 // An edge that a search missed would have the same answer on both of its sides.
 fn check_sides(name: Str, region: Region, edit rng: Rng) {
-  for points in region.loops() {
+  loops = region.loops() else fail WrongAnswer { question: "{name}: no loops" }
+  for points in loops {
     for i, start in points {
       if not rng.chance(0.1) { continue }
       end = points[(i + 1) % points.size]

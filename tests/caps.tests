@@ -80,7 +80,8 @@ test "a band's cap follows its longest loop, and not a lake in it" {
 }
 
 fn holds_border(cap: Cap, region: Region) -> Bool {
-  for corners in region.loops() {
+  loops = region.loops() else return cap.radius == pi
+  for corners in loops {
     for i, start in corners {
       end = corners[(i + 1) % corners.size]
       if not cap.contains(start) { return false }

@@ -81,7 +81,8 @@ test "any loops give the complement when they're reversed and reordered" (seed: 
     expect (rest.area() - region.complement().area()).abs() < 1e-13
     expect (rest.perimeter() - region.complement().perimeter()).abs() < 1e-13
     expect rest.relation_to(region.complement()) == :equal
-    expect Region.from_loops(rest.complement().loops()).relation_to(region) == :equal
+    saved = rest.complement().loops() else panic("it has a border")
+    expect Region.from_loops(saved).relation_to(region) == :equal
   }
 }
 
