@@ -1,6 +1,8 @@
 // Relations between regions whose borders meet only to within a tolerance.
-import ../geometry/samples { at, box, toward }
-import ../globe { Region }
+import random { Rng }
+import ../geometry/samples { along, anywhere, at, box, toward }
+import ../globe { Direction, Region }
+import ./tiles { Tile, all_tiles, loops_around, relation_of_sets, some_of }
 
 fn zone(south: F64, west: F64, north: F64, east: F64) -> Region {
   Region.from_loop(box(south, west, north, east))
@@ -45,4 +47,86 @@ test "a speck that's smaller than the tolerance still has area" {
   speck = Region.from_loop([at(50.0, -47.0), at(50.0, -46.9999999998), at(50.0000000001, -47.0)])
   expect speck.relation_to(zone(40.0, -52.0, 60.0, -42.0)) == :within
   expect speck.relation_to(speck) == :equal and speck.relation_to(speck.complement()) == :apart
+}
+
+// Turns the sphere so that the north pole is at `center`, and squeezes it toward that point by two
+// amounts. Great circles stay great circles, but their points no longer fit the grid.
+data Warp { center: Direction, width: F64, height: F64 }
+
+fn Warp.apply(self, x: F64, y: F64, z: F64) -> Direction {
+  up = @center.unit_vector()
+  east = up.unit_perpendicular() else panic("it's a unit vector")
+  along(east * (x * @width) + up.cross(east) * (y * @height) + up * z)
+}
+
+fn Warp.of(self, point: Direction) -> Direction {
+  vector = point.unit_vector()
+  @apply(vector.x, vector.y, vector.z)
+}
+
+fn moved(point: Direction, distance: F64, edit rng: Rng) -> Direction {
+  along(point.unit_vector() + anywhere(edit rng).unit_vector() * distance)
+}
+
+// Each vertex is also moved by up to `error`, the same way each time that the border visits it.
+fn warped_region(tiles: [Tile], warp: Warp, error: F64, edit rng: Rng) -> Region {
+  if tiles.size == 96 { return Region.whole_sphere() }
+  loops = loops_around(tiles, edit rng, keeps_junctions: true)
+  var places = Map<Direction, Direction>()
+  warped = loops.map(points => {
+    points.map(point => places.get_or_insert(point, moved(warp.of(point), error, edit rng)))
+  })
+
+  Region.from_loops(warped) catch e { panic("refused: {e}") }
+}
+
+fn expect_as_sets(every_tile: [Tile], tiles: [Tile], warp: Warp, error: F64, edit rng: Rng) {
+  first = some_of(tiles, edit rng)
+  beside = tiles.filter(tile => not first.has(tile))
+  var second = some_of(if rng.chance(0.5) { first } else { beside }, edit rng)
+  if rng.chance(0.3) { second.push_unique(tiles[rng.below(tiles.size)]) }
+
+  rest = every_tile.filter(tile => not first.has(tile))
+  a = warped_region(first, warp, error, edit rng)
+  b = warped_region(second, warp, error, edit rng)
+  expect a.relation_to(b) == relation_of_sets(first, second)
+  expect b.relation_to(a) == relation_of_sets(second, first)
+  expect a.complement().relation_to(b) == relation_of_sets(rest, second)
+  expect b.relation_to(a.complement()) == relation_of_sets(second, rest)
+}
+
+// The middle of a long edge moves several times as far as its ends, so they can't move much.
+test "tiles relate as their sets do, however they're turned and rounded" (seed: Int) {
+  var rng = random.new(seed)
+  tiles = all_tiles(edit rng)
+  warp = Warp { center: anywhere(edit rng), width: 1.0, height: 1.0 }
+  expect_as_sets(tiles, tiles, warp, [0.0, 1e-12][rng.below(2)], edit rng)
+}
+
+test "so do small or needle-thin tiles, with errors of nearly the tolerance" (seed: Int) {
+  var rng = random.new(seed)
+  tiles = all_tiles(edit rng)
+  on_top = tiles.filter(tile => tile.a[2] == 2)
+  for _ in 0..5 {
+    (width, height) = (10.0.powi(rng.between(-8, -1)), 10.0.powi(rng.between(-8, -1)))
+    warp = Warp { center: anywhere(edit rng), width, height }
+    expect_as_sets(tiles, on_top, warp, [0.0, 4.4e-12][rng.below(2)], edit rng)
+  }
+}
+
+test "a corner is on a border just when it's within 1e-11 radians of it" (seed: Int) {
+  var rng = random.new(seed)
+  warp = Warp { center: anywhere(edit rng), width: 1.0, height: 1.0 }
+
+  // The triangle's top edge is up to 90 degrees long, and may have a vertex in its middle.
+  size = 10.0.powi(rng.between(-9, 0))
+  below = [warp.apply(-size, 0.0, 1.0), warp.apply(0.0, -size, 1.0), warp.apply(size, 0.0, 1.0)]
+  above = [warp.apply(size * rng.float(), size, 1.0), warp.apply(-size, size, 1.0)]
+  for depth in [0.9e-11, 1.1e-11] {
+    wedge = Region.from_loop([warp.apply(0.0, -depth, 1.0), above[0], above[1]])
+    for corners in [copy below[..], below[..] + [warp.center]] {
+      found = wedge.relation_to(Region.from_loop(corners))
+      expect found == if depth < 1e-11 { :apart } else { :overlapping }
+    }
+  }
 }

@@ -1,7 +1,7 @@
 import random { Rng }
 import ../geometry/samples { at, box, lattice, random_loops, ring, toward }
 import ../globe { Direction, Region, Relation }
-import ./tiles { Tile, all_tiles, region_of, some_of }
+import ./tiles { all_tiles, region_of, relation_of_sets, some_of }
 
 fn relation(first: [Direction], second: [Direction]) -> Relation {
   Region.from_loop(first).relation_to(Region.from_loop(second))
@@ -74,14 +74,6 @@ test "the empty region and the whole sphere" {
   expect nothing.relation_to(nothing) == :equal and everything.relation_to(everything) == :equal
   expect nothing.relation_to(north) == :apart and everything.relation_to(nothing) == :apart
   expect everything.relation_to(north) == :contains and north.relation_to(everything) == :within
-}
-
-fn relation_of_sets(first: [Tile], second: [Tile]) -> Relation {
-  in_both = first.count(tile => second.has(tile))
-  if in_both == first.size and in_both == second.size { return :equal }
-  if in_both == 0 { return :apart }
-  if in_both == second.size { return :contains }
-  if in_both == first.size { :within } else { :overlapping }
 }
 
 test "regions made of tiles relate as their sets of tiles do" (seed: Int) {

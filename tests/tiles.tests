@@ -4,7 +4,7 @@
 import math { pi }
 import random { Rng }
 import ../geometry/samples { toward }
-import ../globe { Direction, Region }
+import ../globe { Direction, Region, Relation }
 
 pub type Corner = [Int; 3]
 pub type Side = (Corner, Corner)
@@ -50,6 +50,14 @@ pub fn some_of(tiles: [Tile], edit rng: Rng) -> List<Tile> {
 
   (axis, level) = (rng.below(3), rng.between(-2, 2))
   tiles.filter(tile => tile.a[axis] > level)
+}
+
+pub fn relation_of_sets(first: [Tile], second: [Tile]) -> Relation {
+  in_both = first.count(tile => second.has(tile))
+  if in_both == first.size and in_both == second.size { return :equal }
+  if in_both == 0 { return :apart }
+  if in_both == second.size { return :contains }
+  if in_both == first.size { :within } else { :overlapping }
 }
 
 pub fn Tile.center(self) -> Direction {
@@ -126,8 +134,9 @@ fn bearing(hub: Corner, end: Corner) -> F64 {
   ahead.dot(up.cross(east)).atan2(ahead.dot(east))
 }
 
-// Follows the sides that only one tile has. Most corners in a straight line are left out.
-pub fn loops_around(tiles: [Tile], edit rng: Rng) -> List<List<Direction>> {
+// Follows the sides that only one tile has. Most corners in a straight line are left out,
+// even where the border meets itself, unless those are to be kept.
+pub fn loops_around(tiles: [Tile], edit rng: Rng, keeps_junctions: Bool = false) -> List<List<Direction>> {
   sides = sides_of(tiles)
   var border = sides.keys().filter(((p, q)) => not sides.has((q, p)))
   rng.shuffle(edit border)
@@ -140,7 +149,8 @@ pub fn loops_around(tiles: [Tile], edit rng: Rng) -> List<List<Direction>> {
       done.add((from, to))
       next = after.get((from, to)) else panic("a border is closed")
       is_straight = [0, 1, 2].all(axis => from[axis] + next[axis] == 2 * to[axis])
-      if not is_straight or rng.chance(0.3) { points.push(direction_of(to)) }
+      is_kept = keeps_junctions and border.count(((start, _)) => start == to) > 1
+      if not is_straight or is_kept or rng.chance(0.3) { points.push(direction_of(to)) }
       (from, to) = (to, next)
     }
 
