@@ -2,6 +2,7 @@
 //
 // The tests here use floats, so they lean toward "may touch", and exact tests have the last word.
 import ./direction { Direction, Vector, cross }
+import ./edge { fine_detail }
 
 // This is well above the rounding error in a dot product of unit vectors.
 const margin = 1e-14
@@ -37,13 +38,18 @@ fn Interval.bulged(self, stretch: F64) -> Interval {
 // A box that's turned to fit what it holds, so that long slanted edges still get a thin one.
 internal type Bounds { axes: [Vector; 3], intervals: [Interval; 3] }
 
-// Holds every arc that joins two of the points, if it stretches no more than the given amount.
+// Holds every arc that joins two of the points, if it stretches no more than the given amount, and
+// whatever is within `fine_detail` of it.
 internal fn Bounds.around(points: [Vector], stretch: F64) -> Bounds {
   require not points.is_empty()
 
   axes = fitted_axes(points)
   var intervals = [Interval { low: 0.0, high: 0.0 }; 3]
-  for i, axis in axes { intervals[i] = extent_along(axis, points).bulged(stretch) }
+  for i, axis in axes {
+    Interval { low, high } = extent_along(axis, points).bulged(stretch)
+    intervals[i] = Interval { low: low - fine_detail, high: high + fine_detail }
+  }
+
   Bounds { axes, intervals }
 }
 

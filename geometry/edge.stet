@@ -1,4 +1,4 @@
-// Exact tests on great-circle edges.
+// Tests on great-circle edges, which are exact unless they measure a distance.
 //
 // A point that's exactly on an edge has to count as being on one side of it. So a point that's
 // being classified is nudged by (e, e^2, e^3), for an e too small to matter in any other case. The
@@ -7,6 +7,14 @@ part proofs/edge, proofs/route
 
 import vectors { vec3 }
 import ./direction { Direction, Normal, Vector, cross }
+
+// When two regions are compared, a vertex that's within this many radians of the other's edge
+// counts as on it.
+internal const tolerance = 1e-11
+
+// A vertex that's this close to its own border, without being on it, is detail that the tolerance
+// could wipe out.
+internal const fine_detail = 5.0 * tolerance
 
 // The shorter arc between two points, which are neither equal nor opposite.
 pub data Edge { start: Direction, end: Direction }
@@ -60,6 +68,28 @@ fn have_same_signs(a: Normal, b: Normal) -> Bool {
   a.x.sign() == b.x.sign() and a.y.sign() == b.y.sign() and a.z.sign() == b.z.sign()
 }
 
+// Whether the point is on the edge, give or take the tolerance.
+internal fn Edge.passes_near(self, point: Direction) -> Bool {
+  claim never panics
+
+  @passes_through(point) or (not @is_far_from_circle(point) and @distance_to(point) <= tolerance)
+}
+
+// Rules out most points without a float. The tolerance is at most 38 steps of the grid.
+fn Edge.is_far_from_circle(self, point: Direction) -> Bool {
+  Normal { x, y, z } = @normal()
+  (x * point.x + y * point.y + z * point.z).abs() > 40 * (x.abs() + y.abs() + z.abs())
+}
+
+// The straight distance to the edge's nearest point, which for a close one is the angle.
+internal fn Edge.distance_to(self, point: Direction) -> F64 {
+  (start, end, target) = (@start.unit_vector(), @end.unit_vector(), point.unit_vector())
+  normal = @normal().to_vector().normalize_or_zero()
+  is_alongside = normal.cross(start).dot(target) > 0.0 and end.cross(normal).dot(target) > 0.0
+  if is_alongside { return normal.dot(target).abs() }
+  min((target - start).length(), (target - end).length())
+}
+
 // Whether two edges cross at a point that isn't an end of either.
 internal fn Edge.crosses(self, other: Edge) -> Bool {
   claim never panics
@@ -99,15 +129,15 @@ fn Route.has_on_left(self, vertex: Direction) -> Bool {
   is_toward_nudge(to.x - from.x, to.y - from.y, to.z - from.z)
 }
 
-// Whether the edge crosses or touches the arc between two points, which may be equal or opposite.
-// This is what a search for edges mustn't miss.
+// Whether the edge crosses, touches or nearly touches the arc between two points, which may be
+// equal or opposite. This is what a search for edges mustn't miss.
 internal fn Edge.meets(self, from: Direction, to: Direction) -> Bool {
   arc = Edge { start: from, end: to }
   Route { from, to }.crossing(self) != 0
     or @crosses(arc)
-    or @passes_through(from)
-    or @passes_through(to)
-    or (from != to and from != to.opposite() and arc.passes_through(@start))
+    or @passes_near(from)
+    or @passes_near(to)
+    or (from != to and from != to.opposite() and arc.passes_near(@start))
 }
 
 // No point is on both sides of an edge, or on neither, even if it's exactly on the edge.

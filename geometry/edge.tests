@@ -1,5 +1,5 @@
 import random
-import ./samples { anywhere, at, lattice, toward }
+import ./samples { along, anywhere, at, heading, lattice, toward }
 
 const equator = Edge { start: at(0.0, 0.0), end: at(0.0, 90.0) }
 
@@ -63,6 +63,23 @@ test "the crossings on a route say whether it entered or left a triangle" {
       is_inside = edges.all(edge => edge.has_on_left(to))
       route = Route { from, to }
       expect edges.sum(edge => route.crossing(edge)) == Int(is_inside) - Int(was_inside)
+    }
+  }
+}
+
+test "an edge passes near the points that are within 1e-11 radians of it" (seed: Int) {
+  var rng = random.new(seed)
+  start = anywhere(edit rng)
+  (up, ahead) = (start.unit_vector(), heading(start, anywhere(edit rng)))
+  length = 10.0.powi(rng.between(-11, 0))
+  edge = Edge { start, end: along(up + ahead * length) }
+  middle = (up + ahead * (length * rng.float())).normalize_or_zero()
+  for distance in [0.0, 0.9e-11, 1.1e-11, 1e-6] {
+    for point in [along(middle + up.cross(ahead) * distance), along(up - ahead * distance)] {
+      expect (edge.distance_to(point) - distance).abs() < 1e-12
+      expect edge.passes_near(point) == (distance < 1e-11)
+      expect edge.reversed().passes_near(point) == (distance < 1e-11)
+      expect not edge.passes_near(point.opposite())
     }
   }
 }

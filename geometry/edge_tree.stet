@@ -143,8 +143,8 @@ fn bounds_of(pieces: [Piece]) -> Bounds {
   Bounds.around(points, stretch)
 }
 
-// Returns the positions of all the edges that touch the arc, and of some others, in no set order.
-// The arc's ends may be equal or opposite.
+// Returns the positions of all the edges that come within `fine_detail` of the arc, and of some
+// others, in no set order. The arc's ends may be equal or opposite.
 pub fn EdgeTree.edges_near(self, from: Direction, to: Direction) -> List<Size> {
   claim every position in result { position < @edges.size }
   claim if @boxes_hold() {

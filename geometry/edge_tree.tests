@@ -1,6 +1,7 @@
 import math { pi }
 import random { Rng }
 import ./direction { cube_radius }
+import ./edge { fine_detail }
 import ./samples { along, anywhere, heading, lattice, ring, star, toward }
 
 // The plain version: tries every edge, and expects the tree to have found those that matter.
@@ -104,6 +105,7 @@ fn check_edges(loops: [List<Direction>], edit rng: Rng) {
     edge = outline.edges[position]
     for (from, to) in arcs_at(edge, edit rng) {
       if edge.meets(from, to) { expect is_let_through(tree, position, from, to) }
+      if edge.distance_to(from) <= fine_detail { expect is_let_through(tree, position, from, from) }
     }
   }
 }
