@@ -1,10 +1,10 @@
 # Notes
 
 ## Open questions
-- **Should a vertex that's a rounding error from an edge count as on it?** Here it doesn't. So a zone
-  whose corners are partway along a neighbor's edge is often called overlapping, by a strip
-  micrometers wide. That happened on 260 of 360 meridians, for zones between 50 and 60 degrees
-  north. Snapping within a tolerance would call them apart, but would move borders.
+- **Does a corner's tip count, when the other border cuts it off?** A vertex can be within 1e-11
+  radians of both sides of a corner, while the tip is farther than that from the vertex's border.
+  Here the tip is still area, since a sharp one can be long. So a square with one corner pulled in
+  by 0.9e-11 on both axes is within the original, and not equal to it.
 
 ## Rules that must always hold
 1. A point is in a region when it's on the left of the loops, wherever they are: around a pole,
@@ -16,10 +16,16 @@
    refusal gives its index.
 5. Loops that cross, or that disagree about which side is inside, never become a region.
 6. No point of a region is outside its bounding cap.
-7. Regions that are called apart share no point, and a region that's called nested has no point
-   outside the other.
+7. A point that's more than 1e-10 radians from both borders never contradicts a relation: it isn't
+   in both of two regions that are apart, nor in a nested region without being in the outer one, nor
+   in just one of two equal regions. No point at all does, unless a vertex is within 1e-11 radians
+   of the other border without being exactly on it.
 8. A relation depends only on the two areas, and not on how their loops are joined where they touch.
 9. Any loops that a region gives rebuild that same region.
+10. In a relation, a vertex that's within 1e-11 radians of the other border counts as on it, and the
+    hairline between borders that run together from one such point to another is no area. README.md
+    gives the two limits to that. It never makes regions overlap, and every other call is exact.
+11. Swapping two regions mirrors their relation, and their complements' relations agree with it.
 
 ## Other rules
 - Regions that share only a border are apart.

@@ -55,11 +55,13 @@ A `LoopError` names an edge by an `EdgeId`, whose `loop_index` and `index` give 
 ## Precision and speed
 A direction is rounded once, by less than 1e-12 radians (6 micrometers on Earth). After that, sides and crossings are decided in exact integer arithmetic. A point that's exactly on a border belongs to just one of the regions that meet there.
 
-Neighbors should use the same vertices along a shared border. A vertex in the middle of a neighbor's edge is usually off it by rounding, which leaves a hairline gap or overlap, and `relation_to` reports even that as `:overlapping`.
+A vertex in the middle of a neighbor's edge is usually off it by rounding, which leaves a hairline gap or overlap. So **in `relation_to`, a vertex that's within 1e-11 radians of the other region's border counts as on it** (64 micrometers on Earth). Borders that run together between such points are one shared border, and the hairline between them is no area. The regions themselves don't change, and every other call is exact. So a point in a hairline may be in both neighbors, or in neither. A point that's more than 1e-10 radians from both borders never contradicts a relation.
+
+There are two limits. Where borders meet beside an edge that's longer than 170 degrees, or at detail that's finer than 1e-10 radians (a vertex that's so close to its own region's border, without being on it), you may get the exact relation, in which every hairline is area.
 
 A bounding cap is the smallest one, within rounding, if the region fits in a hemisphere, rim included. That rounding is under 1e-12 radians, unless the cap is all but a hemisphere and an edge's ends are all but opposite. Any other region's cap may be loose, and even the whole sphere.
 
-On one core, a coastline of a million vertices takes about 1.3 s to build, and `contains` takes a microsecond or two. Many long edges that lie close together are slower: a million needle-thin spikes take 15 s. The time is quadratic where thousands of loops meet at one point or nest inside each other, or where one loop spirals. So 4,000 triangles that meet take 4 s, 4,000 nested rings of 64 vertices take 6 s, and a square spiral of 32,000 vertices takes 5 s.
+On one core, a coastline of a million vertices takes about 1.3 s to build, and `contains` takes a microsecond or two. Many long edges that lie close together are slower: a million needle-thin spikes take 15 s. The time is quadratic where thousands of loops meet at one point or nest inside each other, or where one loop spirals. So 4,000 triangles that meet take 4 s, 4,000 nested rings of 64 vertices take 6 s, and a square spiral of 32,000 vertices takes 5 s. If a vertex just misses the other border, `relation_to` takes about 10 microseconds for each edge that's close to the other border.
 
 ## What's proved
 These are about the rounded points. None covers running out of memory.
@@ -73,14 +75,15 @@ These are about the rounded points. None covers running out of memory.
 - **Edges.** The test for crossing edges is true exactly when two edges on different great circles share a point that's between the ends of both. Reversing an edge moves every point to its other side, even a point that's on it.
 
 ### Proved if the boxes hold
-Edges are found through a tree of boxes, and the test of an arc against a box uses floats. **That a box never rules out an arc that meets an edge beneath it is only tested.** The claims call that condition `boxes_hold`, and each of these depends on it.
+Edges are found through a tree of boxes, and the test of an arc against a box uses floats. **That a box never rules out an arc that meets or just misses an edge beneath it is only tested.** The claims call that condition `boxes_hold`, and each of these depends on it.
 
 - **Searches.** A search finds each edge that crosses its arc, starts on it or passes through one of its ends, once, however many edges there are.
 - **Crossings.** Loops never become a region if two of their edges cross between their ends. Refusing a crossing at a vertex, or an overlap, is only tested.
 - **Containment.** Two points get different answers from `contains` exactly when the arc between them crosses the loops an odd number of times. That includes points on the border, which count as nudged off it by a fixed, tiny amount.
 - **Which side is inside.** The inside is on the left at the first loop's first point, if the border turns there and nothing else touches that point. With the rule above, that fixes every answer. Other first points are only tested, and so is the inside being on the left of every other edge.
 - **Reversed loops.** A region that's built from another's edges, each reversed, contains exactly the points that the other doesn't, if both start at the same such corner. Starting elsewhere, and the two areas adding up, are only tested.
-- **Relations.** Swapping two regions swaps `:contains` with `:within`, and changes no other relation. Regions whose edges cross between their ends are `:overlapping`, unless both also have a vertex at that crossing. At a vertex of one region that's exactly on the other's border, regions that are apart don't both contain it, a nested one doesn't contain it unless the other does, and equal ones agree. That this holds at every other point is only tested, and so is that regions which are called `:overlapping` really do overlap.
+- **Relations.** Swapping two regions swaps `:contains` with `:within`, and changes no other relation. Regions whose edges cross between their ends are `:overlapping`, unless an end of one edge is within the tolerance of the other, or both regions have a vertex that's within it of both edges. That regions which are called `:overlapping` really do overlap is only tested.
+- **The tolerance.** It changes the exact relation only if a vertex just misses the other border, and never changes it to `:overlapping`. If no vertex just misses, `contains` agrees with the relation at each vertex that's exactly on the other border: regions that are apart don't both contain it, a nested one doesn't contain it unless the other does, and equal ones agree. That other points agree is only tested. So is that "just misses" means by at most 1e-11 radians, and that hairlines, and only hairlines, are ignored.
 
 The rules that compare several calls are in laws.stet, and their lemmas are in geometry/proofs/.
 
@@ -96,6 +99,7 @@ Six calls of `panic` remain, for facts that aren't proved. No input is known to 
 Everything else, including that valid loops are accepted, that the test for a point being exactly on an edge is right, that crossings and overlaps are reported before a loop that runs the wrong way, and that opposite inputs stay opposite when they're rounded.
 
 - Containment, area, perimeter and relations are compared with a model in which a region is a set of tiles, whose border is traced through its junctions in any valid way. Containment, crossings, small areas and relations are also compared with flat geometry.
+- Relations are compared with the same tiles when they're turned, shrunk, squeezed to needles and shaken by less than the tolerance.
 - Areas are compared with the angles that loops turn through, with vertices that are opposite or nearly so.
 - Refusals are compared with walks along the tiles, whose faults can be told without geometry, and each pair of faults that has an order is tried both ways around.
 - Relations and caps are set beside `contains` at points that are exactly on borders.

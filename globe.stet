@@ -19,7 +19,9 @@ import ./geometry/outline {
   Outline, border_of, has_opposite_edge, has_short_loop, is_first_opposite_edge,
   is_first_short_loop,
 }
-import ./geometry/overlay { Overlay, do_touch_at, has_start_on, swapping_mirrors }
+import ./geometry/overlay {
+  Overlay, do_nearly_touch, do_touch_at, has_start_near, is_found, swapping_mirrors,
+}
 import ./geometry/validation
 
 pub type Cap = cap.Cap
@@ -151,7 +153,9 @@ pub fn Region.bounding_cap(self) -> Cap? {
   cap.around(@boundary.value, @is_reversed)
 }
 
-// The empty region is apart from every region but itself.
+// A vertex that's within 1e-11 radians of the other's border counts as on it, and the hairline
+// between borders that run together from one such point to another is no area. The empty region is
+// apart from every region but itself.
 pub fn Region.relation_to(self, other: Region) -> Relation {
   claim never panics
   claim terminates

@@ -96,10 +96,30 @@ pub proof fn swapping_mirrors_relations(a: Region, b: Region) {
   swapping_mirrors(a.boundary.value, b.boundary.value, false, false)
 }
 
+// The relation with no tolerance, in which even a hairline is area.
+spec fn exact_relation(a: Region, b: Region) -> Relation {
+  (first, second) = (a.boundary.value, b.boundary.value)
+  relation(
+    has_shared: is_found(first, second, not a.is_reversed, not b.is_reversed),
+    has_own: is_found(first, second, not a.is_reversed, b.is_reversed),
+    other_has_own: is_found(first, second, a.is_reversed, not b.is_reversed),
+  )
+}
+
+// The tolerance changes nothing unless a vertex just misses the other border, and it never makes
+// regions overlap.
+pub proof fn tolerance_only_forgives(a: Region, b: Region) {
+  require a.boxes_hold(), b.boxes_hold()
+  claim if a.relation_to(b) returns found and found != exact_relation(a, b) {
+    do_nearly_touch(a.boundary.value, b.boundary.value) and found != :overlapping
+  }
+}
+
 // Where a vertex of one region is exactly on the other's border, `contains` agrees with the
-// relation.
+// relation. A vertex that just misses could leave that point in a hairline.
 pub proof fn relations_hold_on_shared_borders(a: Region, b: Region, point: Direction) {
   require a.boxes_hold(), b.boxes_hold(), do_touch_at(a.boundary.value, b.boundary.value, point)
+  require not do_nearly_touch(a.boundary.value, b.boundary.value)
   claim if a.relation_to(b) returns found
       and a.contains(point) returns in_a
       and b.contains(point) returns in_b {
@@ -113,13 +133,15 @@ pub proof fn relations_hold_on_shared_borders(a: Region, b: Region, point: Direc
   }
 }
 
-// Borders that cross overlap, unless both have a vertex at the crossing, where they may only touch.
+// Borders that cross overlap. They may only touch if an end of one edge just misses the other edge,
+// or if both borders have a vertex that's near both edges.
 pub proof fn crossed_borders_overlap(a: Region, b: Region) {
   require a.boxes_hold(), b.boxes_hold()
   require any edge in a.edges() {
     any other in b.edges() {
       cross_midway(edge, other)
-        and not (has_start_on(edge, other, a.edges()) and has_start_on(edge, other, b.edges()))
+        and not edge.nearly_touches(other)
+        and not (has_start_near(edge, other, a.edges()) and has_start_near(edge, other, b.edges()))
     }
   }
 

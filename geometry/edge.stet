@@ -70,9 +70,22 @@ fn have_same_signs(a: Normal, b: Normal) -> Bool {
 
 // Whether the point is on the edge, give or take the tolerance.
 internal fn Edge.passes_near(self, point: Direction) -> Bool {
+  claim if @passes_through(point) { result }
   claim never panics
 
-  @passes_through(point) or (not @is_far_from_circle(point) and @distance_to(point) <= tolerance)
+  not @is_far_from_circle(point) and (@passes_through(point) or @distance_to(point) <= tolerance)
+}
+
+// Whether an end of either edge is near the other edge, without being exactly on it.
+pub fn Edge.nearly_touches(self, other: Edge) -> Bool {
+  @just_misses(other.start)
+    or @just_misses(other.end)
+    or other.just_misses(@start)
+    or other.just_misses(@end)
+}
+
+internal fn Edge.just_misses(self, point: Direction) -> Bool {
+  @passes_near(point) and not @passes_through(point)
 }
 
 // Rules out most points without a float. The tolerance is at most 38 steps of the grid.
@@ -88,6 +101,13 @@ internal fn Edge.distance_to(self, point: Direction) -> F64 {
   is_alongside = normal.cross(start).dot(target) > 0.0 and end.cross(normal).dot(target) > 0.0
   if is_alongside { return normal.dot(target).abs() }
   min((target - start).length(), (target - end).length())
+}
+
+// How far along the edge a point beside it is, in radians. It's negative before the start.
+internal fn Edge.progress_to(self, point: Direction) -> F64 {
+  (start, target) = (@start.unit_vector(), point.unit_vector())
+  ahead = @normal().to_vector().normalize_or_zero().cross(start)
+  target.dot(ahead).atan2(target.dot(start))
 }
 
 // Whether two edges cross at a point that isn't an end of either.

@@ -5,6 +5,7 @@ import ./boundary { Boundary }
 import ./direction { Direction }
 import ./edge { Edge }
 import ./spoke { Spoke, coincide, comes_before, order_is_transitive, spoke_leaves, ties_coincide }
+import ./survey { sides_along }
 
 pub type Overlay { found: [Bool; 4] }
 
@@ -25,9 +26,64 @@ fn Overlay.add(edit self, in_first: Bool, in_second: Bool) {
 
 fn slot(in_first: Bool, in_second: Bool) -> Size { 2 * Int(in_first) + Int(in_second) }
 
+// Hairlines, which lie between borders that run together within the tolerance, aren't area.
+pub fn Overlay.of(first: Boundary, second: Boundary) -> Overlay {
+  claim every a: Bool {
+    every b: Bool {
+      if first.tree.boxes_hold() and second.tree.boxes_hold() {
+        result.has(a, b) == (is_found(first, second, a, b) and not is_hairline(first, second, a, b))
+      }
+    }
+  } by {
+    unfold is_hairline(first, second, a, b)
+  }
+
+  claim if first.tree.boxes_hold()
+      and second.tree.boxes_hold()
+      and not do_nearly_touch(first, second) {
+    every point: Direction {
+      if do_touch_at(first, second, point) { result.has_place_for(point, first, second) }
+    }
+  }
+
+  // All four combinations meet at a plain crossing.
+  everything = Overlay { found: [true; 4] }
+  contacts = find_contacts(first, second) else return everything
+  exact = if contacts.has_crossing {
+    everything
+  } else {
+    Overlay.around(contacts.points, first, second)
+  }
+
+  if contacts.has_near_miss { exact.without_hairlines(first, second) } else { exact }
+}
+
+// Keeps the combinations that a walk along either border finds beside it.
+fn Overlay.without_hairlines(self, first: Boundary, second: Boundary) -> Overlay {
+  claim every a: Bool {
+    every b: Bool {
+      result.has(a, b) == (@has(a, b) and not is_ruled_out(first, second, a, b))
+    }
+  }
+
+  along_first = sides_along(first, second) else return self
+  along_second = sides_along(second, first) else return self
+  var kept = Overlay { found: [false; 4] }
+  for (a, b) in [(false, false), (false, true), (true, false), (true, true)] {
+    if @has(a, b) and (along_first.has((a, b)) or along_second.has((b, a))) { kept.add(a, b) }
+  }
+
+  kept
+}
+
 // Along a loop, the combinations on its two sides can only change where it meets the other
 // boundary. So it's enough to look around those points, and around one point of each loop.
-pub fn Overlay.of(first: Boundary, second: Boundary) -> Overlay {
+fn Overlay.around(take touching: Set<Direction>, first: Boundary, second: Boundary) -> Overlay {
+  proved require if first.tree.boxes_hold() and second.tree.boxes_hold() {
+    not do_cross(first, second)
+      and every point: Direction { touching.has(point) == do_touch_at(first, second, point) }
+  }
+
   claim if first.tree.boxes_hold() and second.tree.boxes_hold() {
     every a: Bool {
       every b: Bool { result.has(a, b) == is_found(first, second, a, b) }
@@ -40,8 +96,6 @@ pub fn Overlay.of(first: Boundary, second: Boundary) -> Overlay {
     }
   }
 
-  // All four combinations meet at a plain crossing.
-  touching = touching_points(first, second) else return Overlay { found: [true; 4] }
   hubs = add_loop_starts(touching, first, second)
 
   proof if first.tree.boxes_hold() and second.tree.boxes_hold() {
@@ -106,51 +160,113 @@ fn Overlay.look_around_each(edit self, hubs: [Direction], first: Boundary, secon
   }
 }
 
-// Returns the vertices of either boundary that are on the other, or none at a plain crossing.
-fn touching_points(first: Boundary, second: Boundary) -> Set<Direction>? {
+// How two boundaries meet.
+data Contacts {
+  points: Set<Direction>,  // The vertices of either that are exactly on the other.
+  has_near_miss: Bool,     // Whether an edge of either just misses a vertex of the other.
+  has_crossing: Bool,      // Whether two edges cross plainly.
+}
+
+// Returns none at a clear crossing, since nothing else matters then.
+fn find_contacts(first: Boundary, second: Boundary) -> Contacts? {
   claim if first.tree.boxes_hold() and second.tree.boxes_hold() {
-    if result is some(points) {
-      not do_cross(first, second)
-        and every point: Direction { points.has(point) == do_touch_at(first, second, point) }
-    } else {
-      do_cross(first, second)
-    }
+    (result is none) == do_cross_clearly(first, second)
+  }
+
+  claim if first.tree.boxes_hold() and second.tree.boxes_hold() and result is some(contacts) {
+    contacts.has_crossing == do_cross(first, second)
+      and contacts.has_near_miss == do_nearly_touch(first, second)
+      and every point: Direction {
+        contacts.points.has(point) == do_touch_at(first, second, point)
+      }
   }
 
   is_first_shorter = first.outline.edges.size <= second.outline.edges.size
   shorter = if is_first_shorter { first } else { second }
   longer = if is_first_shorter { second } else { first }
 
-  var points = Set<Direction>()
+  var contacts = Contacts { points: Set(), has_near_miss: false, has_crossing: false }
   for done, edge in shorter.outline.edges {
-    invariant every point in points { do_touch_at(first, second, point) }
+    invariant if first.tree.boxes_hold() and second.tree.boxes_hold() {
+      contacts.are_real(first, second)
+    }
+
     invariant if first.tree.boxes_hold() and second.tree.boxes_hold() {
       every i in 0..done {
         every other in longer.outline.edges {
-          is_settled(shorter.outline.edges[i], other, points, first, second)
+          is_settled(shorter.outline.edges[i], other, contacts, first, second)
         }
       }
     }
 
-    spec before = points
+    spec before = contacts
     nearby = longer.tree.edges_near(edge.start, edge.end)
     for seen, position in nearby {
-      invariant every point in points { do_touch_at(first, second, point) }
-      invariant every point in before { points.has(point) }
+      invariant if first.tree.boxes_hold() and second.tree.boxes_hold() {
+        contacts.are_real(first, second)
+      }
+
+      invariant contacts.include(before)
       invariant if first.tree.boxes_hold() and second.tree.boxes_hold() {
         every i in 0..seen {
-          is_settled(edge, longer.outline.edges[nearby[i]], points, first, second)
+          is_settled(edge, longer.outline.edges[nearby[i]], contacts, first, second)
         }
       }
 
       other = longer.outline.edges[position]
-      if is_plain_crossing(edge, other, first, second) { return none }
-      if other.passes_through(edge.start) { points.add(edge.start) }
-      if edge.passes_through(other.start) { points.add(other.start) }
+      proof crossings_are_mutual(edge, other, first.outline.edges, second.outline.edges)
+      if edge.crosses(other) {
+        if is_clear_crossing(edge, other, first, second) { return none }
+        contacts.has_crossing =
+          contacts.has_crossing or is_plain_crossing(edge, other, first, second)
+      }
+
+      contacts.note(edge.start, other)
+      contacts.note(other.start, edge)
+    }
+
+    prove every other in longer.outline.edges {
+      other.meets(edge.start, edge.end) or is_settled(edge, other, contacts, first, second)
+    } by {
+      far_edges_are_settled(edge, other, contacts, first, second)
     }
   }
 
-  points
+  contacts
+}
+
+fn Contacts.note(edit self, vertex: Direction, edge: Edge) {
+  claim every point: Direction {
+    @points.has(point)
+      == ((old @points).has(point) or point == vertex and edge.passes_through(vertex))
+  }
+
+  claim @has_near_miss == (old @has_near_miss or edge.just_misses(vertex))
+
+  if not edge.passes_near(vertex) { return }
+  if edge.passes_through(vertex) { @points.add(vertex) } else { @has_near_miss = true }
+}
+
+// Whether two edges still cross plainly when the vertices that are near them count as on them.
+fn is_clear_crossing(a: Edge, b: Edge, first: Boundary, second: Boundary) -> Bool {
+  proved require a.is_proper()
+  claim if first.tree.boxes_hold() and second.tree.boxes_hold() {
+    result == cross_clearly(a, b, first.outline.edges, second.outline.edges)
+  }
+
+  a.crosses(b)
+    and not a.nearly_touches(b)
+    and not (has_vertex_near(a, b, first) and has_vertex_near(a, b, second))
+}
+
+fn has_vertex_near(a: Edge, b: Edge, boundary: Boundary) -> Bool {
+  proved require a.is_proper()
+  claim if boundary.tree.boxes_hold() { result == has_start_near(a, b, boundary.outline.edges) }
+
+  boundary.tree.edges_near(a.start, a.end).any(position => {
+    vertex = boundary.outline.edges[position].start
+    a.passes_near(vertex) and b.passes_near(vertex)
+  })
 }
 
 // Where both boundaries have a vertex at a crossing, each one's other edges can run along the edge

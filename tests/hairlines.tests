@@ -49,6 +49,60 @@ test "a speck that's smaller than the tolerance still has area" {
   expect speck.relation_to(speck) == :equal and speck.relation_to(speck.complement()) == :apart
 }
 
+test "an island that fills part of a lake is apart from the shore" {
+  moat =
+    Region.from_loops([box(30.0, -60.0, 70.0, -30.0), box(40.0, -52.0, 60.0, -42.0).reversed()])
+  island = zone(45.0, -52.0, 55.0, -42.0)
+  expect moat.relation_to(island) == :apart and moat.complement().relation_to(island) == :contains
+}
+
+// The corner is 8.7e-12 radians from each of two edges, and so it's 1.2e-11 from their vertex.
+test "corners can each be near two of the other's edges" {
+  shift = each(5e-10, -5e-10)
+  square = zone(-10.0, 10.0, 0.0, 20.0)
+  expect square.relation_to(zone(shift, 20.0 + each(shift, -shift), 10.0, 30.0)) == :apart
+}
+
+test "a neighbor's vertex can be near both sides of a sharp corner" {
+  meridian = F64(each(-45..-40))
+  needle = Region.from_loop([at(40.0, meridian), at(60.0, meridian), at(60.0, meridian - 1e-6)])
+  near_tip = at(40.0 + 10.0.powi(each(-8..0)), meridian)
+  var corners: List<Direction> = [at(50.0, -30.0), at(55.0, meridian), near_tip]
+  if each(true, false) { corners.push(at(each(30.0, 40.0), meridian)) }
+  expect needle.relation_to(Region.from_loop(corners)) == :apart
+}
+
+test "zones can meet along an edge of 170 degrees" {
+  (meridian, reach) = (F64(each(0..30)), each(85.0, 84.0, 1.0))
+  neighbor = zone(-reach, meridian, reach, meridian + 10.0)
+  expect zone(-85.0, meridian - 10.0, 85.0, meridian + 1e-10).relation_to(neighbor) == :apart
+}
+
+test "a longer edge or fine detail elsewhere doesn't spoil a shared border" {
+  long_side = [at(89.0, -60.0), at(-89.0, -60.0)]
+  east = [at(40.0, -42.0), at(45.0, -42.0), at(55.0, -42.0), at(60.0, -42.0)]
+  plain = Region.from_loop(long_side[..] + [east[0], east[3]])
+  expect plain.relation_to(Region.from_loop(long_side[..] + east[..])) == :equal
+
+  neighbor = Region.from_loop([east[2], east[1], at(50.0, -32.0), at(50.0000000001, -32.0)])
+  expect plain.relation_to(neighbor) == :apart
+}
+
+test "a speck that's beside a border keeps its exact relation" {
+  a = zone(40.0, -52.0, 60.0, -42.0)
+  speck = zone(50.0, -42.0000000004, 50.0000000002, -42.0000000002)
+  expect speck.relation_to(a) == :within and speck.relation_to(a.complement()) == :apart
+}
+
+test "a shared border doesn't hide an overlap or a gap that's just over the tolerance" {
+  a = zone(40.0, -52.0, 60.0, -42.0)
+  dent = [at(45.0, -42.0), at(50.0, -42.0000000012), at(55.0, -42.0)]
+  expect a.relation_to(Region.from_loop(dent.reversed() + [at(50.0, -32.0)])) == :overlapping
+
+  corners = box(40.0, -52.0, 60.0, -42.0)
+  expect a.relation_to(Region.from_loop(corners[..2] + dent[..] + corners[2..])) == :contains
+}
+
 // Turns the sphere so that the north pole is at `center`, and squeezes it toward that point by two
 // amounts. Great circles stay great circles, but their points no longer fit the grid.
 data Warp { center: Direction, width: F64, height: F64 }

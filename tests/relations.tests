@@ -40,15 +40,19 @@ test "borders can cross where a vertex of either is in the middle of the other's
   expect relation(diamond, north) == :overlapping and relation(north, diamond) == :overlapping
 }
 
-fn region_on_plane(loops: [List<(Int, Int)>]) -> Region {
-  Region.from_loops(loops.map(corners => corners.map(((x, y)) => toward(x, y, 8))))
+// `shift` is in steps of the grid, which are about 5e-13 radians.
+fn region_on_plane(loops: [List<(Int, Int)>], shift: Int = 0) -> Region {
+  unit = 720_720 * 3_000_000 / 8
+  Region.from_loops(loops.map(corners => {
+    corners.map(((x, y)) => toward(x * unit + shift, y * unit + 2 * shift, 8 * unit))
+  }))
 }
 
 // Both trace the same border, which has six edges at (0, 0). One goes straight through that point
 // along the x axis, and the other along the y axis.
 test "edges can cross at a junction without the regions overlapping" {
   (shore, lake) = ([(-2, 0), (2, 0), (3, 3), (-2, 3)], [(0, 0), (0, 2), (2, 2)])
-  along_x = region_on_plane([shore, lake, [(0, 0), (-2, -2), (0, -2)]])
+  along_x = region_on_plane([shore, lake, [(0, 0), (-2, -2), (0, -2)]], shift: each(0, 5, -5))
   along_y = region_on_plane([
     [(0, -2), (0, 2), (2, 2), (0, 0), (2, 0), (3, 3), (-2, 3), (-2, 0), (0, 0), (-2, -2)],
   ])

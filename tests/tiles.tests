@@ -136,7 +136,11 @@ fn bearing(hub: Corner, end: Corner) -> F64 {
 
 // Follows the sides that only one tile has. Most corners in a straight line are left out,
 // even where the border meets itself, unless those are to be kept.
-pub fn loops_around(tiles: [Tile], edit rng: Rng, keeps_junctions: Bool = false) -> List<List<Direction>> {
+pub fn loops_around(
+  tiles: [Tile],
+  edit rng: Rng,
+  keeps_junctions: Bool = false,
+) -> List<List<Direction>> {
   sides = sides_of(tiles)
   var border = sides.keys().filter(((p, q)) => not sides.has((q, p)))
   rng.shuffle(edit border)

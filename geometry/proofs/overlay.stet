@@ -1,7 +1,10 @@
 // What an overlay finds, said in a way that treats the two boundaries alike.
 part of overlay
 
-spec fn is_found(first: Boundary, second: Boundary, in_first: Bool, in_second: Bool) -> Bool {
+// Whether an exact overlay has a combination, if only in a hairline.
+pub spec fn is_found(first: Boundary, second: Boundary, in_first: Bool, in_second: Bool) -> Bool {
+  opaque
+
   has_no_loops = first.outline.loops.is_empty() and second.outline.loops.is_empty()
   do_cross(first, second)
     or (has_no_loops and not in_first and not in_second)
@@ -24,7 +27,7 @@ pub spec fn cross_plainly(a: Edge, b: Edge, first: [Edge], second: [Edge]) -> Bo
 }
 
 // Whether one of the edges starts at a point that's on both a and b.
-pub spec fn has_start_on(a: Edge, b: Edge, edges: [Edge]) -> Bool {
+spec fn has_start_on(a: Edge, b: Edge, edges: [Edge]) -> Bool {
   any edge in edges {
     a.passes_through(edge.start) and b.passes_through(edge.start)
   }
@@ -40,18 +43,101 @@ pub spec fn do_touch_at(first: Boundary, second: Boundary, point: Direction) -> 
   }
 }
 
-// Whether two edges don't cross plainly, and the points have any start of one that's on the other.
+// Whether a vertex of one boundary is near an edge of the other, without being exactly on it.
+pub spec fn do_nearly_touch(first: Boundary, second: Boundary) -> Bool {
+  opaque
+
+  any a in first.outline.edges {
+    any b in second.outline.edges { a.just_misses(b.start) or b.just_misses(a.start) }
+  }
+}
+
+spec fn do_cross_clearly(first: Boundary, second: Boundary) -> Bool {
+  any a in first.outline.edges {
+    any b in second.outline.edges {
+      cross_clearly(a, b, first.outline.edges, second.outline.edges)
+    }
+  }
+}
+
+spec fn cross_clearly(a: Edge, b: Edge, first: [Edge], second: [Edge]) -> Bool {
+  a.crosses(b)
+    and not a.nearly_touches(b)
+    and not (has_start_near(a, b, first) and has_start_near(a, b, second))
+}
+
+// Whether one of the edges starts at a point that's near both a and b.
+pub spec fn has_start_near(a: Edge, b: Edge, edges: [Edge]) -> Bool {
+  any edge in edges { a.passes_near(edge.start) and b.passes_near(edge.start) }
+}
+
+// Whether a combination is left out, even if an exact overlay has it.
+spec fn is_hairline(first: Boundary, second: Boundary, in_first: Bool, in_second: Bool) -> Bool {
+  opaque
+
+  claim if result { do_nearly_touch(first, second) }
+
+  do_nearly_touch(first, second)
+    and not do_cross_clearly(first, second)
+    and is_ruled_out(first, second, in_first, in_second)
+}
+
+spec fn is_ruled_out(first: Boundary, second: Boundary, in_first: Bool, in_second: Bool) -> Bool {
+  is_never_beside(first, second, in_first, in_second)
+    and is_never_beside(second, first, in_second, in_first)
+}
+
+spec fn is_never_beside(own: Boundary, other: Boundary, in_own: Bool, in_other: Bool) -> Bool {
+  sides_along(own, other) is some(found) and not found.has((in_own, in_other))
+}
+
+spec fn Contacts.are_real(self, first: Boundary, second: Boundary) -> Bool {
+  (every point in @points { do_touch_at(first, second, point) })
+    and (do_nearly_touch(first, second) or not @has_near_miss)
+    and (do_cross(first, second) or not @has_crossing)
+}
+
+spec fn Contacts.include(self, earlier: Contacts) -> Bool {
+  (every point in earlier.points { @points.has(point) })
+    and (@has_near_miss or not earlier.has_near_miss)
+    and (@has_crossing or not earlier.has_crossing)
+}
+
+// Whether two edges don't cross clearly, and the contacts have every other way in which they meet.
 spec fn is_settled(
   a: Edge,
   b: Edge,
-  points: Set<Direction>,
+  contacts: Contacts,
   first: Boundary,
   second: Boundary,
 ) -> Bool {
-  not cross_plainly(a, b, first.outline.edges, second.outline.edges)
-    and not cross_plainly(b, a, first.outline.edges, second.outline.edges)
-    and (points.has(a.start) or not b.passes_through(a.start))
-    and (points.has(b.start) or not a.passes_through(b.start))
+  contacts.account_for(a, b, first.outline.edges, second.outline.edges)
+    and contacts.account_for(b, a, first.outline.edges, second.outline.edges)
+}
+
+spec fn Contacts.account_for(self, a: Edge, b: Edge, first: [Edge], second: [Edge]) -> Bool {
+  not cross_clearly(a, b, first, second)
+    and (@has_crossing or not cross_plainly(a, b, first, second))
+    and (@has_near_miss or not b.just_misses(a.start))
+    and (@points.has(a.start) or not b.passes_through(a.start))
+}
+
+proof fn crossings_are_mutual(a: Edge, b: Edge, first: [Edge], second: [Edge]) {
+  claim cross_clearly(a, b, first, second) == cross_clearly(b, a, first, second)
+  claim cross_plainly(a, b, first, second) == cross_plainly(b, a, first, second)
+}
+
+proof fn far_edges_are_settled(
+  a: Edge,
+  b: Edge,
+  contacts: Contacts,
+  first: Boundary,
+  second: Boundary,
+) {
+  require a.is_proper()
+  claim b.meets(a.start, a.end) or is_settled(a, b, contacts, first, second)
+
+  crossings_are_mutual(a, b, first.outline.edges, second.outline.edges)
 }
 
 // Whether the overlay has the combination that the two boundaries give for a point.
@@ -245,4 +331,5 @@ proof fn hubs_are_enough(first: Boundary, second: Boundary, hubs: [Direction], a
 
 pub proof fn swapping_mirrors(first: Boundary, second: Boundary, a: Bool, b: Bool) {
   claim is_found(first, second, a, b) == is_found(second, first, b, a)
+  claim is_hairline(first, second, a, b) == is_hairline(second, first, b, a)
 }
