@@ -99,7 +99,7 @@ Six calls of `panic` remain, for facts that aren't proved. No input is known to 
 Everything else, including that valid loops are accepted, that the test for a point being exactly on an edge is right, that crossings and overlaps are reported before a loop that runs the wrong way, and that opposite inputs stay opposite when they're rounded.
 
 - Containment, area, perimeter and relations are compared with a model in which a region is a set of tiles, whose border is traced through its junctions in any valid way. Containment, crossings, small areas and relations are also compared with flat geometry.
-- Relations are compared with the same tiles when they're turned, shrunk, squeezed to needles and shaken by less than the tolerance.
+- Relations are compared with the same tiles when they're turned, shrunk, squeezed to needles and shaken by less than the tolerance. Borders that miss by about the tolerance, with specks, thin rings and very long edges, are set beside `contains` at points that are 1e-10 radians clear of them.
 - Areas are compared with the angles that loops turn through, with vertices that are opposite or nearly so.
 - Refusals are compared with walks along the tiles, whose faults can be told without geometry, and each pair of faults that has an order is tried both ways around.
 - Relations and caps are set beside `contains` at points that are exactly on borders.

@@ -165,3 +165,18 @@ test "no point contradicts a relation, even if it's exactly on both borders" (se
   corners = rng.sample(lattice(1), 8)
   expect_points_fit(random_region(corners, edit rng), random_region(corners, edit rng), lattice(2))
 }
+
+// The proof of this needs there to be no near miss anywhere.
+test "nor does a near miss in one place let a point contradict it in another" (seed: Int) {
+  var rng = random.new(seed)
+  northern = lattice(2).filter(point => point.latitude() > 0.0)
+  corners = rng.sample(northern, 6)
+  islands = [box(-60.0, -52.0, -40.0, -42.0), box(-55.0, -42.0, -45.0, -32.0)]
+  var regions = List<Region>()
+  while regions.size < 2 {
+    loops = random_loops(edit rng, corners) + [islands[regions.size]]
+    regions.push(Region.from_loops(loops) catch _ { continue })
+  }
+
+  expect_points_fit(regions[0], regions[1], northern)
+}
