@@ -17,8 +17,8 @@ internal type Sides = (Bool, Bool)
 // The end of a leg, with the edges of each boundary that pass near it.
 data Stop { point: Direction, own_edges: Set<Edge>, other_edges: Set<Edge> }
 
-// Returns none if nothing can be ruled out. That's so where the borders cross away from any vertex,
-// and where a hairline can't be told from an area: at fine detail, or between very long edges.
+// The borders may only cross where a vertex is near both edges. Returns none if a hairline can't be
+// told from an area, which is so at fine detail, and between very long edges.
 internal fn sides_along(own: Boundary, other: Boundary) -> Set<Sides>? {
   claim never panics
   claim terminates
@@ -68,7 +68,7 @@ fn sides_of_edge(edge: Edge, nearby: [Edge], own: Boundary, other: Boundary) -> 
     from = to
   }
 
-  if from.other_edges.has_all(to_cross) { found } else { none }
+  found
 }
 
 // The other's vertices that are near the edge, in order along it, and then its own end.
