@@ -105,4 +105,4 @@ Everything else, including that valid loops are accepted, that the test for a po
 - Relations and caps are set beside `contains` at points that are exactly on borders.
 - Caps are compared with circles of every size that their regions were drawn in.
 - The boxes are tried with arcs aimed at the edges of loops of up to 1,500 vertices, at every scale.
-- test/large.stet runs regions of 100,000 vertices. It tries both sides of a tenth of their edges, and plants one crossing.
+- test/large.stet runs regions of 100,000 vertices. It tries both sides of a tenth of their edges, plants one crossing, and compares borders that just miss at every vertex.

@@ -104,6 +104,30 @@ fn exercise(name: Str, loops: [List<Direction>], edit rng: Rng) {
   )
 }
 
+// Every vertex of one coast just misses a vertex of the other.
+fn compare_rough_copy(count: Size) {
+  points = coast(count)
+  rough = points.map(point => Direction.from_degrees(point.latitude(), point.longitude() + 2e-10))
+  (original, copied) = (Region.from_loop(points), Region.from_loop(rough))
+
+  started = Clock.monotonic()
+  check(original.relation_to(copied) == :equal, "rough copy")
+  Console.print("rough copy: compared in {Clock.monotonic() - started}")
+}
+
+// All but one of a neighbor's vertices lie along one edge of a zone.
+fn compare_along_one_edge(count: Size) {
+  corners = [(40.0, -42.0), (60.0, -42.0), (50.0, -52.0)]
+  zone = Region.from_loop(corners.map(((north, east)) => Direction.from_degrees(north, east)))
+  side =
+    List.filled_by(count, i => Direction.from_degrees(55.0 - 10.0 * F64(i) / F64(count), -42.0))
+  neighbor = Region.from_loop(side + [Direction.from_degrees(50.0, -32.0)])
+
+  started = Clock.monotonic()
+  check(zone.relation_to(neighbor) == :apart, "along one edge")
+  Console.print("along one edge: compared in {Clock.monotonic() - started}")
+}
+
 // Points that were given in the wrong order have billions of crossings.
 fn refuse_tangle(count: Size, edit rng: Rng) {
   var points = coast(count)
@@ -144,6 +168,8 @@ fn main() {
   exercise("coast", [coast(count)], edit rng)
   exercise("archipelago", archipelago(count), edit rng)
   exercise("urchin", [urchin(count, edit rng)], edit rng)
+  compare_rough_copy(count)
+  compare_along_one_edge(count)
   refuse_tangle(count, edit rng)
   refuse_one_crossing(count, edit rng)
 }
