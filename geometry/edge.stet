@@ -6,7 +6,7 @@
 part proofs/edge, proofs/route
 
 import vectors { vec3 }
-import ./direction { Direction, Normal, Vector, cross }
+import ./direction { Direction, Normal, Vector, cross, cube_radius }
 
 // When two regions are compared, a vertex that's within this many radians of the other's edge
 // counts as on it.
@@ -69,7 +69,7 @@ fn have_same_signs(a: Normal, b: Normal) -> Bool {
 }
 
 // Whether the point is on the edge, give or take the tolerance.
-internal fn Edge.passes_near(self, point: Direction) -> Bool {
+internal inline fn Edge.passes_near(self, point: Direction) -> Bool {
   claim if @passes_through(point) { result }
   claim never panics
 
@@ -88,10 +88,12 @@ internal fn Edge.just_misses(self, point: Direction) -> Bool {
   @passes_near(point) and not @passes_through(point)
 }
 
-// Rules out most points without a float. The tolerance is at most 38 steps of the grid.
-fn Edge.is_far_from_circle(self, point: Direction) -> Bool {
+// Rules out most points without a float. The tolerance is at most 38 steps of the grid, and the
+// normal's length is under `2 * cube_radius * span`.
+inline fn Edge.is_far_from_circle(self, point: Direction) -> Bool {
   Normal { x, y, z } = @normal()
-  (x * point.x + y * point.y + z * point.z).abs() > 40 * (x.abs() + y.abs() + z.abs())
+  span = (@end.x - @start.x).abs() + (@end.y - @start.y).abs() + (@end.z - @start.z).abs()
+  (x * point.x + y * point.y + z * point.z).abs() > i128(40 * 2 * cube_radius) * span
 }
 
 // The straight distance to the edge's nearest point, which for a close one is the angle.
