@@ -29,8 +29,8 @@
 
 ## Other rules
 - Regions that share only a border are apart.
-- A touch isn't a crossing, so a hole may touch its shore at a point. A stretch that's traveled twice
-  is refused.
+- A touch isn't a crossing, so a hole may touch its shore at a point. A stretch that's traveled
+  twice is refused.
 - The cap of a region that doesn't fit in a hemisphere may be loose.
 - Thousands of loops that nest, meet or spiral may take quadratic time.
 - The empty region is apart from every other region, and equal to itself.

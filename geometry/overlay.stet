@@ -34,8 +34,6 @@ pub fn Overlay.of(first: Boundary, second: Boundary) -> Overlay {
         result.has(a, b) == (is_found(first, second, a, b) and not is_hairline(first, second, a, b))
       }
     }
-  } by {
-    unfold is_hairline(first, second, a, b)
   }
 
   claim if first.tree.boxes_hold()

@@ -136,8 +136,6 @@ proof fn far_edges_are_settled(
 ) {
   require a.is_proper()
   claim b.meets(a.start, a.end) or is_settled(a, b, contacts, first, second)
-
-  crossings_are_mutual(a, b, first.outline.edges, second.outline.edges)
 }
 
 // Whether the overlay has the combination that the two boundaries give for a point.
