@@ -1,10 +1,7 @@
 # Notes
 
 ## Open questions
-- **Does a corner's tip count, when the other border cuts it off?** A vertex can be within 1e-11
-  radians of both sides of a corner, while the tip is farther than that from the vertex's border.
-  Here the tip is still area, since a sharp one can be long. So a square with one corner pulled in
-  by 0.9e-11 on both axes is within the original, and not equal to it.
+None.
 
 ## Rules that must always hold
 1. A point is in a region when it's on the left of the loops, wherever they are: around a pole,
@@ -24,11 +21,34 @@
 9. Any loops that a region gives rebuild that same region.
 10. In a relation, a vertex that's within 1e-11 radians of the other border counts as on it, and the
     hairline between borders that run together from one such point to another is no area. README.md
-    gives the two limits to that. It never makes regions overlap, and every other call is exact.
+    gives the two limits to that. It never makes regions overlap. The calls that combine regions
+    share borders in the same way, and every other call is exact.
 11. Swapping two regions mirrors their relation, and their complements' relations agree with it.
+12. `intersection`, `union`, `difference` and `union_of` take any regions, and never fail or refuse.
+    The same inputs always give the same loops.
+13. A point that's more than 1e-9 radians from every input's border is in their result exactly when
+    the call's meaning says so.
+14. They make and lose no area. The intersection and the difference add up to the first input, and
+    the intersection and the union to both, within rounding and 1e-9 times the inputs' perimeters.
+15. A result is an ordinary region, so `from_loops` accepts its loops, and rule 9 holds for it.
+16. A loop that stays more than 1e-9 radians from the other inputs' borders is kept with all its
+    vertices, or dropped whole, however tiny it is.
 
 ## Other rules
 - Regions that share only a border are apart.
+- A corner's tip counts as area, even if a vertex of the other border is within 1e-11 radians of
+  both its sides. So a square with one corner pulled in by 0.9e-11 on both axes is within the
+  original, and not equal to it.
+- Merged neighbors have no seam, and a cut along a shared border leaves no sliver.
+- Results agree with `relation_to`. Regions that are apart have an empty intersection, and their
+  difference is equal to the first. If one is within or equal to another, their difference is empty,
+  their intersection is equal to it, and their union to the other. An intersection is within or
+  equal to each input, and a difference is apart from what was taken away, unless they're empty.
+  Swapping the inputs of an intersection or a union gives an equal result.
+- A result's vertices are its inputs' vertices, unmoved, and the rounded points where their borders
+  cross. An edge that's longer than 90 degrees may gain others.
+- The three rules above may give way where borders meet at detail that's finer than 1e-9 radians,
+  and the first two also beside an edge that's longer than 170 degrees.
 - A touch isn't a crossing, so a hole may touch its shore at a point. A stretch that's traveled
   twice is refused.
 - The cap of a region that doesn't fit in a hemisphere may be loose.
