@@ -6,7 +6,7 @@
 part proofs/edge, proofs/route
 
 import vectors { vec3 }
-import ./direction { Direction, Normal, Vector, cross, cube_radius }
+import ./direction { Direction, Normal, Vector, cross, cube_radius, nearest_to }
 
 // When two regions are compared, a vertex that's within this many radians of the other's edge
 // counts as on it.
@@ -123,6 +123,34 @@ internal fn Edge.crosses(self, other: Edge) -> Bool {
     and side(@start, @end, other.end) == -first
     and side(other.start, other.end, @start) == -first
     and side(other.start, other.end, @end) == first
+}
+
+// Where two edges cross, rounded to the grid. It's as accurate for edges that are almost parallel,
+// or whose ends are almost opposite, as for any others.
+internal fn Edge.crossing_point(self, other: Edge) -> Direction {
+  // The point is a sum of the two ends, each weighted by the other's height over the great circle.
+  // The weight that they share goes on their exact sum, since their floats could cancel.
+  (start_height, end_height) = (other.height_of(@start).abs(), other.height_of(@end).abs())
+  closer = if start_height < end_height { @start } else { @end }
+  shared = (@start.on_cube() + @end.on_cube()) * F64(min(start_height, end_height))
+  extra = closer.on_cube() * F64((start_height - end_height).abs())
+  nearest_to(shared + extra) else panic("edges that cross aren't on one great circle")
+}
+
+// The distance from the plane of the edge's great circle, times a factor that the edge decides.
+fn Edge.height_of(self, point: Direction) -> i128 {
+  Normal { x, y, z } = @normal()
+  x * point.x + y * point.y + z * point.z
+}
+
+// In radians.
+internal fn Edge.length(self) -> F64 { @start.angle_to(@end) }
+
+// Halfway along the edge, rounded to the grid.
+internal fn Edge.middle(self) -> Direction {
+  (start, angle) = (@start.unit_vector(), 0.5 * @length())
+  ahead = @normal().to_vector().normalize_or_zero().cross(start)
+  nearest_to(start * angle.cos() + ahead * angle.sin()) else panic("it's a unit vector")
 }
 
 // The shorter arc between two nudged points. They may be any points, even equal or opposite ones,

@@ -1,4 +1,5 @@
-import random
+import math { pi }
+import random { Rng }
 import ./samples { along, anywhere, at, heading, lattice, toward }
 
 const equator = Edge { start: at(0.0, 0.0), end: at(0.0, 90.0) }
@@ -82,4 +83,49 @@ test "an edge passes near the points that are within 1e-11 radians of it" (seed:
       expect not edge.passes_near(point.opposite())
     }
   }
+}
+
+test "edges that cross at a point of the grid give that point" {
+  slanted = Edge { start: toward(2, 1, -1), end: toward(1, 2, 1) }
+  expect equator.crossing_point(slanted) == toward(1, 1, 0)
+  expect slanted.reversed().crossing_point(equator) == toward(1, 1, 0)
+  expect equator.middle() == toward(1, 1, 0)
+}
+
+// Rounding moves a point by at most half the diagonal of the grid.
+const rounding = 3.3e-13
+
+// An edge through a point, which may be tiny, or have ends that are all but opposite.
+fn edge_through(center: Direction, turn: F64, edit rng: Rng) -> Edge {
+  up = center.unit_vector()
+  east = up.unit_perpendicular() else panic("it's a unit vector")
+  ahead = east * turn.cos() + up.cross(east) * turn.sin()
+  small = 10.0.powi(rng.between(-9, 0))
+  (length, share) = (if rng.chance(0.5) { small } else { pi - small }, 0.1 + 0.8 * rng.float())
+  (behind, beyond) = (length * share, length * (1.0 - share))
+  Edge {
+    start: along(up * behind.cos() - ahead * behind.sin()),
+    end: along(up * beyond.cos() + ahead * beyond.sin()),
+  }
+}
+
+test "a crossing point is on both edges, however long or nearly parallel they are" (seed: Int) {
+  var rng = random.new(seed)
+  for _ in 0..100 {
+    (center, turn) = (anywhere(edit rng), pi * rng.float())
+    a = edge_through(center, turn, edit rng)
+    b = edge_through(center, turn + 10.0.powi(rng.between(-13, 0)), edit rng)
+    if not a.crosses(b) { continue }
+
+    point = a.crossing_point(b)
+    expect a.distance_to(point) <= rounding and b.distance_to(point) <= rounding
+  }
+}
+
+test "an edge's middle is on it, and as far from one end as from the other" (seed: Int) {
+  var rng = random.new(seed)
+  edge = edge_through(anywhere(edit rng), pi * rng.float(), edit rng)
+  middle = edge.middle()
+  expect edge.distance_to(middle) <= rounding
+  expect (middle.angle_to(edge.start) - middle.angle_to(edge.end)).abs() <= 2.0 * rounding
 }
