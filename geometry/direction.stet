@@ -128,6 +128,9 @@ pub fn Direction.unit_vector(self) -> Vec3<F64> { @on_cube() * (1.0 / @on_cube()
 
 internal fn Direction.on_cube(self) -> Vector { vec3(F64(@x), F64(@y), F64(@z)) }
 
+// Puts directions in an arbitrary order, for choices that mustn't depend on which came first.
+internal fn Direction.sort_key(self) -> (Int, Int, Int) { (@x, @y, @z) }
+
 pub fn Direction.opposite(self) -> Direction { Direction { x: -@x, y: -@y, z: -@z } }
 
 // The distance along a great circle, in radians. The products are exact, so it's as accurate for

@@ -128,7 +128,7 @@ fn find_opposite_ends(loops: [List<Direction>]) -> EdgeId? {
   none
 }
 
-fn has_three_points(points: [Direction]) -> Bool {
+internal fn has_three_points(points: [Direction]) -> Bool {
   claim result == not is_short(points)
 
   first = points.first() else return false
@@ -142,7 +142,7 @@ fn point_after(points: [Direction], index: Size) -> Direction {
   points[if index + 1 == points.size { 0 } else { index + 1 }]
 }
 
-fn are_opposite(a: Direction, b: Direction) -> Bool {
+internal fn are_opposite(a: Direction, b: Direction) -> Bool {
   max((a.x + b.x).abs(), max((a.y + b.y).abs(), (a.z + b.z).abs())) <= opposite_tolerance
 }
 

@@ -70,3 +70,9 @@ pub fn random_loops(edit rng: Rng, points: [Direction]) -> List<List<Direction>>
 pub fn heading(start: Direction, end: Direction) -> Vec3<F64> {
   cross(start, end).to_vector().normalize_or_zero().cross(start.unit_vector())
 }
+
+// The point at an angle along an edge, moved to its left by `offset`.
+pub fn beside(start: Direction, end: Direction, angle: F64, offset: F64) -> Direction {
+  (up, ahead) = (start.unit_vector(), heading(start, end))
+  along(up * angle.cos() + ahead * angle.sin() + up.cross(ahead) * offset)
+}

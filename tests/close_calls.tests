@@ -2,7 +2,7 @@
 // but none that a point contradicts, if that point is clear of both borders by 1e-10 radians.
 import math { tau }
 import random { Rng }
-import ../geometry/samples { along, anywhere, heading, star }
+import ../geometry/samples { along, anywhere, beside, heading, star }
 import ../globe { Direction, Region, Relation }
 
 type Loops = List<List<Direction>>
@@ -11,12 +11,6 @@ fn edges_of(loops: [List<Direction>]) -> List<(Direction, Direction)> {
   loops.flat_map(
     points => List.filled_by(points.size, i => (points[i], points[(i + 1) % points.size]))
   )
-}
-
-// The point at an angle along an edge, moved to its left by `offset`.
-fn beside(start: Direction, end: Direction, angle: F64, offset: F64) -> Direction {
-  (up, ahead) = (start.unit_vector(), heading(start, end))
-  along(up * angle.cos() + ahead * angle.sin() + up.cross(ahead) * offset)
 }
 
 // This is right to within a step of the grid.
