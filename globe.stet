@@ -12,6 +12,7 @@ import ./geometry/boundary {
   reversing_swaps_corner,
 }
 import ./geometry/cap
+import ./geometry/combining { Cover, Shape, loops_around }
 import ./geometry/direction
 import ./geometry/edge { Edge, count_crossings, cross_midway, reversing_keeps_count }
 import ./geometry/measure { Areas }
@@ -176,6 +177,37 @@ table relation(has_shared: Bool, has_own: Bool, other_has_own: Bool) -> Relation
   true  | true  | false => :contains
   true  | false | true  => :within
 }
+
+// What's in both regions. Borders are shared just as in `relation_to`, so a hairline is no area. A
+// point that's more than 1e-9 radians from both borders is never on the wrong side of the result.
+pub fn Region.intersection(self, other: Region) -> Region {
+  match @relation_to(other) {
+    :apart => Region.empty()
+    :within | :equal => self
+    :contains => other
+    :overlapping => combined(:both, self, other)
+  }
+}
+
+// What's in either region. Neighbors are merged, with no seam.
+pub fn Region.union(self, other: Region) -> Region {
+  match @relation_to(other) {
+    :contains | :equal => self
+    :within => other
+    :apart | :overlapping => combined(:either, self, other)
+  }
+}
+
+// What's in this region and not in the other.
+pub fn Region.difference(self, other: Region) -> Region { @intersection(other.complement()) }
+
+// The loops get the same checks as a caller's, so a result is an ordinary region.
+fn combined(cover: Cover, a: Region, b: Region) -> Region {
+  loops = loops_around(cover, a.shape(), b.shape()) else return Region.whole_sphere()
+  Region.from_loops(loops) catch e { panic("a contour's loops are valid, but {e}") }
+}
+
+fn Region.shape(self) -> Shape { Shape { boundary: @boundary, is_reversed: @is_reversed } }
 
 // Returns loops that have the region on their left, without repeated points. The empty region gives
 // a list of no loops. The whole sphere gives none, since no list of loops would build it again.

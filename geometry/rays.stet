@@ -10,6 +10,11 @@ internal fn Ray.comes_before(self, other: Ray, hub: Direction) -> Bool {
   comes_before(hub, @spoke, other.spoke)
 }
 
+internal fn Ray.edge_at(self, hub: Direction) -> Edge {
+  outward = Edge { start: hub, end: @spoke.toward }
+  if @is_leaving { outward } else { outward.reversed() }
+}
+
 internal type Rays { by_hub: Map<Direction, List<Ray>> }
 
 internal fn Rays.of(edges: [Edge]) -> Rays {
