@@ -8,6 +8,7 @@ import ./depth { Sounding, contour }
 import ./direction { Direction, nearest_to }
 import ./drawing { Drawing }
 import ./edge { Edge }
+import ./snapping { Loops, snapped }
 import ./tracing { loops_of }
 
 // In radians.
@@ -20,12 +21,9 @@ fn Shape.edges(self) -> [Edge] { @boundary.outline.edges }
 
 fn Shape.contains(self, point: Direction) -> Bool { @boundary.encloses(point) != @is_reversed }
 
-// Has the shape on its left.
-fn Shape.loops(self) -> List<List<Direction>> {
-  @boundary.outline.loops.map(span => {
-    points = @boundary.outline.edges_of(span).map(edge => edge.start)
-    if @is_reversed { points.reversed() } else { points }
-  })
+// Takes loops that run the same way as the boundary, and puts the shape on their left.
+fn Shape.oriented(self, take loops: Loops) -> Loops {
+  if @is_reversed { loops.map(points => points.reversed()) } else { loops }
 }
 
 // An arbitrary order, which only ties shapes that have the same loops.
@@ -55,7 +53,9 @@ pub fn loops_around(cover: Cover, a: Shape, b: Shape) -> List<List<Direction>>? 
   point = clear_point(first, second)
   known = Sounding { point, depth: Int(first.contains(point)) + Int(second.contains(point)) }
 
-  border = contour(Drawing.of(first.loops() + second.loops()), known, cover.depth)
+  (first_loops, second_loops) = snapped(first.boundary.value, second.boundary.value)
+  drawing = Drawing.of(first.oriented(first_loops) + second.oriented(second_loops))
+  border = contour(drawing, known, cover.depth)
   if border.is_empty() and known.depth >= cover.depth { return none }
   loops_of(border)
 }

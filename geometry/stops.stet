@@ -17,6 +17,22 @@ internal fn Stops.add(edit self, edge: Edge, point: Direction) {
   @by_edge.get_or_insert(undirected(edge), Set()).add(point)
 }
 
+internal fn Stops.has(self, edge: Edge, point: Direction) -> Bool {
+  @by_edge.get(undirected(edge)) is some(points) and points.has(point)
+}
+
+internal fn Stops.have_one_in_common(self, a: Edge, b: Edge) -> Bool {
+  first = @by_edge.get(undirected(a)) else return false
+  second = @by_edge.get(undirected(b)) else return false
+
+  // One long edge can have a stop for each of thousands of others.
+  if first.size < second.size {
+    first.any(point => second.has(point))
+  } else {
+    second.any(point => first.has(point))
+  }
+}
+
 // Returns the edge's start, its stops in order, and its end. `adjust` may change that path, and is
 // given each edge in just one of its two directions.
 internal fn Stops.path_of(

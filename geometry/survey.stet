@@ -38,7 +38,7 @@ internal fn sides_along(own: Boundary, other: Boundary) -> Set<Sides>? {
   found
 }
 
-fn edges_around(boundary: Boundary, from: Direction, to: Direction) -> List<Edge> {
+internal fn edges_around(boundary: Boundary, from: Direction, to: Direction) -> List<Edge> {
   boundary.tree.edges_near(from, to).map(position => boundary.outline.edges[position])
 }
 
@@ -46,9 +46,7 @@ fn may_leave_wide_gap(edge: Edge, nearby: [Edge]) -> Bool {
   is_very_long(edge) and nearby.any(other => is_very_long(other) and edge.nearly_touches(other))
 }
 
-fn is_very_long(edge: Edge) -> Bool {
-  edge.start.angle_to(edge.end).to_degrees() > longest_hairline
-}
+internal fn is_very_long(edge: Edge) -> Bool { edge.length().to_degrees() > longest_hairline }
 
 // `nearby` has all of the other's edges that meet this one.
 fn sides_of_edge(edge: Edge, nearby: [Edge], own: Boundary, other: Boundary) -> List<Sides>? {

@@ -96,3 +96,64 @@ test "zones that touch at a corner stay a loop each" {
   either = zone(0.0, 0.0, 10.0, 10.0).union(zone(10.0, 10.0, 20.0, 20.0))
   expect loops_of(either).map(points => points.size) == [4, 4]
 }
+
+test "neighbors merge with no seam, along any meridian" {
+  east = F64(each(0..360))
+  a = zone(40.0, east - 52.0, 60.0, east - 42.0)
+  neighbor = zone(45.0, east - 42.0, 55.0, east - 32.0)
+  either = a.union(neighbor)
+  expect is_empty(a.intersection(neighbor)) and a.difference(neighbor).relation_to(a) == :equal
+  expect loops_of(either).size == 1
+  expect is_close(either.area(), 0.0584091415) and is_close(either.perimeter(), 1.1423024410)
+}
+
+test "a neighbor that reaches in by a few centimeters shares a sliver" {
+  expect 1.95e-9 <= zone_a().intersection(zone(45.0, -42.000001, 55.0, -32.0)).area() <= 1.96e-9
+}
+
+test "a cut along any meridian leaves no sliver" {
+  east = F64(each(0..360))
+  a = zone(40.0, east - 52.0, 60.0, east - 42.0)
+  notched = a.difference(zone(45.0, east - 47.0, 55.0, east - 42.0))
+  expect loops_of(notched).size == 1
+  expect is_close(notched.area(), 0.0291177839) and is_close(notched.perimeter(), 1.0306850420)
+
+  holed = a.difference(zone(45.0, east - 49.0, 55.0, east - 45.0))
+  expect loops_of(holed).size == 2 and is_close(holed.area(), 0.0310710683)
+
+  touched = a.difference(region([(50.0, east - 42.0), (52.0, east - 47.0), (48.0, east - 47.0)]))
+  expect is_close(touched.area(), 0.0369336227) and is_close(touched.perimeter(), 1.1208420937)
+}
+
+// A degree of longitude is 0.01745 radians on the equator, so these are 0.9e-11 and 1.1e-11.
+test "a gap is closed just when it's within the tolerance" {
+  west = zone(-1.0, 10.0, 1.0, 20.0)
+  for (gap, loop_count) in [(5.2e-10, 1), (6.3e-10, 2)] {
+    reach = each(0.5, 1.0, 2.0)
+    expect loops_of(west.union(zone(-reach, 20.0 + gap, reach, 30.0))).size == loop_count
+  }
+}
+
+test "neighbors merge along an edge of 170 degrees" {
+  (meridian, reach) = (F64(each(0..30)), each(85.0, 84.0, 1.0))
+  a = zone(-85.0, meridian - 10.0, 85.0, meridian + each(0.0, 4e-10, -4e-10))
+  either = a.union(zone(-reach, meridian, reach, meridian + 10.0))
+  expect loops_of(either).size == 1
+    and not loops_of(either)[0].any(point => { point.latitude().abs() < reach - 1e-6 })
+}
+
+test "a needle keeps its tip when a neighbor's vertex is near both of its sides" {
+  meridian = F64(each(-45..-40))
+  needle = region([(40.0, meridian), (60.0, meridian), (60.0, meridian - 1e-6)])
+  either = needle.union(region([(50.0, -30.0), (55.0, meridian), (40.01, meridian)]))
+  expect loops_of(either).size == 1 and loops_of(either)[0].has(at(40.0, meridian))
+}
+
+test "a corner that's pulled in by less than the tolerance on both axes is within the original" {
+  corners = box(-10.0, 10.0, 0.0, 20.0)
+  square = Region.from_loop(corners)
+  pulled = Region.from_loop([corners[0], corners[1], at(-5.2e-10, 20.0 - 5.2e-10), corners[3]])
+  expect pulled.relation_to(square) == :within
+  expect pulled.union(square).relation_to(square) == :equal
+  expect square.intersection(pulled).relation_to(pulled) == :equal
+}

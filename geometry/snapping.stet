@@ -1,0 +1,150 @@
+// Makes two borders meet exactly wherever they meet within the tolerance.
+//
+// Vertices that are near each other become one, and an edge is bent through each vertex that's near
+// it. So borders that run together end up with the same edges. All of that is decided on the edges
+// as they were given, just as a relation is, and so are the points where they cross.
+import ./boundary { Boundary }
+import ./direction { Direction }
+import ./edge { Edge, tolerance }
+import ./stops { Stops, held_close }
+import ./survey { edges_around, is_very_long }
+
+internal type Loops = List<List<Direction>>
+
+// Where one border comes near the other.
+data Contact {
+  edges: Set<Edge>,                     // Its edges that do.
+  vertices: Map<Direction, Set<Edge>>,  // Its vertices that do, with the other's edges there.
+}
+
+data Meeting { first: Contact, second: Contact, crossings: List<(Edge, Edge)> }
+
+// What's to be done to the edges of both borders.
+type Changes {
+  welds: Map<Direction, Direction>,  // Where each vertex goes, if it's near one of the other's.
+  stops: Stops,
+}
+
+// Returns each boundary's loops. It's quicker if the first has fewer edges. The loops may still
+// cross where they've been bent past fine detail.
+internal fn snapped(first: Boundary, second: Boundary) -> (Loops, Loops) {
+  meeting = find_meeting(first, second)
+  var changes = Changes { welds: find_welds(meeting.second), stops: Stops.new() }
+  changes.add_vertices(meeting.first, first)
+  changes.add_vertices(meeting.second, second)
+
+  // Edges that both go through some vertex cross there, if at all.
+  for (a, b) in meeting.crossings.filter(((a, b)) => not changes.bring_together(a, b)) {
+    crossing = a.crossing_point(b)
+    changes.stops.add(a, crossing)
+    changes.stops.add(b, crossing)
+  }
+
+  (changes.applied(meeting.first, first, second), changes.applied(meeting.second, second, first))
+}
+
+fn find_meeting(first: Boundary, second: Boundary) -> Meeting {
+  nothing = Contact { edges: Set(), vertices: Map() }
+  var meeting = Meeting { first: nothing, second: nothing, crossings: [] }
+  for a in first.outline.edges {
+    for b in edges_around(second, a.start, a.end) {
+      (a_starts_on_b, b_starts_on_a) = (b.passes_near(a.start), a.passes_near(b.start))
+      if a_starts_on_b { meeting.first.vertices.get_or_insert(a.start, Set()).add(b) }
+      if b_starts_on_a { meeting.second.vertices.get_or_insert(b.start, Set()).add(a) }
+
+      do_cross = a.crosses(b)
+      if do_cross { meeting.crossings.push((a, b)) }
+      if do_cross
+          or a_starts_on_b
+          or b_starts_on_a
+          or a.passes_near(b.end)
+          or b.passes_near(a.end) {
+        meeting.first.edges.add(a)
+        meeting.second.edges.add(b)
+      }
+    }
+  }
+
+  meeting
+}
+
+// Only the second border's vertices move, so a row of close ones can't pull each other along.
+fn find_welds(second: Contact) -> Map<Direction, Direction> {
+  var welds = Map<Direction, Direction>()
+  for vertex, edges in second.vertices {
+    ends = edges.keys().flat_map(edge => [edge.start, edge.end])
+    if ends.min_by(end => end.angle_to(vertex)) is some(nearest)
+        and nearest.angle_to(vertex) <= tolerance {
+      welds[vertex] = nearest
+      welds[nearest] = nearest
+    }
+  }
+
+  welds
+}
+
+fn Changes.place_of(self, vertex: Direction) -> Direction { @welds.get(vertex) else vertex }
+
+// Adds one border's vertices as stops, on the other's edges and on its own.
+fn Changes.add_vertices(edit self, contact: Contact, own: Boundary) {
+  for vertex, edges in contact.vertices {
+    if @welds.has(vertex) { continue }
+    for edge in edges_to_bend(vertex, edges.keys(), own) { @stops.add(edge, vertex) }
+  }
+
+  // A vertex that touches its own border has to stay on it when that's bent.
+  for edge in contact.edges {
+    for Edge { start, .. } in edges_around(own, edge.start, edge.end) {
+      if start != edge.start and start != edge.end and edge.passes_through(start) {
+        @stops.add(edge, @place_of(start))
+      }
+    }
+  }
+}
+
+// A vertex can be near both sides of a sharp corner, and bending both would cut off the tip, which
+// is area. So it takes just the sides that its own border runs along, or else the nearest one.
+fn edges_to_bend(vertex: Direction, nearby: [Edge], own: Boundary) -> List<Edge> {
+  if nearby.size == 1 { return copy nearby }
+
+  ways = own.spokes_at(vertex).map(spoke => Edge { start: vertex, end: spoke.toward })
+  alongside = nearby.filter(edge => ways.any(way => {
+    edge.passes_near(way.end) or way.passes_near(edge.start) or way.passes_near(edge.end)
+  }))
+
+  if not alongside.is_empty() { return alongside }
+  if nearby.min_by(edge => edge.distance_to(vertex)) is some(nearest) { [nearest] } else { [] }
+}
+
+// Whether two edges will have a vertex in common.
+fn Changes.bring_together(self, a: Edge, b: Edge) -> Bool {
+  ends = [a.start, a.end, b.start, b.end].map(end => @place_of(end))
+  ends[..2].any(end => ends[2..].has(end) or @stops.has(b, end))
+    or ends[2..].any(end => @stops.has(a, end))
+    or @stops.have_one_in_common(a, b)
+}
+
+fn Changes.applied(self, contact: Contact, own: Boundary, other: Boundary) -> Loops {
+  own.outline.loops.map(span => {
+    var points = List<Direction>()
+    for edge in own.outline.edges_of(span) {
+      if not contact.edges.has(edge) {
+        points.push(edge.start)
+        continue
+      }
+
+      points.append(@stops.path_of(edge, (whole, path) => {
+        held_close(whole, path.map(point => @place_of(point)), leg => is_shared(leg, other))
+      }))
+    }
+
+    points
+  })
+}
+
+// Holding such a leg in place would open the hairline that it closes.
+fn is_shared(leg: Edge, other: Boundary) -> Bool {
+  not is_very_long(leg)
+    and edges_around(other, leg.start, leg.start)
+      .any(edge => edge.passes_near(leg.start) and edge.passes_near(leg.end))
+}
