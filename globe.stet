@@ -12,7 +12,7 @@ import ./geometry/boundary {
   reversing_swaps_corner,
 }
 import ./geometry/cap
-import ./geometry/combining { Cover, Shape, loops_around }
+import ./geometry/combining { Cover, loops_around }
 import ./geometry/direction
 import ./geometry/edge { Edge, count_crossings, cross_midway, reversing_keeps_count }
 import ./geometry/measure { Areas }
@@ -23,6 +23,7 @@ import ./geometry/outline {
 import ./geometry/overlay {
   Overlay, do_nearly_touch, do_touch_at, has_start_near, is_found, swapping_mirrors,
 }
+import ./geometry/shape { Shape }
 import ./geometry/validation
 
 pub type Cap = cap.Cap

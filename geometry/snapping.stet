@@ -6,10 +6,15 @@
 import ./boundary { Boundary }
 import ./direction { Direction }
 import ./edge { Edge, tolerance }
+import ./shape { Shape }
 import ./stops { Stops, held_close }
 import ./survey { edges_around, is_very_long }
 
-internal type Loops = List<List<Direction>>
+// The loops of two shapes, each with its shape on the left.
+internal data Snapped {
+  met: List<List<Direction>>,   // Those that meet the other border, once they're bent.
+  lone: List<List<Direction>>,  // The rest, as they were.
+}
 
 // Where one border comes near the other.
 data Contact {
@@ -25,13 +30,13 @@ type Changes {
   stops: Stops,
 }
 
-// Returns each boundary's loops. It's quicker if the first has fewer edges. The loops may still
-// cross where they've been bent past fine detail.
-internal fn snapped(first: Boundary, second: Boundary) -> (Loops, Loops) {
-  meeting = find_meeting(first, second)
+// It's quicker if the first shape has fewer edges. The loops may still cross where they've been
+// bent past fine detail.
+internal fn Snapped.of(first: Shape, second: Shape) -> Snapped {
+  meeting = find_meeting(first.boundary.value, second.boundary.value)
   var changes = Changes { welds: find_welds(meeting.second), stops: Stops.new() }
-  changes.add_vertices(meeting.first, first)
-  changes.add_vertices(meeting.second, second)
+  changes.add_vertices(meeting.first, first.boundary.value)
+  changes.add_vertices(meeting.second, second.boundary.value)
 
   // Edges that both go through some vertex cross there, if at all.
   for (a, b) in meeting.crossings.filter(((a, b)) => not changes.bring_together(a, b)) {
@@ -40,7 +45,10 @@ internal fn snapped(first: Boundary, second: Boundary) -> (Loops, Loops) {
     changes.stops.add(b, crossing)
   }
 
-  (changes.applied(meeting.first, first, second), changes.applied(meeting.second, second, first))
+  var snapped = Snapped { met: [], lone: [] }
+  snapped.add(first, meeting.first, changes, second.boundary.value)
+  snapped.add(second, meeting.second, changes, first.boundary.value)
+  snapped
 }
 
 fn find_meeting(first: Boundary, second: Boundary) -> Meeting {
@@ -124,21 +132,27 @@ fn Changes.bring_together(self, a: Edge, b: Edge) -> Bool {
     or @stops.have_one_in_common(a, b)
 }
 
-fn Changes.applied(self, contact: Contact, own: Boundary, other: Boundary) -> Loops {
-  own.outline.loops.map(span => {
-    var points = List<Direction>()
-    for edge in own.outline.edges_of(span) {
-      if not contact.edges.has(edge) {
+fn Snapped.add(edit self, shape: Shape, contact: Contact, changes: Changes, other: Boundary) {
+  outline = shape.boundary.outline
+  for span in outline.loops {
+    var points = List<Direction>(), is_lone = true
+    for edge in outline.edges_of(span) {
+      if contact.edges.has(edge) {
+        points.append(changes.path_of(edge, other))
+        is_lone = false
+      } else {
         points.push(edge.start)
-        continue
       }
-
-      points.append(@stops.path_of(edge, (whole, path) => {
-        held_close(whole, path.map(point => @place_of(point)), leg => is_shared(leg, other))
-      }))
     }
 
-    points
+    edit loops = if is_lone { @lone } else { @met }
+    loops.push(shape.oriented(points))
+  }
+}
+
+fn Changes.path_of(self, edge: Edge, other: Boundary) -> List<Direction> {
+  @stops.path_of(edge, (whole, path) => {
+    held_close(whole, path.map(point => @place_of(point)), leg => is_shared(leg, other))
   })
 }
 

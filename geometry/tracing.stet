@@ -3,14 +3,22 @@ import ./direction { Direction }
 import ./edge { Edge }
 import ./rays { Ray, Rays }
 
-// The edges may only meet at their ends, and have to agree about which side is inside.
-internal fn loops_of(border: Set<Edge>) -> List<List<Direction>> {
+// The edges may only meet at their ends, and have to agree about which side is inside. Each of the
+// `lone` loops that's all on the border comes out just as it is, so those mustn't cross each other.
+internal fn loops_of(border: Set<Edge>, lone: [List<Direction>]) -> List<List<Direction>> {
   rays = Rays.of(border.keys())
-  var unused = Map<Edge, Edge>()
-  for hub in Set.of(border.map(edge => edge.start)) { join_at(hub, rays.at(hub), edit unused) }
+  var loops = List<List<Direction>>(), fixed = Map<Edge, Edge>()
+  for points in lone {
+    edges = edges_along(points, rays) else continue
+    for i, edge in edges { fixed[edge] = edges[(i + 1) % edges.size] }
+    loops.push(copy points)
+  }
 
-  var loops = List<List<Direction>>()
-  for first in border {
+  free = border.keys().filter(edge => not fixed.has(edge))
+  var unused = Map<Edge, Edge>()
+  for hub in Set.of(free.map(edge => edge.start)) { join_at(hub, rays.at(hub), fixed, edit unused) }
+
+  for first in free {
     var points = List<Direction>(), edge = first
     while unused.swap_remove(edge) is some(next) {
       decreases unused.size
@@ -25,15 +33,51 @@ internal fn loops_of(border: Set<Edge>) -> List<List<Direction>> {
   loops
 }
 
-// Maps each edge that arrives at the hub to one that leaves it. Going counterclockwise, the inside
-// runs from each edge that leaves to the next that arrives. Joining those two gives pieces that
-// only touch a loop each.
-fn join_at(hub: Direction, rays: [Ray], edit next: Map<Edge, Edge>) {
+// Returns none if any of the loop isn't on the border. Its edges are cut where others touch them.
+fn edges_along(points: [Direction], rays: Rays) -> List<Edge>? {
+  var edges = List<Edge>()
+  for i, start in points {
+    var rest = Edge { start, end: points[(i + 1) % points.size] }
+    while rest.start != rest.end {
+      ray = try rays.at(rest.start)
+        .first_where(ray => { ray.is_leaving and rest.passes_through(ray.spoke.toward) })
+
+      edges.push(ray.edge_at(rest.start))
+      rest.start = ray.spoke.toward
+    }
+  }
+
+  edges
+}
+
+// Maps each free edge that arrives at the hub to one that leaves it. The pairs nest like brackets,
+// among themselves and with the fixed ones, so no two visits cross.
+fn join_at(hub: Direction, rays: [Ray], fixed: Map<Edge, Edge>, edit next: Map<Edge, Edge>) {
   var around = copy rays
   around.sort_with((a, b) => a.comes_before(b, hub))
+
+  // Going counterclockwise, the inside starts at an edge that leaves. Starting there gives a loop
+  // each to pieces that only touch.
   start = around.find_where(ray => ray.is_leaving) else panic("a border is closed")
-  for pair in (around[start..] + around[..start]).chunks(2) {
-    [leaving, arriving] = pair else panic("a border is closed")
-    next[arriving.edge_at(hub)] = leaving.edge_at(hub)
+  var open = List<Ray>()
+  for ray in around[start..] + around[..start] {
+    if open.last() is some(last) and last.is_leaving != ray.is_leaving {
+      (arriving, leaving) = if ray.is_leaving {
+        (last.edge_at(hub), ray.edge_at(hub))
+      } else {
+        (ray.edge_at(hub), last.edge_at(hub))
+      }
+
+      is_free = not fixed.has(arriving) and not fixed.has(leaving)
+      if is_free { next[arriving] = leaving }
+      if is_free or fixed.get(arriving) == leaving {
+        _ = open.pop()
+        continue
+      }
+    }
+
+    open.push(ray)
   }
+
+  if not open.is_empty() { panic("a border is closed, and its lone loops don't cross") }
 }

@@ -157,3 +157,16 @@ test "a corner that's pulled in by less than the tolerance on both axes is withi
   expect pulled.union(square).relation_to(square) == :equal
   expect square.intersection(pulled).relation_to(pulled) == :equal
 }
+
+// The hole touches its shore at a corner, or in the middle of an edge.
+test "a loop that's far from the other border stays as it is, even where it touches another" {
+  hole = [at(0.0, each(0.0, 5.0)), at(5.0, 3.0), at(3.0, 7.0)]
+  shore = box(0.0, 0.0, 20.0, 20.0)
+  holed = Region.from_loops([shore, hole])
+
+  cut = loops_of(holed.difference(zone(-5.0, 15.0, 5.0, 25.0)))
+  expect cut.size == 2 and cut.has(hole)
+
+  joined = loops_of(holed.union(zone(30.0, 30.0, 40.0, 40.0)))
+  expect joined.size == 3 and joined.has(hole) and joined.has(shore)
+}
