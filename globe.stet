@@ -23,7 +23,7 @@ import ./geometry/outline {
 import ./geometry/overlay {
   Overlay, do_nearly_touch, do_touch_at, has_start_near, is_found, swapping_mirrors,
 }
-import ./geometry/shape { Shape }
+import ./geometry/shape { Shape, arrange }
 import ./geometry/validation
 
 pub type Cap = cap.Cap
@@ -201,6 +201,20 @@ pub fn Region.union(self, other: Region) -> Region {
 
 // What's in this region and not in the other.
 pub fn Region.difference(self, other: Region) -> Region { @intersection(other.complement()) }
+
+// What's in any of the regions, which may be in any order. For no regions, it's the empty region.
+pub fn Region.union_of(regions: [Region]) -> Region {
+  // Merging neighbors first soon gets rid of the borders that end up inside.
+  union_by_halves(arrange(regions, region => region.shape()))
+}
+
+fn union_by_halves(regions: [Region]) -> Region {
+  decreases regions.size
+
+  if regions.size <= 1 { return regions.first() else Region.empty() }
+  half = regions.size / 2
+  union_by_halves(regions[..half]).union(union_by_halves(regions[half..]))
+}
 
 // The loops get the same checks as a caller's, so a result is an ordinary region.
 fn combined(cover: Cover, a: Region, b: Region) -> Region {

@@ -1,6 +1,7 @@
 // A region, as the code that combines regions sees it.
 import ./boundary { Boundary }
-import ./direction { Direction }
+import ./bounds { far_pair }
+import ./direction { Direction, Vector }
 import ./edge { Edge }
 
 // What's on the left of a boundary, or on its right if it's reversed.
@@ -30,4 +31,34 @@ pub fn Shape.comes_before(self, other: Shape) -> Bool {
 
 fn sort_key(edge: Edge) -> ((Int, Int, Int), (Int, Int, Int)) {
   (edge.start.sort_key(), edge.end.sort_key())
+}
+
+// Orders items so that those in each half of the list lie together, and likewise within each half.
+// The order that they came in makes no difference.
+pub fn arrange<T: Copy + Owned>(items: [T], shape_of: fn(T) -> Shape) -> List<T> {
+  var placed = items.map(item => (item, shape_of(item).center()))
+  placed.sort_with((a, b) => shape_of(a.0).comes_before(shape_of(b.0)))
+  halve(edit placed)
+  placed.map(((item, _)) => item)
+}
+
+fn halve<T: Owned>(edit placed: [(T, Vector)]) {
+  decreases placed.size
+
+  if placed.size <= 2 { return }
+  (a, b) = far_pair(placed.map(pair => pair.1))
+  placed.sort_by(pair => pair.1.dot(b - a))
+  half = placed.size / 2
+  halve(edit placed[..half])
+  halve(edit placed[half..])
+}
+
+// The mean of the vertices, or zero if there are none.
+fn Shape.center(self) -> Vector {
+  var center = Vector.zero()
+  for edge in @edges() {
+    center += edge.start.unit_vector() * (1.0 / F64(@edges().size))
+  }
+
+  center
 }

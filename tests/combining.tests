@@ -1,6 +1,7 @@
 // Examples of intersections, unions and differences.
 import math { pi }
-import ../geometry/samples { at, box }
+import random
+import ../geometry/samples { at, beside, box }
 import ../globe { Direction, Region, sphere_area }
 
 fn zone(south: F64, west: F64, north: F64, east: F64) -> Region {
@@ -169,4 +170,48 @@ test "a loop that's far from the other border stays as it is, even where it touc
 
   joined = loops_of(holed.union(zone(30.0, 30.0, 40.0, 40.0)))
   expect joined.size == 3 and joined.has(hole) and joined.has(shore)
+}
+
+test "the union of no regions is empty, and of one is that region" {
+  expect is_empty(Region.union_of([]))
+  expect loops_of(Region.union_of([zone_a()])) == loops_of(zone_a())
+}
+
+test "cells of ten degrees cover the sphere, in any order" {
+  var cells = List<Region>()
+  for south in -90..=80 by 10 {
+    for west in -180..=170 by 10 {
+      if (south, west) == (40, -50) { continue }
+      cells.push(zone(F64(south), F64(west), F64(south + 10), F64(west + 10)))
+    }
+  }
+
+  (seed, last) = (each(0..3), zone(40.0, -50.0, 50.0, -40.0))
+  var all = cells + [last], rng = random.new(seed)
+  if seed > 0 {
+    rng.shuffle(edit cells)
+    rng.shuffle(edit all)
+  }
+
+  expect all.size == 648 and is_whole(Region.union_of(all))
+  expect loops_of(Region.union_of(cells)).size == 1
+  expect Region.union_of(cells).relation_to(last.complement()) == :equal
+}
+
+// Each pair of the borders crosses at a slightly different point.
+test "three borders that cross at one point leave no speck uncovered" {
+  (north, east) = (F64(each(-8..8)) * 10.0 + 1.0, F64(each(0..8)) * 41.0)
+  center = at(north, east)
+  halves = [at(0.0, east + 100.0), at(20.0, east - 100.0), at(-80.0, east)].map(far => {
+    ends = [0.1, -0.1].map(angle => beside(center, far, angle, 0.0))
+    [
+      Region.from_loop(ends[..] + [beside(center, far, 0.0, -0.1)]),
+      Region.from_loop(ends.reversed() + [beside(center, far, 0.0, 0.1)]),
+    ]
+  })
+
+  for choice in 0..8 {
+    picked = [0, 1, 2].map(i => halves[i][(choice >> i) & 1])
+    expect loops_of(Region.union_of(picked)).size == 1
+  }
 }
