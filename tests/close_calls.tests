@@ -1,29 +1,12 @@
 // Borders that miss each other by about the tolerance. More than one relation may then be right,
 // but none that a point contradicts, if that point is clear of both borders by 1e-10 radians.
 import math { tau }
-import random { Rng }
-import ../geometry/samples { along, anywhere, beside, heading, star }
+import random
+import ../geometry/samples { along, anywhere, beside, star }
 import ../globe { Direction, Region, Relation }
+import ./near_misses { divided, edges_of, edges_within, shaken }
 
 type Loops = List<List<Direction>>
-
-fn edges_of(loops: [List<Direction>]) -> List<(Direction, Direction)> {
-  loops.flat_map(
-    points => List.filled_by(points.size, i => (points[i], points[(i + 1) % points.size]))
-  )
-}
-
-// This is right to within a step of the grid.
-fn distance(point: Direction, start: Direction, end: Direction) -> F64 {
-  vector = point.unit_vector()
-  angle = vector.dot(heading(start, end)).atan2(vector.dot(start.unit_vector()))
-  nearest = beside(start, end, angle.clamp(0.0, start.angle_to(end)), 0.0)
-  min(point.angle_to(nearest), point.angle_to(end))
-}
-
-fn edges_within(limit: F64, point: Direction, edges: [(Direction, Direction)]) -> Int {
-  edges.count(((start, end)) => distance(point, start, end) <= limit)
-}
 
 // The relation of two regions that aren't empty, given what's inside one or both of them.
 table relation_of(has_shared: Bool, has_own: Bool, other_has_own: Bool) -> Relation? {
@@ -59,26 +42,6 @@ fn expect_no_shared_point(a: Region, b: Region, edges: [(Direction, Direction)])
       }
     }
   }
-}
-
-fn shaken(points: [Direction], edit rng: Rng) -> List<Direction> {
-  error = [0.0, 4e-12, 1e-11, 2e-11, 6e-11, 4e-10][rng.below(6)]
-  points.map(
-    point => along(point.unit_vector() + anywhere(edit rng).unit_vector() * (error * rng.float()))
-  )
-}
-
-// Adds a vertex to some of the edges, often close to an end.
-fn divided(points: List<Direction>, edit rng: Rng) -> List<Direction> {
-  var more = List<Direction>()
-  for (start, end) in edges_of([points]) {
-    more.push(start)
-    length = start.angle_to(end)
-    angles = [length * rng.float(), 2e-10 * rng.float(), length - 2e-10 * rng.float()]
-    if rng.chance(0.3) { more.push(beside(start, end, angles[rng.below(3)], 0.0)) }
-  }
-
-  more
 }
 
 test "no clear point contradicts a relation between tangled near misses" (seed: Int) {

@@ -1,8 +1,9 @@
 // Relations between regions whose borders meet only to within a tolerance.
 import random { Rng }
-import ../geometry/samples { along, anywhere, at, box, toward }
+import ../geometry/samples { anywhere, at, box, toward }
 import ../globe { Direction, Region }
-import ./tiles { Tile, all_tiles, loops_around, relation_of_sets, some_of }
+import ./tiles { Tile, all_tiles, relation_of_sets, some_of }
+import ./warps { Warp, warped_region }
 
 fn zone(south: F64, west: F64, north: F64, east: F64) -> Region {
   Region.from_loop(box(south, west, north, east))
@@ -101,37 +102,6 @@ test "a shared border doesn't hide an overlap or a gap that's just over the tole
 
   corners = box(40.0, -52.0, 60.0, -42.0)
   expect a.relation_to(Region.from_loop(corners[..2] + dent[..] + corners[2..])) == :contains
-}
-
-// Turns the sphere so that the north pole is at `center`, and squeezes it toward that point by two
-// amounts. Great circles stay great circles, but their points no longer fit the grid.
-data Warp { center: Direction, width: F64, height: F64 }
-
-fn Warp.apply(self, x: F64, y: F64, z: F64) -> Direction {
-  up = @center.unit_vector()
-  east = up.unit_perpendicular() else panic("it's a unit vector")
-  along(east * (x * @width) + up.cross(east) * (y * @height) + up * z)
-}
-
-fn Warp.of(self, point: Direction) -> Direction {
-  vector = point.unit_vector()
-  @apply(vector.x, vector.y, vector.z)
-}
-
-fn moved(point: Direction, distance: F64, edit rng: Rng) -> Direction {
-  along(point.unit_vector() + anywhere(edit rng).unit_vector() * distance)
-}
-
-// Each vertex is also moved by up to `error`, the same way each time that the border visits it.
-fn warped_region(tiles: [Tile], warp: Warp, error: F64, edit rng: Rng) -> Region {
-  if tiles.size == 96 { return Region.whole_sphere() }
-  loops = loops_around(tiles, edit rng, keeps_junctions: true)
-  var places = Map<Direction, Direction>()
-  warped = loops.map(points => {
-    points.map(point => places.get_or_insert(point, moved(warp.of(point), error, edit rng)))
-  })
-
-  Region.from_loops(warped) catch e { panic("refused: {e}") }
 }
 
 fn expect_as_sets(every_tile: [Tile], tiles: [Tile], warp: Warp, error: F64, edit rng: Rng) {

@@ -1,0 +1,90 @@
+// Intersections, unions and differences of generated regions, with no detail that's too fine.
+import random { Rng }
+import ../geometry/samples { along, anywhere, star }
+import ../globe { Region }
+import ./promises {
+  expect_agrees_with_relations, expect_rebuilds, expect_sound, loops_of, probes_around,
+}
+import ./tiles { Tile, all_tiles, perimeter_of, region_of, some_of }
+import ./warps { Warp, warped_region }
+
+fn expect_tiles(found: Region, tiles: [Tile], every_tile: [Tile]) {
+  expect every_tile.all(tile => found.contains(tile.center()) == tiles.has(tile))
+  expect (found.area() - tiles.sum(tile => tile.area())).abs() < 1e-10
+  expect (found.perimeter() - perimeter_of(tiles)).abs() < 1e-10
+  expect (found.loops() is none) == (tiles.size == every_tile.size)
+  expect_rebuilds(found)
+}
+
+test "tiles combine as their sets do" (seed: Int) {
+  var rng = random.new(seed)
+  tiles = all_tiles(edit rng)
+  (first, second) = (some_of(tiles, edit rng), some_of(tiles, edit rng))
+  (a, b) = (region_of(first, edit rng), region_of(second, edit rng))
+  expect_tiles(a.intersection(b), first.filter(tile => second.has(tile)), tiles)
+  expect_tiles(a.difference(b), first.filter(tile => not second.has(tile)), tiles)
+  expect_tiles(a.union(b), tiles.filter(tile => first.has(tile) or second.has(tile)), tiles)
+  expect_agrees_with_relations(a, b)
+}
+
+// A seam or a sliver would show in the perimeter, and a speck in the relation.
+fn expect_warped_tiles(found: Region, tiles: [Tile], warp: Warp, edit rng: Rng) {
+  expected = warped_region(tiles, warp, 0.0, edit rng)
+  expect found.relation_to(expected) == :equal
+  expect (found.perimeter() - expected.perimeter()).abs() < 2e-9
+}
+
+fn expect_as_sets(tiles: [Tile], warp: Warp, error: F64, edit rng: Rng) {
+  sets = List.filled_by(4, _ => some_of(tiles, edit rng))
+  regions = sets.map(set => warped_region(set, warp, error, edit rng))
+  expect_agrees_with_relations(regions[0], regions[1])
+
+  in_any = tiles.filter(tile => sets.any(set => set.has(tile)))
+  expect_warped_tiles(Region.union_of(regions), in_any, warp, edit rng)
+
+  chained = regions[0].union(regions[1]).difference(regions[2]).intersection(regions[3])
+  left = sets[3].filter(tile => (sets[0].has(tile) or sets[1].has(tile)) and not sets[2].has(tile))
+  expect_warped_tiles(chained, left, warp, edit rng)
+}
+
+test "so do tiles that are turned and rounded, and the results of combining them" (seed: Int) {
+  var rng = random.new(seed)
+  warp = Warp { center: anywhere(edit rng), width: 1.0, height: 1.0 }
+  expect_as_sets(all_tiles(edit rng), warp, [0.0, 5e-13][rng.below(2)], edit rng)
+}
+
+test "and small tiles, with errors of much of the tolerance" (seed: Int) {
+  var rng = random.new(seed)
+  size = 10.0.powi(rng.between(-8, -1))
+  warp = Warp { center: anywhere(edit rng), width: size, height: size }
+  on_top = all_tiles(edit rng).filter(tile => tile.a[2] == 2)
+  expect_as_sets(on_top, warp, [0.0, 1e-12][rng.below(2)], edit rng)
+}
+
+fn stars(count: Size, edit rng: Rng) -> List<Region> {
+  (center, size) = (anywhere(edit rng), 10.0.powi(rng.between(-4, 1)))
+  List.filled_by(count, _ => {
+    own_center = along(center.unit_vector() + anywhere(edit rng).unit_vector() * size)
+    drawn = Region.from_loop(star(own_center, size, rng.between(4, 12), edit rng))
+    if rng.chance(0.2) { drawn.complement() } else { drawn }
+  })
+}
+
+test "stars and their complements keep every promise" (seed: Int) {
+  var rng = random.new(seed)
+  regions = stars(2, edit rng)
+  expect_sound(regions[0], regions[1])
+  expect_agrees_with_relations(regions[0], regions[1])
+}
+
+test "a list's union has what any of its regions has, in whatever order they come" (seed: Int) {
+  var rng = random.new(seed)
+  var regions = stars(rng.between(0, 7), edit rng)
+  found = Region.union_of(regions)
+  for point in probes_around(regions) {
+    expect found.contains(point) == regions.any(region => region.contains(point))
+  }
+
+  rng.shuffle(edit regions)
+  expect loops_of(Region.union_of(regions)) == loops_of(found)
+}
