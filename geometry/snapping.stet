@@ -4,6 +4,7 @@
 // it. So borders that run together end up with the same edges. All of that is decided on the edges
 // as they were given, just as a relation is, and so are the points where they cross.
 import ./boundary { Boundary }
+import ./detours { detours, is_in_way }
 import ./direction { Direction }
 import ./edge { Edge, tolerance }
 import ./shape { Shape }
@@ -44,6 +45,9 @@ internal fn Snapped.of(first: Shape, second: Shape) -> Snapped {
     changes.stops.add(a, crossing)
     changes.stops.add(b, crossing)
   }
+
+  changes.spare_lone_loops(meeting.first, first.boundary.value, second.boundary.value)
+  changes.spare_lone_loops(meeting.second, second.boundary.value, first.boundary.value)
 
   var snapped = Snapped { met: [], lone: [] }
   snapped.add(first, meeting.first, changes, second.boundary.value)
@@ -130,6 +134,23 @@ fn Changes.bring_together(self, a: Edge, b: Edge) -> Bool {
   ends[..2].any(end => ends[2..].has(end) or @stops.has(b, end))
     or ends[2..].any(end => @stops.has(a, end))
     or @stops.have_one_in_common(a, b)
+}
+
+// A loop that's nowhere near the other border has to come through whole.
+fn Changes.spare_lone_loops(edit self, contact: Contact, own: Boundary, other: Boundary) {
+  outline = own.outline
+  is_lone =
+    outline.loops.map(span => not outline.edges_of(span).any(edge => contact.edges.has(edge)))
+  if not is_lone.has(true) { return }
+
+  for edge in contact.edges {
+    in_way = own.tree.edges_near(edge.start, edge.end)
+      .filter(position => is_lone[outline.ids[position].loop_index])
+      .map(position => outline.edges[position])
+      .filter(lone_edge => is_in_way(lone_edge.start, edge))
+    if in_way.is_empty() { continue }
+    for stop in detours(edge, @path_of(edge, other), in_way) { @stops.add(edge, stop) }
+  }
 }
 
 fn Snapped.add(edit self, shape: Shape, contact: Contact, changes: Changes, other: Boundary) {

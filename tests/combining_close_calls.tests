@@ -2,10 +2,10 @@
 // may be lost, but a result is still a valid region, with the right area and the right points.
 import math { pi, tau }
 import random { Rng }
-import ../geometry/samples { along, anywhere, beside, star }
+import ../geometry/samples { along, anywhere, at, beside, star }
 import ../globe { Direction, Region }
 import ./near_misses { divided, edges_within, shaken }
-import ./promises { border_of, expect_rebuilds, expect_sound, probes_around }
+import ./promises { border_of, expect_rebuilds, expect_sound, loops_of, probes_around }
 
 // Draws loops until they make a region, and takes either side of them.
 fn first_valid(edit rng: Rng, draw: fn(edit Rng) -> List<List<Direction>>) -> Region {
@@ -83,7 +83,7 @@ test "and combs whose teeth are a few steps of the grid apart" (seed: Int) {
 }
 
 test "a row of vertices that are each within the tolerance of the next doesn't collapse" {
-  (start, end) = (Direction.from_degrees(50.0, -47.0), Direction.north_pole())
+  (start, end) = (at(50.0, -47.0), Direction.north_pole())
   circles = [0.0, 0.5].map(phase => Region.from_loop(List.filled_by(1500, i => {
     turn = tau * (F64(i) + phase) / 1500.0
     beside(start, end, 2e-9 * turn.cos() + 1e-9 * phase, 2e-9 * turn.sin())
@@ -91,4 +91,34 @@ test "a row of vertices that are each within the tolerance of the next doesn't c
 
   expect circles[0].intersection(circles[1]).contains(start)
   expect_rebuilds(circles[0].difference(circles[1]))
+}
+
+// The other region bends the shore a long way from the hole, by rounding or by the tolerance.
+test "a hole is kept whole, however close it is to a shore that's bent elsewhere" (seed: Int) {
+  var rng = random.new(seed)
+
+  // On the equator, a hole can touch the shore exactly.
+  (start, end) = if rng.chance(0.3) {
+    (at(0.0, 0.0), at(0.0, 90.0))
+  } else {
+    (anywhere(edit rng), anywhere(edit rng))
+  }
+
+  shore = [(0.0, 0.0), (1.0, 0.0), (0.5, 0.5)].map(((on, over)) => beside(start, end, on, over))
+  for _ in 0..20 {
+    (length, width) = (10.0.powi(rng.between(-12, -1)), 10.0.powi(rng.between(-12, -1)))
+    gaps = List.filled_by(2, _ => [0.0, 3e-13, 3e-12, 1e-11, 0.01][rng.below(5)] * rng.float())
+    from = [0.0, 1e-11, 0.4][rng.below(3)]
+    hole = [(0.0, gaps[0]), (0.5 * length, gaps[0] + gaps[1] + width), (length, gaps[1])].map(
+      ((on, over)) => beside(start, end, from + on, over)
+    )
+    holed = Region.from_loops([shore, hole]) catch _ { continue }
+
+    depth = [0.9e-11, -0.9e-11, 0.01][rng.below(3)]
+    other = Region.from_loop([(0.6, depth), (0.6, -0.1), (0.7, -0.1)].map(((on, over)) => {
+      beside(start, end, on, over)
+    }))
+
+    expect loops_of(holed.union(other)).has(hole) and loops_of(holed.difference(other)).has(hole)
+  }
 }
