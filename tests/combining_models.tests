@@ -1,6 +1,6 @@
 // Intersections, unions and differences of generated regions, with no detail that's too fine.
 import random { Rng }
-import ../geometry/samples { along, anywhere, star }
+import ../geometry/samples { along, anywhere, beside, star }
 import ../globe { Region }
 import ./promises {
   expect_agrees_with_relations, expect_rebuilds, expect_sound, loops_of, probes_around,
@@ -87,4 +87,45 @@ test "a list's union has what any of its regions has, in whatever order they com
 
   rng.shuffle(edit regions)
   expect loops_of(Region.union_of(regions)) == loops_of(found)
+}
+
+test "needle-thin tiles agree with their relations, with errors near the tolerance" (seed: Int) {
+  var rng = random.new(seed)
+  (width, height) = (10.0.powi(rng.between(-8, -1)), 10.0.powi(rng.between(-8, -1)))
+  warp = Warp { center: anywhere(edit rng), width, height }
+  on_top = all_tiles(edit rng).filter(tile => tile.a[2] == 2)
+  regions =
+    List.filled_by(2, _ => warped_region(some_of(on_top, edit rng), warp, 4.4e-12, edit rng))
+  expect_agrees_with_relations(regions[0], regions[1])
+}
+
+// Their edges cross at all angles, and often at a vertex or where others cross.
+test "so do tiles from different tilings, and their results" (seed: Int) {
+  var rng = random.new(seed)
+  regions = List.filled_by(3, _ => region_of(some_of(all_tiles(edit rng), edit rng), edit rng))
+  (a, b, c) = (regions[0], regions[1], regions[2])
+  expect_agrees_with_relations(a, b)
+  expect_agrees_with_relations(a.difference(b), c)
+  expect a.union(b).intersection(c).relation_to(a.intersection(c).union(b.intersection(c)))
+    == :equal
+  expect Region.union_of(regions).relation_to(c.union(b).union(a)) == :equal
+}
+
+test "and edges of up to 170 degrees that run together, or cross at a fine angle" (seed: Int) {
+  var rng = random.new(seed)
+  (start, end) = (anywhere(edit rng), anywhere(edit rng))
+
+  // A long edge bulges. With these errors, a vertex may then miss it by between 1e-11 and 1e-9.
+  making_fine_detail = [4e-12, 1e-8]
+  error = ([0.0, 2.5e-12, 1e-6][..] + making_fine_detail[..])[rng.below(5)]
+  regions = List.filled_by(2, _ => {
+    stops = [0.05 * F64(rng.below(3)), 2.96 - 0.05 * F64(rng.below(3))]
+    sign = if rng.chance(0.5) { 1.0 } else { -1.0 }
+    side = stops.map(angle => beside(start, end, angle, error * F64(rng.between(-1, 1))))
+    corners = side[..] + [beside(start, end, 1.0 + rng.float(), sign * (0.1 + rng.float()))]
+    Region.from_loop(if sign > 0.0 { corners } else { corners.reversed() })
+  })
+
+  expect_sound(regions[0], regions[1])
+  if not making_fine_detail.has(error) { expect_agrees_with_relations(regions[0], regions[1]) }
 }
