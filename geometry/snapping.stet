@@ -5,8 +5,8 @@
 // as they were given, just as a relation is, and so are the points where they cross.
 import ./boundary { Boundary }
 import ./detours { detours, is_in_way }
-import ./direction { Direction }
-import ./edge { Edge, tolerance }
+import ./direction { Direction, cross }
+import ./edge { Edge, fine_detail, tolerance }
 import ./shape { Shape }
 import ./stops { Stops, held_close }
 import ./survey { edges_around, is_very_long }
@@ -35,7 +35,8 @@ type Changes {
 // bent past fine detail.
 internal fn Snapped.of(first: Shape, second: Shape) -> Snapped {
   meeting = find_meeting(first.boundary.value, second.boundary.value)
-  var changes = Changes { welds: find_welds(meeting.second), stops: Stops.new() }
+  welds = find_welds(meeting, first.boundary.value, second.boundary.value)
+  var changes = Changes { welds, stops: Stops.new() }
   changes.add_vertices(meeting.first, first.boundary.value)
   changes.add_vertices(meeting.second, second.boundary.value)
 
@@ -81,18 +82,34 @@ fn find_meeting(first: Boundary, second: Boundary) -> Meeting {
 }
 
 // Only the second border's vertices move, so a row of close ones can't pull each other along.
-fn find_welds(second: Contact) -> Map<Direction, Direction> {
+fn find_welds(meeting: Meeting, first: Boundary, second: Boundary) -> Map<Direction, Direction> {
   var welds = Map<Direction, Direction>()
-  for vertex, edges in second.vertices {
+  for vertex, edges in meeting.second.vertices {
     ends = edges.keys().flat_map(edge => [edge.start, edge.end])
-    if ends.min_by(end => end.angle_to(vertex)) is some(nearest)
-        and nearest.angle_to(vertex) <= tolerance {
+    nearest = ends.min_by(end => end.angle_to(vertex)) else continue
+    distance = nearest.angle_to(vertex)
+
+    // Corners can each be on the other's border, though they're a little too far apart to be near.
+    // An edge between them would be fine detail, which spoils the result's relations.
+    if distance <= tolerance
+        or (distance <= fine_detail
+          and meeting.first.vertices.has(nearest)
+          and could_move(vertex, nearest, second)
+          and could_move(nearest, vertex, first)) {
       welds[vertex] = nearest
       welds[nearest] = nearest
     }
   }
 
   welds
+}
+
+// Whether each edge at the vertex would stay within the tolerance of its great circle.
+fn could_move(vertex: Direction, place: Direction, boundary: Boundary) -> Bool {
+  boundary.spokes_at(vertex).all(spoke => {
+    left = cross(vertex, spoke.toward).to_vector().normalize_or_zero()
+    left.dot(place.unit_vector()).abs() <= tolerance
+  })
 }
 
 fn Changes.place_of(self, vertex: Direction) -> Direction { @welds.get(vertex) else vertex }

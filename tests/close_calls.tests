@@ -119,7 +119,11 @@ test "copies of a loop are equal if each one's vertices are all near the other" 
       along(corners[0].unit_vector() + anywhere(edit rng).unit_vector() * (2e-11 * rng.float()))
     (first, second) = (divided(corners, edit rng), divided(moved, edit rng))
     if follows(first, second) and follows(second, first) {
-      expect Region.from_loop(first).relation_to(Region.from_loop(second)) == :equal
+      (a, b) = (Region.from_loop(first), Region.from_loop(second))
+      expect a.relation_to(b) == :equal
+
+      // So one leaves no gap beside the other's complement.
+      expect a.union(b.complement()).loops() is none
     }
   }
 }

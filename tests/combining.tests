@@ -3,6 +3,7 @@ import math { pi }
 import random
 import ../geometry/samples { at, beside, box }
 import ../globe { Direction, Region, sphere_area }
+import ./promises { expect_agrees_with_relations }
 
 fn zone(south: F64, west: F64, north: F64, east: F64) -> Region {
   Region.from_loop(box(south, west, north, east))
@@ -214,4 +215,13 @@ test "three borders that cross at one point leave no speck uncovered" {
     picked = [0, 1, 2].map(i => halves[i][(choice >> i) & 1])
     expect loops_of(Region.union_of(picked)).size == 1
   }
+}
+
+// The corners are 1.2e-11 radians apart, but each is 0.9e-11 from one of the other's edges.
+test "corners that are each on the other's border are one corner" {
+  (west, sign) = (F64(each(0..30)), each(1.0, -1.0))
+  a = zone(0.0, west, 10.0, west + 5.0)
+  b = zone(sign * 5e-10, west - sign * 5e-10, 5.0, west + 10.0)
+  expect_agrees_with_relations(a, b)
+  expect loops_of(a.intersection(b))[0].size == 4
 }
