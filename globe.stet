@@ -193,14 +193,20 @@ pub fn Region.intersection(self, other: Region) -> Region {
 // What's in either region. Neighbors are merged, with no seam.
 pub fn Region.union(self, other: Region) -> Region {
   match @relation_to(other) {
-    :contains | :equal => self
-    :within => other
+    :within | :equal => other
+    :contains => self
     :apart | :overlapping => combined(:either, self, other)
   }
 }
 
 // What's in this region and not in the other.
-pub fn Region.difference(self, other: Region) -> Region { @intersection(other.complement()) }
+pub fn Region.difference(self, other: Region) -> Region {
+  match @relation_to(other) {
+    :apart => self
+    :within | :equal => Region.empty()
+    :contains | :overlapping => combined(:both, self, other.complement())
+  }
+}
 
 // What's in any of the regions, which may be in any order. For no regions, it's the empty region.
 pub fn Region.union_of(regions: [Region]) -> Region {

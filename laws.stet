@@ -147,3 +147,44 @@ pub proof fn crossed_borders_overlap(a: Region, b: Region) {
 
   claim if a.relation_to(b) returns found { found == :overlapping }
 }
+
+// The empty region, as a caller would know it.
+spec fn is_nothing(region: Region) -> Bool {
+  region.edges().is_empty() and every point: Direction { not region.contains(point) }
+}
+
+// Regions that are apart share nothing, and taking one away leaves the other just as it was.
+pub proof fn apart_regions_combine(a: Region, b: Region) {
+  require a.relation_to(b) == :apart
+  claim if a.intersection(b) returns both { is_nothing(both) }
+  claim if a.difference(b) returns rest { identical(rest, a) }
+}
+
+// A nested region is all that's shared, adds nothing, and is all taken away.
+pub proof fn nested_regions_combine(inner: Region, outer: Region) {
+  require inner.relation_to(outer) == :within
+  claim if inner.intersection(outer) returns both { identical(both, inner) }
+  claim if inner.union(outer) returns either { identical(either, outer) }
+  claim if inner.difference(outer) returns rest { is_nothing(rest) }
+}
+
+pub proof fn equal_regions_combine(a: Region, b: Region) {
+  require a.relation_to(b) == :equal
+  claim if a.intersection(b) returns both { identical(both, a) }
+  claim if a.union(b) returns either { identical(either, b) }
+  claim if a.difference(b) returns rest { is_nothing(rest) }
+}
+
+// Regions that aren't equal give the very same result either way around.
+pub proof fn swapping_changes_no_result(a: Region, b: Region) {
+  require a.boxes_hold(), b.boxes_hold()
+  require a.edges() != b.edges() or a.is_reversed != b.is_reversed
+  require a.relation_to(b) != :equal
+  claim if a.intersection(b) returns there and b.intersection(a) returns back {
+    identical(there, back)
+  }
+
+  claim if a.union(b) returns there and b.union(a) returns back { identical(there, back) }
+
+  swapping_mirrors_relations(a, b)
+}
