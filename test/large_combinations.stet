@@ -91,6 +91,28 @@ fn merge_fields(count: Size, sides: Size, depth: F64, edit rng: Rng) {
   }
 }
 
+// Each field overlaps the next by half, so their sides run together along meridians, and their tops
+// cross at fine angles.
+fn merge_mosaic(count: Size, step: F64, edit rng: Rng) {
+  side = count.isqrt()
+  var fields = List.filled_by(side * side, i => {
+    (south, west) = (step * F64(i / side - 10), step * F64(i % side) + 33.0)
+    corners = [(0.0, 0.0), (0.0, 2.0), (2.0, 2.0), (2.0, 0.0)]
+    Region.from_loop(
+      corners.map(((up, over)) => Direction.from_degrees(south + up * step, west + over * step))
+    )
+  })
+
+  rng.shuffle(edit fields)
+  started = Clock.monotonic()
+  sky = Region.union_of(fields)
+  Console.print("mosaic with a step of {step} degrees: merged in {Clock.monotonic() - started}")
+
+  (south, north) = ((-10.0 * step).to_radians(), (F64(side - 9) * step).to_radians())
+  area = (F64(side + 1) * step).to_radians() * (north.sin() - south.sin())
+  check((sky.loops() else []).size == 1 and (sky.area() / area - 1.0).abs() < 1e-4, "mosaic")
+}
+
 fn main() {
   count = if Env.args() is [argument] {
     number = argument.to_int() else panic("not a number")
@@ -103,6 +125,7 @@ fn main() {
   cross_coasts(count, edit rng)
   merge_rough_neighbors(count, edit rng)
   merge_along_one_edge(count)
+  for step in [0.1, 0.001] { merge_mosaic(count / 10, step, edit rng) }
   for depth in [0.3, 2.0, 1000.0] { merge_fields(count / 10, 4, depth, edit rng) }
   for depth in [0.3, 2.0] { merge_fields(count / 10, 32, depth, edit rng) }
 }
