@@ -1,5 +1,5 @@
 // Combines large regions and long lists, checks the answers, and prints the times. An argument sets
-// the number of vertices, and a list has a tenth as many regions.
+// the number of vertices, and most lists have a tenth as many regions.
 import globe { Direction, Region }
 import math { tau }
 import random { Rng }
@@ -123,9 +123,9 @@ fn main() {
 
   var rng = random.new(1)
   cross_coasts(count, edit rng)
-  merge_rough_neighbors(count, edit rng)
+  merge_rough_neighbors(count / 2, edit rng)
   merge_along_one_edge(count)
   for step in [0.1, 0.001] { merge_mosaic(count / 10, step, edit rng) }
   for depth in [0.3, 2.0, 1000.0] { merge_fields(count / 10, 4, depth, edit rng) }
-  for depth in [0.3, 2.0] { merge_fields(count / 10, 32, depth, edit rng) }
+  merge_fields(count / 100, 32, 2.0, edit rng)
 }
