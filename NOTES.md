@@ -1,7 +1,11 @@
 # Notes
 
 ## Open questions
-None.
+- **Does rule 16 give way to a region's own fine detail?** When a crossing bends an edge, the edge
+  is steered around any loop of its own region that's in the way. There may be no room for that, if
+  more of that region's border lies within about 1e-12 radians on the edge's other side. Here that
+  counts as fine detail, so the loop may be reshaped, though it's far from the other input. Rules 12
+  to 15 still hold.
 
 ## Rules that must always hold
 1. A point is in a region when it's on the left of the loops, wherever they are: around a pole,
@@ -49,6 +53,10 @@ None.
   cross. An edge that's longer than 90 degrees may gain others.
 - The three rules above may give way where borders meet at detail that's finer than 1e-9 radians,
   and the first two also beside an edge that's longer than 170 degrees.
+- Where the inputs' vertices are within the tolerance of each other, a result has just one of them.
+- Pieces of a result that only touch are a loop each. A hole that's cut to touch its shore is part
+  of the shore's loop.
+- `union_of` gives the same loops in any order.
 - A touch isn't a crossing, so a hole may touch its shore at a point. A stretch that's traveled
   twice is refused.
 - The cap of a region that doesn't fit in a hemisphere may be loose.

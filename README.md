@@ -1,5 +1,5 @@
 # globe
-Regions on a sphere, bounded by great-circle edges: ocean zones, patches of sky and the like. A region can cover a pole, cross the date line, have holes and islands, or take up most of the globe. The package tells you what a region contains, its area and perimeter, a cap that bounds it, and how it lies against another.
+Regions on a sphere, bounded by great-circle edges: ocean zones, patches of sky and the like. A region can cover a pole, cross the date line, have holes and islands, or take up most of the globe. The package tells you what a region contains, its area and perimeter, a cap that bounds it, and how it lies against another. It also makes new regions from old ones.
 
 Add it to a project with `stet add PATH_TO_THIS_FOLDER local/globe`, and then:
 
@@ -35,6 +35,8 @@ demo/main.stet is a longer program, which draws some zones on a map.
 | `area()`, `perimeter()` | Steradians and radians. Multiply by your radius squared, and by your radius. |
 | `bounding_cap()` | A `Cap` with a `center`, a `radius` in radians and `contains(point)`, or none for the empty region. |
 | `relation_to(other)` | `:apart`, `:overlapping`, `:contains`, `:within` or `:equal`. |
+| `intersection(other)`, `union(other)`, `difference(other)` | The region that's in both, in either, or in this one and not the other. |
+| `Region.union_of(regions)` | The region that's in any of a list, in any order. For no regions, it's empty. |
 | `loops()` | Loops that `from_loops` builds the same region from, or none for the whole sphere, which no loops build. The empty region gives a list of no loops. |
 
 ## Loops
@@ -52,10 +54,53 @@ A `LoopError` names an edge by an `EdgeId`, whose `loop_index` and `index` give 
 | `:edges_overlap(edge, edge)` | They share a stretch, as in a spike or a seam that's cut to a pole. |
 | `:wrong_way(loop_index)` | That loop and loop 0 disagree about which side is inside. |
 
+## Combining regions
+This finds how much of a fishing zone is in a reserve:
+
+```stet
+import local/globe { Direction, Region }
+
+fn zone(corners: [(F64, F64)]) -> Region {
+  Region.from_loop(corners.map(((north, east)) => Direction.from_degrees(north, east)))
+}
+
+fn main() {
+  fishing = zone([(40.0, -52.0), (40.0, -42.0), (60.0, -42.0), (60.0, -52.0)])
+  reserve = zone([(50.0, -47.0), (50.0, -30.0), (65.0, -30.0), (65.0, -47.0)])
+  overlap = fishing.intersection(reserve)
+  Console.print("{(overlap.area() * 6371.0 * 6371.0).to_fixed(0)} km2")  // 350240 km2
+}
+```
+
+The four calls take any regions, and never refuse. A result is an ordinary region. It may be empty, or the whole sphere, or have several pieces, holes and loops that touch. The same inputs always give the same loops.
+
+- **Borders are shared just as in `relation_to`,** which is described below. So merged neighbors have no seam, and a cut along a shared border leaves no sliver.
+- **Results agree with `relation_to`.** Regions that are apart have an empty intersection, and nothing is left of a nested region when the outer one is taken away. An intersection is within or equal to each input, and a difference is apart from what was taken away, unless they're empty.
+- **A result's vertices** are its inputs' vertices, unmoved, and the rounded points where their borders cross. An edge that's longer than 90 degrees may gain one in its middle.
+
+**There's one limit.** Where borders meet at detail that's finer than 1e-9 radians (6 millimeters on Earth), that detail may be lost or reshaped, and those three rules may give way. The first two may also give way beside an edge that's longer than 170 degrees. Even there:
+
+- A point that's more than 1e-9 radians from every input's border is in the result exactly when it should be.
+- No area is made or lost, beyond rounding and 1e-9 times the inputs' perimeters.
+- `from_loops` accepts the result's loops, and rebuilds it.
+
+A loop that stays more than 1e-9 radians from the other inputs' borders is kept as it is, or dropped whole, however tiny it is. NOTES.md has a question about one that's wedged in its own region's fine detail.
+
+| On one core | Time for a call |
+|-|-|
+| Two coasts of 100,000 vertices that cross 5,000 times | 0.5 s |
+| Two coasts of a million vertices that cross 50,000 times | 8 s |
+| Two neighbors whose 100,000 vertices each just miss the other's | 1.3 s |
+| `union_of` 10,000 small square fields, from sparse to heavily overlapping | 1.1 s to 0.3 s |
+| `union_of` 10,000 fields of 32 sides, if few overlap or if most do | 6.5 s or 2.5 s |
+| `union_of` 100,000 square fields, from sparse to heavily overlapping | 17 s to 4 s |
+
+Each call builds its whole result, so `union_of` a list is much quicker than adding its regions one at a time. Like `from_loops`, it's quadratic where thousands of loops meet at one point: 4,000 triangles that only touch there take 19 s.
+
 ## Precision and speed
 A direction is rounded once, by less than 1e-12 radians (6 micrometers on Earth). After that, sides and crossings are decided in exact integer arithmetic. A point that's exactly on a border belongs to just one of the regions that meet there.
 
-A vertex in the middle of a neighbor's edge is usually off it by rounding, which leaves a hairline gap or overlap. So **in `relation_to`, a vertex that's within 1e-11 radians of the other region's border counts as on it** (64 micrometers on Earth). Borders that run together between such points are one shared border, and the hairline between them is no area. The regions themselves don't change, and every other call is exact. So a point in a hairline may be in both neighbors, or in neither. A point that's more than 1e-10 radians from both borders never contradicts a relation.
+A vertex in the middle of a neighbor's edge is usually off it by rounding, which leaves a hairline gap or overlap. So **in `relation_to`, a vertex that's within 1e-11 radians of the other region's border counts as on it** (64 micrometers on Earth). Borders that run together between such points are one shared border, and the hairline between them is no area. The regions themselves don't change, and every other call is exact, apart from those that combine regions. So a point in a hairline may be in both neighbors, or in neither. A point that's more than 1e-10 radians from both borders never contradicts a relation.
 
 There are two limits. Where borders meet beside an edge that's longer than 170 degrees, or at detail that's finer than 1e-10 radians (a vertex that's so close to its own region's border, without being on it), you may get the exact relation, in which every hairline is area.
 
@@ -72,6 +117,7 @@ These are about the rounded points. None covers running out of memory.
 - **Caps.** A cap contains every vertex in `loops()`. If the region contains the point opposite the cap's center, the cap is the whole sphere. A region with no cap contains no point. That a cap holds the rest of the edges and the inside is only tested, and so is how small it is.
 - **Saving.** `loops()` is none only for a region that contains every point, and a list of no loops only for one that contains no point. That other loops rebuild their region is only tested.
 - **Relations and complements.** A nested region is apart from the other's complement, and equal regions have equal complements. A region that's apart from another neither overlaps nor contains the other's complement, and one that overlaps another does one of those.
+- **Combining regions that are apart, nested or equal.** If `a.relation_to(b)` is `:apart`, their intersection is empty, and their difference is `a` itself. If it's `:within` or `:equal`, their intersection is `a` itself, their union is `b` itself, and their difference is empty. That any other result is the right region is only tested, and so is `union_of`.
 - **Edges.** The test for crossing edges is true exactly when two edges on different great circles share a point that's between the ends of both. Reversing an edge moves every point to its other side, even a point that's on it.
 
 ### Proved if the boxes hold
@@ -83,15 +129,19 @@ Edges are found through a tree of boxes, and the test of an arc against a box us
 - **Which side is inside.** The inside is on the left at the first loop's first point, if the border turns there and nothing else touches that point. With the rule above, that fixes every answer. Other first points are only tested, and so is the inside being on the left of every other edge.
 - **Reversed loops.** A region that's built from another's edges, each reversed, contains exactly the points that the other doesn't, if both start at the same such corner. Starting elsewhere, and the two areas adding up, are only tested.
 - **Relations.** Swapping two regions swaps `:contains` with `:within`, and changes no other relation. Regions whose edges cross between their ends are `:overlapping`, unless an end of one edge is within the tolerance of the other, or both regions have a vertex that's within it of both edges. That regions which are called `:overlapping` really do overlap is only tested.
+- **Swapping the inputs** of an intersection or a union gives the very same result, unless they're `:equal` or have the same list of edges.
 - **The tolerance.** It changes the exact relation only if a vertex just misses the other border, and never changes it to `:overlapping`. If no vertex just misses, `contains` agrees with the relation at each vertex that's exactly on the other border: regions that are apart don't both contain it, a nested one doesn't contain it unless the other does, and equal ones agree. That other points agree is only tested. So is that "just misses" means by at most 1e-11 radians, and that hairlines, and only hairlines, are ignored.
 
 The rules that compare several calls are in laws.stet, and their lemmas are in geometry/proofs/.
 
 ## What's checked at run time
-Six calls of `panic` remain, for facts that aren't proved. No input is known to reach one.
+Sixteen calls of `panic` remain, for facts that aren't proved. No input is known to reach one.
 
 - `Direction.from_degrees` has two: its angles fit in a turn, and its vector isn't zero.
 - `from_loops` has four: two that a box has axes, one that an area is in range, and one that each pass through a junction has two ends.
+- The calls that combine regions have ten. One is that `from_loops` accepts a new result's loops, so that rule is checked on every call. The others are that three computed points aren't zero, that some point is clear of both borders, that no bent edge has opposite ends, two that a count or a loop's number is in range, and two that the result's border is closed.
+
+Those calls aren't proved to end either. geometry/drawing.stet says why its loop does.
 
 `stet add` also counts one unproved guard, without naming it. `stet review --guards` lists none that the proofs leave. To rule the guards out, `stet prove` in your own project proves a few of this package's claims again, which takes about half a minute the first time.
 
@@ -100,9 +150,11 @@ Everything else, including that valid loops are accepted, that the test for a po
 
 - Containment, area, perimeter and relations are compared with a model in which a region is a set of tiles, whose border is traced through its junctions in any valid way. Containment, crossings, small areas and relations are also compared with flat geometry.
 - Relations are compared with the same tiles when they're turned, shrunk, squeezed to needles and shaken by less than the tolerance. Borders that miss by about the tolerance, with specks, thin rings and very long edges, are set beside `contains` at points that are 1e-10 radians clear of them.
+- Intersections, unions and differences are compared with the same sets of tiles, exact or turned and shaken, and are set beside `relation_to`. Their areas are added up, their loops are rebuilt, and they're set beside `contains` at points that are just over 1e-9 radians from each edge. That includes specks, thin rings, fine combs, edges whose ends are all but opposite, and earlier results.
 - Areas are compared with the angles that loops turn through, with vertices that are opposite or nearly so.
 - Refusals are compared with walks along the tiles, whose faults can be told without geometry, and each pair of faults that has an order is tried both ways around.
 - Relations and caps are set beside `contains` at points that are exactly on borders.
 - Caps are compared with circles of every size that their regions were drawn in.
 - The boxes are tried with arcs aimed at the edges of loops of up to 1,500 vertices, at every scale.
 - test/large.stet runs regions of 100,000 vertices. It tries both sides of a tenth of their edges, plants one crossing, and compares borders that just miss at every vertex.
+- test/large_combinations.stet combines coasts of 100,000 vertices and lists of 10,000 fields, and prints the times.

@@ -18,7 +18,7 @@ internal fn Shape.oriented(self, take points: List<Direction>) -> List<Direction
   if @is_reversed { points.reversed() } else { points }
 }
 
-// An arbitrary order, which only ties shapes that have the same loops.
+// An arbitrary order, which only ties shapes that have the same list of edges.
 pub fn Shape.comes_before(self, other: Shape) -> Bool {
   (own, others) = (@edges(), other.edges())
   if own.size != others.size { return own.size < others.size }

@@ -124,6 +124,7 @@ test "a cut along any meridian leaves no sliver" {
   expect loops_of(holed).size == 2 and is_close(holed.area(), 0.0310710683)
 
   touched = a.difference(region([(50.0, east - 42.0), (52.0, east - 47.0), (48.0, east - 47.0)]))
+  expect loops_of(touched).size == 1
   expect is_close(touched.area(), 0.0369336227) and is_close(touched.perimeter(), 1.1208420937)
 }
 
