@@ -1,11 +1,7 @@
 # Notes
 
 ## Open questions
-- **Does rule 16 give way to a region's own fine detail?** When a crossing bends an edge, the edge
-  is steered around any loop of its own region that's in the way. There may be no room for that, if
-  more of that region's border lies within about 1e-12 radians on the edge's other side. Here that
-  counts as fine detail, so the loop may be reshaped, though it's far from the other input. Rules 12
-  to 15 still hold.
+None.
 
 ## Rules that must always hold
 1. A point is in a region when it's on the left of the loops, wherever they are: around a pole,
@@ -36,7 +32,9 @@
     the intersection and the union to both, within rounding and 1e-9 times the inputs' perimeters.
 15. A result is an ordinary region, so `from_loops` accepts its loops, and rule 9 holds for it.
 16. A loop that stays more than 1e-9 radians from the other inputs' borders is kept with all its
-    vertices, or dropped whole, however tiny it is.
+    vertices, or dropped whole, however tiny it is. But it may be reshaped if it's wedged in its own
+    region's fine detail: beside an edge that has to bend, with more of that region's border within
+    about 1e-12 radians on the edge's other side.
 
 ## Other rules
 - Regions that share only a border are apart.

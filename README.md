@@ -84,7 +84,7 @@ The four calls take any regions, and never refuse. A result is an ordinary regio
 - No area is made or lost, beyond rounding and 1e-9 times the inputs' perimeters.
 - `from_loops` accepts the result's loops, and rebuilds it.
 
-A loop that stays more than 1e-9 radians from the other inputs' borders is kept as it is, or dropped whole, however tiny it is. NOTES.md has a question about one that's wedged in its own region's fine detail.
+A loop that stays more than 1e-9 radians from the other inputs' borders is kept as it is, or dropped whole, however tiny it is. The limit applies to it only if it's wedged in its own region's fine detail: a loop that's beside an edge that has to bend may be reshaped, if more of that region's border is within about 1e-12 radians on the edge's other side.
 
 | On one core | Time for a call |
 |-|-|
