@@ -1,7 +1,12 @@
 # Notes
 
 ## Open questions
-None.
+- **Should `rounded` mend loops that rounding tangles, or refuse them?** The ticket doesn't say.
+  Rounding can make loops cross, double back or turn inside out, as it does to most detailed coasts,
+  and rules 3 and 5 forbid taking those as they are. Here they're mended, with no new vertex, as
+  README.md describes. So a sliver can disappear though it still has three different points.
+- **Should `rounded` refuse an edge whose ends round to opposite points?** Here it does, by rule 4,
+  though the ticket only refuses a number of places. It could add a vertex to that edge instead.
 
 ## Rules that must always hold
 1. A point is in a region when it's on the left of the loops, wherever they are: around a pole,
@@ -35,6 +40,9 @@ None.
     vertices, or dropped whole, however tiny it is. But it may be reshaped if it's wedged in its own
     region's fine detail: beside an edge that has to bend, with more of that region's border within
     about 1e-12 radians on the edge's other side.
+17. Every vertex of a rounded region is a point that `from_degrees` gives for two numbers of at most
+    `places` decimal places.
+18. A vertex that two regions share is rounded to the same point in both.
 
 ## Other rules
 - Regions that share only a border are apart.
@@ -69,3 +77,8 @@ None.
 - A direction is refused if a number isn't finite, the vector is zero, or the latitude is beyond 90
   degrees.
 - Degrees are rounded to 11 decimal places, so longitudes that differ by whole turns are the same.
+- `rounded` takes 0 to 6 places, and refuses any other number, whatever the region.
+- It rounds a vertex's `latitude()` and `longitude()` to the nearest. A number that's within 1e-9
+  degrees of halfway goes away from zero.
+- It drops a loop that's left with fewer than three different points, even if two are opposite. If
+  no loop is left, a tiny region is empty, and its complement is the whole sphere.
