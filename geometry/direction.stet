@@ -13,6 +13,12 @@ internal const cube_radius = 720_720 * 3_000_000
 const steps_per_degree = 100_000_000_000
 const quarter_turn = 90 * steps_per_degree
 
+// The grid moves a point a little, so degrees that are this close to halfway count as halfway.
+const halfway_tolerance = 1e-9
+
+// How many decimal places a latitude and a longitude can be rounded to.
+pub type Places = Int where 0 <= it <= 6
+
 internal type Coordinate = Int where -cube_radius <= it <= cube_radius
 internal type Vector = Vec3<F64>
 
@@ -123,6 +129,17 @@ pub fn Direction.latitude(self) -> F64 { F64(@z).atan2(F64(@x).hypot(F64(@y))).t
 
 // In degrees, from -180 to 180. It's 0 at the poles.
 pub fn Direction.longitude(self) -> F64 { F64(@y).atan2(F64(@x)).to_degrees() }
+
+internal fn Direction.rounded(self, places: Places) -> Direction {
+  (north, east) = (round_degrees(@latitude(), places), round_degrees(@longitude(), places))
+  Direction.from_degrees(north, east) catch _ { panic("no latitude rounds past a pole") }
+}
+
+// Halfway goes away from zero.
+fn round_degrees(degrees: F64, places: Places) -> F64 {
+  scale = 10.0.powi(places)
+  (((degrees.abs() + halfway_tolerance) * scale).round() / scale).copysign(degrees)
+}
 
 pub fn Direction.unit_vector(self) -> Vec3<F64> { @on_cube() * (1.0 / @on_cube().length()) }
 

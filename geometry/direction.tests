@@ -1,5 +1,6 @@
 import math { pi }
 import random { Rng }
+import ./samples { at }
 
 type Hundredths = Int where -9000 <= it <= 9000
 
@@ -79,4 +80,48 @@ test "a refusal says what's wrong" {
 
 test "a direction prints as its latitude and longitude" {
   expect "{Direction.from_degrees(51.5, 359.875)}" == "(51.5, -0.125)"
+}
+
+// Reads a number as it would be printed, given how many units of its last place it has.
+fn printed(units: Int, places: Places) -> F64 {
+  "{units}e-{places}".to_float() else panic("it's a number")
+}
+
+test "degrees round to the nearest, and away from zero if they're about halfway" (
+  seed: Int,
+  places: Places,
+) {
+  var rng = random.new(seed)
+  scale = 10.pow(places)
+  (north, east) = (rng.below(80 * scale), rng.below(180 * scale))
+  unit = printed(1, places)
+  for (offset, carry) in [
+    (-0.49 * unit, 0),
+    (-1.2e-9, 0),
+    (-0.8e-9, 1),
+    (0.0, 1),
+    (0.49 * unit, 1),
+  ] {
+    past = 0.5 * unit + offset
+    for (up, over) in [(1, 1), (1, -1), (-1, 1), (-1, -1)] {
+      point =
+        at(F64(up) * (printed(north, places) + past), F64(over) * (printed(east, places) + past))
+      expect point.rounded(places)
+        == at(printed(up * (north + carry), places), printed(over * (east + carry), places))
+    }
+  }
+}
+
+test "rounding gives the date line and each pole one spelling" {
+  expect at(70.04, 179.97).rounded(1) == at(69.96, -179.97).rounded(1)
+  expect at(89.97, each(45.0, -170.0)).rounded(1) == Direction.north_pole()
+  expect at(-89.5, 12.0).rounded(0) == Direction.north_pole().opposite()
+  expect Direction.north_pole().rounded(each(0..=6)) == Direction.north_pole()
+}
+
+test "a rounded point stays where it is, even close to a pole" (seed: Int, places: Places) {
+  var rng = random.new(seed)
+  north = 90.0 - 180.0 * rng.float() * 10.0.powi(rng.between(-8, 0))
+  point = at(north, 360.0 * rng.float()).rounded(places)
+  expect point.rounded(places) == point
 }
