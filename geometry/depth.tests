@@ -1,6 +1,6 @@
 import random
 import ./outline { Outline }
-import ./samples { anywhere, at, beside, box, lattice, random_loops }
+import ./samples { along, anywhere, at, beside, box, lattice, random_loops }
 
 const outside = Sounding { point: at(-80.0, 0.0), depth: 0 }
 
@@ -44,5 +44,39 @@ test "a contour has the depth on its left, and not on its right" (seed: Int) {
       right = depth_beside(edge, -1e-10, known, edges)
       expect found.has(edge) == (right < depth <= depth_beside(edge, 1e-10, known, edges))
     }
+  }
+}
+
+fn ring_edges(points: [Direction]) -> List<Edge> {
+  List.filled_by(points.size, i => Edge { start: points[i], end: points[(i + 1) % points.size] })
+}
+
+fn after_moving_loop(known: Sounding, before: [Direction], after: [Direction]) -> Int {
+  var sounding = known
+  moved = ring_edges(after)
+  for i, edge in ring_edges(before) { sounding = sounding.after_moving(edge, moved[i]) }
+  sounding.depth
+}
+
+test "a loop that's turned inside out is one less deep, and changes nothing far away" {
+  before = [at(0.0, 0.0), at(0.0, 10.0), at(1.0, 5.0)]
+  after = [at(0.0, 0.0), at(0.0, 10.0), at(-1.0, 5.0)]
+  expect after_moving_loop(outside, before, after) == 0
+  expect after_moving_loop(Sounding { point: at(0.5, 5.0), depth: 1 }, before, after) == 0
+  expect after_moving_loop(Sounding { point: at(-0.5, 5.0), depth: 0 }, before, after) == -1
+}
+
+test "a moved loop's depths are those counted from far away, even at its vertices" (seed: Int) {
+  var rng = random.new(seed)
+  center = anywhere(edit rng)
+  points =
+    List.filled_by(6, _ => along(center.unit_vector() + anywhere(edit rng).unit_vector() * 0.02))
+  before = List.filled_by(5, _ => points[rng.below(6)])
+  after = List.filled_by(5, _ => points[rng.below(6)])
+  for point in points + [center, center.opposite()] {
+    route = Route { from: center.opposite(), to: point }
+    known = Sounding { point, depth: ring_edges(before).sum(edge => route.crossing(edge)) }
+    expect after_moving_loop(known, before, after)
+      == ring_edges(after).sum(edge => route.crossing(edge))
   }
 }
