@@ -1,5 +1,6 @@
 import random
 import ./outline { Outline }
+import ./retracing { edges_of_loop }
 import ./samples { along, anywhere, at, beside, box, lattice, random_loops }
 
 const outside = Sounding { point: at(-80.0, 0.0), depth: 0 }
@@ -47,14 +48,10 @@ test "a contour has the depth on its left, and not on its right" (seed: Int) {
   }
 }
 
-fn ring_edges(points: [Direction]) -> List<Edge> {
-  List.filled_by(points.size, i => Edge { start: points[i], end: points[(i + 1) % points.size] })
-}
-
 fn after_moving_loop(known: Sounding, before: [Direction], after: [Direction]) -> Int {
   var sounding = known
-  moved = ring_edges(after)
-  for i, edge in ring_edges(before) { sounding = sounding.after_moving(edge, moved[i]) }
+  moved = edges_of_loop(after)
+  for i, edge in edges_of_loop(before) { sounding = sounding.after_moving(edge, moved[i]) }
   sounding.depth
 }
 
@@ -75,8 +72,8 @@ test "a moved loop's depths are those counted from far away, even at its vertice
   after = List.filled_by(5, _ => points[rng.below(6)])
   for point in points + [center, center.opposite()] {
     route = Route { from: center.opposite(), to: point }
-    known = Sounding { point, depth: ring_edges(before).sum(edge => route.crossing(edge)) }
+    known = Sounding { point, depth: edges_of_loop(before).sum(edge => route.crossing(edge)) }
     expect after_moving_loop(known, before, after)
-      == ring_edges(after).sum(edge => route.crossing(edge))
+      == edges_of_loop(after).sum(edge => route.crossing(edge))
   }
 }

@@ -3,15 +3,20 @@
 // Rounding a crossing to the grid bends both edges, and they may then cross others. So edges are
 // bent again until exact tests find nothing more. Each bend replaces an edge with shorter ones, and
 // the grid only has so many lengths, so that comes to an end.
-import ./direction { Direction }
+import math { pi }
+import ./direction { Direction, cross }
 import ./edge { Edge }
 import ./edge_tree { EdgeTree }
 import ./outline { Outline, has_three_points }
-import ./stops { Stops, held_close }
+import ./retracing { without_retracing }
+import ./stops { Stops, held_close, undirected }
 
 // An edge is bent by up to this many radians to reach a vertex, which is a few steps of the grid.
 // Otherwise edges that run close together would keep making new crossings.
 const reach = 2e-12
+
+// In radians. No edge that's up to this long has opposite ends, wherever it is on the grid.
+internal const longest_edge = pi - 1e-9
 
 // Unlike a region's loops, these may pass through each other at vertices, and share edges.
 internal type Drawing { internal readonly outline: Outline, internal readonly tree: EdgeTree }
@@ -25,17 +30,40 @@ internal fn Drawing.of(take loops: List<List<Direction>>) -> Drawing {
     current.retain(points => has_three_points(points))
     outline = Outline.of(current) catch _ { panic("a leg with opposite ends is given a middle") }
     tree = EdgeTree.of(outline)
-    stops = find_stops(outline, tree)
+    stops = find_stops(outline, tree, uncross)
     if stops.is_empty() { return Drawing { outline, tree } }
 
     // Each path repeats the end of the one before it, which an outline skips.
     current = outline.loops.map(span => outline.edges_of(span).flat_map(edge => {
-      stops.path_of(edge, (whole, path) => held_close(whole, shortening(whole, path), _ => false))
+      stops.path_of(
+        edge,
+        (whole, path) => held_close(whole, shortening(whole, path, shortens), _ => false),
+      )
     }))
   }
 }
 
-fn find_stops(outline: Outline, tree: EdgeTree) -> Stops {
+// Only bends edges through the vertices that the loops have, however far that is, and leaves out
+// stretches that are traveled both ways. No edge may be longer than `longest_edge`. Neither the
+// order of the edges nor their direction decides how they're bent.
+internal fn Drawing.on_own_vertices(take loops: List<List<Direction>>) -> Drawing {
+  var current = loops
+  loop {
+    outline = Outline.of(without_retracing(current)) catch _ { panic("legs only get shorter") }
+    tree = EdgeTree.of(outline)
+    stops = find_stops(outline, tree, uncross_at_end)
+    if stops.is_empty() { return Drawing { outline, tree } }
+
+    current = outline.loops.map(span => outline.edges_of(span).flat_map(edge => {
+      stops.path_of(edge, (whole, path) => {
+        in_order = path.sorted_by(stop => (whole.progress_to(stop), stop.sort_key()))
+        shortening(whole, in_order, surely_shortens)
+      })
+    }))
+  }
+}
+
+fn find_stops(outline: Outline, tree: EdgeTree, separate: fn(Edge, Edge, edit Stops)) -> Stops {
   proved require tree.edges == outline.edges
 
   var stops = Stops.new()
@@ -43,7 +71,7 @@ fn find_stops(outline: Outline, tree: EdgeTree) -> Stops {
     for other_position in tree.edges_near(edge.start, edge.end) {
       other = outline.edges[other_position]
       if edge.passes_through(other.start) { stops.add(edge, other.start) }
-      if position < other_position and edge.crosses(other) { uncross(edge, other, edit stops) }
+      if position < other_position and edge.crosses(other) { separate(edge, other, edit stops) }
     }
   }
 
@@ -68,11 +96,36 @@ fn shortens(edge: Edge, stop: Direction) -> Bool {
   max(edge.start.angle_to(stop), stop.angle_to(edge.end)) < edge.length()
 }
 
+// By the triangle inequality, one of two crossing edges always has an end that shortens the other.
+fn uncross_at_end(a: Edge, b: Edge, edit stops: Stops) {
+  (first, second) = (undirected(a), undirected(b))
+  (bent, stop) = [(first, b.start), (first, b.end), (second, a.start), (second, a.end)]
+      .filter(((edge, end)) => surely_shortens(edge, end))
+      .min_by(((edge, end)) => (edge.distance_to(end), end.sort_key()))
+    else panic("some end shortens the other edge")
+  stops.add(bent, stop)
+}
+
+// Like `shortens`, but it also works where the lengths are too alike for floats to tell apart.
+fn surely_shortens(edge: Edge, stop: Direction) -> Bool {
+  is_step_toward(edge.end, edge.start, stop) and is_step_toward(edge.start, edge.end, stop)
+}
+
+// Whether the goal is nearer to `to` than to `from`. The margin keeps a tie from counting.
+fn is_step_toward(goal: Direction, from: Direction, to: Direction) -> Bool {
+  step = cross(from, to).to_vector().cross(from.unit_vector() + to.unit_vector())
+  step.normalize_or_zero().dot(goal.unit_vector()) > 1e-15
+}
+
 // Keeps each stop that shortens what's left of the edge. The others wait for another round.
-fn shortening(edge: Edge, path: [Direction]) -> List<Direction> {
+fn shortening(
+  edge: Edge,
+  path: [Direction],
+  does_shorten: fn(Edge, Direction) -> Bool,
+) -> List<Direction> {
   var kept: List<Direction> = [edge.start], rest = edge
   for stop in path {
-    if stop != rest.start and stop != rest.end and shortens(rest, stop) {
+    if stop != rest.start and stop != rest.end and does_shorten(rest, stop) {
       kept.push(stop)
       rest.start = stop
     }

@@ -1,6 +1,7 @@
 import math { pi }
 import random { Rng }
 import ./outline { are_opposite }
+import ./retracing { edges_of_loop }
 import ./samples { anywhere, at, beside, box, lattice, random_loops, toward }
 
 fn vertices_of(drawing: Drawing) -> Set<Direction> {
@@ -21,16 +22,20 @@ test "edges that overlap are cut at each other's ends" {
   expect drawing.outline.edges.has(shared) and drawing.outline.edges.has(shared.reversed())
 }
 
-// Tries every pair of edges, and returns how far any edge has moved.
-fn drift_of(loops: List<List<Direction>>) -> F64 {
-  before = Outline.of(loops) catch _ { return 0.0 }
-  edges = Drawing.of(loops).outline.edges
+fn expect_untangled(edges: [Edge]) {
   for a in edges {
     for b in edges {
       expect not a.crosses(b)
       expect b.start == a.start or b.start == a.end or not a.passes_through(b.start)
     }
   }
+}
+
+// Tries every pair of edges, and returns how far any edge has moved.
+fn drift_of(loops: List<List<Direction>>) -> F64 {
+  before = Outline.of(loops) catch _ { return 0.0 }
+  edges = Drawing.of(loops).outline.edges
+  expect_untangled(edges)
 
   points = edges.flat_map(edge => [edge.start, edge.middle()])
   points.map(point => before.edges.map(edge => edge.distance_to(point)).min() else 0.0).max()
@@ -53,4 +58,50 @@ test "so are tangles that are only a few steps of the grid wide, at any length" 
   })
 
   expect drift_of([points]) <= 3e-11
+}
+
+test "with no new vertices, an edge is bent through the corner that pokes across it" {
+  (square, tip) = (box(0.0, 0.0, 10.0, 10.0), at(1.0, 5.0))
+  edges = Drawing.on_own_vertices([square, [tip, at(-5.0, 4.0), at(-5.0, 6.0)]]).outline.edges
+  expect edges.size == 8
+  expect edges.has(Edge { start: square[0], end: tip })
+    and edges.has(Edge { start: tip, end: square[1] })
+}
+
+test "a spike is left out, even if it comes back by other vertices" {
+  spiked = [at(0.0, 0.0), at(0.0, 30.0), at(0.0, 20.0), at(0.0, 10.0), at(10.0, 5.0)]
+  expect vertices_of(Drawing.on_own_vertices([spiked])) == Set.of([spiked[0], spiked[3], spiked[4]])
+}
+
+fn expect_untangled_in_place(points: List<Direction>) {
+  if edges_of_loop(points).any(edge => edge.length() > longest_edge) { return }
+  drawing = Drawing.on_own_vertices([points])
+  edges = drawing.outline.edges
+  expect_untangled(edges)
+  expect Set.of(points).has_all(vertices_of(drawing))
+
+  backward = Drawing.on_own_vertices([points.reversed()]).outline.edges
+  expect Set.of(backward) == Set.of(edges.map(edge => edge.reversed()))
+}
+
+test "any loop on the lattice is untangled with no new vertices, alike both ways" (seed: Int) {
+  var rng = random.new(seed)
+  points = lattice(2)
+  expect_untangled_in_place(List.filled_by(rng.between(0, 12), _ => points[rng.below(points.size)]))
+}
+
+test "so is a tangle whose edges are all but the same length" (seed: Int) {
+  var rng = random.new(seed)
+  (start, end) = if rng.chance(0.5) {
+    (anywhere(edit rng), anywhere(edit rng))
+  } else {
+    (at(90.0, 0.0), at(0.0, 0.0))
+  }
+
+  sizes = [1e-12, 3e-12, 1e-10, 1e-8, 1e-6, 1.0, pi - 1e-3, pi - 2e-9]
+  (length, width) = (sizes[rng.below(8)], sizes[rng.below(5)])
+  expect_untangled_in_place(List.filled_by(4 + rng.below(10), _ => {
+    share = if rng.chance(0.2) { rng.float() } else { F64(rng.below(2)) }
+    beside(start, end, length * share, width * rng.float())
+  }))
 }

@@ -52,7 +52,7 @@ internal fn Stops.path_of(
   adjusted
 }
 
-fn undirected(edge: Edge) -> Edge {
+internal fn undirected(edge: Edge) -> Edge {
   if edge.start.sort_key() < edge.end.sort_key() { edge } else { edge.reversed() }
 }
 
