@@ -6,6 +6,7 @@ import ./direction { Direction }
 import ./drawing { Drawing }
 import ./edge { Edge, Route }
 import ./rays { Ray, Rays }
+import ./retracing { edges_of_loop }
 import ./spoke { Spoke, comes_before }
 
 // The depth at a point, once it's nudged.
@@ -43,22 +44,12 @@ fn Sounding.moved_to(self, point: Direction, drawing: Drawing) -> Sounding {
   Sounding { point, depth: plus(@depth, rise) }
 }
 
-// Once this is done for each edge of some loops, it's the depth that the moved loops give the
-// point. An edge's ends may move a few degrees, though not to opposite points.
-internal fn Sounding.after_moving(self, edge: Edge, moved: Edge) -> Sounding {
-  // The depth only changes in the area that the edge sweeps, which is far from this route's start.
+// The depth once an edge is replaced by a path near it, which has the same two ends.
+internal fn Sounding.after_bending(self, edge: Edge, path: [Direction]) -> Sounding {
+  // The depth only changes between the two, and that's far from this route's start.
   route = Route { from: edge.middle().opposite(), to: @point }
-  around_swept_area = [
-    moved,
-    Edge { start: moved.end, end: edge.end },
-    edge.reversed(),
-    Edge { start: edge.start, end: moved.start },
-  ]
-
-  Sounding {
-    point: @point,
-    depth: plus(@depth, around_swept_area.sum(side => route.crossing(side))),
-  }
+  rise = edges_of_loop(path).sum(side => route.crossing(side))
+  Sounding { point: @point, depth: plus(@depth, rise) }
 }
 
 // How much deeper than the nudged hub it is, on the right and on the left of the way to a neighbor.

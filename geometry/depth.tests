@@ -51,7 +51,10 @@ test "a contour has the depth on its left, and not on its right" (seed: Int) {
 fn after_moving_loop(known: Sounding, before: [Direction], after: [Direction]) -> Int {
   var sounding = known
   moved = edges_of_loop(after)
-  for i, edge in edges_of_loop(before) { sounding = sounding.after_moving(edge, moved[i]) }
+  for i, edge in edges_of_loop(before) {
+    sounding = sounding.after_bending(edge, [edge.start, moved[i].start, moved[i].end, edge.end])
+  }
+
   sounding.depth
 }
 

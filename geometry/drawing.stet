@@ -4,6 +4,7 @@
 // bent again until exact tests find nothing more. Each bend replaces an edge with shorter ones, and
 // the grid only has so many lengths, so that comes to an end.
 import math { pi }
+import ./depth { Sounding }
 import ./direction { Direction, cross }
 import ./edge { Edge }
 import ./edge_tree { EdgeTree }
@@ -45,8 +46,9 @@ internal fn Drawing.of(take loops: List<List<Direction>>) -> Drawing {
 
 // Only bends edges through the vertices that the loops have, however far that is, and leaves out
 // stretches that are traveled both ways. No edge may be longer than `longest_edge`. Neither the
-// order of the edges nor their direction decides how they're bent.
-internal fn Drawing.on_own_vertices(take loops: List<List<Direction>>) -> Drawing {
+// order of the edges nor their direction decides how they're bent. A bend may pass over the known
+// point, which changes its depth.
+internal fn Drawing.on_own_vertices(take loops: List<List<Direction>>, edit known: Sounding) -> Drawing {
   var current = loops
   loop {
     outline = Outline.of(without_retracing(current)) catch _ { panic("legs only get shorter") }
@@ -55,10 +57,13 @@ internal fn Drawing.on_own_vertices(take loops: List<List<Direction>>) -> Drawin
     if stops.is_empty() { return Drawing { outline, tree } }
 
     current = outline.loops.map(span => outline.edges_of(span).flat_map(edge => {
-      stops.path_of(edge, (whole, path) => {
+      bent = stops.path_of(edge, (whole, path) => {
         in_order = path.sorted_by(stop => (whole.progress_to(stop), stop.sort_key()))
         shortening(whole, in_order, surely_shortens)
       })
+
+      known = known.after_bending(edge, bent)
+      bent
     }))
   }
 }

@@ -60,27 +60,33 @@ test "so are tangles that are only a few steps of the grid wide, at any length" 
   expect drift_of([points]) <= 3e-11
 }
 
+fn on_own_vertices(loops: List<List<Direction>>) -> Drawing {
+  var known = Sounding { point: Direction.north_pole(), depth: 0 }
+  Drawing.on_own_vertices(loops, edit known)
+}
+
 test "with no new vertices, an edge is bent through the corner that pokes across it" {
   (square, tip) = (box(0.0, 0.0, 10.0, 10.0), at(1.0, 5.0))
-  edges = Drawing.on_own_vertices([square, [tip, at(-5.0, 4.0), at(-5.0, 6.0)]]).outline.edges
-  expect edges.size == 8
+  var passed = Sounding { point: at(0.1, 3.0), depth: 1 }
+  edges = Drawing.on_own_vertices([square, [tip, at(-5.0, 4.0), at(-5.0, 6.0)]], edit passed).outline.edges
+  expect edges.size == 8 and passed.depth == 0
   expect edges.has(Edge { start: square[0], end: tip })
     and edges.has(Edge { start: tip, end: square[1] })
 }
 
 test "a spike is left out, even if it comes back by other vertices" {
   spiked = [at(0.0, 0.0), at(0.0, 30.0), at(0.0, 20.0), at(0.0, 10.0), at(10.0, 5.0)]
-  expect vertices_of(Drawing.on_own_vertices([spiked])) == Set.of([spiked[0], spiked[3], spiked[4]])
+  expect vertices_of(on_own_vertices([spiked])) == Set.of([spiked[0], spiked[3], spiked[4]])
 }
 
 fn expect_untangled_in_place(points: List<Direction>) {
   if edges_of_loop(points).any(edge => edge.length() > longest_edge) { return }
-  drawing = Drawing.on_own_vertices([points])
+  drawing = on_own_vertices([points])
   edges = drawing.outline.edges
   expect_untangled(edges)
   expect Set.of(points).has_all(vertices_of(drawing))
 
-  backward = Drawing.on_own_vertices([points.reversed()]).outline.edges
+  backward = on_own_vertices([points.reversed()]).outline.edges
   expect Set.of(backward) == Set.of(edges.map(edge => edge.reversed()))
 }
 
