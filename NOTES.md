@@ -80,5 +80,6 @@
 - `rounded` takes 0 to 6 places, and refuses any other number, whatever the region.
 - It rounds a vertex's `latitude()` and `longitude()` to the nearest. A number that's within 1e-9
   degrees of halfway goes away from zero.
-- It drops a loop that's left with fewer than three different points, even if two are opposite. If
-  no loop is left, a tiny region is empty, and its complement is the whole sphere.
+- It drops a loop that's left with fewer than three different points. If no loop is left, a tiny
+  region is empty, and its complement is the whole sphere. As in `from_loops`, opposite ends are
+  refused first, since a loop that rounds to two opposite points needn't be small.

@@ -13,7 +13,7 @@ import ./geometry/boundary {
 }
 import ./geometry/cap
 import ./geometry/combining { Cover, loops_around }
-import ./geometry/direction
+import ./geometry/direction { Places }
 import ./geometry/edge { Edge, count_crossings, cross_midway, reversing_keeps_count }
 import ./geometry/measure { Areas }
 import ./geometry/outline {
@@ -23,6 +23,7 @@ import ./geometry/outline {
 import ./geometry/overlay {
   Overlay, do_nearly_touch, do_touch_at, has_start_near, is_found, swapping_mirrors,
 }
+import ./geometry/rounding { Rounded }
 import ./geometry/shape { Shape, arrange }
 import ./geometry/validation
 
@@ -31,6 +32,7 @@ pub type Direction = direction.Direction
 pub type DirectionError = direction.DirectionError
 pub type EdgeId = outline.EdgeId
 pub type LoopError = outline.LoopError
+pub type RoundingError = rounding.RoundingError
 
 // The area of the whole sphere, which is 4 pi steradians.
 pub const sphere_area = measure.sphere_area
@@ -222,9 +224,41 @@ fn union_by_halves(regions: [Region]) -> Region {
   union_by_halves(regions[..half]).union(union_by_halves(regions[half..]))
 }
 
-// The loops get the same checks as a caller's, so a result is an ordinary region.
 fn combined(cover: Cover, a: Region, b: Region) -> Region {
-  loops = loops_around(cover, a.shape(), b.shape()) else return Region.whole_sphere()
+  inside_contour(loops_around(cover, a.shape(), b.shape()))
+}
+
+// The region with each vertex's latitude and longitude rounded to between 0 and 6 decimal places.
+// A loop that's left with fewer than three different points is dropped. Loops that then cross,
+// overlap or are inside out are mended, with no new vertex. A refusal names an edge of `loops()`.
+pub fn Region.rounded(self, places: Int) -> Region fails RoundingError {
+  claim (fails :places_out_of_range) == (places < 0 or places > 6)
+
+  // The empty region stays empty, and the whole sphere stays whole.
+  claim if 0 <= places <= 6 and @edges().is_empty() { succeeds and identical(result, self) }
+
+  valid_places = Places.of(places) else fail :places_out_of_range
+  loops = @loops() else []
+  if loops.is_empty() { return self }
+
+  pole = Direction.north_pole()
+  rounded = Rounded.of(loops, @contains(pole), valid_places)
+  plain: Region? = if rounded.repeats_an_edge() {
+    none
+  } else {
+    Region.from_loops(rounded.loops) catch _ { none }
+  }
+
+  if plain is some(region) and Int(region.contains(pole)) == rounded.depth_at_pole() {
+    return region
+  }
+
+  inside_contour(rounded.mended())
+}
+
+// The loops get the same checks as a caller's, so a result is an ordinary region.
+fn inside_contour(contour: List<List<Direction>>?) -> Region {
+  loops = contour else return Region.whole_sphere()
   Region.from_loops(loops) catch e { panic("a contour's loops are valid, but {e}") }
 }
 

@@ -48,7 +48,10 @@ internal fn Drawing.of(take loops: List<List<Direction>>) -> Drawing {
 // stretches that are traveled both ways. No edge may be longer than `longest_edge`. Neither the
 // order of the edges nor their direction decides how they're bent. A bend may pass over the known
 // point, which changes its depth.
-internal fn Drawing.on_own_vertices(take loops: List<List<Direction>>, edit known: Sounding) -> Drawing {
+internal fn Drawing.on_own_vertices(
+  take loops: List<List<Direction>>,
+  edit known: Sounding,
+) -> Drawing {
   var current = loops
   loop {
     outline = Outline.of(without_retracing(current)) catch _ { panic("legs only get shorter") }

@@ -68,7 +68,10 @@ fn on_own_vertices(loops: List<List<Direction>>) -> Drawing {
 test "with no new vertices, an edge is bent through the corner that pokes across it" {
   (square, tip) = (box(0.0, 0.0, 10.0, 10.0), at(1.0, 5.0))
   var passed = Sounding { point: at(0.1, 3.0), depth: 1 }
-  edges = Drawing.on_own_vertices([square, [tip, at(-5.0, 4.0), at(-5.0, 6.0)]], edit passed).outline.edges
+  edges = Drawing.on_own_vertices(
+    [square, [tip, at(-5.0, 4.0), at(-5.0, 6.0)]],
+    edit passed,
+  ).outline.edges
   expect edges.size == 8 and passed.depth == 0
   expect edges.has(Edge { start: square[0], end: tip })
     and edges.has(Edge { start: tip, end: square[1] })
