@@ -1,0 +1,80 @@
+// Rounds large regions, checks the answers, and prints the times. An argument sets the number of
+// vertices.
+import globe { Direction, Region }
+import math { tau }
+import random { Rng }
+
+data WrongAnswer { question: Text }
+
+fn check(is_right: Bool, question: Str) {
+  if not is_right { fail WrongAnswer { question } }
+}
+
+// An island with winding inlets at every scale. Each shear slides rows of the map past each other,
+// so the shore never crosses itself.
+fn winding_coast(count: Size) -> Region {
+  Region.from_loop(List.filled_by(count, i => {
+    turn = tau * F64(i) / F64(count)
+    var north = 10.0 * turn.sin(), east = 10.0 * turn.cos()
+    for octave in reverse 0..8 {
+      size = 0.5.powi(octave)
+      north += 0.9 * size * (east / size).sin()
+      east += 0.9 * size * (north / size).sin()
+    }
+
+    Direction.from_degrees(north + 50.0, east - 47.0)
+  }))
+}
+
+// A shore around the north pole, with spikes of up to `height` degrees.
+fn spiky_coast(count: Size, height: F64, edit rng: Rng) -> Region {
+  Region.from_loop(List.filled_by(count, i => {
+    rise = height * rng.float()
+    Direction.from_degrees(20.0 + rise, 360.0 * F64(i) / F64(count) + 0.5 * rise)
+  }))
+}
+
+// Triangles that each have a tenth of a degree to themselves.
+fn skerries(count: Size, edit rng: Rng) -> Region {
+  side = (count / 3).isqrt()
+  Region.from_loops(List.filled_by(side * side, i => List.filled_by(3, corner => {
+    turn = tau * (F64(corner) + 0.4 * rng.float()) / 3.0
+    Direction.from_degrees(
+      0.1 * F64(i / side) + 0.04 * turn.sin() + 0.03,
+      0.1 * F64(i % side) + 0.04 * turn.cos() + 0.04,
+    )
+  })))
+}
+
+fn round_to_each_place(name: Str, region: Region) {
+  for places in 0..=6 {
+    started = Clock.monotonic()
+    rounded = region.rounded(places)
+    time = Clock.monotonic() - started
+    vertices = (rounded.loops() else []).join([])
+    Console.print("{name}, to {places} places: {vertices.size} vertices in {time}")
+
+    for vertex in vertices {
+      (north, east) = (vertex.latitude().round_to(places), vertex.longitude().round_to(places))
+      check(vertex == Direction.from_degrees(north, east), "{name}: vertices")
+    }
+
+    slack = 0.1.powi(places).to_radians() * region.perimeter()
+    check((rounded.area() - region.area()).abs() <= min(slack, 0.1), "{name}: area")
+  }
+}
+
+fn main() {
+  count = if Env.args() is [argument] {
+    number = argument.to_int() else panic("not a number")
+    Size.of(number) else panic("not a count")
+  } else {
+    100_000
+  }
+
+  var rng = random.new(1)
+  round_to_each_place("winding coast", winding_coast(count))
+  round_to_each_place("rough coast", spiky_coast(count, 0.05, edit rng))
+  round_to_each_place("spiky coast", spiky_coast(count, 1.0, edit rng))
+  round_to_each_place("skerries", skerries(count, edit rng))
+}
