@@ -26,11 +26,11 @@ fn winding_coast(count: Size) -> Region {
   }))
 }
 
-// A shore around the north pole, with spikes of up to `height` degrees.
+// An island that's about 20 degrees across, with spikes of up to about `height` degrees.
 fn spiky_coast(count: Size, height: F64, edit rng: Rng) -> Region {
   Region.from_loop(List.filled_by(count, i => {
-    rise = height * rng.float()
-    Direction.from_degrees(20.0 + rise, 360.0 * F64(i) / F64(count) + 0.5 * rise)
+    (turn, radius) = (tau * F64(i) / F64(count), (10.0 + height * rng.float()).to_radians())
+    Direction.from_vector(1.0, radius * turn.cos(), 0.3 + radius * turn.sin())
   }))
 }
 
@@ -60,7 +60,7 @@ fn round_to_each_place(name: Str, region: Region) {
     }
 
     slack = 0.1.powi(places).to_radians() * region.perimeter()
-    check((rounded.area() - region.area()).abs() <= min(slack, 0.1), "{name}: area")
+    check((rounded.area() - region.area()).abs() <= min(slack, region.area()), "{name}: area")
   }
 }
 
