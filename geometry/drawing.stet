@@ -31,7 +31,7 @@ internal fn Drawing.of(take loops: List<List<Direction>>) -> Drawing {
     current.retain(points => has_three_points(points))
     outline = Outline.of(current) catch _ { panic("a leg with opposite ends is given a middle") }
     tree = EdgeTree.of(outline)
-    stops = find_stops(outline, tree, uncross)
+    stops = find_stops(outline, tree, Set(), uncross)
     if stops.is_empty() { return Drawing { outline, tree } }
 
     // Each path repeats the end of the one before it, which an outline skips.
@@ -52,34 +52,44 @@ internal fn Drawing.on_own_vertices(
   take loops: List<List<Direction>>,
   edit known: Sounding,
 ) -> Drawing {
-  var current = loops
+  var current = loops, settled = Set<Edge>()
   loop {
     outline = Outline.of(without_retracing(current)) catch _ { panic("legs only get shorter") }
     tree = EdgeTree.of(outline)
-    stops = find_stops(outline, tree, uncross_at_end)
+    stops = find_stops(outline, tree, settled, uncross_at_end)
     if stops.is_empty() { return Drawing { outline, tree } }
 
+    settled.clear()
     current = outline.loops.map(span => outline.edges_of(span).flat_map(edge => {
       bent = stops.path_of(edge, (whole, path) => {
         in_order = path.sorted_by(stop => (whole.progress_to(stop), stop.sort_key()))
         shortening(whole, in_order, surely_shortens)
       })
 
-      known = known.after_bending(edge, bent)
+      if bent.size == 2 { settled.add(edge) } else { known = known.after_bending(edge, bent) }
       bent
     }))
   }
 }
 
-fn find_stops(outline: Outline, tree: EdgeTree, separate: fn(Edge, Edge, edit Stops)) -> Stops {
+// The `settled` edges came through the last round unbent, so they can only cross the others.
+fn find_stops(
+  outline: Outline,
+  tree: EdgeTree,
+  settled: Set<Edge>,
+  separate: fn(Edge, Edge, edit Stops),
+) -> Stops {
   proved require tree.edges == outline.edges
 
   var stops = Stops.new()
   for position, edge in outline.edges {
+    if settled.has(edge) { continue }
     for other_position in tree.edges_near(edge.start, edge.end) {
       other = outline.edges[other_position]
       if edge.passes_through(other.start) { stops.add(edge, other.start) }
-      if position < other_position and edge.crosses(other) { separate(edge, other, edit stops) }
+      if (position < other_position or not settled.is_empty()) and edge.crosses(other) {
+        separate(edge, other, edit stops)
+      }
     }
   }
 
