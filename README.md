@@ -37,6 +37,7 @@ demo/main.stet is a longer program, which draws some zones on a map.
 | `relation_to(other)` | `:apart`, `:overlapping`, `:contains`, `:within` or `:equal`. |
 | `intersection(other)`, `union(other)`, `difference(other)` | The region that's in both, in either, or in this one and not the other. |
 | `Region.union_of(regions)` | The region that's in any of a list, in any order. For no regions, it's empty. |
+| `rounded(places)` | The region with each vertex's latitude and longitude rounded to between 0 and 6 decimal places. |
 | `loops()` | Loops that `from_loops` builds the same region from, or none for the whole sphere, which no loops build. The empty region gives a list of no loops. |
 
 ## Loops
@@ -97,10 +98,49 @@ A loop that stays more than 1e-9 radians from the other inputs' borders is kept 
 
 Each call builds its whole result, so `union_of` a list is much quicker than adding its regions one at a time. Like `from_loops`, it's quadratic where thousands of loops meet at one point: 4,000 triangles that only touch there take 19 s.
 
+## Rounding for publishing
+`rounded(places)` gives a region as it will be published, so that the area you quote matches the corners you print:
+
+```stet
+import local/globe { Direction, Region }
+
+fn main() {
+  corners = [(50.0, -47.0), (50.2587251, -42.0), (60.0, -42.0), (60.0944986, -47.0)]
+  overlap = Region.from_loop(corners.map(((north, east)) => Direction.from_degrees(north, east)))
+  published = overlap.rounded(2)
+  for points in published.loops() else [] {
+    for point in points {
+      Console.print("{point.latitude().to_fixed(2)}, {point.longitude().to_fixed(2)}")
+    }
+  }
+
+  Console.print("{(published.area() * 6371.0 * 6371.0).to_fixed(0)} km2")  // 350146 km2
+}
+```
+
+Each vertex's `latitude()` and `longitude()` go to the nearest number with that many places. One that's within 1e-9 degrees of halfway goes away from zero. Longitudes 180 and -180 are the same, and a latitude that rounds to 90 or -90 is the pole. A point that repeats the one before it is skipped. A loop that's left with fewer than three different points is dropped, so a rock or a pond that's too small to print disappears.
+
+**Loops that rounding tangles are mended,** so print the corners from the result's `loops()`. Mending adds no new point: every vertex of the result is one of the region's own, rounded.
+
+- A spit that folds exactly onto itself is cut off, and such a channel is closed. One that's left a hairline wide, as it can be along a meridian, may stay.
+- Where edges cross, one is bent through an end of the other. That can pinch a region in two, or join two pieces.
+- A sliver of land or water that's turned inside out disappears.
+
+A vertex that two regions share is rounded to the same point in both. So neighbors still share an edge if both have its two ends, unless mending changes it in one of them. A vertex in the middle of a neighbor's edge usually leaves that edge. The middle of a very long edge can move much farther than its ends do.
+
+| `RoundingError` | Why |
+|-|-|
+| `:places_out_of_range` | `places` isn't from 0 to 6. |
+| `:opposite_ends(edge)` | The ends of that edge of `loops()` round to opposite points, or within 1e-9 radians of that. Give it a point in between. |
+
+Within 0.003 degrees of a pole, `longitude()` may not give back the last place that a vertex was rounded to. The point that it names is then less than 1e-12 radians away.
+
+A coast of 100,000 vertices takes 0.1 to 0.8 s, and one of a million 0.6 to 13 s. Thin spikes that are rounded across each other are slower: 100,000 take up to 1.4 s if they're a degree long, and 4 s if they're 7 degrees long.
+
 ## Precision and speed
 A direction is rounded once, by less than 1e-12 radians (6 micrometers on Earth). After that, sides and crossings are decided in exact integer arithmetic. A point that's exactly on a border belongs to just one of the regions that meet there.
 
-A vertex in the middle of a neighbor's edge is usually off it by rounding, which leaves a hairline gap or overlap. So **in `relation_to`, a vertex that's within 1e-11 radians of the other region's border counts as on it** (64 micrometers on Earth). Borders that run together between such points are one shared border, and the hairline between them is no area. The regions themselves don't change, and every other call is exact, apart from those that combine regions. So a point in a hairline may be in both neighbors, or in neither. A point that's more than 1e-10 radians from both borders never contradicts a relation.
+A vertex in the middle of a neighbor's edge is usually off it by rounding, which leaves a hairline gap or overlap. So **in `relation_to`, a vertex that's within 1e-11 radians of the other region's border counts as on it** (64 micrometers on Earth). Borders that run together between such points are one shared border, and the hairline between them is no area. The regions themselves don't change, and every other call is exact, apart from those that combine or round regions. So a point in a hairline may be in both neighbors, or in neither. A point that's more than 1e-10 radians from both borders never contradicts a relation.
 
 There are two limits. Where borders meet beside an edge that's longer than 170 degrees, or at detail that's finer than 1e-10 radians (a vertex that's so close to its own region's border, without being on it), you may get the exact relation, in which every hairline is area.
 
@@ -118,6 +158,7 @@ These are about the rounded points. None covers running out of memory.
 - **Saving.** `loops()` is none only for a region that contains every point, and a list of no loops only for one that contains no point. That other loops rebuild their region is only tested.
 - **Relations and complements.** A nested region is apart from the other's complement, and equal regions have equal complements. A region that's apart from another neither overlaps nor contains the other's complement, and one that overlaps another does one of those.
 - **Combining regions that are apart, nested or equal.** If `a.relation_to(b)` is `:apart`, their intersection is empty, and their difference is `a` itself. If it's `:within` or `:equal`, their intersection is `a` itself, their union is `b` itself, and their difference is empty. That any other result is the right region is only tested, and so is `union_of`.
+- **Rounding.** `rounded` refuses as `:places_out_of_range` exactly when `places` isn't from 0 to 6. Otherwise it gives the empty region and the whole sphere back as they are. What it gives for any other region, and its refusal of opposite ends, are only tested.
 - **Edges.** The test for crossing edges is true exactly when two edges on different great circles share a point that's between the ends of both. Reversing an edge moves every point to its other side, even a point that's on it.
 
 ### Proved if the boxes hold
@@ -135,13 +176,14 @@ Edges are found through a tree of boxes, and the test of an arc against a box us
 The rules that compare several calls are in laws.stet, and their lemmas are in geometry/proofs/.
 
 ## What's checked at run time
-Sixteen calls of `panic` remain, for facts that aren't proved. No input is known to reach one.
+Nineteen calls of `panic` remain, for facts that aren't proved. No input is known to reach one.
 
 - `Direction.from_degrees` has two: its angles fit in a turn, and its vector isn't zero.
 - `from_loops` has four: two that a box has axes, one that an area is in range, and one that each pass through a junction has two ends.
 - The calls that combine regions have ten. One is that `from_loops` accepts a new result's loops, so that rule is checked on every call. The others are that three computed points aren't zero, that some point is clear of both borders, that no bent edge has opposite ends, two that a count or a loop's number is in range, and two that the result's border is closed.
+- `rounded` shares some of those, including the check that `from_loops` accepts its loops. It has three of its own: that no latitude rounds past a pole, that one of two crossing edges can be bent through an end of the other, and that no bent edge has opposite ends.
 
-Those calls aren't proved to end either. geometry/drawing.stet says why its loop does.
+The calls that combine or round regions aren't proved to end either. geometry/drawing.stet says why its loops do.
 
 `stet add` also counts one unproved guard, without naming it. `stet review --guards` lists none that the proofs leave. To rule the guards out, `stet prove` in your own project proves a few of this package's claims again, which takes about half a minute the first time.
 
@@ -151,6 +193,7 @@ Everything else, including that valid loops are accepted, that the test for a po
 - Containment, area, perimeter and relations are compared with a model in which a region is a set of tiles, whose border is traced through its junctions in any valid way. Containment, crossings, small areas and relations are also compared with flat geometry.
 - Relations are compared with the same tiles when they're turned, shrunk, squeezed to needles and shaken by less than the tolerance. Borders that miss by about the tolerance, with specks, thin rings and very long edges, are set beside `contains` at points that are 1e-10 radians clear of them.
 - Intersections, unions and differences are compared with the same sets of tiles, exact or turned and shaken, and are set beside `relation_to`. Their areas are added up, their loops are rebuilt, and they're set beside `contains` at points that are just over 1e-9 radians from each edge. That includes specks, thin rings, fine combs, edges whose ends are all but opposite, and earlier results.
+- Rounded regions are compared with a plain version that rounds through text, for jagged loops, slivers and tiles whose detail is about as fine as the last place. Each vertex has to be a rounded one, loops that need no mending get none, a region and its complement keep one border, and points that are two units of the last place from the border don't change sides.
 - Areas are compared with the angles that loops turn through, with vertices that are opposite or nearly so.
 - Refusals are compared with walks along the tiles, whose faults can be told without geometry, and each pair of faults that has an order is tried both ways around.
 - Relations and caps are set beside `contains` at points that are exactly on borders.
@@ -158,3 +201,4 @@ Everything else, including that valid loops are accepted, that the test for a po
 - The boxes are tried with arcs aimed at the edges of loops of up to 1,500 vertices, at every scale.
 - test/large.stet runs regions of 100,000 vertices. It tries both sides of a tenth of their edges, plants one crossing, and compares borders that just miss at every vertex.
 - test/large_combinations.stet combines coasts of 100,000 vertices and lists of 10,000 fields, and prints the times.
+- test/large_rounding.stet rounds coasts and islands of 100,000 vertices to each number of places, and prints the times.
