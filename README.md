@@ -149,16 +149,18 @@ A bounding cap is the smallest one, within rounding, if the region fits in a hem
 On one core, a coastline of a million vertices takes about 1.3 s to build, and `contains` takes a microsecond or two. Many long edges that lie close together are slower: a million needle-thin spikes take 15 s. The time is quadratic where thousands of loops meet at one point or nest inside each other, or where one loop spirals. So 4,000 triangles that meet take 4 s, 4,000 nested rings of 64 vertices take 6 s, and a square spiral of 32,000 vertices takes 5 s. If a vertex just misses the other border, `relation_to` takes about 10 microseconds for each edge that's close to the other border.
 
 ## What's proved
-These are about the rounded points. None covers running out of memory.
+These are about points as they're stored, which is within 1e-12 radians of what you gave. None covers how long a call takes, or running out of memory.
 
-- **Queries return.** `contains`, `relation_to`, `bounding_cap`, `perimeter` and `loops` always end, and never panic. `from_loops` always ends. No index, sum or conversion in the package can go out of range.
-- **Refusals.** `from_loops` refuses loops as `:opposite_ends` exactly when an edge has opposite ends, within the tolerance above, and names the first such edge. Otherwise it refuses them as `:too_few_points` exactly when a loop has fewer than three different points, and names the first such loop.
+**That `relation_to` gives the true relation is only tested.** The rules below prove that its answers agree with each other and with the calls that combine regions, and settle a few cases. It's also only tested that the tolerance in them is 1e-11 radians, and that hairlines, and only hairlines, are ignored.
+
+- **Queries return.** `contains`, `relation_to`, `bounding_cap`, `perimeter` and `loops` always end, and never panic. `from_loops` always ends. No index, sum or conversion in the package can go out of range, apart from a few that are checked at run time, and are listed below.
+- **Refusals.** `from_loops` refuses loops as `:opposite_ends` exactly when an edge's ends are opposite, or within about 5e-10 radians of that, and names the first such edge. Otherwise it refuses them as `:too_few_points` exactly when a loop has fewer than three different points, and names the first such loop.
 - **Complements.** `contains` gives opposite answers for a region and its `complement()`, at every point. Their areas add up to 4 pi within 1e-14, and each is from 0 to 4 pi. That an area is the true one is only tested.
 - **Caps.** A cap contains every vertex in `loops()`. If the region contains the point opposite the cap's center, the cap is the whole sphere. A region with no cap contains no point. That a cap holds the rest of the edges and the inside is only tested, and so is how small it is.
 - **Saving.** `loops()` is none only for a region that contains every point, and a list of no loops only for one that contains no point. That other loops rebuild their region is only tested.
 - **Relations and complements.** A nested region is apart from the other's complement, and equal regions have equal complements. A region that's apart from another neither overlaps nor contains the other's complement, and one that overlaps another does one of those.
-- **Combining regions that are apart, nested or equal.** If `a.relation_to(b)` is `:apart`, their intersection is empty, and their difference is `a` itself. If it's `:within` or `:equal`, their intersection is `a` itself, their union is `b` itself, and their difference is empty. That any other result is the right region is only tested, and so is `union_of`.
-- **Rounding.** `rounded` refuses as `:places_out_of_range` exactly when `places` isn't from 0 to 6. Otherwise it gives the empty region and the whole sphere back as they are. What it gives for any other region, and its refusal of opposite ends, are only tested.
+- **Combining regions that are apart, nested or equal.** If `a.relation_to(b)` is `:apart`, their intersection is empty, and their difference is `a` itself. If it's `:within` or `:equal`, their intersection is `a` itself, their union is `b` itself, and their difference is empty. So those results are right if the relation is. Every other result is only tested, including the union of regions that are apart, and so is `union_of`.
+- **Rounding.** `rounded` refuses as `:places_out_of_range` exactly when `places` isn't from 0 to 6. With 0 to 6 places, the empty region stays empty, and the whole sphere stays whole. The rounding itself, the mending and the refusal of opposite ends are only tested.
 - **Edges.** The test for crossing edges is true exactly when two edges on different great circles share a point that's between the ends of both. Reversing an edge moves every point to its other side, even a point that's on it.
 
 ### Proved if the boxes hold
@@ -169,9 +171,10 @@ Edges are found through a tree of boxes, and the test of an arc against a box us
 - **Containment.** Two points get different answers from `contains` exactly when the arc between them crosses the loops an odd number of times. That includes points on the border, which count as nudged off it by a fixed, tiny amount.
 - **Which side is inside.** The inside is on the left at the first loop's first point, if the border turns there and nothing else touches that point. With the rule above, that fixes every answer. Other first points are only tested, and so is the inside being on the left of every other edge.
 - **Reversed loops.** A region that's built from another's edges, each reversed, contains exactly the points that the other doesn't, if both start at the same such corner. Starting elsewhere, and the two areas adding up, are only tested.
-- **Relations.** Swapping two regions swaps `:contains` with `:within`, and changes no other relation. Regions whose edges cross between their ends are `:overlapping`, unless an end of one edge is within the tolerance of the other, or both regions have a vertex that's within it of both edges. That regions which are called `:overlapping` really do overlap is only tested.
+- **Relations.** Swapping two regions swaps `:contains` with `:within`, and changes no other relation. Regions whose edges cross between their ends are `:overlapping`, unless an end of one edge is within the tolerance of the other, or both regions have a vertex that's within it of both edges.
 - **Swapping the inputs** of an intersection or a union gives the very same result, unless they're `:equal` or have the same list of edges.
-- **The tolerance.** It changes the exact relation only if a vertex just misses the other border, and never changes it to `:overlapping`. If no vertex just misses, `contains` agrees with the relation at each vertex that's exactly on the other border: regions that are apart don't both contain it, a nested one doesn't contain it unless the other does, and equal ones agree. That other points agree is only tested. So is that "just misses" means by at most 1e-11 radians, and that hairlines, and only hairlines, are ignored.
+- **The tolerance** changes a relation only if a vertex just misses the other border, and never changes it to `:overlapping`.
+- **Vertices on the other border.** If no vertex just misses the other border, `contains` agrees with the relation at each vertex that's exactly on it. Regions that are apart don't both contain that vertex, a nested one doesn't contain it unless the other does, and equal ones agree. That other points agree is only tested.
 
 The rules that compare several calls are in laws.stet, and their lemmas are in geometry/proofs/.
 
