@@ -89,3 +89,68 @@ README.md or NOTES.md allows each of these, but they could hurt a user. Zone A i
 7. **Clipping a small field costs as much as the whole coast.** The intersection of a square that's
    0.02 degrees wide with the winding coast of test/large_rounding.stet takes 0.2 s for 100,000
    vertices, and 2.7 s for a million, though it has under 300. A thousand fields would take minutes.
+
+## 2027-01-08, at b78f962
+This looks where the review above didn't. The code is the same, so its bugs and gaps still stand.
+
+**What I tried,** through a caller of my own:
+- 380,000 sets of up to three loops on vectors of small integers, against separate geometry in
+  Python. I checked each refusal's kind and the edges that it names. For the 97,000 that were valid,
+  I checked points, areas and caps. I also compared 1,770 caps with the smallest by brute force.
+- 400,000 combinations of regions with each other and with their own copies, which were resampled,
+  printed to 7 to 11 places, turned by about the tolerance or rounded. They ran from 1e-10 radians
+  to a hemisphere, with some edges of nearly 180 degrees. Another 25,000 had many loops that touch.
+  I checked points against the inputs' `contains`, and for the first set, sums of areas.
+- Rounding of 260,000 regions that span the globe, with corners at and beside both poles. I rounded
+  each twice, as a complement and from another start.
+- `union_of` on grids of the whole globe, checkerboards, wedges at a pole, orbit swaths, hemispheres
+  and 10,000 copies of one zone. Also up to 100,000 cuts in a row from one zone.
+- Extreme floats as directions, and saving points as degrees or as vectors.
+- Times for caps whose 360,000 vertices all tie, for refusing large tangles, and for rounding thin
+  strips, rings and polar coasts of 100,000 vertices. No such rounding took over 1.4 s.
+
+Nothing panicked, and no point, area, cap or refusal was wrong. I found one small bug.
+
+### Bug
+**`union_of` gives different loops in different orders, if two inputs are one area that's joined
+differently where it touches itself.**
+
+```stet
+first: List<Direction> = [at(0.0, 0.0), at(0.0, 10.0), at(10.0, 10.0)]
+second: List<Direction> = [at(0.0, 0.0), at(0.0, -10.0), at(-10.0, -10.0)]
+split = Region.from_loops([first, second])
+joined = Region.from_loop(first + second)
+```
+
+NOTES.md says that "`union_of` gives the same loops in any order". But `union_of([split, joined])`
+has one loop of six points, and `union_of([joined, split])` has two loops of three. The area is the
+same, so this only matters to a caller who prints, counts or compares the loops.
+
+### More gaps, for the owner to decide
+The ticket, README.md or NOTES.md allows each of these, or nearly so. Zone A is as above.
+
+8. **A pond that touches a shared meridian makes neighbors overlap, and rounding can cause that.**
+   Give A the pond (51, -42.004), (50, -45), (52, -45). It's `:apart` from (40, -42), (40, -32),
+   (53, -32), (53, -42). To 2 places, the pond's corner is (51, -42), and the two are `:overlapping`,
+   though every corner is in whole degrees and none is past longitude -42. Their intersection is a
+   triangle of area 4e-15, where it should be empty. README.md allows this for "detail that's finer
+   than 1e-10 radians", but a reader wouldn't know that whole degrees can be such detail.
+9. **Whether a pond may touch a meridian shore depends on its latitude.** A with the pond (k, -42),
+   (k - 1, -45), (k + 1, -45) is refused as `:edges_cross` for k = 43, 44, 46, 50, 54 and 55, and
+   accepted for the other 11 whole numbers from 42 to 58. NOTES.md says that a hole may touch its
+   shore, but also that `from_loops` is exact. Cutting the pond out with `difference` worked for
+   k = 50, and left A `:apart` from the neighbor above.
+10. **From about latitude 89, a halfway longitude can round toward zero.** To 1 place, (89, 53.35),
+    (70, 48), (70, 58) has the corner (89, 53.3), while at latitude 88 it's 53.4. Of 1,700 halfway
+    longitudes, 2 go toward zero at latitude 89, 259 at 89.5 and 729 at 89.9. The ticket's rule is
+    kept, since `longitude()` gives 53.349999998984, but the caller typed a half. README.md only
+    warns about longitudes within 0.003 degrees of a pole.
+11. **Many cuts in a row move what's left out of its zone.** Start with (40, -52), (40, -42),
+    (40.1, -42), (40.1, -52). For i = 1, 2 and so on, with y = 40 + 0.1 * i / 2000, take away
+    (30, -53), (30, -41), (y, -41), (y, -42.001), (y, -51.999), (y, -53). After 664 cuts, the rest is
+    `:overlapping` the original, and not `:within` it, with 0.24 m2 outside. The rules only relate a
+    result to its own two inputs.
+12. **Refusing one loop that keeps retracing itself is quadratic.** Replace A's second corner with
+    n points that alternate between (40, -42) and (40.00001, -42), as a moored boat's log might. It's
+    rightly refused as `:edges_overlap`, but that takes 1.8 s for n = 10,000 and 21 s for 40,000.
+    README.md's nearest warning is about thousands of loops that meet at one point.
