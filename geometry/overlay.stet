@@ -56,11 +56,21 @@ pub fn Overlay.of(first: Boundary, second: Boundary) -> Overlay {
   if contacts.has_near_miss { exact.without_hairlines(first, second) } else { exact }
 }
 
-// Keeps the combinations that a walk along either border finds beside it.
+// Keeps the combinations that a walk along either border finds beside it. A region that's nothing
+// but hairline mustn't vanish, so then they're all kept.
 fn Overlay.without_hairlines(self, first: Boundary, second: Boundary) -> Overlay {
-  claim every a: Bool {
-    every b: Bool {
-      result.has(a, b) == (@has(a, b) and not is_ruled_out(first, second, a, b))
+  proved require if first.tree.boxes_hold() and second.tree.boxes_hold() {
+    every a: Bool {
+      every b: Bool { @has(a, b) == is_found(first, second, a, b) }
+    }
+  }
+
+  claim if first.tree.boxes_hold() and second.tree.boxes_hold() {
+    every a: Bool {
+      every b: Bool {
+        result.has(a, b)
+          == (@has(a, b) and not (is_ruled_out(first, second, a, b) and spares_both(first, second)))
+      }
     }
   }
 
@@ -71,7 +81,13 @@ fn Overlay.without_hairlines(self, first: Boundary, second: Boundary) -> Overlay
     if @has(a, b) and (along_first.has((a, b)) or along_second.has((b, a))) { kept.add(a, b) }
   }
 
-  kept
+  if kept.has_side(true) and kept.has_side(false) { kept } else { self }
+}
+
+// Whether each boundary has some area inside it, or each has some outside it.
+fn Overlay.has_side(self, is_inside: Bool) -> Bool {
+  (@has(is_inside, true) or @has(is_inside, false))
+    and (@has(true, is_inside) or @has(false, is_inside))
 }
 
 // Along a loop, the combinations on its two sides can only change where it meets the other

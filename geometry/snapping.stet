@@ -9,7 +9,11 @@ import ./direction { Direction, cross }
 import ./edge { Edge, fine_detail, tolerance }
 import ./shape { Shape }
 import ./stops { Stops, held_close }
-import ./survey { edges_around, is_very_long }
+import ./survey { edges_around }
+
+// Edges that are close at both ends are farther apart in the middle. Up to this many degrees, all
+// that's between them is still within 1e-10 radians of one or the other.
+const longest_hairline = 172.0
 
 // The loops of two shapes, each with its shape on the left.
 internal data Snapped {
@@ -196,7 +200,7 @@ fn Changes.path_of(self, edge: Edge, other: Boundary) -> List<Direction> {
 
 // Holding such a leg in place would open the hairline that it closes.
 fn is_shared(leg: Edge, other: Boundary) -> Bool {
-  not is_very_long(leg)
+  leg.length().to_degrees() <= longest_hairline
     and edges_around(other, leg.start, leg.start)
       .any(edge => edge.passes_near(leg.start) and edge.passes_near(leg.end))
 }

@@ -1,38 +1,67 @@
 // Walks along one border, and notes what's on each side of it, other than hairlines.
 //
-// Each edge is cut into legs at the other border's vertices that are near it. A leg is a shared
-// border if one of the other's edges is near both of its ends. Nothing is moved, so any other leg
-// is found to be inside or outside by counting exact crossings.
+// Each edge is cut into legs at the other border's vertices that are near it. An edge that's near
+// two of those stops runs alongside each leg between them. Nothing is moved, so a leg with nothing
+// alongside is found to be inside or outside by counting exact crossings. One that has just an edge
+// of the other border alongside is a shared border.
+//
+// Any other leg is in a tangle, where the tolerance can't tell which edge is outermost. What's
+// around a tangle is found by trying points that are clear of both borders.
+import math { pi }
 import ./boundary { Boundary }
-import ./direction { Direction }
-import ./edge { Edge, Route, fine_detail }
+import ./direction { Direction, nearest_to }
+import ./edge { Edge, Route, fine_detail, tolerance }
 
-// Edges that are close at both ends are farther apart in the middle. Up to this many degrees, all
-// that's between them is still within 1e-10 radians of one or the other.
-const longest_hairline = 172.0
+// Long edges that are close at both ends are farther apart in the middle. Up to this many radians,
+// all that's between them is still within 1e-10 radians of one or the other.
+const widest_hairline = 1.5e-10
+
+// In radians. On such a grid, any circle of radius 1e-10 has a point that's clear of its rim.
+const probe_spacing = 1e-10
 
 // Whether an area is inside the boundary that's walked along, and inside the other.
 internal type Sides = (Bool, Bool)
 
 // The end of a leg, with the edges of each boundary that pass near it.
-data Stop { point: Direction, own_edges: Set<Edge>, other_edges: Set<Edge> }
+data Stop { point: Direction, own_edges: List<Edge>, other_edges: List<Edge>, is_fine_detail: Bool }
+
+// An edge that runs alongside the one that's walked, from one stop to a later one.
+data Stretch { edge: Edge, is_own: Bool, from: Direction, to: Direction }
+
+type Survey {
+  found: Set<Sides> = Set(),
+  tangled_stops: Set<Direction> = Set(),
+
+  // The sides of the tangled leg that's most like a shared border, and how fast it parts from that.
+  best_guess: List<Sides> = [],
+  least_slope: F64 = F64.infinity(),
+}
 
 // The borders may only cross where a vertex is near both edges. Returns none if a hairline can't be
-// told from an area, which is so at fine detail, and between very long edges.
+// told from an area, which is so between very long edges.
 internal fn sides_along(own: Boundary, other: Boundary) -> Set<Sides>? {
   claim never panics
   claim terminates
 
-  var found = Set<Sides>()
+  var survey = Survey {}
   for span in own.outline.loops {
-    for i, edge in own.outline.edges_of(span) {
+    var was_away = false
+    for edge in own.outline.edges_of(span) {
       nearby = edges_around(other, edge.start, edge.end)
 
       // Away from the other border, an edge has the same sides as the one before it.
-      if i > 0 and nearby.is_empty() { continue }
-      if may_leave_wide_gap(edge, nearby) { return none }
-      found.extend(try sides_of_edge(edge, nearby, own, other))
+      if was_away and nearby.is_empty() { continue }
+      was_away = nearby.is_empty()
+      if not survey.walk(edge, nearby, own, other) { return none }
     }
+  }
+
+  var found = survey.found
+  for point in survey.tangled_stops { found.extend(sides_around(point, own, other)) }
+
+  // A region that's too thin to hold a clear point is still somewhere.
+  if not found.any(sides => sides.0) or found.all(sides => sides.0) {
+    found.extend(survey.best_guess)
   }
 
   found
@@ -42,71 +71,151 @@ internal fn edges_around(boundary: Boundary, from: Direction, to: Direction) -> 
   boundary.tree.edges_near(from, to).map(position => boundary.outline.edges[position])
 }
 
-fn may_leave_wide_gap(edge: Edge, nearby: [Edge]) -> Bool {
-  is_very_long(edge) and nearby.any(other => is_very_long(other) and edge.nearly_touches(other))
-}
+// `nearby` has all of the other's edges that meet this one. Returns false at a wide hairline.
+fn Survey.walk(edit self, edge: Edge, nearby: [Edge], own: Boundary, other: Boundary) -> Bool {
+  stops = stop_points(edge, nearby).map(point => stop_at(point, own, other))
+  stretches = stretches_along(edge, stops)
+  if stretches.any(stretch => stretch.is_wide_of(edge)) { return false }
+  starting_at = stretches.group_by(stretch => stretch.from)
 
-internal fn is_very_long(edge: Edge) -> Bool { edge.length().to_degrees() > longest_hairline }
-
-// `nearby` has all of the other's edges that meet this one.
-fn sides_of_edge(edge: Edge, nearby: [Edge], own: Boundary, other: Boundary) -> List<Sides>? {
   route = Route { from: edge.start, to: edge.end }
   var to_cross = Set.of(nearby.filter(other_edge => route.crossing(other_edge) != 0))
-  var is_in_other = other.encloses(edge.start)
-  var from = try stop_at(edge.start, own, other)
-  var found = List<Sides>()
-  for point in leg_ends(edge, nearby) {
+  var is_in_other = other.encloses(edge.start), alongside = List<Stretch>()
+  for i in 1..stops.size {
+    (from, to) = (stops[i - 1], stops[i])
+
     // An edge that's near a stop counts as crossed there, wherever the crossing really is.
     for other_edge in from.other_edges {
       if to_cross.swap_remove(other_edge) { is_in_other = not is_in_other }
     }
 
-    to = try stop_at(point, own, other)
-    found.extend(sides_of_leg(from, to, is_in_other))
-    from = to
+    alongside.retain(stretch => stretch.to != from.point)
+    if starting_at.get(from.point) is some(starting) { alongside.extend(starting) }
+    if alongside.is_empty() {
+      @found.extend([(true, is_in_other), (false, is_in_other)])
+    } else {
+      @note_leg(edge, from, to, alongside)
+    }
   }
 
-  found
+  true
 }
 
-// The other's vertices that are near the edge, in order along it, and then its own end.
-fn leg_ends(edge: Edge, nearby: [Edge]) -> List<Direction> {
+fn Survey.note_leg(edit self, edge: Edge, from: Stop, to: Stop, alongside: [Stretch]) {
+  // However many edges there are, the borders are the same here.
+  if from.is_shared_exactly() and to.is_shared_exactly() {
+    return @found.extend(sides_of_shared(from.other_edges.has(edge)))
+  }
+
+  leg = Edge { start: from.point, end: to.point }
+  if alongside is [only] and not only.is_own and not from.is_fine_detail and not to.is_fine_detail {
+    return @found.extend(sides_of_shared(runs_with(leg, only.edge)))
+  }
+
+  @tangled_stops.extend([from.point, to.point])
+  for stretch in alongside {
+    if stretch.is_own { continue }
+    gaps = [from.point, to.point].map(end => edge.distance_to(end) + stretch.edge.distance_to(end))
+    slope = max(gaps[0], gaps[1]) / leg.length()
+    if slope < @least_slope {
+      (@best_guess, @least_slope) = (sides_of_shared(runs_with(leg, stretch.edge)), slope)
+    }
+  }
+}
+
+fn runs_with(leg: Edge, edge: Edge) -> Bool {
+  edge.progress_to(leg.start) < edge.progress_to(leg.end)
+}
+
+fn sides_of_shared(is_same_way: Bool) -> List<Sides> {
+  [(true, is_same_way), (false, not is_same_way)]
+}
+
+// The edge's start, the other's vertices that are near it, in order along it, and its end.
+fn stop_points(edge: Edge, nearby: [Edge]) -> List<Direction> {
   var vertices = Set<Direction>()
   for Edge { start, .. } in nearby {
     if start != edge.start and start != edge.end and edge.passes_near(start) { vertices.add(start) }
   }
 
-  vertices.keys().sorted_by(point => edge.progress_to(point)) + [edge.end]
+  [edge.start][..] + vertices.keys().sorted_by(point => edge.progress_to(point)) + [edge.end]
 }
 
-fn sides_of_leg(from: Stop, to: Stop, is_in_other: Bool) -> List<Sides> {
-  alongside = from.other_edges.intersection(to.other_edges).keys()
-  if alongside.is_empty() { return [(true, is_in_other), (false, is_in_other)] }
-
-  // Two edges of one border can both be near a leg that's close to their corner. They part farther
-  // on, and the legs there show what's beside them.
-  [shared] = alongside else return []
-  if from.own_edges.intersection(to.own_edges).size > 1 { return [] }
-
-  is_same_way = shared.progress_to(from.point) < shared.progress_to(to.point)
-  [(true, is_same_way), (false, not is_same_way)]
-}
-
-// Returns none if the borders meet here, and either has fine detail.
-fn stop_at(point: Direction, own: Boundary, other: Boundary) -> Stop? {
+fn stop_at(point: Direction, own: Boundary, other: Boundary) -> Stop {
   (own_nearby, other_nearby) = (edges_around(own, point, point), edges_around(other, point, point))
-  own_edges = Set.of(own_nearby.filter(edge => edge.passes_near(point)))
-  other_edges = Set.of(other_nearby.filter(edge => edge.passes_near(point)))
-  if not other_edges.is_empty()
-      and (is_fine_detail(point, own_nearby) or is_fine_detail(point, other_nearby)) {
-    return none
+  Stop {
+    point,
+    own_edges: own_nearby.filter(edge => edge.passes_near(point)),
+    other_edges: other_nearby.filter(edge => edge.passes_near(point)),
+    is_fine_detail: is_fine_detail(point, own_nearby) or is_fine_detail(point, other_nearby),
   }
-
-  Stop { point, own_edges, other_edges }
 }
 
 // Whether the point is a vertex of these edges, and one of them only just misses it.
 fn is_fine_detail(point: Direction, edges: [Edge]) -> Bool {
   edges.any(edge => edge.start == point)
     and edges.any(edge => not edge.passes_through(point) and edge.distance_to(point) <= fine_detail)
+}
+
+// Whether both borders have the same edges here, whichever way they run.
+fn Stop.is_shared_exactly(self) -> Bool {
+  @own_edges.size == @other_edges.size
+    and @own_edges.all(edge => @other_edges.has(edge) or @other_edges.has(edge.reversed()))
+}
+
+// Two edges of one border only run together from a vertex of the other that's near them both. That
+// makes a hairline of a corner's tip, and leaves a region's own thin parts alone.
+fn stretches_along(walked: Edge, stops: [Stop]) -> List<Stretch> {
+  others = Set.of(stops.flat_map(stop => stop.other_edges.map(edge => edge.start)))
+  own = stretches_of(stops, is_own: true).filter(stretch => {
+    stretch.edge != walked and (others.has(stretch.from) or others.has(stretch.to))
+  })
+
+  stretches_of(stops, is_own: false) + own
+}
+
+// Each edge runs from the first stop that it's near to the last, even if it just misses some
+// others.
+fn stretches_of(stops: [Stop], is_own: Bool) -> List<Stretch> {
+  var found = Map<Edge, Stretch>()
+  for stop in stops {
+    for edge in if is_own { stop.own_edges } else { stop.other_edges } {
+      from = found.get(edge)?.from else stop.point
+      found[edge] = Stretch { edge, is_own, from, to: stop.point }
+    }
+  }
+
+  found.values().filter(stretch => stretch.from != stretch.to)
+}
+
+// Only a stretch of over 90 degrees is much wider in its middle than at its ends.
+fn Stretch.is_wide_of(self, walked: Edge) -> Bool {
+  if @from.angle_to(@to) <= 0.5 * pi { return false }
+  poles = [walked, @edge].map(edge => edge.normal().to_vector().normalize_or_zero())
+  poles[0].cross(poles[1]).length() > widest_hairline
+}
+
+// An area that can hold a circle of radius 1e-10 can hold one whose center is within 2e-10 of one
+// of its corners. So if all its legs are tangled, it's found around one of their stops.
+fn sides_around(center: Direction, own: Boundary, other: Boundary) -> List<Sides> {
+  up = center.unit_vector()
+  east = up.unit_perpendicular() else return []
+  var found = List<Sides>()
+  for row in -2..=2 {
+    for column in -2..=2 {
+      offset = (east * F64(column) + up.cross(east) * F64(row)) * probe_spacing
+      if nearest_to(up + offset) is some(point)
+          and is_clear(point, own)
+          and is_clear(point, other) {
+        found.push((own.encloses(point), other.encloses(point)))
+      }
+    }
+  }
+
+  found
+}
+
+// No hairline between short edges reaches such a point.
+fn is_clear(point: Direction, boundary: Boundary) -> Bool {
+  edges_around(boundary, point, point).all(edge => edge.distance_to(point) > 2.0 * tolerance)
 }

@@ -2,7 +2,7 @@
 import math { pi }
 import random
 import ../geometry/samples { at, beside, box }
-import ../globe { Direction, Region, sphere_area }
+import ../globe { Direction, Region, Relation, sphere_area }
 import ./promises { expect_agrees_with_relations }
 
 fn zone(south: F64, west: F64, north: F64, east: F64) -> Region {
@@ -152,13 +152,17 @@ test "a needle keeps its tip when a neighbor's vertex is near both of its sides"
   expect loops_of(either).size == 1 and loops_of(either)[0].has(at(40.0, meridian))
 }
 
-test "a corner that's pulled in by less than the tolerance on both axes is within the original" {
+// The first is 0.9e-11 radians from each side of the original's corner.
+test "a corner that's pulled in by less than the tolerance on both axes only loses a hairline" {
+  (north, east, relation) =
+    each((-0.00000000052, 19.99999999948, Relation.equal), (-0.0000001, 19.9999999, :within))
   corners = box(-10.0, 10.0, 0.0, 20.0)
   square = Region.from_loop(corners)
-  pulled = Region.from_loop([corners[0], corners[1], at(-5.2e-10, 20.0 - 5.2e-10), corners[3]])
-  expect pulled.relation_to(square) == :within
+  pulled = Region.from_loop([corners[0], corners[1], at(north, east), corners[3]])
+  expect pulled.relation_to(square) == relation
   expect pulled.union(square).relation_to(square) == :equal
   expect square.intersection(pulled).relation_to(pulled) == :equal
+  expect is_empty(square.difference(pulled)) == (relation == :equal)
 }
 
 // The hole touches its shore at a corner, or in the middle of an edge.

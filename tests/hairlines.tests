@@ -146,11 +146,14 @@ test "a corner is on a border just when it's within 1e-11 radians of it" (seed: 
   size = 10.0.powi(rng.between(-9, 0))
   below = [warp.apply(-size, 0.0, 1.0), warp.apply(0.0, -size, 1.0), warp.apply(size, 0.0, 1.0)]
   above = [warp.apply(size * rng.float(), size, 1.0), warp.apply(-size, size, 1.0)]
-  for depth in [0.9e-11, 1.1e-11] {
+  for depth in [0.9e-11, 1.1e-11, 1.3e-11, 1.55e-11] {
     wedge = Region.from_loop([warp.apply(0.0, -depth, 1.0), above[0], above[1]])
-    for corners in [copy below[..], below[..] + [warp.center]] {
-      found = wedge.relation_to(Region.from_loop(corners))
-      expect found == if depth < 1e-11 { :apart } else { :overlapping }
-    }
+    found = wedge.relation_to(Region.from_loop(below))
+    expect found == if depth < 1e-11 { :apart } else { :overlapping }
+
+    // The wedge's farther side is at 45 degrees. Its tip is a hairline while that vertex is near
+    // it.
+    with_middle = wedge.relation_to(Region.from_loop(below[..] + [warp.center]))
+    expect with_middle == if depth < 1e-11 * 2.0.sqrt() { :apart } else { :overlapping }
   }
 }

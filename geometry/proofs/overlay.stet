@@ -80,6 +80,20 @@ spec fn is_hairline(first: Boundary, second: Boundary, in_first: Bool, in_second
   do_nearly_touch(first, second)
     and not do_cross_clearly(first, second)
     and is_ruled_out(first, second, in_first, in_second)
+    and spares_both(first, second)
+}
+
+// Whether each boundary still has an inside and an outside, without what's ruled out.
+spec fn spares_both(first: Boundary, second: Boundary) -> Bool {
+  every side: Bool {
+    (is_spared(first, second, side, true) or is_spared(first, second, side, false))
+      and (is_spared(first, second, true, side) or is_spared(first, second, false, side))
+  }
+}
+
+spec fn is_spared(first: Boundary, second: Boundary, in_first: Bool, in_second: Bool) -> Bool {
+  is_found(first, second, in_first, in_second)
+    and not is_ruled_out(first, second, in_first, in_second)
 }
 
 spec fn is_ruled_out(first: Boundary, second: Boundary, in_first: Bool, in_second: Bool) -> Bool {
