@@ -25,6 +25,7 @@ import ./geometry/overlay {
 }
 import ./geometry/rounding { Rounded }
 import ./geometry/shape { Shape, arrange }
+import ./geometry/snapping { Specks }
 import ./geometry/validation
 
 pub type Cap = cap.Cap
@@ -188,7 +189,12 @@ pub fn Region.intersection(self, other: Region) -> Region {
     :apart => Region.empty()
     :within | :equal => self
     :contains => other
-    :overlapping => combined(:both, self, other)
+    :overlapping => {
+      both = combined(:both, self, other)
+
+      // A speck may be all that they share.
+      if both.loops() is some([]) { combined(:both, self, other, :kept) } else { both }
+    }
   }
 }
 
@@ -224,8 +230,8 @@ fn union_by_halves(regions: [Region]) -> Region {
   union_by_halves(regions[..half]).union(union_by_halves(regions[half..]))
 }
 
-fn combined(cover: Cover, a: Region, b: Region) -> Region {
-  inside_contour(loops_around(cover, a.shape(), b.shape()))
+fn combined(cover: Cover, a: Region, b: Region, specks: Specks = :dropped) -> Region {
+  inside_contour(loops_around(cover, a.shape(), b.shape(), specks))
 }
 
 // The region with each vertex's latitude and longitude rounded to between 0 and 6 decimal places.

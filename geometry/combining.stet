@@ -7,7 +7,7 @@ import ./depth { Sounding, contour }
 import ./direction { Direction, nearest_to }
 import ./drawing { Drawing }
 import ./shape { Shape }
-import ./snapping { Snapped }
+import ./snapping { Snapped, Specks }
 import ./tracing { loops_of }
 
 // In radians.
@@ -20,12 +20,12 @@ pub table Cover | depth: Int {
 }
 
 // Returns none if that's the whole sphere. Swapping the shapes changes nothing.
-pub fn loops_around(cover: Cover, a: Shape, b: Shape) -> List<List<Direction>>? {
+pub fn loops_around(cover: Cover, a: Shape, b: Shape, specks: Specks) -> List<List<Direction>>? {
   (first, second) = if b.comes_before(a) { (b, a) } else { (a, b) }
   point = clear_point(first, second)
   known = Sounding { point, depth: Int(first.contains(point)) + Int(second.contains(point)) }
 
-  Snapped { met, lone } = Snapped.of(first, second)
+  Snapped { met, lone } = Snapped.of(first, second, specks)
   border = contour(Drawing.of(met + lone), known, cover.depth)
   if border.is_empty() and known.depth >= cover.depth { return none }
   loops_of(border, lone)

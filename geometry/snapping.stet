@@ -15,6 +15,13 @@ import ./survey { edges_around }
 // that's between them is still within 1e-10 radians of one or the other.
 const longest_hairline = 172.0
 
+// An edge can cut off the very tip of a thin corner, at two points that only rounding sets apart.
+// To drop that speck, each edge that's within `reach` radians of a crossing goes through it.
+pub table Specks | reach: F64 {
+  dropped        | 2e-12
+  kept           | 0.0
+}
+
 // The loops of two shapes, each with its shape on the left.
 internal data Snapped {
   met: List<List<Direction>>,   // Those that meet the other border, once they're bent.
@@ -37,18 +44,25 @@ type Changes {
 
 // It's quicker if the first shape has fewer edges. The loops may still cross where they've been
 // bent past fine detail.
-internal fn Snapped.of(first: Shape, second: Shape) -> Snapped {
+internal fn Snapped.of(first: Shape, second: Shape, specks: Specks) -> Snapped {
   meeting = find_meeting(first.boundary.value, second.boundary.value)
   welds = find_welds(meeting, first.boundary.value, second.boundary.value)
   var changes = Changes { welds, stops: Stops.new() }
   changes.add_vertices(meeting.first, first.boundary.value)
   changes.add_vertices(meeting.second, second.boundary.value)
 
-  // Edges that both go through some vertex cross there, if at all.
-  for (a, b) in meeting.crossings.filter(((a, b)) => not changes.bring_together(a, b)) {
+  for (a, b) in meeting.crossings {
+    // Edges that both go through some vertex cross there, if at all.
+    if changes.bring_together(a, b) { continue }
+
     crossing = a.crossing_point(b)
     changes.stops.add(a, crossing)
     changes.stops.add(b, crossing)
+    for border in [first.boundary, second.boundary] {
+      for edge in edges_around(border.value, crossing, crossing) {
+        if edge.distance_to(crossing) <= specks.reach { changes.stops.add(edge, crossing) }
+      }
+    }
   }
 
   changes.spare_lone_loops(meeting.first, first.boundary.value, second.boundary.value)
@@ -121,8 +135,15 @@ fn Changes.place_of(self, vertex: Direction) -> Direction { @welds.get(vertex) e
 // Adds one border's vertices as stops, on the other's edges and on its own.
 fn Changes.add_vertices(edit self, contact: Contact, own: Boundary) {
   for vertex, edges in contact.vertices {
-    if @welds.has(vertex) { continue }
-    for edge in edges_to_bend(vertex, edges.keys(), own) { @stops.add(edge, vertex) }
+    if @place_of(vertex) != vertex { continue }
+
+    // Bending all that's near it closes each hairline there, even the tip of a corner.
+    own_edges = edges_around(own, vertex, vertex).filter(edge => edge.passes_near(vertex))
+    for edge in edges.keys() + own_edges {
+      if @place_of(edge.start) != vertex and @place_of(edge.end) != vertex {
+        @stops.add(edge, vertex)
+      }
+    }
   }
 
   // A vertex that touches its own border has to stay on it when that's bent.
@@ -133,20 +154,6 @@ fn Changes.add_vertices(edit self, contact: Contact, own: Boundary) {
       }
     }
   }
-}
-
-// A vertex can be near both sides of a sharp corner, and bending both would cut off the tip, which
-// is area. So it takes just the sides that its own border runs along, or else the nearest one.
-fn edges_to_bend(vertex: Direction, nearby: [Edge], own: Boundary) -> List<Edge> {
-  if nearby.size == 1 { return copy nearby }
-
-  ways = own.spokes_at(vertex).map(spoke => Edge { start: vertex, end: spoke.toward })
-  alongside = nearby.filter(edge => ways.any(way => {
-    edge.passes_near(way.end) or way.passes_near(edge.start) or way.passes_near(edge.end)
-  }))
-
-  if not alongside.is_empty() { return alongside }
-  if nearby.min_by(edge => edge.distance_to(vertex)) is some(nearest) { [nearest] } else { [] }
 }
 
 // Whether two edges will have a vertex in common.

@@ -145,11 +145,13 @@ test "neighbors merge along an edge of 170 degrees" {
     and not loops_of(either)[0].any(point => { point.latitude().abs() < reach - 1e-6 })
 }
 
-test "a needle keeps its tip when a neighbor's vertex is near both of its sides" {
+test "a needle loses its tip when a neighbor's vertex is near both of its sides" {
   meridian = F64(each(-45..-40))
   needle = region([(40.0, meridian), (60.0, meridian), (60.0, meridian - 1e-6)])
   either = needle.union(region([(50.0, -30.0), (55.0, meridian), (40.01, meridian)]))
-  expect loops_of(either).size == 1 and loops_of(either)[0].has(at(40.0, meridian))
+  [corners] = loops_of(either) else panic("it's one loop")
+  expect corners.has(at(40.01, meridian)) and not corners.has(at(40.0, meridian))
+  expect needle.relation_to(either) == :within
 }
 
 // The first is 0.9e-11 radians from each side of the original's corner.

@@ -55,6 +55,14 @@ pub fn expect_sound(a: Region, b: Region) {
 
 // These may give way at fine detail, and beside very long edges.
 pub fn expect_agrees_with_relations(a: Region, b: Region) {
+  expect_results_relate(a, b)
+
+  // Nothing promises this where a vertex misses the other border by just over the tolerance. It may
+  // be on that border once it's bent.
+  expect a.difference(b).union(a.intersection(b)).relation_to(a) == :equal
+}
+
+pub fn expect_results_relate(a: Region, b: Region) {
   (both, either, rest) = (a.intersection(b), a.union(b), a.difference(b))
   relation = a.relation_to(b)
   if relation == :apart { expect is_empty(both) and rest.relation_to(a) == :equal }
@@ -69,7 +77,6 @@ pub fn expect_agrees_with_relations(a: Region, b: Region) {
 
   expect rest.relation_to(b) == :apart or (is_empty(rest) and is_empty(b))
   expect b.intersection(a).relation_to(both) == :equal and b.union(a).relation_to(either) == :equal
-  expect rest.union(both).relation_to(a) == :equal
   for found in [both, either, rest] { expect_no_stray_vertex(found, a, b) }
 }
 

@@ -83,3 +83,18 @@ test "two reserves can be cut out in turn or together" {
     0.1174833882,
   )
 }
+
+// The reserves' sides cross on the zone's west side, where they leave a gap of a few micrometers.
+test "two reserves that cover a zone leave nothing of it" {
+  z = zone(17.0, -122.0, 18.0, -121.0)
+  (p, q) = (zone(14.0, -125.0, 17.0, -118.0), zone(17.0, -126.0, 21.0, -119.0))
+  expect is_empty(z.difference(p).difference(q)) and is_empty(z.difference(p.union(q)))
+}
+
+test "parcels that only overlap in the very tip of a thin corner still share it" {
+  a = parcel([(50.0007, -46.9991), (50.0007, -46.9993), (50.0001, -46.9997)])
+  b = parcel([(50.0004, -46.9995), (50.0003, -46.9999), (50.0003, -47.0)].reversed())
+  both = a.intersection(b)
+  expect a.area() < 1.0 and b.area() < 1.0 and a.relation_to(b) == :overlapping
+  expect both.relation_to(a) == :within and both.relation_to(b) == :within
+}

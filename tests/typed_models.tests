@@ -3,7 +3,7 @@
 import random { Rng }
 import ../geometry/samples { at, box }
 import ../globe { Direction, Region }
-import ./promises { expect_agrees_with_relations, expect_sound, is_empty }
+import ./promises { expect_agrees_with_relations, expect_results_relate, expect_sound, is_empty }
 
 // The point that's some steps north and east of a corner in whole degrees.
 data Grid { south: Int, west: Int, steps_per_degree: Int }
@@ -65,7 +65,7 @@ test "parcels agree with the relations of what's made from them" (seed: Int) {
   grid = Grid.anywhere([1, 100, 10_000, 10_000, 100_000][rng.below(5)], edit rng)
   for _ in 0..20 {
     (a, b) = (grid.triangle(edit rng), grid.triangle(edit rng))
-    expect_agrees_with_relations(a, b)
+    expect_results_relate(a, b)
     rest = a.difference(b)
     expect is_empty(rest) or rest.relation_to(a) is :within | :equal
   }
