@@ -185,6 +185,15 @@ test "the union of no regions is empty, and of one is that region" {
   expect loops_of(Region.union_of([zone_a()])) == loops_of(zone_a())
 }
 
+test "one area that's joined in two ways gives the same union in either order" {
+  first: List<Direction> = [at(0.0, 0.0), at(0.0, 10.0), at(10.0, 10.0)]
+  second: List<Direction> = [at(0.0, 0.0), at(0.0, -10.0), at(-10.0, -10.0)]
+  (split, joined) = (Region.from_loops([first, second]), Region.from_loop(first + second))
+  either = Region.union_of([split, joined])
+  expect either.relation_to(split) == :equal and either.relation_to(joined) == :equal
+  expect loops_of(either) == loops_of(Region.union_of([joined, split]))
+}
+
 test "cells of ten degrees cover the sphere, in any order" {
   var cells = List<Region>()
   for south in -90..=80 by 10 {
