@@ -29,6 +29,13 @@ pub fn Shape.comes_before(self, other: Shape) -> Bool {
   @is_reversed < other.is_reversed
 }
 
+// So sorting shapes leaves no trace of the order that they came in.
+proof fn ties_have_same_loops(a: Shape, b: Shape) {
+  require not a.comes_before(b), not b.comes_before(a)
+  claim a.edges() == b.edges() and a.is_reversed == b.is_reversed
+  claim a.boundary.outline.loops == b.boundary.outline.loops
+}
+
 fn sort_key(edge: Edge) -> ((Int, Int, Int), (Int, Int, Int)) {
   (edge.start.sort_key(), edge.end.sort_key())
 }

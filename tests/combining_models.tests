@@ -1,7 +1,7 @@
 // Intersections, unions and differences of generated regions, with no detail that's too fine.
 import random { Rng }
 import ../geometry/samples { along, anywhere, beside, star }
-import ../globe { Region }
+import ../globe { Direction, Region }
 import ./promises {
   expect_agrees_with_relations, expect_rebuilds, expect_sound, loops_of, probes_around,
 }
@@ -87,6 +87,44 @@ test "a list's union has what any of its regions has, in whatever order they com
 
   rng.shuffle(edit regions)
   expect loops_of(Region.union_of(regions)) == loops_of(found)
+}
+
+// One area, as petals around a hub. They may be joined there in any way, start at any petal, and be
+// given as the complement of what's around them.
+fn flower(petals: [List<Direction>], edit rng: Rng) -> Region {
+  var loops = List<List<Direction>>()
+  first = if rng.chance(0.7) { 0 } else { rng.below(petals.size) }
+  for petal in petals[first..] + petals[..first] {
+    if rng.chance(0.5) and edit loops.last() is some(last) {
+      last.extend(petal)
+    } else {
+      loops.push(petal)
+    }
+  }
+
+  is_turned = rng.chance(0.3)
+  drawn = Region.from_loops(
+    if is_turned { loops.map(points => points.reversed()) } else { loops }
+  ) catch e {
+    panic("{e}")
+  }
+
+  if is_turned { drawn.complement() } else { drawn }
+}
+
+test "the order doesn't matter where a list has one area in several forms" (seed: Int) {
+  var rng = random.new(seed)
+  hub = anywhere(edit rng)
+  rim = star(hub, 0.3, 2 * rng.between(2, 5), edit rng)
+  petals = rim.chunks(2).map(ends => [hub][..] + ends)
+  var regions = List.filled_by(rng.between(2, 4), _ => flower(petals, edit rng))
+  regions.append(stars(rng.below(3), edit rng))
+
+  found = Region.union_of(regions)
+  for _ in 0..3 {
+    rng.shuffle(edit regions)
+    expect Region.union_of(regions).loops() == found.loops()
+  }
 }
 
 test "needle-thin tiles agree with their relations, with errors near the tolerance" (seed: Int) {
