@@ -18,7 +18,7 @@ internal fn Shape.oriented(self, take points: List<Direction>) -> List<Direction
   if @is_reversed { points.reversed() } else { points }
 }
 
-// An arbitrary order, which only ties shapes that have the same list of edges.
+// An arbitrary order, which only ties shapes that have the same loops.
 pub fn Shape.comes_before(self, other: Shape) -> Bool {
   (own, others) = (@edges(), other.edges())
   if own.size != others.size { return own.size < others.size }
@@ -26,11 +26,16 @@ pub fn Shape.comes_before(self, other: Shape) -> Bool {
     if edge != others[i] { return sort_key(edge) < sort_key(others[i]) }
   }
 
-  @is_reversed < other.is_reversed
+  if @is_reversed != other.is_reversed { return other.is_reversed }
+
+  // The same edges can be joined differently where they touch.
+  @loop_ends() < other.loop_ends()
 }
 
+fn Shape.loop_ends(self) -> List<Size> { @boundary.outline.loops.map(span => span.end) }
+
 // So sorting shapes leaves no trace of the order that they came in.
-proof fn ties_have_same_loops(a: Shape, b: Shape) {
+pub proof fn ties_have_same_loops(a: Shape, b: Shape) {
   require not a.comes_before(b), not b.comes_before(a)
   claim a.edges() == b.edges() and a.is_reversed == b.is_reversed
   claim a.boundary.outline.loops == b.boundary.outline.loops
