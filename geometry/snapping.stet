@@ -132,27 +132,30 @@ fn could_move(vertex: Direction, place: Direction, boundary: Boundary) -> Bool {
 
 fn Changes.place_of(self, vertex: Direction) -> Direction { @welds.get(vertex) else vertex }
 
-// Adds one border's vertices as stops, on the other's edges and on its own.
+// Adds one border's vertices as stops, on the other's edges and on its own. Bending all that's near
+// such a vertex closes each hairline there, even the tip of a corner.
 fn Changes.add_vertices(edit self, contact: Contact, own: Boundary) {
   for vertex, edges in contact.vertices {
-    if @place_of(vertex) != vertex { continue }
-
-    // Bending all that's near it closes each hairline there, even the tip of a corner.
-    own_edges = edges_around(own, vertex, vertex).filter(edge => edge.passes_near(vertex))
-    for edge in edges.keys() + own_edges {
-      if @place_of(edge.start) != vertex and @place_of(edge.end) != vertex {
-        @stops.add(edge, vertex)
-      }
-    }
+    for edge in edges { @bend_through(edge, vertex) }
   }
 
-  // A vertex that touches its own border has to stay on it when that's bent.
   for edge in contact.edges {
     for Edge { start, .. } in edges_around(own, edge.start, edge.end) {
-      if start != edge.start and start != edge.end and edge.passes_through(start) {
-        @stops.add(edge, @place_of(start))
-      }
+      if start == edge.start or start == edge.end or not edge.passes_near(start) { continue }
+      if contact.vertices.has(start) { @bend_through(edge, start) }
+
+      // A vertex that touches its own border has to stay on it when that's bent.
+      if edge.passes_through(start) { @stops.add(edge, @place_of(start)) }
     }
+  }
+}
+
+// There's no need if the vertex is to move, or if an end of the edge is to move onto it.
+fn Changes.bend_through(edit self, edge: Edge, vertex: Direction) {
+  if @place_of(vertex) == vertex
+      and @place_of(edge.start) != vertex
+      and @place_of(edge.end) != vertex {
+    @stops.add(edge, vertex)
   }
 }
 

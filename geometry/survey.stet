@@ -80,18 +80,19 @@ fn Survey.walk(edit self, edge: Edge, nearby: [Edge], own: Boundary, other: Boun
 
   route = Route { from: edge.start, to: edge.end }
   var to_cross = Set.of(nearby.filter(other_edge => route.crossing(other_edge) != 0))
-  var is_in_other = other.encloses(edge.start), alongside = List<Stretch>()
+  var has_crossed = false, alongside = List<Stretch>()
   for i in 1..stops.size {
     (from, to) = (stops[i - 1], stops[i])
 
     // An edge that's near a stop counts as crossed there, wherever the crossing really is.
     for other_edge in from.other_edges {
-      if to_cross.swap_remove(other_edge) { is_in_other = not is_in_other }
+      if to_cross.swap_remove(other_edge) { has_crossed = not has_crossed }
     }
 
     alongside.retain(stretch => stretch.to != from.point)
     if starting_at.get(from.point) is some(starting) { alongside.extend(starting) }
     if alongside.is_empty() {
+      is_in_other = other.encloses(edge.start) != has_crossed
       @found.extend([(true, is_in_other), (false, is_in_other)])
     } else {
       @note_leg(edge, from, to, alongside)
@@ -108,11 +109,16 @@ fn Survey.note_leg(edit self, edge: Edge, from: Stop, to: Stop, alongside: [Stre
   }
 
   leg = Edge { start: from.point, end: to.point }
-  if alongside is [only] and not only.is_own and not from.is_fine_detail and not to.is_fine_detail {
+  is_plain = not from.is_fine_detail and not to.is_fine_detail
+  if is_plain and alongside is [only] and not only.is_own {
     return @found.extend(sides_of_shared(runs_with(leg, only.edge)))
   }
 
-  @tangled_stops.extend([from.point, to.point])
+  // A step between matching vertices is too short to be all that's beside any area.
+  if not is_plain or leg.length() > 2.0 * tolerance {
+    @tangled_stops.extend([from.point, to.point])
+  }
+
   for stretch in alongside {
     if stretch.is_own { continue }
     gaps = [from.point, to.point].map(end => edge.distance_to(end) + stretch.edge.distance_to(end))
