@@ -1,0 +1,61 @@
+// Compares and merges neighbors that share a long, nearly straight border. It checks the answers
+// and the times. An argument sets the number of vertices.
+import globe { Direction, Region }
+
+data WrongAnswer { question: Text }
+
+fn check(is_right: Bool, question: Str) {
+  if not is_right { fail WrongAnswer { question } }
+}
+
+fn points(corners: [(F64, F64)]) -> List<Direction> {
+  corners.map(((north, east)) => Direction.from_degrees(north, east))
+}
+
+// Each call should take 10 or 20 microseconds a vertex, which leaves room for a slow machine. It
+// takes far longer than this if it's quadratic.
+fn timed(name: Str, count: Size, is_right: fn() -> Bool) {
+  started = Clock.monotonic()
+  check(is_right(), name)
+  taken = Clock.monotonic() - started
+  Console.print("{name}: {taken}")
+  check(taken / count < 100us, "{name}: too slow")
+}
+
+// The left neighbor is on the left of the border, and each is closed by two more corners.
+fn compare(name: Str, border: [(F64, F64)], left: [(F64, F64)], right: [(F64, F64)]) -> Region {
+  a = Region.from_loop(points(border + left))
+  b = Region.from_loop(points(border.reversed() + right))
+  timed("{name}, apart", border.size, () => a.relation_to(b) == :apart)
+  timed("{name}, equal", border.size, () => b.relation_to(b) == :equal)
+
+  var both = Region.empty()
+  timed("{name}, merged", border.size, () => {
+    both = a.union(b)
+    both.loops() is some([_]) and (both.area() - a.area() - b.area()).abs() <= 1e-10
+  })
+
+  both
+}
+
+fn main() {
+  count = if Env.args() is [argument] {
+    number = argument.to_int() else panic("not a number")
+    Size.of(number) else panic("not a count")
+  } else {
+    100_000
+  }
+
+  // How many degrees along the border each vertex is, and how far a waving border is off course.
+  steps =
+    List.filled_by(count + 1, i => (20.0 * F64(i) / F64(count), 0.01 * (F64(i) / 100.0).sin()))
+
+  (west, east) = ([(60.0, -52.0), (40.0, -52.0)], [(40.0, -32.0), (60.0, -32.0)])
+  meridian = steps.map(((on, _)) => (40.0 + on, -42.0))
+  check((compare("meridian", meridian, west, east).area() - 0.0777818371).abs() <= 1e-10, "area")
+  _ = compare("waving", steps.map(((on, off)) => (40.0 + on, -42.0 + off)), west, east)
+
+  (north, south) = ([(30.0, 20.0), (30.0, 0.0)], [(-10.0, 0.0), (-10.0, 20.0)])
+  _ = compare("equator", steps.map(((on, _)) => (0.0, on)), north, south)
+  _ = compare("slanted", steps.map(((on, _)) => (0.5 * on, on)), north, south)
+}
