@@ -2,7 +2,7 @@ import math { pi }
 import random { Rng }
 import ./direction { cube_radius }
 import ./edge { fine_detail }
-import ./samples { along, anywhere, heading, lattice, ring, star, toward }
+import ./samples { along, anywhere, beside, heading, lattice, ring, star, toward }
 
 // The plain version: tries every edge, and expects the tree to have found those that matter.
 fn finds_all(tree: EdgeTree, outline: Outline, from: Direction, to: Direction) -> Bool {
@@ -54,6 +54,26 @@ test "a search looks at few of a long loop's edges" {
 
   run = tree.runs[tree.run_near(corners[2004]) else panic("there are runs")]
   expect (run.start - 2004).abs() <= 2 * edges_per_run
+}
+
+// That's what `contains` costs, and a relation asks it at each shared vertex.
+test "the way to a point from the run that's near it passes few edges" (seed: Int) {
+  var rng = random.new(seed)
+  (start, end) = (anywhere(edit rng), anywhere(edit rng))
+  (step, height) = (10.0.powi(rng.between(-8, -4)), [0.0, 1e-3, 1.0][rng.below(3)])
+  pace = [0.01, 2.0][rng.below(2)]
+  places = List.filled_by(2000, i => (step * F64(i), step * height * (pace * F64(i)).sin()))
+
+  // A few long edges close the loop. They make a box, a thin strip or a whole hemisphere.
+  (length, width) = (2000.0 * step, [1000.0, 3.0][rng.below(2)] * step)
+  far = if rng.chance(0.3) { [(2.2, 0.0), (4.3, 0.0)] } else { [(length, width), (0.0, width)] }
+  outline = Outline.of([(places + far).map(((on, over)) => beside(start, end, on, over))])
+  tree = EdgeTree.of(outline)
+  for (on, over) in rng.sample(places, 30) {
+    point = beside(start, end, on, over + [0.0, 1e-10, -1e-10, step][rng.below(4)])
+    run = tree.runs[tree.run_near(point) else panic("there are runs")]
+    expect tree.edges_near(outline.edges[run.start].start, point).size <= 10 * edges_per_run
+  }
 }
 
 test "islands that are given in any order are grouped by where they are" {
