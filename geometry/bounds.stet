@@ -112,16 +112,19 @@ internal fn Bounds.may_touch(self, arc: Arc) -> Bool {
   center_height.abs() <= reach
 }
 
-// The square of the distance to the nearest point of the box, and then to its center.
+// How wide the box is, across the line between its two farthest points.
+internal fn Bounds.width(self) -> F64 { @intervals[0].high - @intervals[0].low }
+
+// The square of the distance to the nearest point of the box, and then to its farthest.
 internal fn Bounds.distances_to(self, point: Vector) -> (F64, F64) {
-  var to_box = 0.0, to_center = 0.0
+  var nearest = 0.0, farthest = 0.0
   for i, axis in @axes {
     Interval { low, high } = @intervals[i]
-    offset = (point.dot(axis) - 0.5 * (low + high)).abs()
-    gap = max(offset - 0.5 * (high - low), 0.0)
-    to_box += gap * gap
-    to_center += offset * offset
+    (offset, half) = ((point.dot(axis) - 0.5 * (low + high)).abs(), 0.5 * (high - low))
+    gap = max(offset - half, 0.0)
+    nearest += gap * gap
+    farthest += (offset + half) * (offset + half)
   }
 
-  (to_box, to_center)
+  (nearest, farthest)
 }

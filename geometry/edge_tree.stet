@@ -189,23 +189,38 @@ pub fn EdgeTree.edges_near(self, from: Direction, to: Direction) -> List<Size> {
   found
 }
 
-// Returns the index of a run that's close to the point, though not always the closest.
+// Returns the index of a run whose start is a short way from the point, past few other edges.
+//
+// A few long edges can make a box that holds the point, though they're nowhere near it, and their
+// run starts far away. So the search goes on to each box that could have the nearest edge, unless
+// it can't be four times as close as the best run's far corner.
 pub fn EdgeTree.run_near(self, point: Direction) -> Size? {
   claim if result is some(run) { run < @runs.size } else { @runs.is_empty() }
 
   if @nodes.is_empty() { return none }
 
+  // Each distance is squared. Some edge is about as close as `to_border`, or closer.
   target = point.unit_vector()
-  var position = 0
-  while @nodes[position].descendants > 0 {
-    decreases @nodes.size - position
+  var best: Size = 0, to_best = F64.infinity(), to_border = F64.infinity()
+  var waiting: List<((F64, F64), Size)> = [(@nodes[0].bounds.distances_to(target), 0)]
+  for _ in 0..@nodes.size {
+    invariant best < @runs.size, every (_, position) in waiting { position < @nodes.size }
 
-    first = position + 1
-    second = first + 1 + @nodes[first].descendants
-    is_first_closer =
-      @nodes[first].bounds.distances_to(target) < @nodes[second].bounds.distances_to(target)
-    position = if is_first_closer { first } else { second }
+    ((to_box, to_far_corner), position) = waiting.pop() else break
+    if to_box > to_border or 16.0 * to_box > to_best { continue }
+
+    node = @nodes[position]
+    if node.descendants == 0 {
+      to_border = min(to_border, to_box + node.bounds.width() * node.bounds.width())
+      if to_far_corner < to_best { (best, to_best) = (node.first_run, to_far_corner) }
+      continue
+    }
+
+    (first, second) = (position + 1, position + 2 + @nodes[position + 1].descendants)
+    a = (@nodes[first].bounds.distances_to(target), first)
+    b = (@nodes[second].bounds.distances_to(target), second)
+    waiting.extend(if a < b { [b, a] } else { [a, b] })
   }
 
-  @nodes[position].first_run
+  best
 }
