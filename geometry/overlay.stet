@@ -81,6 +81,7 @@ fn Overlay.without_hairlines(self, first: Boundary, second: Boundary) -> Overlay
     if @has(a, b) and (along_first.has((a, b)) or along_second.has((b, a))) { kept.add(a, b) }
   }
 
+  proof unfold spares_both(first, second)
   if kept.has_side(true) and kept.has_side(false) { kept } else { self }
 }
 

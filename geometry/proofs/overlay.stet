@@ -85,10 +85,14 @@ spec fn is_hairline(first: Boundary, second: Boundary, in_first: Bool, in_second
 
 // Whether each boundary still has an inside and an outside, without what's ruled out.
 spec fn spares_both(first: Boundary, second: Boundary) -> Bool {
-  every side: Bool {
-    (is_spared(first, second, side, true) or is_spared(first, second, side, false))
-      and (is_spared(first, second, true, side) or is_spared(first, second, false, side))
-  }
+  opaque
+
+  spares_side(first, second, true) and spares_side(first, second, false)
+}
+
+spec fn spares_side(first: Boundary, second: Boundary, side: Bool) -> Bool {
+  (is_spared(first, second, side, true) or is_spared(first, second, side, false))
+    and (is_spared(first, second, true, side) or is_spared(first, second, false, side))
 }
 
 spec fn is_spared(first: Boundary, second: Boundary, in_first: Bool, in_second: Bool) -> Bool {
@@ -344,4 +348,22 @@ proof fn hubs_are_enough(first: Boundary, second: Boundary, hubs: [Direction], a
 pub proof fn swapping_mirrors(first: Boundary, second: Boundary, a: Bool, b: Bool) {
   claim is_found(first, second, a, b) == is_found(second, first, b, a)
   claim is_hairline(first, second, a, b) == is_hairline(second, first, b, a)
+
+  finding_mirrors(first, second, a, b)
+  sparing_mirrors(first, second)
+}
+
+proof fn finding_mirrors(first: Boundary, second: Boundary, a: Bool, b: Bool) {
+  claim is_found(first, second, a, b) == is_found(second, first, b, a)
+}
+
+proof fn sparing_mirrors(first: Boundary, second: Boundary) {
+  claim spares_both(first, second) == spares_both(second, first)
+
+  unfold spares_both(first, second)
+  unfold spares_both(second, first)
+  finding_mirrors(first, second, false, false)
+  finding_mirrors(first, second, false, true)
+  finding_mirrors(first, second, true, false)
+  finding_mirrors(first, second, true, true)
 }
