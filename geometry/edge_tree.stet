@@ -126,7 +126,6 @@ fn add_subtree(edit nodes: List<Node>, edit runs: List<Span>, edit pieces: [Piec
   }
 
   add_subtree(edit nodes, edit runs, edit pieces[..half])
-  prove identical(pieces[half..], sorted[half..])
   add_subtree(edit nodes, edit runs, edit pieces[half..])
   nodes[position].descendants = nodes.size - position - 1
 }

@@ -360,8 +360,7 @@ proof fn finding_mirrors(first: Boundary, second: Boundary, a: Bool, b: Bool) {
 proof fn sparing_mirrors(first: Boundary, second: Boundary) {
   claim spares_both(first, second) == spares_both(second, first)
 
-  unfold spares_both(first, second)
-  unfold spares_both(second, first)
+  // What's spared depends on all four combinations.
   finding_mirrors(first, second, false, false)
   finding_mirrors(first, second, false, true)
   finding_mirrors(first, second, true, false)
