@@ -50,6 +50,12 @@ test "a speck that's smaller than the tolerance still has area" {
   expect speck.relation_to(speck) == :equal and speck.relation_to(speck.complement()) == :apart
 }
 
+test "zones that both have such a speck overlap" {
+  speck: List<Direction> = [at(50.0, -47.0), at(50.0, -46.9999999998), at(50.0000000001, -47.0)]
+  zones = [0.0, 20.0].map(west => Region.from_loops([box(0.0, west, 10.0, west + 10.0), speck]))
+  expect zones[0].relation_to(zones[1]) == :overlapping
+}
+
 test "an island that fills part of a lake is apart from the shore" {
   moat =
     Region.from_loops([box(30.0, -60.0, 70.0, -30.0), box(40.0, -52.0, 60.0, -42.0).reversed()])
