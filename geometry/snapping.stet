@@ -139,14 +139,21 @@ fn Changes.add_vertices(edit self, contact: Contact, own: Boundary) {
     for edge in edges { @bend_through(edge, vertex) }
   }
 
+  var passing = Map<Direction, Set<Edge>>()
   for edge in contact.edges {
     for Edge { start, .. } in edges_around(own, edge.start, edge.end) {
       if start == edge.start or start == edge.end or not edge.passes_near(start) { continue }
-      if contact.vertices.has(start) { @bend_through(edge, start) }
+      if contact.vertices.has(start) { passing.get_or_insert(start, Set()).add(edge) }
 
       // A vertex that touches its own border has to stay on it when that's bent.
       if edge.passes_through(start) { @stops.add(edge, @place_of(start)) }
     }
+  }
+
+  // Two edges are a wall or a tip. Bending a thicker bundle would only make it cross itself.
+  for vertex, edges in passing {
+    if edges.size > 2 { continue }
+    for edge in edges { @bend_through(edge, vertex) }
   }
 }
 

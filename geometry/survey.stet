@@ -19,11 +19,15 @@ const widest_hairline = 1.5e-10
 // In radians. On such a grid, any circle of radius 1e-10 has a point that's clear of its rim.
 const probe_spacing = 1e-10
 
+// How many of a border's edges may just miss one of its own vertices. The time to walk through such
+// a crowd grows with the cube of its size.
+const largest_crowd = 8
+
 // Whether an area is inside the boundary that's walked along, and inside the other.
 internal type Sides = (Bool, Bool)
 
 // The end of a leg, with the edges of each boundary that pass near it.
-data Stop { point: Direction, own_edges: List<Edge>, other_edges: List<Edge>, is_fine_detail: Bool }
+data Stop { point: Direction, own_edges: Set<Edge>, other_edges: Set<Edge>, is_fine_detail: Bool }
 
 // An edge that runs alongside the one that's walked, from one stop to a later one.
 data Stretch { edge: Edge, is_own: Bool, from: Direction, to: Direction }
@@ -38,7 +42,7 @@ type Survey {
 }
 
 // The borders may only cross where a vertex is near both edges. Returns none if a hairline can't be
-// told from an area, which is so between very long edges.
+// told from an area, which is so between very long edges, and in a crowd.
 internal fn sides_along(own: Boundary, other: Boundary) -> Set<Sides>? {
   claim never panics
   claim terminates
@@ -57,7 +61,9 @@ internal fn sides_along(own: Boundary, other: Boundary) -> Set<Sides>? {
   }
 
   var found = survey.found
-  for point in survey.tangled_stops { found.extend(sides_around(point, own, other)) }
+  for point in survey.tangled_stops {
+    if found.size < 4 { found.extend(sides_around(point, own, other)) }
+  }
 
   // A region that's too thin to hold a clear point is still somewhere.
   if not found.any(sides => sides.0) or found.all(sides => sides.0) {
@@ -71,9 +77,13 @@ internal fn edges_around(boundary: Boundary, from: Direction, to: Direction) -> 
   boundary.tree.edges_near(from, to).map(position => boundary.outline.edges[position])
 }
 
-// `nearby` has all of the other's edges that meet this one. Returns false at a wide hairline.
+// `nearby` has all of the other's edges that meet this one. Returns false where it has to give up.
 fn Survey.walk(edit self, edge: Edge, nearby: [Edge], own: Boundary, other: Boundary) -> Bool {
-  stops = stop_points(edge, nearby).map(point => stop_at(point, own, other))
+  var stops = List<Stop>()
+  for point in stop_points(edge, nearby) {
+    stops.push(stop_at(point, own, other) else return false)
+  }
+
   stretches = stretches_along(edge, stops)
   if stretches.any(stretch => stretch.is_wide_of(edge)) { return false }
   starting_at = stretches.group_by(stretch => stretch.from)
@@ -147,20 +157,20 @@ fn stop_points(edge: Edge, nearby: [Edge]) -> List<Direction> {
   [edge.start][..] + vertices.keys().sorted_by(point => edge.progress_to(point)) + [edge.end]
 }
 
-fn stop_at(point: Direction, own: Boundary, other: Boundary) -> Stop {
+// Returns none if the borders meet here, and either has too large a crowd.
+fn stop_at(point: Direction, own: Boundary, other: Boundary) -> Stop? {
   (own_nearby, other_nearby) = (edges_around(own, point, point), edges_around(other, point, point))
-  Stop {
-    point,
-    own_edges: own_nearby.filter(edge => edge.passes_near(point)),
-    other_edges: other_nearby.filter(edge => edge.passes_near(point)),
-    is_fine_detail: is_fine_detail(point, own_nearby) or is_fine_detail(point, other_nearby),
-  }
+  own_edges = Set.of(own_nearby.filter(edge => edge.passes_near(point)))
+  other_edges = Set.of(other_nearby.filter(edge => edge.passes_near(point)))
+  crowd = max(crowd_at(point, own_nearby), crowd_at(point, other_nearby))
+  if crowd > largest_crowd and not other_edges.is_empty() { return none }
+  Stop { point, own_edges, other_edges, is_fine_detail: crowd > 0 }
 }
 
-// Whether the point is a vertex of these edges, and one of them only just misses it.
-fn is_fine_detail(point: Direction, edges: [Edge]) -> Bool {
-  edges.any(edge => edge.start == point)
-    and edges.any(edge => not edge.passes_through(point) and edge.distance_to(point) <= fine_detail)
+// If the point is a vertex of these edges, returns how many of them only just miss it.
+fn crowd_at(point: Direction, edges: [Edge]) -> Int {
+  if not edges.any(edge => edge.start == point) { return 0 }
+  edges.count(edge => not edge.passes_through(point) and edge.distance_to(point) <= fine_detail)
 }
 
 // Whether both borders have the same edges here, whichever way they run.

@@ -2,7 +2,7 @@
 // but none that a point contradicts, if that point is clear of both borders by 1e-10 radians.
 import math { tau }
 import random
-import ../geometry/samples { along, anywhere, beside, star }
+import ../geometry/samples { along, anywhere, at, beside, star }
 import ../globe { Direction, Region, Relation }
 import ./near_misses { divided, edges_of, edges_within, shaken }
 
@@ -87,6 +87,22 @@ test "nor between circles whose edges are all shorter than the tolerance" (seed:
   }))
 
   expect_consistent([circles[0]], [circles[1]])
+}
+
+// This would take minutes if each vertex were set beside each pair of edges.
+test "specks with hundreds of vertices in a crowd are still compared" {
+  (start, end) = (at(50.0, -47.0), Direction.north_pole())
+  combs = [0.0, 1e-12].map(
+    shift => Region.from_loop(
+      List.filled_by(400, i => {
+        (row, column) = (i / 20, if i / 20 % 2 == 0 { i % 20 } else { 19 - i % 20 })
+        beside(start, end, shift + 1.5e-12 * F64(row), 1.5e-12 * F64(column))
+      }) + [beside(start, end, 4e-11, -1e-11), beside(start, end, -1e-11, -1e-11)]
+    )
+  )
+
+  expect combs[0].relation_to(combs[0]) == :equal
+  expect combs[0].relation_to(combs[1]) == :overlapping
 }
 
 // Such edges can be far apart in the middle, though their ends are together.

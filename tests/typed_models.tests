@@ -57,6 +57,7 @@ test "a pond on a shared meridian changes no relation" (seed: Int) {
     expect zone.relation_to(neighbor) == :apart and zone.relation_to(plain) == :within
     expect zone.complement().relation_to(neighbor) == :contains
     expect_agrees_with_relations(zone, neighbor)
+    expect_agrees_with_relations(zone, grid.zone(south, -2, north, 0))
   }
 }
 
