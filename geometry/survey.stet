@@ -21,7 +21,7 @@ const probe_spacing = 1e-10
 
 // How many of a border's edges may just miss one of its own vertices. The time to walk through such
 // a crowd grows with the cube of its size.
-const largest_crowd = 8
+const largest_crowd = 16
 
 // Whether an area is inside the boundary that's walked along, and inside the other.
 internal type Sides = (Bool, Bool)
@@ -60,9 +60,12 @@ internal fn sides_along(own: Boundary, other: Boundary) -> Set<Sides>? {
     }
   }
 
-  var found = survey.found
+  var found = survey.found, last_probed: Direction? = none
   for point in survey.tangled_stops {
-    if found.size < 4 { found.extend(sides_around(point, own, other)) }
+    // The probes reach far enough to serve a stop that's this close too.
+    if last_probed is some(last) and last.angle_to(point) <= 2.0 * tolerance { continue }
+    found.extend(sides_around(point, own, other))
+    last_probed = point
   }
 
   // A region that's too thin to hold a clear point is still somewhere.

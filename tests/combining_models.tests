@@ -3,7 +3,8 @@ import random { Rng }
 import ../geometry/samples { along, anywhere, beside, star }
 import ../globe { Direction, Region }
 import ./promises {
-  expect_agrees_with_relations, expect_rebuilds, expect_sound, loops_of, probes_around,
+  expect_agrees_with_relations, expect_rebuilds, expect_results_relate, expect_sound, loops_of,
+  probes_around,
 }
 import ./tiles { Tile, all_tiles, perimeter_of, region_of, some_of }
 import ./warps { Warp, warped_region }
@@ -153,9 +154,9 @@ test "and edges of up to 170 degrees that run together, or cross at a fine angle
   var rng = random.new(seed)
   (start, end) = (anywhere(edit rng), anywhere(edit rng))
 
-  // A long edge bulges. With these errors, a vertex may then miss it by between 1e-11 and 1e-9.
-  making_fine_detail = [4e-12, 1e-8]
-  error = ([0.0, 2.5e-12, 1e-6][..] + making_fine_detail[..])[rng.below(5)]
+  // A long edge bulges. With these errors, a vertex may then miss it by just over the tolerance.
+  missing = [4e-12, 1e-8]
+  error = ([0.0, 2.5e-12, 1e-6][..] + missing[..])[rng.below(5)]
   regions = List.filled_by(2, _ => {
     stops = [0.05 * F64(rng.below(3)), 2.96 - 0.05 * F64(rng.below(3))]
     sign = if rng.chance(0.5) { 1.0 } else { -1.0 }
@@ -165,5 +166,41 @@ test "and edges of up to 170 degrees that run together, or cross at a fine angle
   })
 
   expect_sound(regions[0], regions[1])
-  if not making_fine_detail.has(error) { expect_agrees_with_relations(regions[0], regions[1]) }
+  if missing.has(error) {
+    expect_results_relate(regions[0], regions[1])
+  } else {
+    expect_agrees_with_relations(regions[0], regions[1])
+  }
+}
+
+// Neither has fine detail of its own. One is sometimes two triangles that touch at a corner.
+test "and triangles whose borders miss or cross each other by any amount" (seed: Int) {
+  var rng = random.new(seed)
+  (start, end, size) = (anywhere(edit rng), anywhere(edit rng), 10.0.powi(rng.between(-7, -4)))
+  error = [5e-12, 1e-11, 2e-11, 5e-11, 1e-10, 1e-9][rng.below(6)]
+  for _ in 0..10 {
+    regions = List.filled_by(2, _ => {
+      grid = List.filled_by(9, i => {
+        beside(
+          start,
+          end,
+          size * F64(i / 3) + error * rng.float(),
+          size * F64(i % 3) + error * rng.float(),
+        )
+      })
+
+      shapes: List<List<List<Size>>> = [
+        [[0, 6, 2]],
+        [[0, 8, 1]],
+        [[3, 7, 5]],
+        [[1, 6, 7]],
+        [[4, 0, 3], [4, 8, 5]],
+        [[4, 6, 7], [4, 2, 0]],
+      ]
+      loops = shapes[rng.below(6)].map(corners => corners.map(i => grid[i]))
+      Region.from_loops(loops) catch e { panic("{e}") }
+    })
+
+    expect_results_relate(regions[0], regions[1])
+  }
 }
