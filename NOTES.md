@@ -1,12 +1,10 @@
 # Notes
 
 ## Open questions
-- **Should `rounded` mend loops that rounding tangles, or refuse them?** The ticket doesn't say.
-  Rounding can make loops cross, double back or turn inside out, as it does to most detailed coasts,
-  and rules 3 and 5 forbid taking those as they are. Here they're mended, with no new vertex, as
-  README.md describes. So a sliver can disappear though it still has three different points.
-- **Should `rounded` refuse an edge whose ends round to opposite points?** Here it does, by rule 4,
-  though the ticket only refuses a number of places. It could add a vertex to that edge instead.
+- **Is a triangle whose typed corners are in line a parcel?** The ticket says that parcels on a grid
+  of 0.0001 degrees shouldn't reach a limit. Three such corners in line make a sliver that's about as
+  thin as the tolerance, and `from_loops` often accepts it. Here that stays under README.md's limit
+  on an input's own fine detail, so its results may disagree with `relation_to`.
 
 ## Rules that must always hold
 1. A point is in a region when it's on the left of the loops, wherever they are: around a pole,
@@ -25,9 +23,10 @@
 8. A relation depends only on the two areas, and not on how their loops are joined where they touch.
 9. Any loops that a region gives rebuild that same region.
 10. In a relation, a vertex that's within 1e-11 radians of the other border counts as on it, and the
-    hairline between borders that run together from one such point to another is no area. README.md
-    gives the two limits to that. It never makes regions overlap. The calls that combine regions
-    share borders in the same way, and every other call is exact.
+    hairline between borders that run together from one such point to another is no area. Nor is a
+    corner's tip, beyond a vertex of the other border that's that close to both its sides. README.md
+    gives the limits to that. It never makes regions overlap. The calls that combine regions share
+    borders in the same way, and every other call is exact.
 11. Swapping two regions mirrors their relation, and their complements' relations agree with it.
 12. `intersection`, `union`, `difference` and `union_of` take any regions, and never fail or refuse.
     The same inputs always give the same loops.
@@ -43,26 +42,26 @@
 17. Every vertex of a rounded region is a point that `from_degrees` gives for two numbers of at most
     `places` decimal places.
 18. A vertex that two regions share is rounded to the same point in both.
+19. Results agree with `relation_to`, outside the limits that README.md gives. Regions that are
+    apart have an empty intersection, and their difference is equal to the first. If one is within or
+    equal to another, their difference is empty, their intersection is equal to it, and their union
+    to the other. An intersection is within or equal to each input, and a difference is apart from
+    what was taken away, unless they're empty. Swapping the inputs of an intersection or a union
+    gives an equal result.
+20. `union_of` gives the same loops in any order.
 
 ## Other rules
 - Regions that share only a border are apart.
-- A corner's tip counts as area, even if a vertex of the other border is within 1e-11 radians of
-  both its sides. So a square with one corner pulled in by 0.9e-11 on both axes is within the
-  original, and not equal to it.
 - Merged neighbors have no seam, and a cut along a shared border leaves no sliver.
-- Results agree with `relation_to`. Regions that are apart have an empty intersection, and their
-  difference is equal to the first. If one is within or equal to another, their difference is empty,
-  their intersection is equal to it, and their union to the other. An intersection is within or
-  equal to each input, and a difference is apart from what was taken away, unless they're empty.
-  Swapping the inputs of an intersection or a union gives an equal result.
 - A result's vertices are its inputs' vertices, unmoved, and the rounded points where their borders
   cross. An edge that's longer than 90 degrees may gain others.
-- The three rules above may give way where borders meet at detail that's finer than 1e-9 radians,
-  and the first two also beside an edge that's longer than 170 degrees.
+- The two rules above may give way at the limits that README.md gives. A pond that touches a shared
+  shore, parcels with four decimal places and boxes in whole degrees don't reach those limits.
+- A result leaves out the tip of a corner that's cut off where it's under 2e-12 radians wide, unless
+  it's an intersection, and that tip is all that the regions share.
 - Where the inputs' vertices are within the tolerance of each other, a result has just one of them.
 - Pieces of a result that only touch are a loop each. A hole that's cut to touch its shore is part
   of the shore's loop.
-- `union_of` gives the same loops in any order.
 - A touch isn't a crossing, so a hole may touch its shore at a point. A stretch that's traveled
   twice is refused.
 - The cap of a region that doesn't fit in a hemisphere may be loose.
@@ -83,3 +82,6 @@
 - It drops a loop that's left with fewer than three different points. If no loop is left, a tiny
   region is empty, and its complement is the whole sphere. As in `from_loops`, opposite ends are
   refused first, since a loop that rounds to two opposite points needn't be small.
+- It refuses an edge whose ends round to opposite points, and doesn't add a vertex to it.
+- It mends loops that rounding tangles, with no new vertex. So a sliver can disappear though it
+  still has three different points.

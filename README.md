@@ -76,22 +76,23 @@ fn main() {
 The four calls take any regions, and never refuse. A result is an ordinary region. It may be empty, or the whole sphere, or have several pieces, holes and loops that touch. The same inputs always give the same loops.
 
 - **Borders are shared just as in `relation_to`,** which is described below. So merged neighbors have no seam, and a cut along a shared border leaves no sliver.
-- **Results agree with `relation_to`.** Regions that are apart have an empty intersection, and nothing is left of a nested region when the outer one is taken away. An intersection is within or equal to each input, and a difference is apart from what was taken away, unless they're empty.
+- **Results agree with `relation_to`.** Regions that are apart have an empty intersection, and nothing is left of a nested region when the outer one is taken away. An intersection is within or equal to each input, and a difference is apart from what was taken away, unless they're empty. Either may be empty, whatever the relation, if all that it would hold is a speck that's thinner than the tolerance.
 - **A result's vertices** are its inputs' vertices, unmoved, and the rounded points where their borders cross. An edge that's longer than 90 degrees may gain one in its middle.
 
-**There's one limit.** Where borders meet at detail that's finer than 1e-9 radians (6 millimeters on Earth), that detail may be lost or reshaped, and those three rules may give way. The first two may also give way beside an edge that's longer than 170 degrees. Even there:
+**There are two limits.** The first two rules may give way beside an edge that's longer than 170 degrees. All three may where the borders meet at one input's own fine detail, which may be lost or reshaped. Fine detail is an edge that's shorter than 1e-9 radians (6 millimeters on Earth), a point that more than four of one input's edges come that close to, or a sliver that's thinner than that from end to end, such as a triangle whose corners are in line. A sharp corner isn't fine detail, and nor is a pond that touches its shore at a point, or two inputs' borders that just miss or barely cross. Even at those limits:
 
 - A point that's more than 1e-9 radians from every input's border is in the result exactly when it should be.
 - No area is made or lost, beyond rounding and 1e-9 times the inputs' perimeters.
 - `from_loops` accepts the result's loops, and rebuilds it.
 
-A loop that stays more than 1e-9 radians from the other inputs' borders is kept as it is, or dropped whole, however tiny it is. The limit applies to it only if it's wedged in its own region's fine detail: a loop that's beside an edge that has to bend may be reshaped, if more of that region's border is within about 1e-12 radians on the edge's other side.
+A loop that stays more than 1e-9 radians from the other inputs' borders is kept as it is, or dropped whole, however tiny it is. That only gives way if it's wedged in its own region's fine detail: a loop that's beside an edge that has to bend may be reshaped, if more of that region's border is within about 1e-12 radians on the edge's other side.
 
 | On one core | Time for a call |
 |-|-|
 | Two coasts of 100,000 vertices that cross 5,000 times | 0.5 s |
 | Two coasts of a million vertices that cross 50,000 times | 8 s |
 | Two neighbors whose 100,000 vertices each just miss the other's | 1.3 s |
+| Two neighbors that share 100,000 vertices, or a million | 1.7 s or 21 s |
 | `union_of` 10,000 small square fields, from sparse to heavily overlapping | 1.1 s to 0.3 s |
 | `union_of` 10,000 fields of 32 sides, if few overlap or if most do | 6.5 s or 2.5 s |
 | `union_of` 100,000 square fields, from sparse to heavily overlapping | 17 s to 4 s |
@@ -140,13 +141,17 @@ A coast of 100,000 vertices takes 0.1 to 0.8 s, and one of a million 0.6 to 13 s
 ## Precision and speed
 A direction is rounded once, by less than 1e-12 radians (6 micrometers on Earth). After that, sides and crossings are decided in exact integer arithmetic. A point that's exactly on a border belongs to just one of the regions that meet there.
 
-A vertex in the middle of a neighbor's edge is usually off it by rounding, which leaves a hairline gap or overlap. So **in `relation_to`, a vertex that's within 1e-11 radians of the other region's border counts as on it** (64 micrometers on Earth). Borders that run together between such points are one shared border, and the hairline between them is no area. The regions themselves don't change, and every other call is exact, apart from those that combine or round regions. So a point in a hairline may be in both neighbors, or in neither. A point that's more than 1e-10 radians from both borders never contradicts a relation.
+A vertex in the middle of a neighbor's edge is usually off it by rounding, which leaves a hairline gap or overlap. So **in `relation_to`, a vertex that's within 1e-11 radians of the other region's border counts as on it** (64 micrometers on Earth). Borders that run together between such points are one shared border, and the hairline between them is no area. Nor is the tip of a corner, beyond a vertex of the other border that's within 1e-11 radians of both its sides. The regions themselves don't change, and every other call is exact, apart from those that combine or round regions. So a point in a hairline may be in both neighbors, or in neither. A point that's more than 1e-10 radians from both borders never contradicts a relation.
 
-There are two limits. Where borders meet beside an edge that's longer than 170 degrees, or at detail that's finer than 1e-10 radians (a vertex that's so close to its own region's border, without being on it), you may get the exact relation, in which every hairline is area.
+There are three limits:
+
+- Where borders meet beside an edge that's longer than 170 degrees, you may get the exact relation, in which every hairline is area.
+- So you may where they meet at a vertex that more than 16 of its own region's edges miss by less than 1e-10 radians.
+- A sliver or a speck of one region, or of its outside, that's thinner than 1e-10 radians from end to end may count as a hairline where the other border runs along it. If a region or its outside is nothing more than that, you may get the exact relation.
 
 A bounding cap is the smallest one, within rounding, if the region fits in a hemisphere, rim included. That rounding is under 1e-12 radians, unless the cap is all but a hemisphere and an edge's ends are all but opposite. Any other region's cap may be loose, and even the whole sphere.
 
-On one core, a coastline of a million vertices takes about 1.3 s to build, and `contains` takes a microsecond or two. Many long edges that lie close together are slower: a million needle-thin spikes take 15 s. The time is quadratic where thousands of loops meet at one point or nest inside each other, or where one loop spirals. So 4,000 triangles that meet take 4 s, 4,000 nested rings of 64 vertices take 6 s, and a square spiral of 32,000 vertices takes 5 s. If a vertex just misses the other border, `relation_to` takes about 10 microseconds for each edge that's close to the other border.
+On one core, a coastline of a million vertices takes about 1.3 s to build, and `contains` takes a microsecond or two. Many long edges that lie close together are slower: a million needle-thin spikes take 15 s. The time is quadratic where thousands of loops meet at one point or nest inside each other, or where one loop spirals. So 4,000 triangles that meet take 4 s, 4,000 nested rings of 64 vertices take 6 s, and a square spiral of 32,000 vertices takes 5 s. `relation_to` takes under 10 microseconds for each vertex that two regions share, whichever way their border runs. If a vertex just misses the other border, it takes about 10 microseconds for each edge that's close to the other border, and about ten times that where a vertex just misses its own border too.
 
 ## What's proved
 These are about points as they're stored, which is within 1e-12 radians of what you gave. None covers how long a call takes, or running out of memory.
@@ -159,7 +164,8 @@ These are about points as they're stored, which is within 1e-12 radians of what 
 - **Caps.** A cap contains every vertex in `loops()`. If the region contains the point opposite the cap's center, the cap is the whole sphere. A region with no cap contains no point. That a cap holds the rest of the edges and the inside is only tested, and so is how small it is.
 - **Saving.** `loops()` is none only for a region that contains every point, and a list of no loops only for one that contains no point. That other loops rebuild their region is only tested.
 - **Relations and complements.** A nested region is apart from the other's complement, and equal regions have equal complements. A region that's apart from another neither overlaps nor contains the other's complement, and one that overlaps another does one of those.
-- **Combining regions that are apart, nested or equal.** If `a.relation_to(b)` is `:apart`, their intersection is empty, and their difference is `a` itself. If it's `:within` or `:equal`, their intersection is `a` itself, their union is `b` itself, and their difference is empty. So those results are right if the relation is. Every other result is only tested, including the union of regions that are apart, and so is `union_of`.
+- **Combining regions that are apart, nested or equal.** If `a.relation_to(b)` is `:apart`, their intersection is empty, and their difference is `a` itself. If it's `:within` or `:equal`, their intersection is `a` itself, their union is `b` itself, and their difference is empty. So those results are right if the relation is. Every other result is only tested, including the union of regions that are apart.
+- **The order of a list.** `union_of` first sorts its regions, and two only tie if they have the same loops. That it then gives the same loops in any order is only tested, and so is what it holds.
 - **Rounding.** `rounded` refuses as `:places_out_of_range` exactly when `places` isn't from 0 to 6. With 0 to 6 places, the empty region stays empty, and the whole sphere stays whole. The rounding itself, the mending and the refusal of opposite ends are only tested.
 - **Edges.** The test for crossing edges is true exactly when two edges on different great circles share a point that's between the ends of both. Reversing an edge moves every point to its other side, even a point that's on it.
 
@@ -196,12 +202,15 @@ Everything else, including that valid loops are accepted, that the test for a po
 - Containment, area, perimeter and relations are compared with a model in which a region is a set of tiles, whose border is traced through its junctions in any valid way. Containment, crossings, small areas and relations are also compared with flat geometry.
 - Relations are compared with the same tiles when they're turned, shrunk, squeezed to needles and shaken by less than the tolerance. Borders that miss by about the tolerance, with specks, thin rings and very long edges, are set beside `contains` at points that are 1e-10 radians clear of them.
 - Intersections, unions and differences are compared with the same sets of tiles, exact or turned and shaken, and are set beside `relation_to`. Their areas are added up, their loops are rebuilt, and they're set beside `contains` at points that are just over 1e-9 radians from each edge. That includes specks, thin rings, fine combs, edges whose ends are all but opposite, and earlier results.
+- Regions with typed corners are set beside the relations of their results: zones with a pond on a shared meridian, triangles on grids from a degree to 0.00001 degrees, and reserves that are cut out in turn or together. So are triangles whose borders miss or cross by anything up to 1e-9 radians.
+- `union_of` is given shuffled lists, including those that have one area in several forms.
 - Rounded regions are compared with a plain version that rounds through text, for jagged loops, slivers and tiles whose detail is about as fine as the last place. Each vertex has to be a rounded one, loops that need no mending get none, a region and its complement keep one border, and points that are two units of the last place from the border don't change sides.
 - Areas are compared with the angles that loops turn through, with vertices that are opposite or nearly so.
 - Refusals are compared with walks along the tiles, whose faults can be told without geometry, and each pair of faults that has an order is tried both ways around.
 - Relations and caps are set beside `contains` at points that are exactly on borders.
 - Caps are compared with circles of every size that their regions were drawn in.
-- The boxes are tried with arcs aimed at the edges of loops of up to 1,500 vertices, at every scale.
+- The boxes are tried with arcs aimed at the edges of loops of up to 1,500 vertices, at every scale. The edges that `contains` has to try are counted along straight, waving and jagged borders.
 - test/large.stet runs regions of 100,000 vertices. It tries both sides of a tenth of their edges, plants one crossing, and compares borders that just miss at every vertex.
+- test/large_borders.stet compares and merges neighbors that share 100,000 vertices, in four directions, and checks the times.
 - test/large_combinations.stet combines coasts of 100,000 vertices and lists of 10,000 fields, and prints the times.
 - test/large_rounding.stet rounds coasts and islands of 100,000 vertices to each number of places, and prints the times.

@@ -108,7 +108,7 @@ fn find_welds(meeting: Meeting, first: Boundary, second: Boundary) -> Map<Direct
     distance = nearest.angle_to(vertex)
 
     // Corners can each be on the other's border, though they're a little too far apart to be near.
-    // An edge between them would be fine detail, which spoils the result's relations.
+    // An edge between them would leave the result with fine detail.
     if distance <= tolerance
         or (distance <= fine_detail
           and meeting.first.vertices.has(nearest)
