@@ -12,25 +12,27 @@ fn points(corners: [(F64, F64)]) -> List<Direction> {
   corners.map(((north, east)) => Direction.from_degrees(north, east))
 }
 
-// Each call should take 10 or 20 microseconds a vertex, which leaves room for a slow machine. It
-// takes far longer than this if it's quadratic.
-fn timed(name: Str, count: Size, is_right: fn() -> Bool) {
+fn timed(name: Str, limit: Duration, is_right: fn() -> Bool) {
   started = Clock.monotonic()
   check(is_right(), name)
   taken = Clock.monotonic() - started
   Console.print("{name}: {taken}")
-  check(taken / count < 100us, "{name}: too slow")
+  check(taken < limit, "{name}: too slow")
 }
 
 // The left neighbor is on the left of the border, and each is closed by two more corners.
 fn compare(name: Str, border: [(F64, F64)], left: [(F64, F64)], right: [(F64, F64)]) -> Region {
+  started = Clock.monotonic()
   a = Region.from_loop(points(border + left))
   b = Region.from_loop(points(border.reversed() + right))
-  timed("{name}, apart", border.size, () => a.relation_to(b) == :apart)
-  timed("{name}, equal", border.size, () => b.relation_to(b) == :equal)
+
+  // A call takes 2 to 7 times as long as building the two, and over 60 times if it's quadratic.
+  limit = (Clock.monotonic() - started) * 40
+  timed("{name}, apart", limit, () => a.relation_to(b) == :apart)
+  timed("{name}, equal", limit, () => b.relation_to(b) == :equal)
 
   var both = Region.empty()
-  timed("{name}, merged", border.size, () => {
+  timed("{name}, merged", limit, () => {
     both = a.union(b)
     both.loops() is some([_]) and (both.area() - a.area() - b.area()).abs() <= 1e-10
   })
