@@ -2,7 +2,7 @@ import math { pi, tau }
 import random { Rng }
 import ../geometry/samples { along, anywhere, at, heading, lattice, random_loops, ring, star }
 import ../globe { Cap, Direction, Region }
-import ./tiles { all_tiles, region_of, some_of }
+import ./helpers/tiles { all_tiles, region_of, some_of }
 
 fn cap_of(region: Region) -> Cap { region.bounding_cap() else panic("the region is empty") }
 

@@ -3,7 +3,7 @@ import math { pi }
 import random
 import ../geometry/samples { at, beside, box }
 import ../globe { Direction, Region, Relation, sphere_area }
-import ./promises { expect_agrees_with_relations }
+import ./helpers/promises { expect_agrees_with_relations }
 
 fn zone(south: F64, west: F64, north: F64, east: F64) -> Region {
   Region.from_loop(box(south, west, north, east))

@@ -2,12 +2,12 @@
 import random { Rng }
 import ../geometry/samples { along, anywhere, beside, star }
 import ../globe { Direction, Region }
-import ./promises {
+import ./helpers/promises {
   expect_agrees_with_relations, expect_rebuilds, expect_results_relate, expect_sound, loops_of,
   probes_around,
 }
-import ./tiles { Tile, all_tiles, perimeter_of, region_of, some_of }
-import ./warps { Warp, warped_region }
+import ./helpers/tiles { Tile, all_tiles, perimeter_of, region_of, some_of }
+import ./helpers/warps { Warp, warped_region }
 
 fn expect_tiles(found: Region, tiles: [Tile], every_tile: [Tile]) {
   expect every_tile.all(tile => found.contains(tile.center()) == tiles.has(tile))

@@ -2,7 +2,7 @@ import math { pi }
 import random { Rng }
 import ../geometry/samples { along, anywhere, at, box, heading, lattice, ring }
 import ../globe { Direction, Region, sphere_area }
-import ./tiles { all_tiles, perimeter_of, region_of, some_of }
+import ./helpers/tiles { all_tiles, perimeter_of, region_of, some_of }
 
 fn is_close(actual: F64, wanted: F64, tolerance: F64) -> Bool {
   (actual - wanted).abs() <= tolerance

@@ -1,7 +1,7 @@
 import random { Rng }
 import ../geometry/samples { at, box, lattice, random_loops, ring, toward }
 import ../globe { Direction, Region, Relation }
-import ./tiles { all_tiles, region_of, relation_of_sets, some_of }
+import ./helpers/tiles { all_tiles, region_of, relation_of_sets, some_of }
 
 fn relation(first: [Direction], second: [Direction]) -> Relation {
   Region.from_loop(first).relation_to(Region.from_loop(second))

@@ -1,8 +1,8 @@
 // Examples of rounding a region's vertices.
 import ../geometry/samples { at, box }
 import ../globe { Direction, EdgeId, Region, sphere_area }
-import ./near_misses { edges_of }
-import ./promises { border_of, is_empty, loops_of }
+import ./helpers/rough_borders { edges_of }
+import ./helpers/promises { border_of, is_empty, loops_of }
 
 fn points(corners: [(F64, F64)]) -> List<Direction> {
   corners.map(((north, east)) => at(north, east))

@@ -3,10 +3,10 @@ import random { Rng }
 import ../geometry/direction { Places }
 import ../geometry/samples { along, anywhere, at, star }
 import ../globe { Direction, Region }
-import ./near_misses { edges_within }
-import ./promises { border_of, expect_rebuilds, loops_of }
-import ./tiles { all_tiles, region_of, some_of }
-import ./warps { Warp, warped_region }
+import ./helpers/rough_borders { edges_within }
+import ./helpers/promises { border_of, expect_rebuilds, loops_of }
+import ./helpers/tiles { all_tiles, region_of, some_of }
+import ./helpers/warps { Warp, warped_region }
 
 // The plain version, which goes through text. The stretch takes a tie away from zero.
 fn published(point: Direction, places: Places) -> Direction {

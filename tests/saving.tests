@@ -2,7 +2,7 @@
 import random
 import ../geometry/samples { box, lattice }
 import ../globe { Region, sphere_area }
-import ./tiles { all_tiles, region_of, some_of }
+import ./helpers/tiles { all_tiles, region_of, some_of }
 
 test "the whole sphere isn't saved as the empty region" {
   expect Region.whole_sphere().loops() is none

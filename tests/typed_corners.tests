@@ -2,7 +2,7 @@
 // and then miss by rounding or by the curve of an edge, which no caller can see.
 import ../geometry/samples { at, box }
 import ../globe { Region }
-import ./promises { is_empty }
+import ./helpers/promises { is_empty }
 
 fn zone(south: F64, west: F64, north: F64, east: F64) -> Region {
   Region.from_loop(box(south, west, north, east))

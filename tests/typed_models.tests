@@ -3,7 +3,9 @@
 import random { Rng }
 import ../geometry/samples { at, box }
 import ../globe { Direction, Region }
-import ./promises { expect_agrees_with_relations, expect_results_relate, expect_sound, is_empty }
+import ./helpers/promises {
+  expect_agrees_with_relations, expect_results_relate, expect_sound, is_empty,
+}
 
 // The point that's some steps north and east of a corner in whole degrees.
 data Grid { south: Int, west: Int, steps_per_degree: Int }

@@ -3,7 +3,7 @@
 import random { Rng }
 import ../geometry/samples { toward }
 import ../globe { Direction, Region }
-import ./tiles { Corner, Side, Tile, all_tiles, sides_of, some_of }
+import ./helpers/tiles { Corner, Side, Tile, all_tiles, sides_of, some_of }
 
 // A walk's pass through a corner.
 data Visit { from: Corner, hub: Corner, to: Corner }

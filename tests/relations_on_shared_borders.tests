@@ -1,9 +1,10 @@
-// Relations between regions whose borders meet only to within a tolerance.
+// Relations between regions whose borders are shared only to within the tolerance. Each pair has
+// one right relation, unlike most of those in relations_at_limits.tests.
 import random { Rng }
 import ../geometry/samples { anywhere, at, box, toward }
 import ../globe { Direction, Region }
-import ./tiles { Tile, all_tiles, relation_of_sets, some_of }
-import ./warps { Warp, warped_region }
+import ./helpers/tiles { Tile, all_tiles, relation_of_sets, some_of }
+import ./helpers/warps { Warp, warped_region }
 
 fn zone(south: F64, west: F64, north: F64, east: F64) -> Region {
   Region.from_loop(box(south, west, north, east))

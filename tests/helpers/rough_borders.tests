@@ -1,7 +1,7 @@
 // Makes borders that just miss each other, and measures how close a point is to one.
 import random { Rng }
-import ../geometry/samples { along, anywhere, beside, heading }
-import ../globe { Direction }
+import ../../geometry/samples { along, anywhere, beside, heading }
+import ../../globe { Direction }
 
 pub fn edges_of(loops: [List<Direction>]) -> List<(Direction, Direction)> {
   loops.flat_map(

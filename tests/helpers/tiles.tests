@@ -3,8 +3,8 @@
 // middle of edges, pass through the poles, and share stretches with the loops of other sets.
 import math { pi }
 import random { Rng }
-import ../geometry/samples { toward }
-import ../globe { Direction, Region, Relation }
+import ../../geometry/samples { toward }
+import ../../globe { Direction, Region, Relation }
 
 pub type Corner = [Int; 3]
 pub type Side = (Corner, Corner)

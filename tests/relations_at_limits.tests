@@ -1,10 +1,11 @@
-// Borders that miss each other by about the tolerance. More than one relation may then be right,
-// but none that a point contradicts, if that point is clear of both borders by 1e-10 radians.
+// Relations where borders miss each other by about the tolerance, at fine detail and beside very
+// long edges. More than one relation may then be right, but none that a point contradicts, if that
+// point is clear of both borders by 1e-10 radians.
 import math { tau }
 import random
 import ../geometry/samples { along, anywhere, at, beside, star }
 import ../globe { Direction, Region, Relation }
-import ./near_misses { divided, edges_of, edges_within, shaken }
+import ./helpers/rough_borders { divided, edges_of, edges_within, shaken }
 
 type Loops = List<List<Direction>>
 

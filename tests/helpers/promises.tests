@@ -1,7 +1,7 @@
 // What's promised of any intersection, union or difference, told from the public calls alone.
-import ../geometry/samples { beside }
-import ../globe { Direction, Region, sphere_area }
-import ./near_misses { edges_of, edges_within }
+import ../../geometry/samples { beside }
+import ../../globe { Direction, Region, sphere_area }
+import ./rough_borders { edges_of, edges_within }
 
 pub fn loops_of(region: Region) -> List<List<Direction>> { region.loops() else [] }
 

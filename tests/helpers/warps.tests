@@ -1,7 +1,7 @@
 // Regions of tiles, whose corners don't fit the grid.
 import random { Rng }
-import ../geometry/samples { along, anywhere }
-import ../globe { Direction, Region }
+import ../../geometry/samples { along, anywhere }
+import ../../globe { Direction, Region }
 import ./tiles { Tile, loops_around }
 
 // Turns the sphere so that the north pole is at `center`, and squeezes it toward that point by two
