@@ -2,35 +2,16 @@
 import math { pi }
 import random
 import ../geometry/samples { at, beside, box }
-import ../globe { Direction, Region, Relation, sphere_area }
+import ../globe { Direction, Region, Relation }
 import ./helpers/promises { expect_agrees_with_relations }
-
-fn zone(south: F64, west: F64, north: F64, east: F64) -> Region {
-  Region.from_loop(box(south, west, north, east))
+import ./helpers/regions {
+  has_area, has_perimeter, is_empty, is_whole, loops_of, region, zone, zone_a,
 }
-
-fn zone_a() -> Region { zone(40.0, -52.0, 60.0, -42.0) }
-
-fn region(corners: [(F64, F64)]) -> Region {
-  Region.from_loop(corners.map(((north, east)) => at(north, east)))
-}
-
-fn is_close(found: F64, expected: F64) -> Bool { (found - expected).abs() <= 1e-10 }
-
-fn loops_of(bounded: Region) -> List<List<Direction>> {
-  bounded.loops() else panic("it isn't the whole sphere")
-}
-
-fn is_empty(found: Region) -> Bool {
-  found.loops() is some([]) and found.bounding_cap() is none and found.area() == 0.0
-}
-
-fn is_whole(found: Region) -> Bool { found.loops() is none and found.area() == sphere_area }
 
 test "two zones that overlap" {
   (a, b) = (zone_a(), zone(50.0, -47.0, 65.0, -30.0))
   both = a.intersection(b)
-  expect is_close(both.area(), 0.0086288100)
+  expect has_area(both, 0.0086288100)
 
   [corners] = loops_of(both) else panic("it's one loop")
   expect corners.size == 4 and corners.has(at(50.0, -47.0)) and corners.has(at(60.0, -42.0))
@@ -38,11 +19,11 @@ test "two zones that overlap" {
     expect corners.any(corner => corner.angle_to(crossing) < 1e-9)
   }
 
-  expect is_close(a.union(b).area(), 0.0715410379)
-  expect is_close(a.union(b).perimeter(), 1.3119608181)
+  expect has_area(a.union(b), 0.0715410379)
+  expect has_perimeter(a.union(b), 1.3119608181)
 
   rest = a.difference(b)
-  expect is_close(rest.area(), 0.0302621085)
+  expect has_area(rest, 0.0302621085)
   expect rest.contains(at(45.0, -45.0)) and not rest.contains(at(55.0, -45.0))
   expect loops_of(rest.union(both)).size == 1 and rest.union(both).relation_to(a) == :equal
 }
@@ -56,7 +37,7 @@ test "two hemispheres" {
     (either, 3.0 * pi),
     (north.difference(east), pi),
   ] {
-    expect is_close(found.area(), area) and is_close(found.perimeter(), 2.0 * pi)
+    expect has_area(found, area) and has_perimeter(found, 2.0 * pi)
   }
 
   expect either.contains(at(45.0, -90.0)) and either.contains(at(-45.0, 90.0))
@@ -67,14 +48,14 @@ test "the arctic, and a strip across the date line" {
   arctic = region([(70.0, 0.0), (70.0, 120.0), (70.0, -120.0)])
   strip = zone(60.0, 170.0, 85.0, -170.0)
   both = arctic.intersection(strip)
-  expect is_close(both.area(), 0.0043954763) and both.contains(at(82.0, 180.0))
+  expect has_area(both, 0.0043954763) and both.contains(at(82.0, 180.0))
   expect not both.contains(at(70.0, 180.0)) and not both.contains(Direction.north_pole())
 
   rest = arctic.difference(strip)
-  expect is_close(rest.area(), 0.1596693794) and rest.contains(Direction.north_pole())
+  expect has_area(rest, 0.1596693794) and rest.contains(Direction.north_pole())
 
   neither = arctic.complement().intersection(strip.complement())
-  expect is_close(neither.area(), 4.0 * pi - 0.2043675019)
+  expect has_area(neither, 4.0 * pi - 0.2043675019)
 }
 
 test "a zone with itself, its complement, nothing and everything" {
@@ -106,7 +87,7 @@ test "neighbors merge with no seam, along any meridian" {
   either = a.union(neighbor)
   expect is_empty(a.intersection(neighbor)) and a.difference(neighbor).relation_to(a) == :equal
   expect loops_of(either).size == 1
-  expect is_close(either.area(), 0.0584091415) and is_close(either.perimeter(), 1.1423024410)
+  expect has_area(either, 0.0584091415) and has_perimeter(either, 1.1423024410)
 }
 
 test "a neighbor that reaches in by a few centimeters shares a sliver" {
@@ -118,14 +99,14 @@ test "a cut along any meridian leaves no sliver" {
   a = zone(40.0, east - 52.0, 60.0, east - 42.0)
   notched = a.difference(zone(45.0, east - 47.0, 55.0, east - 42.0))
   expect loops_of(notched).size == 1
-  expect is_close(notched.area(), 0.0291177839) and is_close(notched.perimeter(), 1.0306850420)
+  expect has_area(notched, 0.0291177839) and has_perimeter(notched, 1.0306850420)
 
   holed = a.difference(zone(45.0, east - 49.0, 55.0, east - 45.0))
-  expect loops_of(holed).size == 2 and is_close(holed.area(), 0.0310710683)
+  expect loops_of(holed).size == 2 and has_area(holed, 0.0310710683)
 
   touched = a.difference(region([(50.0, east - 42.0), (52.0, east - 47.0), (48.0, east - 47.0)]))
   expect loops_of(touched).size == 1
-  expect is_close(touched.area(), 0.0369336227) and is_close(touched.perimeter(), 1.1208420937)
+  expect has_area(touched, 0.0369336227) and has_perimeter(touched, 1.1208420937)
 }
 
 // A degree of longitude is 0.01745 radians on the equator, so these are 0.9e-11 and 1.1e-11.

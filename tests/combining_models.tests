@@ -3,10 +3,9 @@ import random { Rng }
 import ../geometry/samples { along, anywhere, beside, star }
 import ../globe { Direction, Region }
 import ./helpers/promises {
-  expect_agrees_with_relations, expect_rebuilds, expect_results_relate, expect_sound, loops_of,
-  probes_around,
+  expect_agrees_with_relations, expect_rebuilds, expect_results_relate, expect_sound, probes_around,
 }
-import ./helpers/tiles { Tile, all_tiles, perimeter_of, region_of, some_of }
+import ./helpers/tiles { Tile, all_tiles, perimeter_of, region_of, some_of, top_face }
 import ./helpers/warps { Warp, warped_region }
 
 fn expect_tiles(found: Region, tiles: [Tile], every_tile: [Tile]) {
@@ -35,7 +34,7 @@ fn expect_warped_tiles(found: Region, tiles: [Tile], warp: Warp, edit rng: Rng) 
   expect (found.perimeter() - expected.perimeter()).abs() < 2e-9
 }
 
-fn expect_as_sets(tiles: [Tile], warp: Warp, error: F64, edit rng: Rng) {
+fn expect_combine_as_sets(tiles: [Tile], warp: Warp, error: F64, edit rng: Rng) {
   sets = List.filled_by(4, _ => some_of(tiles, edit rng))
   regions = sets.map(set => warped_region(set, warp, error, edit rng))
   expect_agrees_with_relations(regions[0], regions[1])
@@ -51,15 +50,15 @@ fn expect_as_sets(tiles: [Tile], warp: Warp, error: F64, edit rng: Rng) {
 test "so do tiles that are turned and rounded, and the results of combining them" (seed: Int) {
   var rng = random.new(seed)
   warp = Warp { center: anywhere(edit rng), width: 1.0, height: 1.0 }
-  expect_as_sets(all_tiles(edit rng), warp, [0.0, 5e-13][rng.below(2)], edit rng)
+  expect_combine_as_sets(all_tiles(edit rng), warp, [0.0, 5e-13][rng.below(2)], edit rng)
 }
 
 test "and small tiles, with errors of much of the tolerance" (seed: Int) {
   var rng = random.new(seed)
   size = 10.0.powi(rng.between(-8, -1))
   warp = Warp { center: anywhere(edit rng), width: size, height: size }
-  on_top = all_tiles(edit rng).filter(tile => tile.a[2] == 2)
-  expect_as_sets(on_top, warp, [0.0, 1e-12][rng.below(2)], edit rng)
+  on_top = top_face(all_tiles(edit rng))
+  expect_combine_as_sets(on_top, warp, [0.0, 1e-12][rng.below(2)], edit rng)
 }
 
 fn stars(count: Size, edit rng: Rng) -> List<Region> {
@@ -87,7 +86,7 @@ test "a list's union has what any of its regions has, in whatever order they com
   }
 
   rng.shuffle(edit regions)
-  expect loops_of(Region.union_of(regions)) == loops_of(found)
+  expect Region.union_of(regions).loops() == found.loops()
 }
 
 // One area, as petals around a hub. They may be joined there in any way, start at any petal, and be
@@ -132,7 +131,7 @@ test "needle-thin tiles agree with their relations, with errors near the toleran
   var rng = random.new(seed)
   (width, height) = (10.0.powi(rng.between(-8, -1)), 10.0.powi(rng.between(-8, -1)))
   warp = Warp { center: anywhere(edit rng), width, height }
-  on_top = all_tiles(edit rng).filter(tile => tile.a[2] == 2)
+  on_top = top_face(all_tiles(edit rng))
   regions =
     List.filled_by(2, _ => warped_region(some_of(on_top, edit rng), warp, 4.4e-12, edit rng))
   expect_agrees_with_relations(regions[0], regions[1])

@@ -1,5 +1,5 @@
 import random
-import ../geometry/samples { at, box, lattice, random_loops, ring }
+import ../geometry/samples { along, at, box, lattice, random_loops, ring }
 import ../globe { Direction, EdgeId, LoopError, Region }
 
 fn edge(loop_index: Size, index: Size) -> EdgeId { EdgeId { loop_index, index } }
@@ -129,11 +129,11 @@ test "of several loops with the same fault, the first is reported" {
   expect refusal([sound] + each(backward, backward.reversed())) == :wrong_way(1)
 }
 
-// A point just beside an edge, on its left if the offset is positive.
-fn beside(start: Direction, end: Direction, fraction: F64, offset: F64) -> Direction {
+// The point that's a fraction of the way along an edge's chord, moved to its left if the offset is
+// positive.
+fn off_chord(start: Direction, end: Direction, fraction: F64, offset: F64) -> Direction {
   (a, b) = (start.unit_vector(), end.unit_vector())
-  point = a.mix(b, fraction) + a.cross(b) * offset
-  Direction.from_vector(point.x, point.y, point.z) catch e { panic("{e}") }
+  along(a.mix(b, fraction) + a.cross(b) * offset)
 }
 
 // With so few points to choose from, the loops often touch, overlap and cross at vertices.
@@ -149,8 +149,8 @@ test "any loops that are accepted have the inside on their left all the way" (se
         end = corners[(i + 1) % corners.size]
         if start == end { continue }
         for fraction in [0.001, 0.31, 0.57, 0.999] {
-          expect region.contains(beside(start, end, fraction, 1e-7))
-          expect not region.contains(beside(start, end, fraction, -1e-7))
+          expect region.contains(off_chord(start, end, fraction, 1e-7))
+          expect not region.contains(off_chord(start, end, fraction, -1e-7))
         }
       }
     }

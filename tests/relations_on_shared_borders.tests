@@ -3,12 +3,9 @@
 import random { Rng }
 import ../geometry/samples { anywhere, at, box, toward }
 import ../globe { Direction, Region }
-import ./helpers/tiles { Tile, all_tiles, relation_of_sets, some_of }
+import ./helpers/regions { zone, zone_a }
+import ./helpers/tiles { Tile, all_tiles, relation_of_sets, some_of, top_face }
 import ./helpers/warps { Warp, warped_region }
-
-fn zone(south: F64, west: F64, north: F64, east: F64) -> Region {
-  Region.from_loop(box(south, west, north, east))
-}
 
 test "zones that meet along part of any meridian are apart" {
   meridian = F64(each(-42..318))
@@ -19,7 +16,7 @@ test "zones that meet along part of any meridian are apart" {
 }
 
 test "a subzone can lie against its zone's meridian" {
-  (a, subzone) = (zone(40.0, -52.0, 60.0, -42.0), zone(45.0, -47.0, 55.0, -42.0))
+  (a, subzone) = (zone_a(), zone(45.0, -47.0, 55.0, -42.0))
   expect a.relation_to(subzone) == :contains and subzone.relation_to(a) == :within
   expect subzone.relation_to(a.complement()) == :apart
 }
@@ -42,12 +39,12 @@ test "a triangle can be split partway along a slanted edge" {
 
 test "a neighbor that reaches a millimeter into a zone overlaps it" {
   neighbor = zone(45.0, -42.00000002, 55.0, -32.0)
-  expect zone(40.0, -52.0, 60.0, -42.0).relation_to(neighbor) == :overlapping
+  expect zone_a().relation_to(neighbor) == :overlapping
 }
 
 test "a speck that's smaller than the tolerance still has area" {
   speck = Region.from_loop([at(50.0, -47.0), at(50.0, -46.9999999998), at(50.0000000001, -47.0)])
-  expect speck.relation_to(zone(40.0, -52.0, 60.0, -42.0)) == :within
+  expect speck.relation_to(zone_a()) == :within
   expect speck.relation_to(speck) == :equal and speck.relation_to(speck.complement()) == :apart
 }
 
@@ -97,13 +94,13 @@ test "a longer edge or fine detail elsewhere doesn't spoil a shared border" {
 }
 
 test "a speck that's beside a border keeps its exact relation" {
-  a = zone(40.0, -52.0, 60.0, -42.0)
+  a = zone_a()
   speck = zone(50.0, -42.0000000004, 50.0000000002, -42.0000000002)
   expect speck.relation_to(a) == :within and speck.relation_to(a.complement()) == :apart
 }
 
 test "a shared border doesn't hide an overlap or a gap that's just over the tolerance" {
-  a = zone(40.0, -52.0, 60.0, -42.0)
+  a = zone_a()
   dent = [at(45.0, -42.0), at(50.0, -42.0000000012), at(55.0, -42.0)]
   expect a.relation_to(Region.from_loop(dent.reversed() + [at(50.0, -32.0)])) == :overlapping
 
@@ -111,10 +108,10 @@ test "a shared border doesn't hide an overlap or a gap that's just over the tole
   expect a.relation_to(Region.from_loop(corners[..2] + dent[..] + corners[2..])) == :contains
 }
 
-fn expect_as_sets(every_tile: [Tile], tiles: [Tile], warp: Warp, error: F64, edit rng: Rng) {
+fn expect_relate_as_sets(every_tile: [Tile], tiles: [Tile], warp: Warp, error: F64, edit rng: Rng) {
   first = some_of(tiles, edit rng)
-  beside = tiles.filter(tile => not first.has(tile))
-  var second = some_of(if rng.chance(0.5) { first } else { beside }, edit rng)
+  others = tiles.filter(tile => not first.has(tile))
+  var second = some_of(if rng.chance(0.5) { first } else { others }, edit rng)
   if rng.chance(0.3) { second.push_unique(tiles[rng.below(tiles.size)]) }
 
   rest = every_tile.filter(tile => not first.has(tile))
@@ -131,17 +128,17 @@ test "tiles relate as their sets do, however they're turned and rounded" (seed: 
   var rng = random.new(seed)
   tiles = all_tiles(edit rng)
   warp = Warp { center: anywhere(edit rng), width: 1.0, height: 1.0 }
-  expect_as_sets(tiles, tiles, warp, [0.0, 1e-12][rng.below(2)], edit rng)
+  expect_relate_as_sets(tiles, tiles, warp, [0.0, 1e-12][rng.below(2)], edit rng)
 }
 
 test "so do small or needle-thin tiles, with errors of nearly the tolerance" (seed: Int) {
   var rng = random.new(seed)
   tiles = all_tiles(edit rng)
-  on_top = tiles.filter(tile => tile.a[2] == 2)
+  on_top = top_face(tiles)
   for _ in 0..5 {
     (width, height) = (10.0.powi(rng.between(-8, -1)), 10.0.powi(rng.between(-8, -1)))
     warp = Warp { center: anywhere(edit rng), width, height }
-    expect_as_sets(tiles, on_top, warp, [0.0, 4.4e-12][rng.below(2)], edit rng)
+    expect_relate_as_sets(tiles, on_top, warp, [0.0, 4.4e-12][rng.below(2)], edit rng)
   }
 }
 

@@ -1,18 +1,9 @@
 // Examples of rounding a region's vertices.
 import ../geometry/samples { at, box }
-import ../globe { Direction, EdgeId, Region, sphere_area }
+import ../globe { Direction, EdgeId, Region }
 import ./helpers/rough_borders { edges_of }
-import ./helpers/promises { border_of, is_empty, loops_of }
-
-fn points(corners: [(F64, F64)]) -> List<Direction> {
-  corners.map(((north, east)) => at(north, east))
-}
-
-fn region(corners: [(F64, F64)]) -> Region { Region.from_loop(points(corners)) }
-fn zone_a() -> Region { Region.from_loop(box(40.0, -52.0, 60.0, -42.0)) }
-
-fn has_area(found: Region, area: F64) -> Bool { (found.area() - area).abs() <= 1e-10 }
-fn is_whole(found: Region) -> Bool { found.loops() is none and found.area() == sphere_area }
+import ./helpers/promises { border_of }
+import ./helpers/regions { has_area, is_empty, is_whole, loops_of, points, region, zone, zone_a }
 
 // They may start anywhere, and come in any order.
 fn has_loops(found: Region, loops: [List<Direction>]) -> Bool {
@@ -22,7 +13,7 @@ fn has_loops(found: Region, loops: [List<Direction>]) -> Bool {
 fn has_corners(found: Region, corners: [(F64, F64)]) -> Bool { has_loops(found, [points(corners)]) }
 
 test "an overlap is rounded as it will be published" {
-  overlap = zone_a().intersection(Region.from_loop(box(50.0, -47.0, 65.0, -30.0)))
+  overlap = zone_a().intersection(zone(50.0, -47.0, 65.0, -30.0))
   for (places, low, high, area) in [
     (2, 50.26, 60.09, 0.0086264746),
     (4, 50.2587, 60.0945, 0.0086288228),

@@ -4,8 +4,8 @@ import ../geometry/direction { Places }
 import ../geometry/samples { along, anywhere, at, star }
 import ../globe { Direction, Region }
 import ./helpers/rough_borders { edges_within }
-import ./helpers/promises { border_of, expect_rebuilds, loops_of }
-import ./helpers/tiles { all_tiles, region_of, some_of }
+import ./helpers/promises { border_of, expect_rebuilds }
+import ./helpers/tiles { all_tiles, region_of, some_of, top_face }
 import ./helpers/warps { Warp, warped_region }
 
 // The plain version, which goes through text. The stretch takes a tie away from zero.
@@ -29,7 +29,7 @@ fn expect_publishable(given: Region, places: Places) -> Region {
   expect found.rounded(places).loops() == found.loops()
     or border_of([found]).any(((start, _)) => 89.997 < start.latitude().abs() < 90.0)
 
-  plain = loops_of(given)
+  plain = (given.loops() else [])
     .map(points => points.map(point => published(point, places)))
     .filter(points => Set.of(points).size >= 3)
   vertices = Set.of(plain.join([]))
@@ -87,7 +87,7 @@ test "and small or needle-thin tiles, with holes and islands" (seed: Int, places
   var rng = random.new(seed)
   sizes = List.filled_by(2, _ => unit_of(places) * 2.0.powi(rng.between(-2, 5)))
   warp = Warp { center: some_center(edit rng), width: sizes[0], height: sizes[1] }
-  on_top = all_tiles(edit rng).filter(tile => tile.a[2] == 2)
+  on_top = top_face(all_tiles(edit rng))
   given = warped_region(some_of(on_top, edit rng), warp, 0.0, edit rng)
   expect_in_place(given, warp.center, max(sizes[0], sizes[1]), places, edit rng)
 }

@@ -2,15 +2,7 @@
 // and then miss by rounding or by the curve of an edge, which no caller can see.
 import ../geometry/samples { at, box }
 import ../globe { Region }
-import ./helpers/promises { is_empty }
-
-fn zone(south: F64, west: F64, north: F64, east: F64) -> Region {
-  Region.from_loop(box(south, west, north, east))
-}
-
-fn parcel(corners: [(F64, F64)]) -> Region {
-  Region.from_loop(corners.map(((north, east)) => at(north, east)))
-}
+import ./helpers/regions { has_area, is_empty, region, zone }
 
 // The zone's east shore is on longitude -42.
 fn zone_with_pond(reach: F64) -> Region {
@@ -23,7 +15,7 @@ test "a pond that touches a shared shore leaves neighbors apart" {
   (a, neighbor) = (zone_with_pond(-42.0), zone(40.0, -42.0, north, -32.0))
   expect a.relation_to(neighbor) == :apart and is_empty(a.intersection(neighbor))
   expect a.difference(neighbor).relation_to(a) == :equal
-  expect (a.union(neighbor).area() - area).abs() <= 1e-10
+  expect has_area(a.union(neighbor), area)
 }
 
 test "so does one that's rounded onto the shore" {
@@ -43,13 +35,13 @@ fn expect_cut_cleanly(a: Region, b: Region, shared_area: F64) {
 
 test "what two parcels share is within each, and the rest of one is apart from the other" {
   expect_cut_cleanly(
-    parcel([(50.001, -46.9995), (50.0004, -46.9998), (50.0007, -46.999)]),
-    parcel([(50.0005, -47.0), (50.0, -46.999), (50.0006, -46.9993)]),
+    region([(50.001, -46.9995), (50.0004, -46.9998), (50.0007, -46.999)]),
+    region([(50.0005, -47.0), (50.0, -46.999), (50.0006, -46.9993)]),
     6.0405e-12,
   )
   expect_cut_cleanly(
-    parcel([(50.0001, -46.9995), (50.0003, -46.9993), (50.001, -46.9994)]),
-    parcel([(50.0003, -46.9991), (50.0007, -46.9999), (50.0, -46.9997)]),
+    region([(50.0001, -46.9995), (50.0003, -46.9993), (50.001, -46.9994)]),
+    region([(50.0003, -46.9991), (50.0007, -46.9999), (50.0, -46.9997)]),
     7.9907e-12,
   )
 }
@@ -59,7 +51,7 @@ fn expect_same_cut(z: Region, p: Region, q: Region, area: F64) {
   (in_turn, together) = (z.difference(p).difference(q), z.difference(reserves))
   expect in_turn.relation_to(together) == :equal
   for rest in [in_turn, together] {
-    expect rest.relation_to(reserves) == :apart and (rest.area() - area).abs() <= 1e-10
+    expect rest.relation_to(reserves) == :apart and has_area(rest, area)
   }
 }
 
@@ -92,8 +84,8 @@ test "two reserves that cover a zone leave nothing of it" {
 }
 
 test "parcels that only overlap in the very tip of a thin corner still share it" {
-  a = parcel([(50.0007, -46.9991), (50.0007, -46.9993), (50.0001, -46.9997)])
-  b = parcel([(50.0004, -46.9995), (50.0003, -46.9999), (50.0003, -47.0)].reversed())
+  a = region([(50.0007, -46.9991), (50.0007, -46.9993), (50.0001, -46.9997)])
+  b = region([(50.0004, -46.9995), (50.0003, -46.9999), (50.0003, -47.0)].reversed())
   both = a.intersection(b)
   expect a.area() < 1.0 and b.area() < 1.0 and a.relation_to(b) == :overlapping
   expect both.relation_to(a) == :within and both.relation_to(b) == :within

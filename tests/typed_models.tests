@@ -3,9 +3,8 @@
 import random { Rng }
 import ../geometry/samples { at, box }
 import ../globe { Direction, Region }
-import ./helpers/promises {
-  expect_agrees_with_relations, expect_results_relate, expect_sound, is_empty,
-}
+import ./helpers/promises { expect_agrees_with_relations, expect_results_relate, expect_sound }
+import ./helpers/regions { is_empty }
 
 // The point that's some steps north and east of a corner in whole degrees.
 data Grid { south: Int, west: Int, steps_per_degree: Int }

@@ -1,15 +1,12 @@
 // What's promised of any intersection, union or difference, told from the public calls alone.
 import ../../geometry/samples { beside }
 import ../../globe { Direction, Region, sphere_area }
+import ./regions { is_empty }
 import ./rough_borders { edges_of, edges_within }
 
-pub fn loops_of(region: Region) -> List<List<Direction>> { region.loops() else [] }
-
 pub fn border_of(regions: [Region]) -> List<(Direction, Direction)> {
-  regions.flat_map(region => edges_of(loops_of(region)))
+  regions.flat_map(region => edges_of(region.loops() else []))
 }
-
-pub fn is_empty(region: Region) -> Bool { region.loops() is some([]) }
 
 // Points that are just clear of each edge, which is where a result would first go wrong.
 pub fn probes_around(regions: [Region]) -> List<Direction> {

@@ -41,6 +41,9 @@ fn corner(face: Int, u: Int, v: Int, shear: [Int; 3]) -> Corner {
   [x + shear[0] * y + shear[1] * z, y + shear[2] * z, z]
 }
 
+// The tiles around the north pole, which a warp can squeeze to any size.
+pub fn top_face(tiles: [Tile]) -> List<Tile> { tiles.filter(tile => tile.a[2] == 2) }
+
 // Picks none, all, a scattering, or those on one side of a plane.
 pub fn some_of(tiles: [Tile], edit rng: Rng) -> List<Tile> {
   if rng.chance(0.6) {
