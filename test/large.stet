@@ -3,12 +3,8 @@
 import globe { Direction, Region }
 import math { pi, tau }
 import random { Rng }
-
-data WrongAnswer { question: Text }
-
-fn check(is_right: Bool, question: Str) {
-  if not is_right { fail WrongAnswer { question } }
-}
+import ./helpers/script { WrongAnswer, check, requested_count }
+import ./helpers/zones { neighbors_along_one_edge }
 
 // A shore around the north pole, with bays inside bays.
 fn coast(count: Size) -> List<Direction> {
@@ -50,7 +46,7 @@ fn archipelago(count: Size) -> List<List<Direction>> {
 }
 
 // A point just beside the middle of an edge, on its left if the offset is positive.
-fn beside(start: Direction, end: Direction, offset: F64) -> Direction {
+fn beside_middle(start: Direction, end: Direction, offset: F64) -> Direction {
   (a, b) = (start.unit_vector(), end.unit_vector())
   point = a.mix(b, 0.5) + a.cross(b).normalize_or_zero() * offset
   Direction.from_vector(point.x, point.y, point.z)
@@ -63,8 +59,8 @@ fn check_sides(name: Str, region: Region, edit rng: Rng) {
     for i, start in points {
       if not rng.chance(0.1) { continue }
       end = points[(i + 1) % points.size]
-      check(region.contains(beside(start, end, 1e-11)), "{name}: left of edge {i}")
-      check(not region.contains(beside(start, end, -1e-11)), "{name}: right of edge {i}")
+      check(region.contains(beside_middle(start, end, 1e-11)), "{name}: left of edge {i}")
+      check(not region.contains(beside_middle(start, end, -1e-11)), "{name}: right of edge {i}")
     }
   }
 }
@@ -115,14 +111,8 @@ fn compare_rough_copy(count: Size) {
   Console.print("rough copy: compared in {Clock.monotonic() - started}")
 }
 
-// All but one of a neighbor's vertices lie along one edge of a zone.
 fn compare_along_one_edge(count: Size) {
-  corners = [(40.0, -42.0), (60.0, -42.0), (50.0, -52.0)]
-  zone = Region.from_loop(corners.map(((north, east)) => Direction.from_degrees(north, east)))
-  side =
-    List.filled_by(count, i => Direction.from_degrees(55.0 - 10.0 * F64(i) / F64(count), -42.0))
-  neighbor = Region.from_loop(side + [Direction.from_degrees(50.0, -32.0)])
-
+  (zone, neighbor) = neighbors_along_one_edge(count)
   started = Clock.monotonic()
   check(zone.relation_to(neighbor) == :apart, "along one edge")
   Console.print("along one edge: compared in {Clock.monotonic() - started}")
@@ -147,8 +137,12 @@ fn refuse_one_crossing(count: Size, edit rng: Rng) {
   points = coast(count)
   index = rng.below(count - 1)
   (start, end) = (points[index], points[index + 1])
-  left = beside(start, end, 1e-9)
-  triangle = [left, beside(start, end, -1e-9), beside(start, beside(start, end, 0.0), -1e-9)]
+  left = beside_middle(start, end, 1e-9)
+  triangle = [
+    left,
+    beside_middle(start, end, -1e-9),
+    beside_middle(start, beside_middle(start, end, 0.0), -1e-9),
+  ]
   _ = Region.from_loops([points, triangle]) catch e {
     return check(e is :edges_cross(first, _) and first.index == index, "one crossing: reason")
   }
@@ -157,13 +151,7 @@ fn refuse_one_crossing(count: Size, edit rng: Rng) {
 }
 
 fn main() {
-  count = if Env.args() is [argument] {
-    number = argument.to_int() else panic("not a number")
-    Size.of(number) else panic("not a count")
-  } else {
-    100_000
-  }
-
+  count = requested_count()
   var rng = random.new(1)
   exercise("coast", [coast(count)], edit rng)
   exercise("archipelago", archipelago(count), edit rng)

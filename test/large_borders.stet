@@ -1,16 +1,8 @@
 // Compares and merges neighbors that share a long, nearly straight border. It checks the answers
 // and the times. An argument sets the number of vertices.
 import globe { Direction, Region }
-
-data WrongAnswer { question: Text }
-
-fn check(is_right: Bool, question: Str) {
-  if not is_right { fail WrongAnswer { question } }
-}
-
-fn points(corners: [(F64, F64)]) -> List<Direction> {
-  corners.map(((north, east)) => Direction.from_degrees(north, east))
-}
+import ./helpers/script { check, requested_count }
+import ./helpers/zones { points }
 
 fn timed(name: Str, limit: Duration, is_right: fn() -> Bool) {
   started = Clock.monotonic()
@@ -41,12 +33,7 @@ fn compare(name: Str, border: [(F64, F64)], left: [(F64, F64)], right: [(F64, F6
 }
 
 fn main() {
-  count = if Env.args() is [argument] {
-    number = argument.to_int() else panic("not a number")
-    Size.of(number) else panic("not a count")
-  } else {
-    100_000
-  }
+  count = requested_count()
 
   // How many degrees along the border each vertex is, and how far a waving border is off course.
   steps =

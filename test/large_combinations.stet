@@ -3,12 +3,8 @@
 import globe { Direction, Region }
 import math { tau }
 import random { Rng }
-
-data WrongAnswer { question: Text }
-
-fn check(is_right: Bool, question: Str) {
-  if not is_right { fail WrongAnswer { question } }
-}
+import ./helpers/script { check, requested_count }
+import ./helpers/zones { neighbors_along_one_edge }
 
 fn vertex_count(region: Region) -> Int { (region.loops() else []).sum(points => points.size) }
 
@@ -60,12 +56,7 @@ fn merge_rough_neighbors(count: Size, edit rng: Rng) {
 
 // One edge has a stop for each of the other's vertices.
 fn merge_along_one_edge(count: Size) {
-  corners = [(40.0, -42.0), (60.0, -42.0), (50.0, -52.0)]
-  zone = Region.from_loop(corners.map(((north, east)) => Direction.from_degrees(north, east)))
-  side =
-    List.filled_by(count, i => Direction.from_degrees(55.0 - 10.0 * F64(i) / F64(count), -42.0))
-  neighbor = Region.from_loop(side + [Direction.from_degrees(50.0, -32.0)])
-
+  (zone, neighbor) = neighbors_along_one_edge(count)
   started = Clock.monotonic()
   check(vertex_count(zone.union(neighbor)) == 6, "along one edge")
   Console.print("along one edge: merged in {Clock.monotonic() - started}")
@@ -114,13 +105,7 @@ fn merge_mosaic(count: Size, step: F64, edit rng: Rng) {
 }
 
 fn main() {
-  count = if Env.args() is [argument] {
-    number = argument.to_int() else panic("not a number")
-    Size.of(number) else panic("not a count")
-  } else {
-    100_000
-  }
-
+  count = requested_count()
   var rng = random.new(1)
   cross_coasts(count, edit rng)
   merge_rough_neighbors(count / 2, edit rng)

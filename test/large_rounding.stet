@@ -3,12 +3,7 @@
 import globe { Direction, Region }
 import math { tau }
 import random { Rng }
-
-data WrongAnswer { question: Text }
-
-fn check(is_right: Bool, question: Str) {
-  if not is_right { fail WrongAnswer { question } }
-}
+import ./helpers/script { check, requested_count }
 
 // An island with winding inlets at every scale. Each shear slides rows of the map past each other,
 // so the shore never crosses itself.
@@ -65,13 +60,7 @@ fn round_to_each_place(name: Str, region: Region) {
 }
 
 fn main() {
-  count = if Env.args() is [argument] {
-    number = argument.to_int() else panic("not a number")
-    Size.of(number) else panic("not a count")
-  } else {
-    100_000
-  }
-
+  count = requested_count()
   var rng = random.new(1)
   round_to_each_place("winding coast", winding_coast(count))
   round_to_each_place("rough coast", spiky_coast(count, 0.05, edit rng))
