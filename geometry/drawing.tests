@@ -47,7 +47,9 @@ test "any loops on the lattice are untangled where they are" (seed: Int) {
   expect drift_of(random_loops(edit rng, lattice(2))) <= 1e-11
 }
 
-test "so are tangles that are only a few steps of the grid wide, at any length" (seed: Int) {
+test "tangles a few steps of the grid wide are untangled where they are, at any length" (
+  seed: Int,
+) {
   var rng = random.new(seed)
   (start, end) = (anywhere(edit rng), anywhere(edit rng))
   sizes = [1e-12, 3e-12, 1e-11, 1e-10, 1e-6, 1.0, pi - 1e-3, pi - 2e-9]
@@ -99,7 +101,7 @@ test "any loop on the lattice is untangled with no new vertices, alike both ways
   expect_untangled_in_place(List.filled_by(rng.between(0, 12), _ => points[rng.below(points.size)]))
 }
 
-test "so is a tangle whose edges are all but the same length" (seed: Int) {
+test "edges of all but the same length are untangled with no new vertices" (seed: Int) {
   var rng = random.new(seed)
   (start, end) = if rng.chance(0.5) {
     (anywhere(edit rng), anywhere(edit rng))

@@ -3,12 +3,12 @@ import math { pi }
 import random
 import ../geometry/samples { at, beside, box }
 import ../globe { Direction, Region, Relation }
-import ./helpers/promises { expect_agrees_with_relations }
+import ./helpers/promises { expect_results_relate_and_merge_back }
 import ./helpers/regions {
   has_area, has_perimeter, is_empty, is_whole, loops_of, region, zone, zone_a,
 }
 
-test "two zones that overlap" {
+test "overlapping zones are cut and merged where their borders cross" {
   (a, b) = (zone_a(), zone(50.0, -47.0, 65.0, -30.0))
   both = a.intersection(b)
   expect has_area(both, 0.0086288100)
@@ -28,7 +28,7 @@ test "two zones that overlap" {
   expect loops_of(rest.union(both)).size == 1 and rest.union(both).relation_to(a) == :equal
 }
 
-test "two hemispheres" {
+test "two hemispheres combine into a quarter or three quarters of the sphere" {
   north = region([(0.0, 10.0), (0.0, 130.0), (0.0, -110.0)])
   east = region([(30.0, 0.0), (-90.0, 0.0), (30.0, 180.0)])
   either = north.union(east)
@@ -44,7 +44,7 @@ test "two hemispheres" {
   expect not either.contains(at(-45.0, -90.0))
 }
 
-test "the arctic, and a strip across the date line" {
+test "regions combine around a pole and across the date line" {
   arctic = region([(70.0, 0.0), (70.0, 120.0), (70.0, -120.0)])
   strip = zone(60.0, 170.0, 85.0, -170.0)
   both = arctic.intersection(strip)
@@ -58,7 +58,7 @@ test "the arctic, and a strip across the date line" {
   expect has_area(neither, 4.0 * pi - 0.2043675019)
 }
 
-test "a zone with itself, its complement, nothing and everything" {
+test "a zone combines with itself, its complement, nothing and everything as a set does" {
   a = zone_a()
   expect is_whole(a.union(a.complement())) and is_empty(a.intersection(a.complement()))
   expect is_empty(a.difference(a))
@@ -219,6 +219,6 @@ test "corners that are each on the other's border are one corner" {
   (west, sign) = (F64(each(0..30)), each(1.0, -1.0))
   a = zone(0.0, west, 10.0, west + 5.0)
   b = zone(sign * 5e-10, west - sign * 5e-10, 5.0, west + 10.0)
-  expect_agrees_with_relations(a, b)
+  expect_results_relate_and_merge_back(a, b)
   expect loops_of(a.intersection(b))[0].size == 4
 }

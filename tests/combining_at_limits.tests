@@ -41,7 +41,7 @@ test "tangled near misses combine soundly" (seed: Int) {
   expect_all_sound(edit rng, (edit own) => [shaken(own.sample(grid, own.between(3, 6)), edit own)])
 }
 
-test "so do rough copies of a loop, and thin rings along it" (seed: Int) {
+test "rough copies of a loop, and thin rings along it, combine soundly" (seed: Int) {
   var rng = random.new(seed)
   (center, size) = (anywhere(edit rng), [1e-11, 1e-10, 5e-9, 1e-6, 1.0][rng.below(5)])
   corners = star(center, size, rng.between(4, 6), edit rng)
@@ -53,7 +53,7 @@ test "so do rough copies of a loop, and thin rings along it" (seed: Int) {
   })
 }
 
-test "and triangles with an edge whose ends are nearly opposite" (seed: Int) {
+test "triangles with an edge whose ends are nearly opposite combine soundly" (seed: Int) {
   var rng = random.new(seed)
   (start, end) = (anywhere(edit rng), anywhere(edit rng))
   length = pi - 0.6 * rng.float() * 10.0.powi(rng.between(-9, 0))
@@ -67,7 +67,7 @@ test "and triangles with an edge whose ends are nearly opposite" (seed: Int) {
   })
 }
 
-test "and combs whose teeth are a few steps of the grid apart" (seed: Int) {
+test "combs whose teeth are a few steps of the grid apart combine soundly" (seed: Int) {
   var rng = random.new(seed)
   (center, length) = (anywhere(edit rng), 10.0.powi(rng.between(-10, 0)))
   ahead = anywhere(edit rng)

@@ -3,7 +3,8 @@ import random { Rng }
 import ../geometry/samples { along, anywhere, beside, star }
 import ../globe { Direction, Region }
 import ./helpers/promises {
-  expect_agrees_with_relations, expect_rebuilds, expect_results_relate, expect_sound, probes_around,
+  expect_results_relate_and_merge_back, expect_rebuilds, expect_results_relate, expect_sound,
+  probes_around,
 }
 import ./helpers/tiles { Tile, all_tiles, perimeter_of, region_of, some_of, top_face }
 import ./helpers/warps { Warp, warped_region }
@@ -24,7 +25,7 @@ test "tiles combine as their sets do" (seed: Int) {
   expect_tiles(a.intersection(b), first.filter(tile => second.has(tile)), tiles)
   expect_tiles(a.difference(b), first.filter(tile => not second.has(tile)), tiles)
   expect_tiles(a.union(b), tiles.filter(tile => first.has(tile) or second.has(tile)), tiles)
-  expect_agrees_with_relations(a, b)
+  expect_results_relate_and_merge_back(a, b)
 }
 
 // A seam or a sliver would show in the perimeter, and a speck in the relation.
@@ -37,7 +38,7 @@ fn expect_warped_tiles(found: Region, tiles: [Tile], warp: Warp, edit rng: Rng) 
 fn expect_combine_as_sets(tiles: [Tile], warp: Warp, error: F64, edit rng: Rng) {
   sets = List.filled_by(4, _ => some_of(tiles, edit rng))
   regions = sets.map(set => warped_region(set, warp, error, edit rng))
-  expect_agrees_with_relations(regions[0], regions[1])
+  expect_results_relate_and_merge_back(regions[0], regions[1])
 
   in_any = tiles.filter(tile => sets.any(set => set.has(tile)))
   expect_warped_tiles(Region.union_of(regions), in_any, warp, edit rng)
@@ -47,13 +48,13 @@ fn expect_combine_as_sets(tiles: [Tile], warp: Warp, error: F64, edit rng: Rng) 
   expect_warped_tiles(chained, left, warp, edit rng)
 }
 
-test "so do tiles that are turned and rounded, and the results of combining them" (seed: Int) {
+test "turned and rounded tiles, and their results, combine as their sets do" (seed: Int) {
   var rng = random.new(seed)
   warp = Warp { center: anywhere(edit rng), width: 1.0, height: 1.0 }
   expect_combine_as_sets(all_tiles(edit rng), warp, [0.0, 5e-13][rng.below(2)], edit rng)
 }
 
-test "and small tiles, with errors of much of the tolerance" (seed: Int) {
+test "small tiles combine as their sets do, with errors of much of the tolerance" (seed: Int) {
   var rng = random.new(seed)
   size = 10.0.powi(rng.between(-8, -1))
   warp = Warp { center: anywhere(edit rng), width: size, height: size }
@@ -70,11 +71,11 @@ fn stars(count: Size, edit rng: Rng) -> List<Region> {
   })
 }
 
-test "stars and their complements keep every promise" (seed: Int) {
+test "stars and their complements combine soundly, and agree with their relations" (seed: Int) {
   var rng = random.new(seed)
   regions = stars(2, edit rng)
   expect_sound(regions[0], regions[1])
-  expect_agrees_with_relations(regions[0], regions[1])
+  expect_results_relate_and_merge_back(regions[0], regions[1])
 }
 
 test "a list's union has what any of its regions has, in whatever order they come" (seed: Int) {
@@ -112,7 +113,7 @@ fn flower(petals: [List<Direction>], edit rng: Rng) -> Region {
   if is_turned { drawn.complement() } else { drawn }
 }
 
-test "the order doesn't matter where a list has one area in several forms" (seed: Int) {
+test "a list that has one area in several forms has the same union in any order" (seed: Int) {
   var rng = random.new(seed)
   hub = anywhere(edit rng)
   rim = star(hub, 0.3, 2 * rng.between(2, 5), edit rng)
@@ -134,22 +135,22 @@ test "needle-thin tiles agree with their relations, with errors near the toleran
   on_top = top_face(all_tiles(edit rng))
   regions =
     List.filled_by(2, _ => warped_region(some_of(on_top, edit rng), warp, 4.4e-12, edit rng))
-  expect_agrees_with_relations(regions[0], regions[1])
+  expect_results_relate_and_merge_back(regions[0], regions[1])
 }
 
 // Their edges cross at all angles, and often at a vertex or where others cross.
-test "so do tiles from different tilings, and their results" (seed: Int) {
+test "tiles from different tilings, and their results, agree with their relations" (seed: Int) {
   var rng = random.new(seed)
   regions = List.filled_by(3, _ => region_of(some_of(all_tiles(edit rng), edit rng), edit rng))
   (a, b, c) = (regions[0], regions[1], regions[2])
-  expect_agrees_with_relations(a, b)
-  expect_agrees_with_relations(a.difference(b), c)
+  expect_results_relate_and_merge_back(a, b)
+  expect_results_relate_and_merge_back(a.difference(b), c)
   expect a.union(b).intersection(c).relation_to(a.intersection(c).union(b.intersection(c)))
     == :equal
   expect Region.union_of(regions).relation_to(c.union(b).union(a)) == :equal
 }
 
-test "and edges of up to 170 degrees that run together, or cross at a fine angle" (seed: Int) {
+test "results agree with relations where edges of up to 170 degrees all but coincide" (seed: Int) {
   var rng = random.new(seed)
   (start, end) = (anywhere(edit rng), anywhere(edit rng))
 
@@ -168,12 +169,12 @@ test "and edges of up to 170 degrees that run together, or cross at a fine angle
   if missing.has(error) {
     expect_results_relate(regions[0], regions[1])
   } else {
-    expect_agrees_with_relations(regions[0], regions[1])
+    expect_results_relate_and_merge_back(regions[0], regions[1])
   }
 }
 
 // Neither has fine detail of its own. One is sometimes two triangles that touch at a corner.
-test "and triangles whose borders miss or cross each other by any amount" (seed: Int) {
+test "results agree with relations where borders miss or cross by any amount" (seed: Int) {
   var rng = random.new(seed)
   (start, end, size) = (anywhere(edit rng), anywhere(edit rng), 10.0.powi(rng.between(-7, -4)))
   error = [5e-12, 1e-11, 2e-11, 5e-11, 1e-10, 1e-9][rng.below(6)]

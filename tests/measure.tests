@@ -8,7 +8,7 @@ fn is_close(actual: F64, wanted: F64, tolerance: F64) -> Bool {
   (actual - wanted).abs() <= tolerance
 }
 
-test "the empty region, an octant, a hemisphere and the whole sphere" {
+test "the empty region, an octant, a hemisphere and the sphere have their known measures" {
   expect Region.empty().area() == 0.0 and Region.empty().perimeter() == 0.0
   expect Region.whole_sphere().area() == 4.0 * pi and Region.whole_sphere().perimeter() == 0.0
 
@@ -145,7 +145,7 @@ test "a set of tiles contains its own tiles, and has their area and perimeter" (
   expect is_close(region.perimeter(), perimeter_of(chosen), 1e-11)
 }
 
-test "the rest of the tiles make the complement, even on the border" (seed: Int) {
+test "the tiles that a set leaves out make its complement, even on the border" (seed: Int) {
   var rng = random.new(seed)
   every_tile = all_tiles(edit rng)
   chosen = some_of(every_tile, edit rng)

@@ -72,7 +72,7 @@ test "a region in another's hole is apart from it" {
   expect moat.relation_to(Region.from_loop(ring(60.0, 8))) == :within
 }
 
-test "the empty region and the whole sphere" {
+test "the empty region is apart from other regions, and the whole sphere contains them" {
   (nothing, everything) = (Region.empty(), Region.whole_sphere())
   north = Region.from_loop(ring(0.0, 4))
   expect nothing.relation_to(nothing) == :equal and everything.relation_to(everything) == :equal
@@ -167,7 +167,7 @@ test "no point contradicts a relation, even if it's exactly on both borders" (se
 }
 
 // The proof of this needs there to be no near miss anywhere.
-test "nor does a near miss in one place let a point contradict it in another" (seed: Int) {
+test "a near miss in one place lets no point contradict a relation in another" (seed: Int) {
   var rng = random.new(seed)
   northern = lattice(2).filter(point => point.latitude() > 0.0)
   corners = rng.sample(northern, 6)

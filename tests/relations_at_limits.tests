@@ -59,7 +59,7 @@ test "no clear point contradicts a relation between tangled near misses" (seed: 
 }
 
 // The island gives both regions some area, so that losing the rest would change their relation.
-test "nor between rough copies of a loop, or thin rings along it" (seed: Int) {
+test "no clear point contradicts a relation between rough copies or thin rings" (seed: Int) {
   var rng = random.new(seed)
   for _ in 0..20 {
     (center, size) = (anywhere(edit rng), [1e-11, 1e-10, 5e-10, 1e-6, 1.0][rng.below(5)])
@@ -79,7 +79,9 @@ test "nor between rough copies of a loop, or thin rings along it" (seed: Int) {
   }
 }
 
-test "nor between circles whose edges are all shorter than the tolerance" (seed: Int) {
+test "no clear point contradicts a relation where edges are shorter than the tolerance" (
+  seed: Int,
+) {
   var rng = random.new(seed)
   (start, end) = (anywhere(edit rng), anywhere(edit rng))
   circles = [0.0, rng.float()].map(phase => List.filled_by(100, i => {
@@ -88,6 +90,17 @@ test "nor between circles whose edges are all shorter than the tolerance" (seed:
   }))
 
   expect_consistent([circles[0]], [circles[1]])
+}
+
+// Such edges can be far apart in the middle, though their ends are together.
+test "no clear point contradicts a relation where an edge's ends are nearly opposite" (seed: Int) {
+  var rng = random.new(seed)
+  for _ in 0..20 {
+    (start, end) = (anywhere(edit rng), anywhere(edit rng))
+    length = tau / 2.0 - 0.15 * 10.0.powi(rng.between(-8, 0))
+    corners = [start, beside(start, end, length, 0.0), beside(start, end, 1.5, 0.5)]
+    expect_consistent([shaken(corners, edit rng)], [shaken(divided(corners, edit rng), edit rng)])
+  }
 }
 
 // This would take minutes if each vertex were set beside each pair of edges.
@@ -104,17 +117,6 @@ test "specks with hundreds of vertices in a crowd are still compared" {
 
   expect combs[0].relation_to(combs[0]) == :equal
   expect combs[0].relation_to(combs[1]) == :overlapping
-}
-
-// Such edges can be far apart in the middle, though their ends are together.
-test "nor between triangles with an edge whose ends are nearly opposite" (seed: Int) {
-  var rng = random.new(seed)
-  for _ in 0..20 {
-    (start, end) = (anywhere(edit rng), anywhere(edit rng))
-    length = tau / 2.0 - 0.15 * 10.0.powi(rng.between(-8, 0))
-    corners = [start, beside(start, end, length, 0.0), beside(start, end, 1.5, 0.5)]
-    expect_consistent([shaken(corners, edit rng)], [shaken(divided(corners, edit rng), edit rng)])
-  }
 }
 
 // Whether each vertex of one loop is near the other loop, and clear of its own other edges.

@@ -48,7 +48,7 @@ test "a speck that's smaller than the tolerance still has area" {
   expect speck.relation_to(speck) == :equal and speck.relation_to(speck.complement()) == :apart
 }
 
-test "zones that both have such a speck overlap" {
+test "zones overlap if they share a speck that's smaller than the tolerance" {
   speck: List<Direction> = [at(50.0, -47.0), at(50.0, -46.9999999998), at(50.0000000001, -47.0)]
   zones = [0.0, 20.0].map(west => Region.from_loops([box(0.0, west, 10.0, west + 10.0), speck]))
   expect zones[0].relation_to(zones[1]) == :overlapping
@@ -62,13 +62,13 @@ test "an island that fills part of a lake is apart from the shore" {
 }
 
 // The corner is 8.7e-12 radians from each of two edges, and so it's 1.2e-11 from their vertex.
-test "corners can each be near two of the other's edges" {
+test "zones are apart though their corners are each near two of the other's edges" {
   shift = each(5e-10, -5e-10)
   square = zone(-10.0, 10.0, 0.0, 20.0)
   expect square.relation_to(zone(shift, 20.0 + each(shift, -shift), 10.0, 30.0)) == :apart
 }
 
-test "a neighbor's vertex can be near both sides of a sharp corner" {
+test "a neighbor is apart though its vertex is near both sides of a sharp corner" {
   meridian = F64(each(-45..-40))
   needle = Region.from_loop([at(40.0, meridian), at(60.0, meridian), at(60.0, meridian - 1e-6)])
   near_tip = at(40.0 + 10.0.powi(each(-8..0)), meridian)
@@ -131,7 +131,9 @@ test "tiles relate as their sets do, however they're turned and rounded" (seed: 
   expect_relate_as_sets(tiles, tiles, warp, [0.0, 1e-12][rng.below(2)], edit rng)
 }
 
-test "so do small or needle-thin tiles, with errors of nearly the tolerance" (seed: Int) {
+test "small or needle-thin tiles relate as their sets do, with errors near the tolerance" (
+  seed: Int,
+) {
   var rng = random.new(seed)
   tiles = all_tiles(edit rng)
   on_top = top_face(tiles)

@@ -66,7 +66,7 @@ test "a rock or a pond that's too small to print disappears" {
   expect has_loops(rock.rounded(3), loops_of(rock)) and loops_of(sea.rounded(3)).size == 2
 }
 
-test "so does one around a pole" {
+test "a rock or a pond around a pole disappears if it's too small to print" {
   rock = region([(89.9, 0.0), (89.9, 120.0), (89.9, -120.0)])
   expect is_empty(rock.rounded(0)) and is_whole(rock.complement().rounded(0))
 }
@@ -98,7 +98,7 @@ test "a sliver that rounding turns inside out disappears, and isn't most of the 
   expect has_loops(zone_a().union(Region.from_loop(sliver)).rounded(0), loops_of(zone_a()))
 }
 
-test "so does a sliver or a thin ring that's rounded flat" {
+test "a sliver or a thin ring that's rounded flat disappears" {
   ring = [box(9.9, 9.9, 20.1, 20.1), box(10.1, 10.1, 19.9, 19.9).reversed()]
   for thin in [region([(0.1, 0.0), (0.1, 10.0), (0.3, 5.0)]), Region.from_loops(ring)] {
     expect is_empty(thin.rounded(0)) and is_whole(thin.complement().rounded(0))

@@ -76,14 +76,14 @@ test "a jagged loop is rounded where it is" (seed: Int, places: Places) {
   expect_in_place(given, center, size, places, edit rng)
 }
 
-test "so are the slivers that are left between two of them" (seed: Int, places: Places) {
+test "slivers between two jagged loops are rounded where they are" (seed: Int, places: Places) {
   var rng = random.new(seed)
   (center, size) = (some_center(edit rng), unit_of(places) * 2.0.powi(rng.between(0, 5)))
   stars = List.filled_by(2, _ => Region.from_loop(star(center, size, rng.between(4, 20), edit rng)))
   expect_in_place(stars[0].difference(stars[1]), center, size, places, edit rng)
 }
 
-test "and small or needle-thin tiles, with holes and islands" (seed: Int, places: Places) {
+test "small or needle-thin tiles are rounded where they are" (seed: Int, places: Places) {
   var rng = random.new(seed)
   sizes = List.filled_by(2, _ => unit_of(places) * 2.0.powi(rng.between(-2, 5)))
   warp = Warp { center: some_center(edit rng), width: sizes[0], height: sizes[1] }

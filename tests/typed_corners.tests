@@ -18,7 +18,7 @@ test "a pond that touches a shared shore leaves neighbors apart" {
   expect has_area(a.union(neighbor), area)
 }
 
-test "so does one that's rounded onto the shore" {
+test "a pond that's rounded onto a shared shore leaves neighbors apart" {
   expect zone_with_pond(-42.004).rounded(2).relation_to(zone(40.0, -42.0, 53.0, -32.0)) == :apart
 }
 

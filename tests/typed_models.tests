@@ -3,7 +3,9 @@
 import random { Rng }
 import ../geometry/samples { at, box }
 import ../globe { Direction, Region }
-import ./helpers/promises { expect_agrees_with_relations, expect_results_relate, expect_sound }
+import ./helpers/promises {
+  expect_results_relate_and_merge_back, expect_results_relate, expect_sound,
+}
 import ./helpers/regions { is_empty }
 
 // The point that's some steps north and east of a corner in whole degrees.
@@ -57,8 +59,8 @@ test "a pond on a shared meridian changes no relation" (seed: Int) {
 
     expect zone.relation_to(neighbor) == :apart and zone.relation_to(plain) == :within
     expect zone.complement().relation_to(neighbor) == :contains
-    expect_agrees_with_relations(zone, neighbor)
-    expect_agrees_with_relations(zone, grid.zone(south, -2, north, 0))
+    expect_results_relate_and_merge_back(zone, neighbor)
+    expect_results_relate_and_merge_back(zone, grid.zone(south, -2, north, 0))
   }
 }
 

@@ -139,7 +139,7 @@ test "walks are refused just when they cross, repeat a side or run the wrong way
   for _ in 0..3 { _ = check_walks(edit rng) }
 }
 
-test "the walks have every kind of fault, and often none" {
+test "generated walks have every kind of fault, and often none" {
   var rng = random.new(1)
   verdicts = List.filled_by(200, _ => check_walks(edit rng))
   for verdict in Verdict.all { expect verdicts.count(found => found == verdict) >= 5 }

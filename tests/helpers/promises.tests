@@ -50,15 +50,8 @@ pub fn expect_sound(a: Region, b: Region) {
   for found in [both, either, rest] { expect_rebuilds(found) }
 }
 
-// These may give way at fine detail, and beside very long edges.
-pub fn expect_agrees_with_relations(a: Region, b: Region) {
-  expect_results_relate(a, b)
-
-  // Nothing promises this where a vertex misses the other border by just over the tolerance. It may
-  // be on that border once it's bent.
-  expect a.difference(b).union(a.intersection(b)).relation_to(a) == :equal
-}
-
+// The results agree with `relation_to`. That may give way at fine detail, and beside very long
+// edges.
 pub fn expect_results_relate(a: Region, b: Region) {
   (both, either, rest) = (a.intersection(b), a.union(b), a.difference(b))
   relation = a.relation_to(b)
@@ -75,6 +68,14 @@ pub fn expect_results_relate(a: Region, b: Region) {
   expect rest.relation_to(b) == :apart or (is_empty(rest) and is_empty(b))
   expect b.intersection(a).relation_to(both) == :equal and b.union(a).relation_to(either) == :equal
   for found in [both, either, rest] { expect_no_stray_vertex(found, a, b) }
+}
+
+// Also asks that the two parts of `a` merge back into it. Nothing promises that where a vertex
+// misses the other border by just over the tolerance, since it may be on that border once it's
+// bent.
+pub fn expect_results_relate_and_merge_back(a: Region, b: Region) {
+  expect_results_relate(a, b)
+  expect a.difference(b).union(a.intersection(b)).relation_to(a) == :equal
 }
 
 // Each vertex is an input's, or is on both borders, or else is on an edge of over 90 degrees.
