@@ -28,6 +28,27 @@ test "overlapping zones are cut and merged where their borders cross" {
   expect loops_of(rest.union(both)).size == 1 and rest.union(both).relation_to(a) == :equal
 }
 
+test "a strip that's taken from across a zone leaves two pieces" {
+  strip = zone(48.0, -55.0, 52.0, -39.0)
+  rest = zone_a().difference(strip)
+  expect loops_of(rest).map(corners => corners.size) == [4, 4]
+  expect has_area(rest, 0.0311111497) and has_perimeter(rest, 1.0027533608)
+  expect rest.relation_to(zone_a()) == :within and rest.relation_to(strip) == :apart
+}
+
+test "regions that overlap all around the globe share a band, and cover the sphere" {
+  north = region([(-10.0, 0.0), (-10.0, 120.0), (-10.0, -120.0)])
+  south = region([(10.0, 0.0), (10.0, -120.0), (10.0, 120.0)])
+  band = north.intersection(south)
+  expect loops_of(band).size == 2
+  expect Set.of(loops_of(band)) == Set.of(loops_of(north) + loops_of(south))
+  expect has_area(band, 3.5059289189) and band.contains(at(0.0, 60.0))
+  expect not band.contains(at(90.0, 0.0)) and not band.contains(at(-90.0, 0.0))
+
+  expect is_whole(north.union(south))
+  expect north.difference(south).relation_to(south.complement()) == :equal
+}
+
 test "two hemispheres combine into a quarter or three quarters of the sphere" {
   north = region([(0.0, 10.0), (0.0, 130.0), (0.0, -110.0)])
   east = region([(30.0, 0.0), (-90.0, 0.0), (30.0, 180.0)])
@@ -164,6 +185,22 @@ test "a loop that's far from the other border stays as it is, even where it touc
 test "the union of no regions is empty, and of one is that region" {
   expect is_empty(Region.union_of([]))
   expect loops_of(Region.union_of([zone_a()])) == loops_of(zone_a())
+}
+
+test "four boxes merge into a frame, which a repeat or the empty region doesn't change" {
+  sides: List<Region> = [
+    zone(0.0, 0.0, 2.0, 10.0),
+    zone(8.0, 0.0, 10.0, 10.0),
+    zone(0.0, 0.0, 10.0, 2.0),
+    zone(0.0, 8.0, 10.0, 10.0),
+  ]
+  frame = Region.union_of(sides)
+  expect loops_of(frame).size == 2
+  expect has_area(frame, 0.0194268860) and has_perimeter(frame, 1.1137666195)
+  expect frame.contains(at(1.0, 5.0)) and not frame.contains(at(5.0, 5.0))
+
+  expect Region.union_of(sides + [Region.empty(), sides[0]]).relation_to(frame) == :equal
+  expect is_whole(Region.union_of(sides + [Region.whole_sphere()]))
 }
 
 test "one area that's joined in two ways gives the same union in either order" {

@@ -1,6 +1,7 @@
 import random
 import ../geometry/samples { along, at, box, lattice, random_loops, ring }
 import ../globe { Direction, EdgeId, LoopError, Region }
+import ./helpers/regions { has_area }
 
 fn edge(loop_index: Size, index: Size) -> EdgeId { EdgeId { loop_index, index } }
 
@@ -69,6 +70,16 @@ test "a stretch that's traveled twice is refused" {
   expect refusal([ring(0.0, 3), ring(0.0, 3)]) is some(:edges_overlap(_, _))
   expect refusal([box(0.0, 0.0, 10.0, 10.0), box(-10.0, 2.0, 0.0, 8.0)])
     == :edges_overlap(edge(0, 0), edge(1, 2))
+}
+
+test "a polar zone is refused with the seam that a flat map gives it, and accepted without" {
+  rim = [at(-70.0, 180.0), at(-70.0, 60.0), at(-70.0, -60.0)]
+  seam = [at(-70.0, -180.0), at(-90.0, -180.0), at(-90.0, 180.0)]
+  reason = refusal([rim[..] + seam[..]]) else panic("it's refused")
+  expect "{reason}" == "edge 3 of loop 0 runs along edge 5 of loop 0"
+
+  antarctic = Region.from_loop(rim)
+  expect has_area(antarctic, 0.1640648557) and antarctic.contains(at(-90.0, 0.0))
 }
 
 test "loops may touch at a point" {

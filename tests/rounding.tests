@@ -25,6 +25,13 @@ test "an overlap is rounded as it will be published" {
   }
 }
 
+test "a rounded piece can stick out of the zone that it was cut from" {
+  piece = zone_a().intersection(zone(50.0, -47.0, 65.0, -30.0)).rounded(1)
+  expect has_corners(piece, [(50.0, -47.0), (50.3, -42.0), (60.0, -42.0), (60.1, -47.0)])
+  expect piece.relation_to(zone_a()) == :overlapping
+  expect has_area(piece.difference(zone_a()), 0.0000020931)
+}
+
 test "whole degrees stay at 0 to 6 places, and other numbers of places are refused" {
   expect has_loops(zone_a().rounded(each(0..=6)), loops_of(zone_a()))
   for places in [-1, 7, Int.min_value(), Int.max_value()] {
@@ -143,4 +150,15 @@ test "an edge whose ends round to opposite points is refused by its index" {
   // It's left with two points, but dropping it would lose a quarter of the sphere.
   quarter = region([(89.7, 0.0), (-90.0, 0.0), (89.7, 90.0)])
   expect quarter.rounded(0) fails :opposite_ends(EdgeId { loop_index: 0, index: 0 })
+}
+
+fn refusal_text(given: Region, places: Int) -> Text {
+  _ = given.rounded(places) catch e { return "{e}" }
+  panic("it's refused")
+}
+
+test "a refusal to round says what's wrong" {
+  expect refusal_text(zone_a(), 7) == "the number of decimal places has to be from 0 to 6"
+  expect refusal_text(region([(89.7, 0.0), (-90.0, 0.0), (89.7, 90.0)]), 0)
+    == "edge 0 of loop 0 would join opposite points, so it needs a point in between"
 }

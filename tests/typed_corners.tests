@@ -2,7 +2,7 @@
 // and then miss by rounding or by the curve of an edge, which no caller can see.
 import ../geometry/samples { at, box }
 import ../globe { Region }
-import ./helpers/regions { has_area, is_empty, region, zone }
+import ./helpers/regions { has_area, is_empty, points, region, zone }
 
 // The zone's east shore is on longitude -42.
 fn zone_with_pond(reach: F64) -> Region {
@@ -20,6 +20,16 @@ test "a pond that touches a shared shore leaves neighbors apart" {
 
 test "a pond that's rounded onto a shared shore leaves neighbors apart" {
   expect zone_with_pond(-42.004).rounded(2).relation_to(zone(40.0, -42.0, 53.0, -32.0)) == :apart
+}
+
+test "a pond that's refused on a meridian shore can share a corner with it, or be cut out" {
+  shore = box(40.0, -52.0, 60.0, -42.0)
+  pond = points([(50.0, -42.0), (49.0, -45.0), (51.0, -45.0)])
+  expect Region.from_loops([shore, pond]) fails :edges_cross(_, _)
+
+  cornered = Region.from_loops([shore[..2] + [pond[0]] + shore[2..], pond])
+  cut_out = Region.from_loop(shore).difference(Region.from_loop(pond.reversed()))
+  expect has_area(cornered, 0.0383035928) and cornered.relation_to(cut_out) == :equal
 }
 
 test "a pond doesn't hide a real overlap" {
