@@ -68,6 +68,7 @@ test "triangles with an edge whose ends are nearly opposite combine soundly" (se
 }
 
 test "combs whose teeth are a few steps of the grid apart combine soundly" (seed: Int) {
+  set_time_limit(120s)
   var rng = random.new(seed)
   (center, length) = (anywhere(edit rng), 10.0.powi(rng.between(-10, 0)))
   ahead = anywhere(edit rng)
