@@ -28,6 +28,11 @@ pub fn Boundary.of(take outline: Outline, take tree: EdgeTree) -> Boundary {
   Boundary { outline, tree, references }
 }
 
+// The edges that `EdgeTree.edges_near` finds for an arc.
+internal fn Boundary.edges_around(self, from: Direction, to: Direction) -> List<Edge> {
+  @tree.edges_near(from, to).map(position => @outline.edges[position])
+}
+
 // With no loops, nothing is inside.
 pub fn Boundary.encloses(self, point: Direction) -> Bool {
   @tree.run_near(point) is some(run) and @is_inside_from(@references[run], point)

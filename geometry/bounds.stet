@@ -1,8 +1,9 @@
 // Boxes around edges, for ruling out the ones that an arc can't touch.
 //
 // The tests here use floats, so they lean toward "may touch", and exact tests have the last word.
-import ./direction { Direction, Vector, cross }
+import ./direction { Direction, Vector, unit_normal }
 import ./edge { fine_detail }
+import ./spread { far_pair }
 
 // This is well above the rounding error in a dot product of unit vectors.
 const margin = 1e-14
@@ -13,8 +14,7 @@ internal data Arc { start: Vector, end: Vector, normal: Vector, stretch: F64 }
 
 internal fn Arc.between(from: Direction, to: Direction) -> Arc {
   (start, end) = (from.unit_vector(), to.unit_vector())
-  normal = cross(from, to).to_vector().normalize_or_zero()
-  Arc { start, end, normal, stretch: stretch_between(start, end) }
+  Arc { start, end, normal: unit_normal(from, to), stretch: stretch_between(start, end) }
 }
 
 // Each point of an arc is a point of its chord, scaled up by at most this much. It's infinite if
@@ -79,20 +79,6 @@ fn fitted_axes(points: [Vector]) -> [Vector; 3] {
 
   up = fitted else panic("neither vector is zero")
   [along.cross(up), along, up]
-}
-
-// Returns two of the points that are about as far apart as any.
-internal fn far_pair(points: [Vector]) -> (Vector, Vector) {
-  require not points.is_empty()
-
-  a = farthest_from(points[0], points)
-  (a, farthest_from(a, points))
-}
-
-internal fn farthest_from(origin: Vector, points: [Vector]) -> Vector {
-  require not points.is_empty()
-
-  points.max_by(point => (point - origin).length_squared()) else never
 }
 
 internal fn Bounds.may_touch(self, arc: Arc) -> Bool {

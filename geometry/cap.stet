@@ -4,9 +4,9 @@
 // one can make a cap loose, but never wrong.
 import math { pi }
 import ./boundary { Boundary }
-import ./bounds { farthest_from }
 import ./direction { Direction, Vector, cross, nearest_to }
 import ./edge { Edge }
+import ./spread { farthest_from }
 
 // Covers the rounding in an angle, both when the radius is measured and when a point is tested.
 const rounding_margin = 1e-14
@@ -92,9 +92,7 @@ fn farthest_angle(center: Direction, edge: Edge) -> F64 {
 // Points at the centroid of what's on the left of some whole loops.
 fn moment(edges: [Edge]) -> Vector {
   var total = Vector.zero()
-  for edge in edges {
-    total += edge.normal().to_vector().normalize_or_zero() * edge.start.angle_to(edge.end)
-  }
+  for edge in edges { total += edge.unit_normal() * edge.length() }
 
   total
 }

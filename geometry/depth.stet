@@ -4,9 +4,8 @@
 // so it's well defined even where bending has turned a sliver inside out.
 import ./direction { Direction }
 import ./drawing { Drawing }
-import ./edge { Edge, Route }
+import ./edge { Edge, Route, edges_of_loop }
 import ./rays { Ray, Rays }
-import ./retracing { edges_of_loop }
 import ./spoke { Spoke, comes_before }
 
 // The depth at a point, once it's nudged.

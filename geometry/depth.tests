@@ -1,6 +1,5 @@
 import random
 import ./outline { Outline }
-import ./retracing { edges_of_loop }
 import ./samples { along, anywhere, at, beside, box, lattice, random_loops }
 
 const outside = Sounding { point: at(-80.0, 0.0), depth: 0 }

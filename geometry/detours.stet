@@ -44,7 +44,7 @@ fn is_passed(point: Direction, edge: Edge, path: [Direction]) -> Bool {
 
 // A point that's just on the other side of the edge, unless it's exactly on it.
 fn across_from(point: Direction, edge: Edge) -> Direction {
-  (vector, left) = (point.unit_vector(), edge.normal().to_vector().normalize_or_zero())
+  (vector, left) = (point.unit_vector(), edge.unit_normal())
   offset = vector.dot(left) + berth * F64(side(edge.start, edge.end, point))
   nearest_to(vector - left * offset) else panic("it's all but a unit vector")
 }

@@ -10,7 +10,7 @@ import ./edge { Edge }
 import ./edge_tree { EdgeTree }
 import ./outline { Outline, has_three_points }
 import ./retracing { without_retracing }
-import ./stops { Stops, held_close, undirected }
+import ./stops { Stops, held_close }
 
 // An edge is bent by up to this many radians to reach a vertex, which is a few steps of the grid.
 // Otherwise edges that run close together would keep making new crossings.
@@ -116,7 +116,7 @@ fn shortens(edge: Edge, stop: Direction) -> Bool {
 
 // By the triangle inequality, one of two crossing edges always has an end that shortens the other.
 fn uncross_at_end(a: Edge, b: Edge, edit stops: Stops) {
-  (first, second) = (undirected(a), undirected(b))
+  (first, second) = (a.undirected(), b.undirected())
   (bent, stop) = [(first, b.start), (first, b.end), (second, a.start), (second, a.end)]
       .filter(((edge, end)) => surely_shortens(edge, end))
       .min_by(((edge, end)) => (edge.distance_to(end), end.sort_key()))

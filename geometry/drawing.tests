@@ -1,7 +1,7 @@
 import math { pi }
 import random { Rng }
+import ./edge { edges_of_loop }
 import ./outline { are_opposite }
-import ./retracing { edges_of_loop }
 import ./samples { anywhere, at, beside, box, lattice, random_loops, toward }
 
 fn vertices_of(drawing: Drawing) -> Set<Direction> {

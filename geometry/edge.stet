@@ -6,7 +6,7 @@
 part proofs/edge, proofs/route
 
 import vectors { vec3 }
-import ./direction { Direction, Normal, Vector, cross, cube_radius, nearest_to }
+import ./direction { Direction, Normal, Vector, cross, cube_radius, nearest_to, unit_normal }
 
 // When two regions are compared, a vertex that's within this many radians of the other's edge
 // counts as on it.
@@ -21,7 +21,18 @@ pub data Edge { start: Direction, end: Direction }
 
 pub fn Edge.reversed(self) -> Edge { Edge { start: @end, end: @start } }
 
+// This is the same for an edge and its reverse.
+internal fn Edge.undirected(self) -> Edge {
+  if @start.sort_key() < @end.sort_key() { self } else { @reversed() }
+}
+
+// A loop's edges, including any that have no length.
+internal fn edges_of_loop(points: [Direction]) -> List<Edge> {
+  List.filled_by(points.size, i => Edge { start: points[i], end: points[(i + 1) % points.size] })
+}
+
 internal fn Edge.normal(self) -> Normal { cross(@start, @end) }
+internal fn Edge.unit_normal(self) -> Vector { unit_normal(@start, @end) }
 
 // Returns 1 if c is on the left of travel from a to b, -1 if it's on the right, and 0 if the three
 // are on one great circle.
@@ -99,7 +110,7 @@ inline fn Edge.is_far_from_circle(self, point: Direction) -> Bool {
 // The straight distance to the edge's nearest point, which for a close one is the angle.
 internal fn Edge.distance_to(self, point: Direction) -> F64 {
   (start, end, target) = (@start.unit_vector(), @end.unit_vector(), point.unit_vector())
-  normal = @normal().to_vector().normalize_or_zero()
+  normal = @unit_normal()
   is_alongside = normal.cross(start).dot(target) > 0.0 and end.cross(normal).dot(target) > 0.0
   if is_alongside { return normal.dot(target).abs() }
   min((target - start).length(), (target - end).length())
@@ -108,7 +119,7 @@ internal fn Edge.distance_to(self, point: Direction) -> F64 {
 // How far along the edge a point beside it is, in radians. It's negative before the start.
 internal fn Edge.progress_to(self, point: Direction) -> F64 {
   (start, target) = (@start.unit_vector(), point.unit_vector())
-  ahead = @normal().to_vector().normalize_or_zero().cross(start)
+  ahead = @unit_normal().cross(start)
   target.dot(ahead).atan2(target.dot(start))
 }
 
@@ -149,7 +160,7 @@ internal fn Edge.length(self) -> F64 { @start.angle_to(@end) }
 // Halfway along the edge, rounded to the grid.
 internal fn Edge.middle(self) -> Direction {
   (start, angle) = (@start.unit_vector(), 0.5 * @length())
-  ahead = @normal().to_vector().normalize_or_zero().cross(start)
+  ahead = @unit_normal().cross(start)
   nearest_to(start * angle.cos() + ahead * angle.sin()) else panic("it's a unit vector")
 }
 

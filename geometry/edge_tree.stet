@@ -1,10 +1,11 @@
 // A tree of boxes over short runs of edges, for finding the edges near an arc or a point.
 part proofs/edge_tree
 
-import ./bounds { Arc, Bounds, far_pair, stretch_between }
+import ./bounds { Arc, Bounds, stretch_between }
 import ./direction { Direction, Vector }
 import ./edge { Edge }
 import ./outline { Outline, Span, edges_before }
+import ./spread { far_pair }
 
 const edges_per_run = 8
 

@@ -16,7 +16,7 @@ pub type Areas { pub readonly left: F64, pub readonly right: F64 }
 
 pub fn perimeter(boundary: Boundary) -> F64 {
   var total = ExactSum.new()
-  for edge in boundary.outline.edges { total.add(edge.start.angle_to(edge.end)) }
+  for edge in boundary.outline.edges { total.add(edge.length()) }
   total.value()
 }
 

@@ -1,11 +1,6 @@
 // An edge that's traveled both ways goes around nothing, so it changes no depth.
 import ./direction { Direction }
-import ./edge { Edge }
-
-// A loop's edges, including any that have no length.
-internal fn edges_of_loop(points: [Direction]) -> List<Edge> {
-  List.filled_by(points.size, i => Edge { start: points[i], end: points[(i + 1) % points.size] })
-}
+import ./edge { Edge, edges_of_loop }
 
 // Cancels edges against their reverses, and joins the rest into loops, which may cross.
 internal fn without_retracing(loops: [List<Direction>]) -> List<List<Direction>> {

@@ -2,10 +2,8 @@
 import ./depth { Sounding, contour }
 import ./direction { Direction, Places }
 import ./drawing { Drawing, longest_edge }
-import ./edge { Edge }
+import ./edge { Edge, edges_of_loop }
 import ./outline { EdgeId, has_three_points }
-import ./retracing { edges_of_loop }
-import ./stops { undirected }
 import ./tracing { loops_of }
 
 pub type RoundingError = places_out_of_range | opposite_ends(EdgeId)
@@ -53,7 +51,7 @@ pub fn Rounded.depth_at_pole(self) -> Int { @known.depth }
 // Such loops are never valid, and finding that out in the usual way can take quadratic time.
 pub fn Rounded.repeats_an_edge(self) -> Bool {
   edges = @loops.flat_map(edges_of_loop).filter(edge => edge.start != edge.end)
-  Set.of(edges.map(undirected)).size < edges.size
+  Set.of(edges.map(edge => edge.undirected())).size < edges.size
 }
 
 // Returns valid loops around all that's at least one deep, or none if that's the whole sphere.

@@ -1,8 +1,8 @@
 // A region, as the code that combines regions sees it.
 import ./boundary { Boundary }
-import ./bounds { far_pair }
 import ./direction { Direction, Vector }
 import ./edge { Edge }
+import ./spread { far_pair }
 
 // What's on the left of a boundary, or on its right if it's reversed.
 pub data Shape { boundary: Frozen<Boundary>, is_reversed: Bool }

@@ -5,11 +5,10 @@
 // as they were given, just as a relation is, and so are the points where they cross.
 import ./boundary { Boundary }
 import ./detours { detours, is_in_way }
-import ./direction { Direction, cross }
+import ./direction { Direction, unit_normal }
 import ./edge { Edge, fine_detail, tolerance }
 import ./shape { Shape }
 import ./stops { Stops, held_close }
-import ./survey { edges_around }
 
 // Edges that are close at both ends are farther apart in the middle. Up to this many degrees, all
 // that's between them is still within 1e-10 radians of one or the other.
@@ -59,7 +58,7 @@ internal fn Snapped.of(first: Shape, second: Shape, specks: Specks) -> Snapped {
     changes.stops.add(a, crossing)
     changes.stops.add(b, crossing)
     for border in [first.boundary, second.boundary] {
-      for edge in edges_around(border.value, crossing, crossing) {
+      for edge in border.edges_around(crossing, crossing) {
         if edge.distance_to(crossing) <= specks.reach { changes.stops.add(edge, crossing) }
       }
     }
@@ -78,7 +77,7 @@ fn find_meeting(first: Boundary, second: Boundary) -> Meeting {
   nothing = Contact { edges: Set(), vertices: Map() }
   var meeting = Meeting { first: nothing, second: nothing, crossings: [] }
   for a in first.outline.edges {
-    for b in edges_around(second, a.start, a.end) {
+    for b in second.edges_around(a.start, a.end) {
       (a_starts_on_b, b_starts_on_a) = (b.passes_near(a.start), a.passes_near(b.start))
       if a_starts_on_b { meeting.first.vertices.get_or_insert(a.start, Set()).add(b) }
       if b_starts_on_a { meeting.second.vertices.get_or_insert(b.start, Set()).add(a) }
@@ -125,7 +124,7 @@ fn find_welds(meeting: Meeting, first: Boundary, second: Boundary) -> Map<Direct
 // Whether each edge at the vertex would stay within the tolerance of its great circle.
 fn could_move(vertex: Direction, place: Direction, boundary: Boundary) -> Bool {
   boundary.spokes_at(vertex).all(spoke => {
-    left = cross(vertex, spoke.toward).to_vector().normalize_or_zero()
+    left = unit_normal(vertex, spoke.toward)
     left.dot(place.unit_vector()).abs() <= tolerance
   })
 }
@@ -141,7 +140,7 @@ fn Changes.add_vertices(edit self, contact: Contact, own: Boundary) {
 
   var passing = Map<Direction, Set<Edge>>()
   for edge in contact.edges {
-    for Edge { start, .. } in edges_around(own, edge.start, edge.end) {
+    for Edge { start, .. } in own.edges_around(edge.start, edge.end) {
       if start == edge.start or start == edge.end or not edge.passes_near(start) { continue }
       if contact.vertices.has(start) { passing.get_or_insert(start, Set()).add(edge) }
 
@@ -218,6 +217,6 @@ fn Changes.path_of(self, edge: Edge, other: Boundary) -> List<Direction> {
 // Holding such a leg in place would open the hairline that it closes.
 fn is_shared(leg: Edge, other: Boundary) -> Bool {
   leg.length().to_degrees() <= longest_hairline
-    and edges_around(other, leg.start, leg.start)
+    and other.edges_around(leg.start, leg.start)
       .any(edge => edge.passes_near(leg.start) and edge.passes_near(leg.end))
 }

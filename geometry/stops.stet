@@ -14,16 +14,16 @@ internal fn Stops.is_empty(self) -> Bool { @by_edge.is_empty() }
 // An edge's own ends aren't stops.
 internal fn Stops.add(edit self, edge: Edge, point: Direction) {
   if point == edge.start or point == edge.end { return }
-  @by_edge.get_or_insert(undirected(edge), Set()).add(point)
+  @by_edge.get_or_insert(edge.undirected(), Set()).add(point)
 }
 
 internal fn Stops.has(self, edge: Edge, point: Direction) -> Bool {
-  @by_edge.get(undirected(edge)) is some(points) and points.has(point)
+  @by_edge.get(edge.undirected()) is some(points) and points.has(point)
 }
 
 internal fn Stops.have_one_in_common(self, a: Edge, b: Edge) -> Bool {
-  first = @by_edge.get(undirected(a)) else return false
-  second = @by_edge.get(undirected(b)) else return false
+  first = @by_edge.get(a.undirected()) else return false
+  second = @by_edge.get(b.undirected()) else return false
 
   // One long edge can have a stop for each of thousands of others.
   if first.size < second.size {
@@ -40,7 +40,7 @@ internal fn Stops.path_of(
   edge: Edge,
   adjust: fn(Edge, [Direction]) -> List<Direction>,
 ) -> List<Direction> {
-  forward = undirected(edge)
+  forward = edge.undirected()
   var path: List<Direction> = [forward.start]
   if @by_edge.get(forward) is some(points) {
     path.append(points.keys().sorted_by(point => forward.progress_to(point)))
@@ -50,10 +50,6 @@ internal fn Stops.path_of(
   var adjusted = adjust(forward, path)
   if forward != edge { adjusted.reverse() }
   adjusted
-}
-
-internal fn undirected(edge: Edge) -> Edge {
-  if edge.start.sort_key() < edge.end.sort_key() { edge } else { edge.reversed() }
 }
 
 // The middle of a long leg moves farther than its ends do, and without limit as they near opposite

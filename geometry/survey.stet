@@ -51,7 +51,7 @@ internal fn sides_along(own: Boundary, other: Boundary) -> Set<Sides>? {
   for span in own.outline.loops {
     var was_away = false
     for edge in own.outline.edges_of(span) {
-      nearby = edges_around(other, edge.start, edge.end)
+      nearby = other.edges_around(edge.start, edge.end)
 
       // Away from the other border, an edge has the same sides as the one before it.
       if was_away and nearby.is_empty() { continue }
@@ -74,10 +74,6 @@ internal fn sides_along(own: Boundary, other: Boundary) -> Set<Sides>? {
   }
 
   found
-}
-
-internal fn edges_around(boundary: Boundary, from: Direction, to: Direction) -> List<Edge> {
-  boundary.tree.edges_near(from, to).map(position => boundary.outline.edges[position])
 }
 
 // `nearby` has all of the other's edges that meet this one. Returns false where it has to give up.
@@ -162,7 +158,7 @@ fn stop_points(edge: Edge, nearby: [Edge]) -> List<Direction> {
 
 // Returns none if the borders meet here, and either has too large a crowd.
 fn stop_at(point: Direction, own: Boundary, other: Boundary) -> Stop? {
-  (own_nearby, other_nearby) = (edges_around(own, point, point), edges_around(other, point, point))
+  (own_nearby, other_nearby) = (own.edges_around(point, point), other.edges_around(point, point))
   own_edges = Set.of(own_nearby.filter(edge => edge.passes_near(point)))
   other_edges = Set.of(other_nearby.filter(edge => edge.passes_near(point)))
   crowd = max(crowd_at(point, own_nearby), crowd_at(point, other_nearby))
@@ -210,7 +206,7 @@ fn stretches_of(stops: [Stop], is_own: Bool) -> List<Stretch> {
 // Only a stretch of over 90 degrees is much wider in its middle than at its ends.
 fn Stretch.is_wide_of(self, walked: Edge) -> Bool {
   if @from.angle_to(@to) <= 0.5 * pi { return false }
-  poles = [walked, @edge].map(edge => edge.normal().to_vector().normalize_or_zero())
+  poles = [walked, @edge].map(edge => edge.unit_normal())
   poles[0].cross(poles[1]).length() > widest_hairline
 }
 
@@ -236,5 +232,5 @@ fn sides_around(center: Direction, own: Boundary, other: Boundary) -> List<Sides
 
 // No hairline between short edges reaches such a point.
 fn is_clear(point: Direction, boundary: Boundary) -> Bool {
-  edges_around(boundary, point, point).all(edge => edge.distance_to(point) > 2.0 * tolerance)
+  boundary.edges_around(point, point).all(edge => edge.distance_to(point) > 2.0 * tolerance)
 }
