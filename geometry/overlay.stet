@@ -271,17 +271,7 @@ fn is_clear_crossing(a: Edge, b: Edge, first: Boundary, second: Boundary) -> Boo
 
   a.crosses(b)
     and not a.nearly_touches(b)
-    and not (has_vertex_near(a, b, first) and has_vertex_near(a, b, second))
-}
-
-fn has_vertex_near(a: Edge, b: Edge, boundary: Boundary) -> Bool {
-  proved require a.is_proper()
-  claim if boundary.tree.boxes_hold() { result == has_start_near(a, b, boundary.outline.edges) }
-
-  boundary.tree.edges_near(a.start, a.end).any(position => {
-    vertex = boundary.outline.edges[position].start
-    a.passes_near(vertex) and b.passes_near(vertex)
-  })
+    and not (has_vertex_on(a, b, first, :near) and has_vertex_on(a, b, second, :near))
 }
 
 // Where both boundaries have a vertex at a crossing, each one's other edges can run along the edge
@@ -292,16 +282,28 @@ fn is_plain_crossing(a: Edge, b: Edge, first: Boundary, second: Boundary) -> Boo
     result == cross_plainly(a, b, first.outline.edges, second.outline.edges)
   }
 
-  a.crosses(b) and not (has_vertex_at(a, b, first) and has_vertex_at(a, b, second))
+  a.crosses(b) and not (has_vertex_on(a, b, first, :exact) and has_vertex_on(a, b, second, :exact))
 }
 
-fn has_vertex_at(a: Edge, b: Edge, boundary: Boundary) -> Bool {
+// Whether a vertex has to be exactly on an edge, or only within the tolerance of it.
+type Fit = exact | near
+
+// Whether one of the boundary's vertices is on both edges.
+fn has_vertex_on(a: Edge, b: Edge, boundary: Boundary, fit: Fit) -> Bool {
   proved require a.is_proper()
-  claim if boundary.tree.boxes_hold() { result == has_start_on(a, b, boundary.outline.edges) }
+  claim if boundary.tree.boxes_hold() {
+    result == match fit {
+      :exact => has_start_on(a, b, boundary.outline.edges)
+      :near => has_start_near(a, b, boundary.outline.edges)
+    }
+  }
 
   boundary.tree.edges_near(a.start, a.end).any(position => {
     vertex = boundary.outline.edges[position].start
-    a.passes_through(vertex) and b.passes_through(vertex)
+    match fit {
+      :exact => a.passes_through(vertex) and b.passes_through(vertex)
+      :near => a.passes_near(vertex) and b.passes_near(vertex)
+    }
   })
 }
 
