@@ -2,8 +2,8 @@
 //
 // The tests here use floats, so they lean toward "may touch", and exact tests have the last word.
 import ./direction { Direction, Vector, unit_normal }
-import ./edge { fine_detail }
 import ./spread { far_pair }
+import ./tolerances { search_radius }
 
 // This is well above the rounding error in a dot product of unit vectors.
 const margin = 1e-14
@@ -39,7 +39,7 @@ fn Interval.bulged(self, stretch: F64) -> Interval {
 internal type Bounds { axes: [Vector; 3], intervals: [Interval; 3] }
 
 // Holds every arc that joins two of the points, if it stretches no more than the given amount, and
-// whatever is within `fine_detail` of it.
+// whatever is within `search_radius` of it.
 internal fn Bounds.around(points: [Vector], stretch: F64) -> Bounds {
   require not points.is_empty()
 
@@ -47,7 +47,7 @@ internal fn Bounds.around(points: [Vector], stretch: F64) -> Bounds {
   var intervals = [Interval { low: 0.0, high: 0.0 }; 3]
   for i, axis in axes {
     Interval { low, high } = extent_along(axis, points).bulged(stretch)
-    intervals[i] = Interval { low: low - fine_detail, high: high + fine_detail }
+    intervals[i] = Interval { low: low - search_radius, high: high + search_radius }
   }
 
   Bounds { axes, intervals }

@@ -10,7 +10,7 @@ import ./shape { Shape }
 import ./snapping { Snapped, Specks }
 import ./tracing { loops_of }
 
-// In radians.
+// README.md promises the right answer for a point that's this many radians from both borders.
 const clearance = 1e-9
 
 // How many of the two shapes a point of the result has to be in.

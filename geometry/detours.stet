@@ -1,6 +1,7 @@
 // Keeps an edge that's being bent from running into another loop of its own region.
 import ./direction { Direction, nearest_to }
-import ./edge { Edge, side, tolerance }
+import ./edge { Edge, side }
+import ./tolerances { tolerance }
 
 // No leg is farther than this from its edge, unless the other border runs along it.
 const widest_bend = 2.0 * tolerance

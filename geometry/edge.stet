@@ -7,14 +7,7 @@ part proofs/edge, proofs/route
 
 import vectors { vec3 }
 import ./direction { Direction, Normal, Vector, cross, cube_radius, nearest_to, unit_normal }
-
-// When two regions are compared, a vertex that's within this many radians of the other's edge
-// counts as on it.
-internal const tolerance = 1e-11
-
-// A vertex that's this close to its own border, without being on it, is detail that the tolerance
-// could wipe out.
-internal const fine_detail = 5.0 * tolerance
+import ./tolerances { tolerance }
 
 // The shorter arc between two points, which are neither equal nor opposite.
 pub data Edge { start: Direction, end: Direction }

@@ -143,7 +143,7 @@ fn bounds_of(pieces: [Piece]) -> Bounds {
   Bounds.around(points, stretch)
 }
 
-// Returns the positions of all the edges that come within `fine_detail` of the arc, and of some
+// Returns the positions of all the edges that come within `search_radius` of the arc, and of some
 // others, in no set order. The arc's ends may be equal or opposite.
 pub fn EdgeTree.edges_near(self, from: Direction, to: Direction) -> List<Size> {
   claim every position in result { position < @edges.size }

@@ -1,8 +1,8 @@
 import math { pi }
 import random { Rng }
 import ./direction { cube_radius }
-import ./edge { fine_detail }
 import ./samples { along, anywhere, beside, heading, lattice, ring, star, toward }
+import ./tolerances { search_radius }
 
 // The plain version: tries every edge, and expects the tree to have found those that matter.
 fn finds_all(tree: EdgeTree, outline: Outline, from: Direction, to: Direction) -> Bool {
@@ -125,7 +125,9 @@ fn check_edges(loops: [List<Direction>], edit rng: Rng) {
     edge = outline.edges[position]
     for (from, to) in arcs_at(edge, edit rng) {
       if edge.meets(from, to) { expect is_let_through(tree, position, from, to) }
-      if edge.distance_to(from) <= fine_detail { expect is_let_through(tree, position, from, from) }
+      if edge.distance_to(from) <= search_radius {
+        expect is_let_through(tree, position, from, from)
+      }
     }
   }
 }

@@ -6,13 +6,10 @@
 import ./boundary { Boundary }
 import ./detours { detours, is_in_way }
 import ./direction { Direction, unit_normal }
-import ./edge { Edge, fine_detail, tolerance }
+import ./edge { Edge }
 import ./shape { Shape }
 import ./stops { Stops, held_close }
-
-// Edges that are close at both ends are farther apart in the middle. Up to this many degrees, all
-// that's between them is still within 1e-10 radians of one or the other.
-const longest_hairline = 172.0
+import ./tolerances { crowd_radius, longest_hairline_degrees, tolerance }
 
 // An edge can cut off the very tip of a thin corner, at two points that only rounding sets apart.
 // To drop that speck, each edge that's within `reach` radians of a crossing goes through it.
@@ -107,9 +104,9 @@ fn find_welds(meeting: Meeting, first: Boundary, second: Boundary) -> Map<Direct
     distance = nearest.angle_to(vertex)
 
     // Corners can each be on the other's border, though they're a little too far apart to be near.
-    // An edge between them would leave the result with fine detail.
+    // An edge between them would leave the result with crowded vertices.
     if distance <= tolerance
-        or (distance <= fine_detail
+        or (distance <= crowd_radius
           and meeting.first.vertices.has(nearest)
           and could_move(vertex, nearest, second)
           and could_move(nearest, vertex, first)) {
@@ -216,7 +213,7 @@ fn Changes.path_of(self, edge: Edge, other: Boundary) -> List<Direction> {
 
 // Holding such a leg in place would open the hairline that it closes.
 fn is_shared(leg: Edge, other: Boundary) -> Bool {
-  leg.length().to_degrees() <= longest_hairline
+  leg.length().to_degrees() <= longest_hairline_degrees
     and other.edges_around(leg.start, leg.start)
       .any(edge => edge.passes_near(leg.start) and edge.passes_near(leg.end))
 }

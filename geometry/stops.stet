@@ -1,8 +1,9 @@
 // Points that edges are to be bent through. They cut an edge into legs.
 import math { pi }
 import ./direction { Direction }
-import ./edge { Edge, tolerance }
+import ./edge { Edge }
 import ./outline { are_opposite }
+import ./tolerances { tolerance }
 
 // Edges that have the same ends share their stops, so a shared border stays shared.
 internal type Stops { by_edge: Map<Edge, Set<Direction>> }

@@ -10,11 +10,8 @@
 import math { pi }
 import ./boundary { Boundary }
 import ./direction { Direction, nearest_to }
-import ./edge { Edge, Route, fine_detail, tolerance }
-
-// Long edges that are close at both ends are farther apart in the middle. Up to this many radians,
-// all that's between them is still within 1e-10 radians of one or the other.
-const widest_hairline = 1.5e-10
+import ./edge { Edge, Route }
+import ./tolerances { crowd_radius, tolerance, widest_hairline }
 
 // In radians. On such a grid, any circle of radius 1e-10 has a point that's clear of its rim.
 const probe_spacing = 1e-10
@@ -27,7 +24,7 @@ const largest_crowd = 16
 internal type Sides = (Bool, Bool)
 
 // The end of a leg, with the edges of each boundary that pass near it.
-data Stop { point: Direction, own_edges: Set<Edge>, other_edges: Set<Edge>, is_fine_detail: Bool }
+data Stop { point: Direction, own_edges: Set<Edge>, other_edges: Set<Edge>, is_crowded: Bool }
 
 // An edge that runs alongside the one that's walked, from one stop to a later one.
 data Stretch { edge: Edge, is_own: Bool, from: Direction, to: Direction }
@@ -118,7 +115,7 @@ fn Survey.note_leg(edit self, edge: Edge, from: Stop, to: Stop, alongside: [Stre
   }
 
   leg = Edge { start: from.point, end: to.point }
-  is_plain = not from.is_fine_detail and not to.is_fine_detail
+  is_plain = not from.is_crowded and not to.is_crowded
   if is_plain and alongside is [only] and not only.is_own {
     return @found.extend(sides_of_shared(runs_with(leg, only.edge)))
   }
@@ -163,13 +160,13 @@ fn stop_at(point: Direction, own: Boundary, other: Boundary) -> Stop? {
   other_edges = Set.of(other_nearby.filter(edge => edge.passes_near(point)))
   crowd = max(crowd_at(point, own_nearby), crowd_at(point, other_nearby))
   if crowd > largest_crowd and not other_edges.is_empty() { return none }
-  Stop { point, own_edges, other_edges, is_fine_detail: crowd > 0 }
+  Stop { point, own_edges, other_edges, is_crowded: crowd > 0 }
 }
 
 // If the point is a vertex of these edges, returns how many of them only just miss it.
 fn crowd_at(point: Direction, edges: [Edge]) -> Int {
   if not edges.any(edge => edge.start == point) { return 0 }
-  edges.count(edge => not edge.passes_through(point) and edge.distance_to(point) <= fine_detail)
+  edges.count(edge => not edge.passes_through(point) and edge.distance_to(point) <= crowd_radius)
 }
 
 // Whether both borders have the same edges here, whichever way they run.
