@@ -5,7 +5,7 @@
 import ./direction { Direction }
 import ./drawing { Drawing }
 import ./edge { Edge, Route, edges_of_loop }
-import ./rays { Ray, Rays }
+import ./half_edges { HalfEdge, HalfEdges }
 import ./spoke { Spoke, comes_before }
 
 // The depth at a point, once it's nudged.
@@ -14,7 +14,7 @@ internal data Sounding { point: Direction, depth: Int }
 // Returns the edges that have at least the given depth on their left, and less on their right.
 internal fn contour(drawing: Drawing, known: Sounding, depth: Int) -> Set<Edge> {
   outline = drawing.outline
-  rays = Rays.of(outline.edges)
+  halves = HalfEdges.of(outline.edges)
   var found = Set<Edge>(), sounding = known
 
   // In this order, the way from one loop to the next is usually short.
@@ -24,11 +24,11 @@ internal fn contour(drawing: Drawing, known: Sounding, depth: Int) -> Set<Edge> 
 
     var at_vertex = sounding.depth
     for edge in outline.edges_of(span) {
-      (right, left) = rises_around(edge.start, edge.end, rays)
+      (right, left) = rises_around(edge.start, edge.end, halves)
       if plus(at_vertex, right) < depth <= plus(at_vertex, left) { found.add(edge) }
 
       // Seen from its other end, the edge's left is on the right.
-      (back_right, _) = rises_around(edge.end, edge.start, rays)
+      (back_right, _) = rises_around(edge.end, edge.start, halves)
       at_vertex = plus(at_vertex, left - back_right)
     }
   }
@@ -52,17 +52,18 @@ internal fn Sounding.after_bending(self, edge: Edge, path: [Direction]) -> Sound
 }
 
 // How much deeper than the nudged hub it is, on the right and on the left of the way to a neighbor.
-fn rises_around(hub: Direction, neighbor: Direction, rays: Rays) -> (Int, Int) {
+fn rises_around(hub: Direction, neighbor: Direction, halves: HalfEdges) -> (Int, Int) {
   way = Spoke { toward: neighbor, edge: 0 }
   right =
-    rays.at(hub).sum(ray => if comes_before(hub, ray.spoke, way) { rise_over(ray) } else { 0 })
-  across = rays.at(hub).sum(ray => if ray.spoke.toward == neighbor { rise_over(ray) } else { 0 })
+    halves.at(hub).sum(half => if comes_before(hub, half.spoke, way) { rise_over(half) } else { 0 })
+  across =
+    halves.at(hub).sum(half => if half.spoke.toward == neighbor { rise_over(half) } else { 0 })
   (right, right + across)
 }
 
 // Going counterclockwise, we cross onto the left of an edge that leaves.
-fn rise_over(ray: Ray) -> Int {
-  if ray.is_leaving { 1 } else { -1 }
+fn rise_over(half: HalfEdge) -> Int {
+  if half.is_leaving { 1 } else { -1 }
 }
 
 fn plus(depth: Int, rise: Int) -> Int {

@@ -12,9 +12,10 @@ import ./outline { Outline, has_three_points }
 import ./retracing { without_retracing }
 import ./stops { Stops, held_close }
 
-// An edge is bent by up to this many radians to reach a vertex, which is a few steps of the grid.
-// Otherwise edges that run close together would keep making new crossings.
-const reach = 2e-12
+// To uncross two edges, one is bent by up to this many radians through an end of the other.
+// Otherwise edges that run close together would keep making new crossings. It only has to be a few
+// steps of the grid, and needn't match the width in snapping.stet's `Specks`, which may even be 0.
+const widest_uncrossing = 2e-12
 
 // In radians. No edge that's up to this long has opposite ends, wherever it is on the grid.
 internal const longest_edge = pi - 1e-9
@@ -96,11 +97,11 @@ fn find_stops(
   stops
 }
 
-// If no end is within reach of the other edge, the crossing is far enough from all four to shorten
+// If no end is close enough to the other edge, the crossing is far enough from all four to shorten
 // both edges.
 fn uncross(a: Edge, b: Edge, edit stops: Stops) {
   nearest = [(a, b.start), (a, b.end), (b, a.start), (b, a.end)]
-    .filter(((edge, end)) => edge.distance_to(end) <= reach and shortens(edge, end))
+    .filter(((edge, end)) => edge.distance_to(end) <= widest_uncrossing and shortens(edge, end))
     .min_by(((edge, end)) => edge.distance_to(end))
   if nearest is some((edge, end)) { return stops.add(edge, end) }
 

@@ -12,8 +12,9 @@ import ./stops { Stops, held_close }
 import ./tolerances { crowd_radius, longest_hairline_degrees, tolerance }
 
 // An edge can cut off the very tip of a thin corner, at two points that only rounding sets apart.
-// To drop that speck, each edge that's within `reach` radians of a crossing goes through it.
-pub table Specks | reach: F64 {
+// To drop that speck, each edge that's within `width` radians of a crossing goes through it.
+// NOTES.md gives this number to callers.
+pub table Specks | width: F64 {
   dropped        | 2e-12
   kept           | 0.0
 }
@@ -24,13 +25,13 @@ internal data Snapped {
   lone: List<List<Direction>>,  // The rest, as they were.
 }
 
-// Where one border comes near the other.
-data Contact {
+// The parts of one border that cross the other, or come within the tolerance of it.
+data NearParts {
   edges: Set<Edge>,                     // Its edges that do.
   vertices: Map<Direction, Set<Edge>>,  // Its vertices that do, with the other's edges there.
 }
 
-data Meeting { first: Contact, second: Contact, crossings: List<(Edge, Edge)> }
+data Meeting { first: NearParts, second: NearParts, crossings: List<(Edge, Edge)> }
 
 // What's to be done to the edges of both borders.
 type Changes {
@@ -56,7 +57,7 @@ internal fn Snapped.of(first: Shape, second: Shape, specks: Specks) -> Snapped {
     changes.stops.add(b, crossing)
     for border in [first.boundary, second.boundary] {
       for edge in border.edges_around(crossing, crossing) {
-        if edge.distance_to(crossing) <= specks.reach { changes.stops.add(edge, crossing) }
+        if edge.distance_to(crossing) <= specks.width { changes.stops.add(edge, crossing) }
       }
     }
   }
@@ -71,7 +72,7 @@ internal fn Snapped.of(first: Shape, second: Shape, specks: Specks) -> Snapped {
 }
 
 fn find_meeting(first: Boundary, second: Boundary) -> Meeting {
-  nothing = Contact { edges: Set(), vertices: Map() }
+  nothing = NearParts { edges: Set(), vertices: Map() }
   var meeting = Meeting { first: nothing, second: nothing, crossings: [] }
   for a in first.outline.edges {
     for b in second.edges_around(a.start, a.end) {
@@ -130,16 +131,16 @@ fn Changes.place_of(self, vertex: Direction) -> Direction { @welds.get(vertex) e
 
 // Adds one border's vertices as stops, on the other's edges and on its own. Bending all that's near
 // such a vertex closes each hairline there, even the tip of a corner.
-fn Changes.add_vertices(edit self, contact: Contact, own: Boundary) {
-  for vertex, edges in contact.vertices {
+fn Changes.add_vertices(edit self, near: NearParts, own: Boundary) {
+  for vertex, edges in near.vertices {
     for edge in edges { @bend_through(edge, vertex) }
   }
 
   var passing = Map<Direction, Set<Edge>>()
-  for edge in contact.edges {
+  for edge in near.edges {
     for Edge { start, .. } in own.edges_around(edge.start, edge.end) {
       if start == edge.start or start == edge.end or not edge.passes_near(start) { continue }
-      if contact.vertices.has(start) { passing.get_or_insert(start, Set()).add(edge) }
+      if near.vertices.has(start) { passing.get_or_insert(start, Set()).add(edge) }
 
       // A vertex that touches its own border has to stay on it when that's bent.
       if edge.passes_through(start) { @stops.add(edge, @place_of(start)) }
@@ -171,13 +172,12 @@ fn Changes.bring_together(self, a: Edge, b: Edge) -> Bool {
 }
 
 // A loop that's nowhere near the other border has to come through whole.
-fn Changes.spare_lone_loops(edit self, contact: Contact, own: Boundary, other: Boundary) {
+fn Changes.spare_lone_loops(edit self, near: NearParts, own: Boundary, other: Boundary) {
   outline = own.outline
-  is_lone =
-    outline.loops.map(span => not outline.edges_of(span).any(edge => contact.edges.has(edge)))
+  is_lone = outline.loops.map(span => not outline.edges_of(span).any(edge => near.edges.has(edge)))
   if not is_lone.has(true) { return }
 
-  for edge in contact.edges {
+  for edge in near.edges {
     in_way = own.tree.edges_near(edge.start, edge.end)
       .filter(position => is_lone[outline.ids[position].loop_index])
       .map(position => outline.edges[position])
@@ -187,12 +187,12 @@ fn Changes.spare_lone_loops(edit self, contact: Contact, own: Boundary, other: B
   }
 }
 
-fn Snapped.add(edit self, shape: Shape, contact: Contact, changes: Changes, other: Boundary) {
+fn Snapped.add(edit self, shape: Shape, near: NearParts, changes: Changes, other: Boundary) {
   outline = shape.boundary.outline
   for span in outline.loops {
     var points = List<Direction>(), is_lone = true
     for edge in outline.edges_of(span) {
-      if contact.edges.has(edge) {
+      if near.edges.has(edge) {
         points.append(changes.path_of(edge, other))
         is_lone = false
       } else {

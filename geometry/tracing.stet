@@ -1,22 +1,24 @@
 // Joins a border's edges into loops that don't cross.
 import ./direction { Direction }
 import ./edge { Edge }
-import ./rays { Ray, Rays }
+import ./half_edges { HalfEdge, HalfEdges }
 
 // The edges may only meet at their ends, and have to agree about which side is inside. Each of the
 // `lone` loops that's all on the border comes out just as it is, so those mustn't cross each other.
 internal fn loops_of(border: Set<Edge>, lone: [List<Direction>]) -> List<List<Direction>> {
-  rays = Rays.of(border.keys())
+  halves = HalfEdges.of(border.keys())
   var loops = List<List<Direction>>(), fixed = Map<Edge, Edge>()
   for points in lone {
-    edges = edges_along(points, rays) else continue
+    edges = edges_along(points, halves) else continue
     for i, edge in edges { fixed[edge] = edges[(i + 1) % edges.size] }
     loops.push(copy points)
   }
 
   free = border.keys().filter(edge => not fixed.has(edge))
   var unused = Map<Edge, Edge>()
-  for hub in Set.of(free.map(edge => edge.start)) { join_at(hub, rays.at(hub), fixed, edit unused) }
+  for hub in Set.of(free.map(edge => edge.start)) {
+    join_at(hub, halves.at(hub), fixed, edit unused)
+  }
 
   for first in free {
     var points = List<Direction>(), edge = first
@@ -34,16 +36,16 @@ internal fn loops_of(border: Set<Edge>, lone: [List<Direction>]) -> List<List<Di
 }
 
 // Returns none if any of the loop isn't on the border. Its edges are cut where others touch them.
-fn edges_along(points: [Direction], rays: Rays) -> List<Edge>? {
+fn edges_along(points: [Direction], halves: HalfEdges) -> List<Edge>? {
   var edges = List<Edge>()
   for i, start in points {
     var rest = Edge { start, end: points[(i + 1) % points.size] }
     while rest.start != rest.end {
-      ray = try rays.at(rest.start)
-        .first_where(ray => { ray.is_leaving and rest.passes_through(ray.spoke.toward) })
+      half = try halves.at(rest.start)
+        .first_where(half => { half.is_leaving and rest.passes_through(half.spoke.toward) })
 
-      edges.push(ray.edge_at(rest.start))
-      rest.start = ray.spoke.toward
+      edges.push(half.edge_at(rest.start))
+      rest.start = half.spoke.toward
     }
   }
 
@@ -52,20 +54,20 @@ fn edges_along(points: [Direction], rays: Rays) -> List<Edge>? {
 
 // Maps each free edge that arrives at the hub to one that leaves it. The pairs nest like brackets,
 // among themselves and with the fixed ones, so no two visits cross.
-fn join_at(hub: Direction, rays: [Ray], fixed: Map<Edge, Edge>, edit next: Map<Edge, Edge>) {
-  var around = copy rays
+fn join_at(hub: Direction, halves: [HalfEdge], fixed: Map<Edge, Edge>, edit next: Map<Edge, Edge>) {
+  var around = copy halves
   around.sort_with((a, b) => a.comes_before(b, hub))
 
   // Going counterclockwise, the inside starts at an edge that leaves. Starting there gives a loop
   // each to pieces that only touch.
-  start = around.find_where(ray => ray.is_leaving) else panic("a border is closed")
-  var open = List<Ray>()
-  for ray in around[start..] + around[..start] {
-    if open.last() is some(last) and last.is_leaving != ray.is_leaving {
-      (arriving, leaving) = if ray.is_leaving {
-        (last.edge_at(hub), ray.edge_at(hub))
+  start = around.find_where(half => half.is_leaving) else panic("a border is closed")
+  var open = List<HalfEdge>()
+  for half in around[start..] + around[..start] {
+    if open.last() is some(last) and last.is_leaving != half.is_leaving {
+      (arriving, leaving) = if half.is_leaving {
+        (last.edge_at(hub), half.edge_at(hub))
       } else {
-        (ray.edge_at(hub), last.edge_at(hub))
+        (half.edge_at(hub), last.edge_at(hub))
       }
 
       is_free = not fixed.has(arriving) and not fixed.has(leaving)
@@ -76,7 +78,7 @@ fn join_at(hub: Direction, rays: [Ray], fixed: Map<Edge, Edge>, edit next: Map<E
       }
     }
 
-    open.push(ray)
+    open.push(half)
   }
 
   if not open.is_empty() { panic("a border is closed, and its lone loops don't cross") }
