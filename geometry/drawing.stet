@@ -110,11 +110,6 @@ fn uncross(a: Edge, b: Edge, edit stops: Stops) {
   stops.add(b, crossing)
 }
 
-// Whether a stop would cut the edge into two legs that are each shorter than it.
-fn shortens(edge: Edge, stop: Direction) -> Bool {
-  max(edge.start.angle_to(stop), stop.angle_to(edge.end)) < edge.length()
-}
-
 // By the triangle inequality, one of two crossing edges always has an end that shortens the other.
 fn uncross_at_end(a: Edge, b: Edge, edit stops: Stops) {
   (first, second) = (a.undirected(), b.undirected())
@@ -125,7 +120,18 @@ fn uncross_at_end(a: Edge, b: Edge, edit stops: Stops) {
   stops.add(bent, stop)
 }
 
-// Like `shortens`, but it also works where the lengths are too alike for floats to tell apart.
+// Whether a stop would cut the edge into two legs that are each shorter than it.
+//
+// This compares the lengths, so it sees any gain that isn't a tiny share of the edge. That suits
+// `Drawing.of`, whose crossings leave edges that are a few steps of the grid long. On those, the
+// fixed margin in `surely_shortens` refuses some stops that do shorten, and so gives other results.
+fn shortens(edge: Edge, stop: Direction) -> Bool {
+  max(edge.start.angle_to(stop), stop.angle_to(edge.end)) < edge.length()
+}
+
+// Asks the same by which way the stop lies from each end, so it sees a gain that's lost in a long
+// edge's length. `Drawing.on_own_vertices` needs that, since it can't add a crossing if no end will
+// do.
 fn surely_shortens(edge: Edge, stop: Direction) -> Bool {
   is_step_toward(edge.end, edge.start, stop) and is_step_toward(edge.start, edge.end, stop)
 }

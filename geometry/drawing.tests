@@ -1,5 +1,6 @@
 import math { pi }
 import random { Rng }
+import ./direction { cube_radius }
 import ./edge { edges_of_loop }
 import ./outline { are_opposite }
 import ./samples { anywhere, at, beside, box, lattice, random_loops, toward }
@@ -60,6 +61,20 @@ test "tangles a few steps of the grid wide are untangled where they are, at any 
   })
 
   expect drift_of([points]) <= 3e-11
+}
+
+test "only `shortens` sees a small gain on an edge that's a few steps of the grid long" {
+  x = 10_000_000_000
+  edge = Edge { start: toward(x, 0, cube_radius), end: toward(x + 1, 2, cube_radius) }
+  stop = toward(x + 2, 1, cube_radius)
+  expect shortens(edge, stop) and not surely_shortens(edge, stop)
+}
+
+// The stop is 1e-8 radians to the side of the start, and the edge is just over a quarter turn.
+test "only `surely_shortens` sees a gain that's lost in a long edge's length" {
+  edge = Edge { start: toward(0, 0, 1), end: toward(1000, 0, -1) }
+  stop = toward(0, 1, 100_000_000)
+  expect surely_shortens(edge, stop) and not shortens(edge, stop)
 }
 
 fn on_own_vertices(loops: List<List<Direction>>) -> Drawing {
