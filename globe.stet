@@ -26,7 +26,6 @@ import ./geometry/overlay {
 import ./geometry/rounding { Rounded }
 import ./geometry/shape { Shape, arrange }
 import ./geometry/snapping { Specks }
-import ./geometry/validation
 
 pub type Cap = cap.Cap
 pub type Direction = direction.Direction
@@ -48,18 +47,22 @@ pub type Relation =
 
 // A part of the sphere. It never changes, and its copies and its complement share its memory.
 pub type Region {
-  boundary: Frozen<Boundary>,
-  is_reversed: Bool,  // Whether the region is on the right of the boundary's loops.
-  areas: Areas,       // The left one is the region's own.
+  shape: Shape,
+  areas: Areas,  // The left one is the region's own.
 }
-  claim if @boxes_hold() { @boundary.references_agree(@boundary.references.size) }
 
-// The edges that the region was built from, which its complement shares.
-spec fn Region.edges(self) -> [Edge] { @boundary.outline.edges }
+fn Region.of(take shape: Shape) -> Region {
+  areas = measure.areas(shape.boundary.value)
+  Region { areas: if shape.is_reversed { areas.swapped() } else { areas }, shape }
+}
+
+// The boundary that the region was built from, which its complement shares.
+spec fn Region.boundary(self) -> Boundary { @shape.boundary.value }
+spec fn Region.edges(self) -> [Edge] { @shape.edges() }
 
 // Whether the boxes in the region's search tree never rule out an arc that meets an edge. They're
 // built so that it's always true, but that's only tested, so it's a condition of some claims.
-pub spec fn Region.boxes_hold(self) -> Bool { @boundary.tree.boxes_hold() }
+pub spec fn Region.boxes_hold(self) -> Bool { @shape.boundary.tree.boxes_hold() }
 
 // The region on the left of every loop, as seen from outside the sphere. So a small island runs
 // counterclockwise, and a lake in it runs clockwise. Each point is joined to the next by the
@@ -80,15 +83,13 @@ pub fn Region.from_loops(loops: [List<Direction>]) -> Region fails LoopError {
   }
 
   claim if succeeds {
-    result.edges() == border_of(loops) and not result.is_reversed
+    result.edges() == border_of(loops) and not result.shape.is_reversed
   }
 
   claim if loops.is_empty() { succeeds }
   claim terminates
 
-  border = validation.checked_boundary(Outline.of(loops))
-  areas = measure.areas(border)
-  Region { boundary: Frozen.of(border), is_reversed: false, areas }
+  Region.of(Shape.from_loops(loops))
 }
 
 // The region on the left of one loop.
@@ -108,7 +109,7 @@ pub fn Region.complement(self) -> Region {
   claim (result.area() + @area() - 4.0 * pi).abs() <= 1e-14
   claim result.edges() == @edges() and result.boxes_hold() == @boxes_hold()
 
-  Region { boundary: @boundary, is_reversed: not @is_reversed, areas: @areas.swapped() }
+  Region { shape: @shape.complement(), areas: @areas.swapped() }
 }
 
 // A point that's exactly on the border belongs to just one of the regions that meet there.
@@ -116,7 +117,7 @@ pub fn Region.contains(self, point: Direction) -> Bool {
   claim never panics
   claim terminates
 
-  @boundary.encloses(point) != @is_reversed
+  @shape.contains(point)
 }
 
 // In steradians. Multiply it by the square of your sphere's radius.
@@ -131,7 +132,7 @@ pub fn Region.perimeter(self) -> F64 {
   claim never panics
   claim terminates
 
-  measure.perimeter(@boundary.value)
+  measure.perimeter(@shape.boundary.value)
 }
 
 // Returns a cap that holds the region and its border, or none if the region is empty. It's the
@@ -155,7 +156,7 @@ pub fn Region.bounding_cap(self) -> Cap? {
   claim never panics
   claim terminates
 
-  cap.around(@boundary.value, @is_reversed)
+  cap.around(@shape)
 }
 
 // A vertex that's within 1e-11 radians of the other's border counts as on it, and the hairline
@@ -165,8 +166,8 @@ pub fn Region.relation_to(self, other: Region) -> Relation {
   claim never panics
   claim terminates
 
-  both = Overlay.of(@boundary.value, other.boundary.value)
-  (inside, inside_other) = (not @is_reversed, not other.is_reversed)
+  both = Overlay.of(@shape.boundary.value, other.shape.boundary.value)
+  (inside, inside_other) = (not @shape.is_reversed, not other.shape.is_reversed)
   relation(
     has_shared: both.has(inside, inside_other),
     has_own: both.has(inside, not inside_other),
@@ -193,7 +194,7 @@ pub fn Region.intersection(self, other: Region) -> Region {
       both = combined(:both, self, other)
 
       // A speck may be all that they share.
-      if both.loops() is some([]) { combined(:both, self, other, :kept) } else { both }
+      if both.shape.is_empty() { combined(:both, self, other, :kept) } else { both }
     }
   }
 }
@@ -219,7 +220,7 @@ pub fn Region.difference(self, other: Region) -> Region {
 // What's in any of the regions, which may be in any order. For no regions, it's the empty region.
 pub fn Region.union_of(regions: [Region]) -> Region {
   // Merging neighbors first soon gets rid of the borders that end up inside.
-  union_by_halves(arrange(regions, region => region.shape()))
+  union_by_halves(arrange(regions, region => region.shape))
 }
 
 fn union_by_halves(regions: [Region]) -> Region {
@@ -231,7 +232,7 @@ fn union_by_halves(regions: [Region]) -> Region {
 }
 
 fn combined(cover: Cover, a: Region, b: Region, specks: Specks = :dropped) -> Region {
-  inside_contour(loops_around(cover, a.shape(), b.shape(), specks))
+  inside_contour(loops_around(cover, a.shape, b.shape, specks))
 }
 
 // The region with each vertex's latitude and longitude rounded to between 0 and 6 decimal places.
@@ -268,8 +269,6 @@ fn inside_contour(contour: List<List<Direction>>?) -> Region {
   Region.from_loops(loops) catch e { panic("a contour's loops are valid, but {e}") }
 }
 
-fn Region.shape(self) -> Shape { Shape { boundary: @boundary, is_reversed: @is_reversed } }
-
 // Returns loops that have the region on their left, without repeated points. The empty region gives
 // a list of no loops. The whole sphere gives none, since no list of loops would build it again.
 pub fn Region.loops(self) -> List<List<Direction>>? {
@@ -285,9 +284,5 @@ pub fn Region.loops(self) -> List<List<Direction>>? {
   claim never panics
   claim terminates
 
-  if @is_reversed and @boundary.outline.loops.is_empty() { return none }
-  @boundary.outline.loops.map(span => {
-    points = @boundary.outline.edges_of(span).map(edge => edge.start)
-    if @is_reversed { points.reversed() } else { points }
-  })
+  @shape.loops()
 }

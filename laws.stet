@@ -9,7 +9,7 @@ pub proof fn answer_changes_at_each_edge(region: Region, a: Direction, b: Direct
     (has_a == has_b) == (count_crossings(region.edges(), a, b) % 2 == 0)
   }
 
-  changes_at_each_edge(region.boundary.value, a, b)
+  changes_at_each_edge(region.boundary(), a, b)
 }
 
 // The inside is on the left at the first vertex, if that's a plain corner. With the rule above,
@@ -17,13 +17,13 @@ pub proof fn answer_changes_at_each_edge(region: Region, a: Direction, b: Direct
 pub proof fn inside_is_on_the_left(region: Region, arriving: Int) {
   spec edges = region.edges()
 
-  require region.boxes_hold(), not region.is_reversed, is_plain_corner(edges, arriving, 0)
+  require region.boxes_hold(), not region.shape.is_reversed, is_plain_corner(edges, arriving, 0)
 
   claim if region.contains(edges[0].start) returns is_inside {
     is_inside == is_left_of_corner(edges[arriving], edges[0])
   }
 
-  first_corner_is_right(region.boundary.value, arriving)
+  first_corner_is_right(region.boundary(), arriving)
 }
 
 // Regions that were built from the same edges, each traveled the other way, are complements. They
@@ -38,7 +38,10 @@ pub proof fn reversed_loops_give_complement(
   spec forward = first.edges()
   spec backward = second.edges()
 
-  require first.boxes_hold(), second.boxes_hold(), not first.is_reversed, not second.is_reversed
+  require first.boxes_hold(),
+    second.boxes_hold(),
+    not first.shape.is_reversed,
+    not second.shape.is_reversed
   require is_permutation(backward, forward.map(edge => edge.reversed()))
   require is_plain_corner(forward, arriving, 0), is_plain_corner(backward, returning, 0)
   require backward[0] == forward[arriving].reversed(), backward[returning] == forward[0].reversed()
@@ -90,19 +93,19 @@ pub proof fn swapping_mirrors_relations(a: Region, b: Region) {
     }
   }
 
-  swapping_mirrors(a.boundary.value, b.boundary.value, true, true)
-  swapping_mirrors(a.boundary.value, b.boundary.value, true, false)
-  swapping_mirrors(a.boundary.value, b.boundary.value, false, true)
-  swapping_mirrors(a.boundary.value, b.boundary.value, false, false)
+  swapping_mirrors(a.boundary(), b.boundary(), true, true)
+  swapping_mirrors(a.boundary(), b.boundary(), true, false)
+  swapping_mirrors(a.boundary(), b.boundary(), false, true)
+  swapping_mirrors(a.boundary(), b.boundary(), false, false)
 }
 
 // The relation with no tolerance, in which even a hairline is area.
 spec fn exact_relation(a: Region, b: Region) -> Relation {
-  (first, second) = (a.boundary.value, b.boundary.value)
+  (first, second) = (a.boundary(), b.boundary())
   relation(
-    has_shared: is_found(first, second, not a.is_reversed, not b.is_reversed),
-    has_own: is_found(first, second, not a.is_reversed, b.is_reversed),
-    other_has_own: is_found(first, second, a.is_reversed, not b.is_reversed),
+    has_shared: is_found(first, second, not a.shape.is_reversed, not b.shape.is_reversed),
+    has_own: is_found(first, second, not a.shape.is_reversed, b.shape.is_reversed),
+    other_has_own: is_found(first, second, a.shape.is_reversed, not b.shape.is_reversed),
   )
 }
 
@@ -111,15 +114,15 @@ spec fn exact_relation(a: Region, b: Region) -> Relation {
 pub proof fn tolerance_only_forgives(a: Region, b: Region) {
   require a.boxes_hold(), b.boxes_hold()
   claim if a.relation_to(b) returns found and found != exact_relation(a, b) {
-    do_nearly_touch(a.boundary.value, b.boundary.value) and found != :overlapping
+    do_nearly_touch(a.boundary(), b.boundary()) and found != :overlapping
   }
 }
 
 // Where a vertex of one region is exactly on the other's border, `contains` agrees with the
 // relation. A vertex that just misses could leave that point in a hairline.
 pub proof fn relations_hold_on_shared_borders(a: Region, b: Region, point: Direction) {
-  require a.boxes_hold(), b.boxes_hold(), do_touch_at(a.boundary.value, b.boundary.value, point)
-  require not do_nearly_touch(a.boundary.value, b.boundary.value)
+  require a.boxes_hold(), b.boxes_hold(), do_touch_at(a.boundary(), b.boundary(), point)
+  require not do_nearly_touch(a.boundary(), b.boundary())
   claim if a.relation_to(b) returns found
       and a.contains(point) returns in_a
       and b.contains(point) returns in_b {
@@ -178,7 +181,7 @@ pub proof fn equal_regions_combine(a: Region, b: Region) {
 // Regions that aren't equal give the very same result either way around.
 pub proof fn swapping_changes_no_result(a: Region, b: Region) {
   require a.boxes_hold(), b.boxes_hold()
-  require a.edges() != b.edges() or a.is_reversed != b.is_reversed
+  require a.edges() != b.edges() or a.shape.is_reversed != b.shape.is_reversed
   require a.relation_to(b) != :equal
   claim if a.intersection(b) returns there and b.intersection(a) returns back {
     identical(there, back)

@@ -3,9 +3,9 @@
 // The search for a center only proposes. The radius is then measured from that center, so a poor
 // one can make a cap loose, but never wrong.
 import math { pi }
-import ./boundary { Boundary }
 import ./direction { Direction, Vector, cross, nearest_to }
 import ./edge { Edge }
+import ./shape { Shape }
 import ./spread { farthest_from }
 
 // Covers the rounding in an angle, both when the radius is measured and when a point is tested.
@@ -21,41 +21,38 @@ pub fn Cap.contains(self, point: Direction) -> Bool {
   @radius >= pi or @center.angle_to(point) <= @radius
 }
 
-// Bounds what's on the left of the loops, or on their right if they're reversed. Returns none if
-// that's empty.
-pub fn around(boundary: Boundary, is_reversed: Bool) -> Cap? {
-  claim (result is none) == (boundary.outline.edges.is_empty() and not is_reversed)
-  claim if result is some(cap) { is_bound(cap, boundary, is_reversed) }
+pub fn around(shape: Shape) -> Cap? {
+  claim (result is none) == shape.is_empty()
+  claim if result is some(cap) { is_bound(cap, shape) }
 
-  edges = boundary.outline.edges
   whole_sphere = Cap { center: Direction.north_pole(), radius: pi }
-  if edges.is_empty() {
-    return if is_reversed { whole_sphere } else { none }
-  }
+  if shape.is_empty() { return none }
+  if shape.is_whole_sphere() { return whole_sphere }
 
   // The first of these is the best center for a region that fits in a hemisphere. For others, the
   // centroid suits most, and the axis of a loop suits a band around the globe, which has no
   // centroid.
-  largest = boundary.outline.loops.max_by(span => span.end - span.start) else never
-  axes = [middle_of_vertices(edges), moment(edges), moment(boundary.outline.edges_of(largest))]
+  outline = shape.boundary.outline
+  edges = outline.edges
+  largest = outline.loops.max_by(span => span.end - span.start) else never
+  axes = [middle_of_vertices(edges), moment(edges), moment(outline.edges_of(largest))]
   centers = axes.filter_map(nearest_to).flat_map(center => [center, center.opposite()])
 
-  caps = centers.map(center => centered_at(center, boundary, is_reversed))
+  caps = centers.map(center => centered_at(center, shape))
   caps.min_by(cap => cap.radius) else whole_sphere
 }
 
 // Whether a cap holds the region's vertices, and is the whole sphere if the region has the point
 // that's farthest from its center.
-spec fn is_bound(cap: Cap, boundary: Boundary, is_reversed: Bool) -> Bool {
-  (every edge in boundary.outline.edges { cap.contains(edge.start) })
-    and (cap.radius == pi or boundary.encloses(cap.center.opposite()) == is_reversed)
+spec fn is_bound(cap: Cap, shape: Shape) -> Bool {
+  (every edge in shape.edges() { cap.contains(edge.start) })
+    and (cap.radius == pi or not shape.contains(cap.center.opposite()))
 }
 
-fn centered_at(center: Direction, boundary: Boundary, is_reversed: Bool) -> Cap {
-  claim is_bound(result, boundary, is_reversed)
+fn centered_at(center: Direction, shape: Shape) -> Cap {
+  claim is_bound(result, shape)
 
-  covers_far_point = boundary.encloses(center.opposite()) != is_reversed
-  radius = if covers_far_point { pi } else { radius_from(center, boundary.outline.edges) }
+  radius = if shape.contains(center.opposite()) { pi } else { radius_from(center, shape.edges()) }
   Cap { center, radius }
 }
 

@@ -1,16 +1,35 @@
-// A region, as the code that combines regions sees it.
+// One side of a boundary, which is all that the other modules need to know about a region.
 import ./boundary { Boundary }
 import ./direction { Direction, Vector }
 import ./edge { Edge }
+import ./outline { LoopError, Outline }
 import ./spread { far_pair }
+import ./validation { checked_boundary }
 
-// What's on the left of a boundary, or on its right if it's reversed.
-pub data Shape { boundary: Frozen<Boundary>, is_reversed: Bool }
+// What's on the left of a boundary, or on its right if it's reversed. The boundary is always valid.
+pub type Shape { pub readonly boundary: Frozen<Boundary>, pub readonly is_reversed: Bool }
+  claim if @boundary.tree.boxes_hold() { @boundary.references_agree(@boundary.references.size) }
 
-internal fn Shape.edges(self) -> [Edge] { @boundary.outline.edges }
+pub fn Shape.from_loops(loops: [List<Direction>]) -> Shape fails LoopError {
+  Shape { boundary: Frozen.of(checked_boundary(Outline.of(loops))), is_reversed: false }
+}
 
-internal fn Shape.contains(self, point: Direction) -> Bool {
-  @boundary.encloses(point) != @is_reversed
+pub fn Shape.complement(self) -> Shape {
+  Shape { boundary: @boundary, is_reversed: not @is_reversed }
+}
+
+pub fn Shape.edges(self) -> [Edge] { @boundary.outline.edges }
+
+pub fn Shape.is_empty(self) -> Bool { @edges().is_empty() and not @is_reversed }
+pub fn Shape.is_whole_sphere(self) -> Bool { @edges().is_empty() and @is_reversed }
+
+pub fn Shape.contains(self, point: Direction) -> Bool { @boundary.encloses(point) != @is_reversed }
+
+// Returns loops that have the shape on their left, or none for the whole sphere.
+pub fn Shape.loops(self) -> List<List<Direction>>? {
+  if @is_whole_sphere() { return none }
+  outline = @boundary.outline
+  outline.loops.map(span => @oriented(outline.edges_of(span).map(edge => edge.start)))
 }
 
 // Takes a loop that runs the same way as the boundary, and puts the shape on its left.
