@@ -12,7 +12,7 @@ import ./geometry/boundary {
   reversing_swaps_corner,
 }
 import ./geometry/cap
-import ./geometry/combining { Cover, loops_around }
+import ./geometry/combining { combined }
 import ./geometry/direction { Places }
 import ./geometry/edge { Edge, count_crossings, cross_midway, reversing_keeps_count }
 import ./geometry/measure { Areas }
@@ -23,9 +23,8 @@ import ./geometry/outline {
 import ./geometry/overlay {
   Overlay, do_nearly_touch, do_touch_at, has_start_near, is_found, swapping_mirrors,
 }
-import ./geometry/rounding { Rounded }
+import ./geometry/rounding { rounded_shape }
 import ./geometry/shape { Shape, arrange }
-import ./geometry/snapping { Specks }
 
 pub type Cap = cap.Cap
 pub type Direction = direction.Direction
@@ -191,10 +190,10 @@ pub fn Region.intersection(self, other: Region) -> Region {
     :within | :equal => self
     :contains => other
     :overlapping => {
-      both = combined(:both, self, other)
+      both = combined(:both, @shape, other.shape)
 
       // A speck may be all that they share.
-      if both.shape.is_empty() { combined(:both, self, other, :kept) } else { both }
+      Region.of(if both.is_empty() { combined(:both, @shape, other.shape, :kept) } else { both })
     }
   }
 }
@@ -204,7 +203,7 @@ pub fn Region.union(self, other: Region) -> Region {
   match @relation_to(other) {
     :within | :equal => other
     :contains => self
-    :apart | :overlapping => combined(:either, self, other)
+    :apart | :overlapping => Region.of(combined(:either, @shape, other.shape))
   }
 }
 
@@ -213,7 +212,7 @@ pub fn Region.difference(self, other: Region) -> Region {
   match @relation_to(other) {
     :apart => self
     :within | :equal => Region.empty()
-    :contains | :overlapping => combined(:both, self, other.complement())
+    :contains | :overlapping => Region.of(combined(:both, @shape, other.shape.complement()))
   }
 }
 
@@ -231,10 +230,6 @@ fn union_by_halves(regions: [Region]) -> Region {
   union_by_halves(regions[..half]).union(union_by_halves(regions[half..]))
 }
 
-fn combined(cover: Cover, a: Region, b: Region, specks: Specks = :dropped) -> Region {
-  inside_contour(loops_around(cover, a.shape, b.shape, specks))
-}
-
 // The region with each vertex's latitude and longitude rounded to between 0 and 6 decimal places.
 // A loop that's left with fewer than three different points is dropped. Loops that then cross,
 // overlap or are inside out are mended, with no new vertex. A refusal names an edge of `loops()`.
@@ -245,28 +240,8 @@ pub fn Region.rounded(self, places: Int) -> Region fails RoundingError {
   claim if 0 <= places <= 6 and @edges().is_empty() { succeeds and identical(result, self) }
 
   valid_places = Places.of(places) else fail :places_out_of_range
-  loops = @loops() else []
-  if loops.is_empty() { return self }
-
-  pole = Direction.north_pole()
-  rounded = Rounded.of(loops, @contains(pole), valid_places)
-  plain: Region? = if rounded.repeats_an_edge() {
-    none
-  } else {
-    Region.from_loops(rounded.loops) catch _ { none }
-  }
-
-  if plain is some(region) and Int(region.contains(pole)) == rounded.depth_at_pole() {
-    return region
-  }
-
-  inside_contour(rounded.mended())
-}
-
-// The loops get the same checks as a caller's, so a result is an ordinary region.
-fn inside_contour(contour: List<List<Direction>>?) -> Region {
-  loops = contour else return Region.whole_sphere()
-  Region.from_loops(loops) catch e { panic("a contour's loops are valid, but {e}") }
+  if @shape.edges().is_empty() { return self }
+  Region.of(rounded_shape(@shape, valid_places))
 }
 
 // Returns loops that have the region on their left, without repeated points. The empty region gives

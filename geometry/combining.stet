@@ -1,14 +1,14 @@
-// Finds the loops around what's in either of two regions, or in both.
+// Finds what's in either of two regions, or in both.
 //
 // The borders are drawn together, and the result is where the regions lie one or two deep. Drawing
 // moves edges by much less than `clearance`, so only points that are that close can change sides.
 import vectors { vec3 }
-import ./depth { Sounding, contour }
+import ./depth { Sounding }
 import ./direction { Direction, nearest_to }
 import ./drawing { Drawing }
 import ./shape { Shape }
 import ./snapping { Snapped, Specks }
-import ./tracing { loops_of }
+import ./tracing { shape_at_depth }
 
 // README.md promises the right answer for a point that's this many radians from both borders.
 const clearance = 1e-9
@@ -19,16 +19,14 @@ pub table Cover | depth: Int {
   both          | 2
 }
 
-// Returns none if that's the whole sphere. Swapping the shapes changes nothing.
-pub fn loops_around(cover: Cover, a: Shape, b: Shape, specks: Specks) -> List<List<Direction>>? {
+// Swapping the shapes changes nothing.
+pub fn combined(cover: Cover, a: Shape, b: Shape, specks: Specks = :dropped) -> Shape {
   (first, second) = if b.comes_before(a) { (b, a) } else { (a, b) }
   point = clear_point(first, second)
   known = Sounding { point, depth: Int(first.contains(point)) + Int(second.contains(point)) }
 
   Snapped { met, lone } = Snapped.of(first, second, specks)
-  border = contour(Drawing.of(met + lone), known, cover.depth)
-  if border.is_empty() and known.depth >= cover.depth { return none }
-  loops_of(border, lone)
+  shape_at_depth(Drawing.of(met + lone), known, cover.depth, lone)
 }
 
 // Tries points that are scattered all over the sphere, and nearly always takes the first.

@@ -1,10 +1,11 @@
 // Rounds a region's loops to a number of decimal places, and mends them if that tangles them.
-import ./depth { Sounding, contour }
+import ./depth { Sounding }
 import ./direction { Direction, Places }
 import ./drawing { Drawing, longest_edge }
 import ./edge { Edge, edges_of_loop }
 import ./outline { EdgeId, has_three_points }
-import ./tracing { loops_of }
+import ./shape { Shape }
+import ./tracing { shape_at_depth }
 
 pub type RoundingError = places_out_of_range | opposite_ends(EdgeId)
 
@@ -18,17 +19,24 @@ RoundingError is Shown {
 }
 
 // The loops may cross, overlap or be inside out. They can't say whether a sliver has turned over or
-// is most of the sphere, so the depth at one point is carried over from the region.
-pub type Rounded { pub readonly loops: List<List<Direction>>, known: Sounding }
+// is most of the sphere, so the depth at one point is carried over from the shape.
+type Rounded { loops: List<List<Direction>>, known: Sounding }
 
-// Takes a region's loops, and whether it contains the north pole.
-pub fn Rounded.of(loops: [List<Direction>], has_pole: Bool, places: Places) -> Rounded
-    fails RoundingError {
+pub fn rounded_shape(shape: Shape, places: Places) -> Shape fails RoundingError {
   claim never fails :places_out_of_range
 
+  rounded = Rounded.of(shape, places)
+  rounded.unmended() else rounded.mended()
+}
+
+fn Rounded.of(shape: Shape, places: Places) -> Rounded fails RoundingError {
+  claim never fails :places_out_of_range
+
+  // Any point would do, even one on the border.
+  point = Direction.north_pole()
+  var known = Sounding { point, depth: Int(shape.contains(point)) }
   var kept = List<List<Direction>>()
-  var known = Sounding { point: Direction.north_pole(), depth: Int(has_pole) }
-  for loop_index, points in loops {
+  for loop_index, points in shape.loops() else [] {
     var rounded = List<Direction>()
     for index, edge in edges_of_loop(points) {
       moved = Edge { start: edge.start.rounded(places), end: edge.end.rounded(places) }
@@ -45,20 +53,26 @@ pub fn Rounded.of(loops: [List<Direction>], has_pole: Bool, places: Places) -> R
   Rounded { loops: kept, known }
 }
 
-// A region that's built from the loops is right everywhere if it's right at the north pole.
-pub fn Rounded.depth_at_pole(self) -> Int { @known.depth }
+// Returns the shape that the loops make as they stand, or none if they need mending. That's quicker
+// than mending them anyway, and keeps their order and how they're joined.
+fn Rounded.unmended(self) -> Shape? {
+  if @repeats_an_edge() { return none }
+  shape = Shape.from_loops(@loops) catch _ { return none }
+
+  // Valid loops may still have turned inside out. The depth and the shape both change by one at
+  // each edge, so if they agree at the known point, they agree everywhere.
+  if Int(shape.contains(@known.point)) == @known.depth { shape } else { none }
+}
 
 // Such loops are never valid, and finding that out in the usual way can take quadratic time.
-pub fn Rounded.repeats_an_edge(self) -> Bool {
+fn Rounded.repeats_an_edge(self) -> Bool {
   edges = @loops.flat_map(edges_of_loop).filter(edge => edge.start != edge.end)
   Set.of(edges.map(edge => edge.undirected())).size < edges.size
 }
 
-// Returns valid loops around all that's at least one deep, or none if that's the whole sphere.
-pub fn Rounded.mended(self) -> List<List<Direction>>? {
+// Returns all that's at least one deep, once the loops are untangled.
+fn Rounded.mended(self) -> Shape {
   var known = @known
   drawing = Drawing.on_own_vertices(@loops, edit known)
-  border = contour(drawing, known, 1)
-  if border.is_empty() and known.depth >= 1 { return none }
-  loops_of(border, lone: [])
+  shape_at_depth(drawing, known, depth: 1, lone: [])
 }

@@ -1,11 +1,35 @@
-// Joins a border's edges into loops that don't cross.
+// Traces a new shape from a drawing, which is the last step in both combining and mending regions.
+import ./depth { Sounding, contour }
 import ./direction { Direction }
+import ./drawing { Drawing }
 import ./edge { Edge }
 import ./half_edges { HalfEdge, HalfEdges }
+import ./shape { Shape }
 
+// Returns all of the drawing that's at least the given depth. No `lone` loop is joined to another.
+internal fn shape_at_depth(
+  take drawing: Drawing,
+  known: Sounding,
+  depth: Int,
+  lone: [List<Direction>],
+) -> Shape {
+  border = contour(drawing, known, depth)
+  drop(drawing)  // Its memory is needed for the result.
+
+  // With no border, the whole sphere is on the same side as the known point.
+  is_whole_sphere = border.is_empty() and known.depth >= depth
+  loops = loops_of(border, lone)
+
+  // The loops get the same checks as a caller's, so a result is an ordinary region.
+  shape = Shape.from_loops(loops) catch e { panic("a contour's loops are valid, but {e}") }
+  if is_whole_sphere { shape.complement() } else { shape }
+}
+
+// Joins a border's edges into loops that don't cross.
+//
 // The edges may only meet at their ends, and have to agree about which side is inside. Each of the
 // `lone` loops that's all on the border comes out just as it is, so those mustn't cross each other.
-internal fn loops_of(border: Set<Edge>, lone: [List<Direction>]) -> List<List<Direction>> {
+fn loops_of(take border: Set<Edge>, lone: [List<Direction>]) -> List<List<Direction>> {
   halves = HalfEdges.of(border.keys())
   var loops = List<List<Direction>>(), fixed = Map<Edge, Edge>()
   for points in lone {
