@@ -180,7 +180,7 @@ internal fn cross(a: Direction, b: Direction) -> Normal {
 internal fn Normal.to_vector(self) -> Vector { vec3(F64(@x), F64(@y), F64(@z)) }
 
 // The same as `cross`, scaled to a length of 1 unless it's zero. Its dot product with a unit vector
-// is that point's distance to the left of the great circle's plane.
-internal fn unit_normal(a: Direction, b: Direction) -> Vector {
+// is that point's distance to the left of the great circle's plane. It's `inline` for speed.
+internal inline fn unit_normal(a: Direction, b: Direction) -> Vector {
   cross(a, b).to_vector().normalize_or_zero()
 }

@@ -25,7 +25,7 @@ internal fn edges_of_loop(points: [Direction]) -> List<Edge> {
 }
 
 internal fn Edge.normal(self) -> Normal { cross(@start, @end) }
-internal fn Edge.unit_normal(self) -> Vector { unit_normal(@start, @end) }
+internal inline fn Edge.unit_normal(self) -> Vector { unit_normal(@start, @end) }
 
 // Returns 1 if c is on the left of travel from a to b, -1 if it's on the right, and 0 if the three
 // are on one great circle.
@@ -114,6 +114,11 @@ internal fn Edge.progress_to(self, point: Direction) -> F64 {
   (start, target) = (@start.unit_vector(), point.unit_vector())
   ahead = @unit_normal().cross(start)
   target.dot(ahead).atan2(target.dot(start))
+}
+
+// Whether the edge runs the same way as another that it's alongside.
+internal fn Edge.runs_with(self, other: Edge) -> Bool {
+  other.progress_to(@start) < other.progress_to(@end)
 }
 
 // Whether two edges cross at a point that isn't an end of either.

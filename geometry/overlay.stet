@@ -56,8 +56,12 @@ pub fn Overlay.of(first: Boundary, second: Boundary) -> Overlay {
   if contacts.has_near_miss { exact.without_hairlines(first, second) } else { exact }
 }
 
-// Keeps the combinations that a walk along either border finds beside it. A region that's nothing
-// but hairline mustn't vanish, so then they're all kept.
+// Keeps the combinations that a walk along either border finds beside it.
+//
+// A region that's nothing but hairline mustn't vanish. The walk guesses which side of the other
+// border it's on, but can only keep what the exact overlay has. If the region is wholly on the
+// opposite side, that leaves it nowhere, so the exact overlay stands. This alone wouldn't do, since
+// a sliver that straddles the other border would always overlap.
 fn Overlay.without_hairlines(self, first: Boundary, second: Boundary) -> Overlay {
   proved require if first.tree.boxes_hold() and second.tree.boxes_hold() {
     every a: Bool {

@@ -3,7 +3,7 @@
 import random { Rng }
 import ../geometry/samples { anywhere, at, box, toward }
 import ../globe { Direction, Region }
-import ./helpers/regions { zone, zone_a }
+import ./helpers/regions { region, zone, zone_a }
 import ./helpers/tiles { Tile, all_tiles, relation_of_sets, some_of, top_face }
 import ./helpers/warps { Warp, warped_region }
 
@@ -97,6 +97,20 @@ test "a speck that's beside a border keeps its exact relation" {
   a = zone_a()
   speck = zone(50.0, -42.0000000004, 50.0000000002, -42.0000000002)
   expect speck.relation_to(a) == :within and speck.relation_to(a.complement()) == :apart
+}
+
+// The walk's guess decides this, where the exact relation is `:overlapping`.
+test "a sliver that's all hairline doesn't overlap a zone whose border it straddles" {
+  sliver = region([(50.0, -42.0000000005), (53.0, -41.9999999998), (50.0, -42.0000000006)])
+  expect sliver.relation_to(zone_a()) == :within
+  expect sliver.relation_to(zone_a().complement()) == :apart
+}
+
+// The walk guesses that this one is inside the zone, where it has no area.
+test "a sliver that's all hairline doesn't vanish beside a zone" {
+  sliver = region([(51.0, -41.9999999999), (49.0, -41.9999999995), (51.0, -41.9999999996)])
+  expect sliver.relation_to(zone_a()) == :apart
+  expect sliver.relation_to(zone_a().complement()) == :within
 }
 
 test "a shared border doesn't hide an overlap or a gap that's just over the tolerance" {
