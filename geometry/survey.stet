@@ -1,8 +1,9 @@
 // Walks along one border, and notes what's on each side of it, other than hairlines.
 //
 // Most legs show what's beside them. A tangled one doesn't, so the area around it is probed.
-import arrays
 import ./boundary { Boundary }
+import ./direction { Direction }
+import ./edge { Edge }
 import ./legs { Leg, Tangle, legs_of }
 import ./probes { Probes, Sides }
 
@@ -67,11 +68,11 @@ fn sides_of_shared(is_same_way: Bool) -> [Sides; 2] {
 fn Guess.consider(edit self, tangle: Tangle) {
   Tangle { walked, part, .. } = tangle
   for other in tangle.other_edges {
-    gaps =
-      arrays.map([part.start, part.end], end => walked.distance_to(end) + other.distance_to(end))
-    slope = max(gaps[0], gaps[1]) / part.length()
+    slope = max(gap_at(part.start, walked, other), gap_at(part.end, walked, other)) / part.length()
     if slope < @slope {
       self = Guess { sides: sides_of_shared(part.runs_with(other)), slope }
     }
   }
 }
+
+fn gap_at(point: Direction, a: Edge, b: Edge) -> F64 { a.distance_to(point) + b.distance_to(point) }
