@@ -85,6 +85,16 @@ fn Overlay.without_hairlines(self, first: Boundary, second: Boundary) -> Overlay
     if @has(a, b) and (along_first.has((a, b)) or along_second.has((b, a))) { kept.add(a, b) }
   }
 
+  // Without these steps, the search is too long for `stet add`, which has no saved proofs.
+  proof if first.tree.boxes_hold() and second.tree.boxes_hold() {
+    prove every a: Bool {
+      every b: Bool { kept.has(a, b) == is_spared(first, second, a, b) }
+    }
+
+    prove kept.has_side(true) == spares_side(first, second, true)
+    prove kept.has_side(false) == spares_side(first, second, false)
+  }
+
   proof unfold spares_both(first, second)
   if kept.has_side(true) and kept.has_side(false) { kept } else { self }
 }

@@ -27,6 +27,14 @@ pub fn Shape.contains(self, point: Direction) -> Bool { @boundary.encloses(point
 
 // Returns loops that have the shape on their left, or none for the whole sphere.
 pub fn Shape.loops(self) -> List<List<Direction>>? {
+  claim if result is some(loops) {
+    every points in loops {
+      every point in points {
+        any edge in @edges() { edge.start == point }
+      }
+    }
+  }
+
   if @is_whole_sphere() { return none }
   outline = @boundary.outline
   outline.loops.map(span => @oriented(outline.edges_of(span).map(edge => edge.start)))
