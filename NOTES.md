@@ -50,10 +50,7 @@
   than crossings and overlaps, the first is reported.
 - A crossing at a vertex is reported by the two edges that leave that vertex or pass through it.
 - Which side owns a point on a border depends only on the border's course at that point.
-- Regions that share only a border are apart.
 - The empty region is apart from every other region, and equal to itself.
-- A pond that touches a shared shore, parcels with four decimal places and boxes in whole degrees
-  don't reach README.md's limits on combining regions.
 - A result leaves out the tip of a corner that's cut off where it's under 2e-12 radians wide, unless
   it's an intersection, and that tip is all that the regions share.
 - Where the inputs' vertices are within the tolerance of each other, a result has just one of them.

@@ -1,25 +1,78 @@
 # globe
-Regions on a sphere, bounded by great-circle edges: ocean zones, patches of sky and the like. A region can cover a pole, cross the date line, have holes and islands, or take up most of the globe. The package tells you what a region contains, its area and perimeter, a cap that bounds it, and how it lies against another. It also makes new regions from old ones.
+This Stet package works with regions on a sphere, such as ocean zones and patches of sky. You give it a region's corners, and it tells you which points are inside, how large the region is and whether it overlaps another. It can also cut and merge regions, and round their corners for publishing. A region may cover a pole, cross the date line, have holes and islands, or take up most of the globe.
 
-Add it to a project with `stet add PATH_TO_THIS_FOLDER local/globe`, and then:
+## Getting started
+Add the package to your project with `stet add PATH_TO_THIS_FOLDER local/globe`. This program finds how much of a fishing zone is in a reserve:
 
 ```stet
 import local/globe { Direction, Region }
 
-fn main() {
-  // Each pair is a latitude and a longitude. The inside is on the left of travel.
-  corners = [(70.0, 0.0), (70.0, 120.0), (70.0, -120.0)]
-  arctic = Region.from_loop(corners.map(((north, east)) => Direction.from_degrees(north, east)))
-  rest = arctic.complement()
+const earth_radius_km = 6371.0
 
-  Console.print("{arctic.contains(Direction.from_degrees(90.0, 0.0))}")  // true
-  Console.print("{rest.contains(Direction.from_degrees(51.5, -0.1))}")  // true
-  Console.print("{(arctic.area() * 6371.0 * 6371.0).to_fixed(0)} km2")  // 6659334 km2
-  Console.print("{arctic.relation_to(rest)}")  // apart
+// Each pair is a latitude and a longitude. The corners go counterclockwise.
+fn zone(corners: [(F64, F64)]) -> Region {
+  Region.from_loop(corners.map(((north, east)) => Direction.from_degrees(north, east)))
+}
+
+fn print_area(region: Region) {
+  Console.print("{(region.area() * earth_radius_km * earth_radius_km).to_fixed(0)} km2")
+}
+
+fn main() {
+  fishing = zone([(40.0, -52.0), (40.0, -42.0), (60.0, -42.0), (60.0, -52.0)])
+  reserve = zone([(50.0, -47.0), (50.0, -30.0), (65.0, -30.0), (65.0, -47.0)])
+
+  boat = Direction.from_degrees(45.0, -45.0)
+  Console.print("{fishing.contains(boat)}")  // true
+  Console.print("{fishing.relation_to(reserve)}")  // overlapping
+
+  overlap = fishing.intersection(reserve)
+  print_area(overlap)  // 350240 km2
+
+  // Round first, so that the area you quote matches the corners you print.
+  published = overlap.rounded(2)
+  print_area(published)  // 350146 km2
+  for corners in published.loops() else [] {
+    for corner in corners {
+      Console.print("{corner.latitude().to_fixed(2)}, {corner.longitude().to_fixed(2)}")
+    }
+  }
 }
 ```
 
 demo/main.stet is a longer program, which draws some zones on a map.
+
+### Building a region
+A region's border is one or more loops of points. Each point is joined to the next by the shorter great-circle arc, which is called an edge, and the last is joined to the first. A parallel isn't a great circle, so use many points to follow one. A point that repeats the one before it is skipped. Loops may touch themselves and each other at points.
+
+**The inside is on the left of travel.** Seen from outside the sphere, an island runs counterclockwise and a lake runs clockwise. A star chart is seen from inside, so there it's the other way around. If an area is nearly `sphere_area` and you meant a small one, the loop is backward.
+
+Loops that don't make a region are refused with a `LoopError`. It names an edge by an `EdgeId`, whose `loop_index` and `index` say where the edge's first point is in your lists.
+
+| Refusal | Why |
+|-|-|
+| `:opposite_ends(edge)` | Its ends are opposite, or within about 5e-10 radians of that, so it has no one route. |
+| `:too_few_points(loop_index)` | The loop has fewer than three different points. |
+| `:edges_cross(edge, edge)` | They cross, in their middles or at a vertex. |
+| `:edges_overlap(edge, edge)` | They share a stretch, as in a spike or a seam that's cut to a pole. |
+| `:wrong_way(loop_index)` | That loop and loop 0 disagree about which side is inside. |
+
+### Comparing and combining regions
+A point is stored to within 1e-12 radians, which is 6 micrometers on Earth. After that, sides and crossings are decided exactly. So a corner that's meant to lie on a neighbor's edge usually misses it a little, and leaves a very thin gap or overlap, which is called a hairline.
+
+To make up for that, **a vertex that's within 1e-11 radians of the other region's border counts as on it** when regions are compared or combined. That distance is called the tolerance, and is 64 micrometers on Earth. Borders that run together between such points are one shared border, and the hairline between them is no area. So neighbors that share only a border are apart, they merge with no seam, and a cut along a shared border leaves no sliver.
+
+Any regions can be combined. The result is an ordinary region, which may be empty, be the whole sphere or have several pieces. It agrees with `relation_to`: an intersection is within or equal to each input, and a difference is apart from what was taken away, unless they're empty. Its vertices are the inputs' vertices, unmoved, and the points where their borders cross. An edge that's longer than 90 degrees may gain others along it.
+
+### Rounding for publishing
+`rounded(places)` takes each vertex's `latitude()` and `longitude()` to the nearest number with that many places. One that's within 1e-9 degrees of halfway goes away from zero. Longitudes 180 and -180 are the same, and a latitude that rounds to 90 or -90 is the pole. A loop that's left with fewer than three different points is dropped, so a rock or a pond that's too small to print disappears.
+
+**Loops that rounding tangles are mended,** so print the corners from the result's `loops()`. Mending adds no new point. It cuts off a spit that's folded exactly onto itself, and closes such a channel. Where edges cross, it bends one through an end of the other, which can pinch a region in two or join two pieces.
+
+| `RoundingError` | Why |
+|-|-|
+| `:places_out_of_range` | `places` isn't from 0 to 6. |
+| `:opposite_ends(edge)` | The ends of that edge of `loops()` round to opposite points, or within 1e-9 radians of that. Give it a point in between. |
 
 ## Calls
 | Call | What it gives |
@@ -30,7 +83,7 @@ demo/main.stet is a longer program, which draws some zones on a map.
 | `latitude()`, `longitude()`, `unit_vector()`, `opposite()`, `angle_to(other)` | A point's degrees, its vector, its antipode, and a distance in radians. |
 | `Region.from_loop(points)`, `Region.from_loops(loops)` | The region on the left of every loop. |
 | `Region.empty()`, `Region.whole_sphere()` | The two regions that have no border. |
-| `contains(point)` | Whether the point is inside. |
+| `contains(point)` | Whether the point is inside. A point on a border is in just one of the regions that meet there. |
 | `complement()` | The rest of the sphere, in constant time. |
 | `area()`, `perimeter()` | Steradians and radians. Multiply by your radius squared, and by your radius. |
 | `bounding_cap()` | A `Cap` with a `center`, a `radius` in radians and `contains(point)`, or none for the empty region. |
@@ -40,177 +93,95 @@ demo/main.stet is a longer program, which draws some zones on a map.
 | `rounded(places)` | The region with each vertex's latitude and longitude rounded to between 0 and 6 decimal places. |
 | `loops()` | Loops that `from_loops` builds the same region from, or none for the whole sphere, which no loops build. The empty region gives a list of no loops. |
 
-## Loops
-**The direction of travel matters.** Seen from outside the sphere, an island runs counterclockwise and a lake runs clockwise. A star chart is seen from inside, so there it's the other way around. If an area is nearly `sphere_area` and you meant a small one, the loop is backward.
+## Limits
+The pairs here are latitudes and longitudes.
 
-Each point is joined to the next by the shorter great-circle arc, and the last to the first. A parallel isn't a great circle, so use many points to follow one. A point that repeats the one before it is skipped. Loops may touch themselves and each other at points.
+### When you build and measure
+- **A pond whose corner is typed on its shore's meridian may be refused** as `:edges_cross`, since `from_loops` has no tolerance. Give the shore that corner too, or cut the pond out with `difference`.
+- **A triangle whose corners are in line is no parcel.** It's fine detail, as described below, and may even be taken for the other side: (50, -47), (52, -47), (53, -47) has the whole sphere's area.
+- `contains` has no tolerance, so a point in a hairline may be in both neighbors, or in neither.
+- A bounding cap is the smallest one if the region fits in a hemisphere, rim included. That's true to 1e-12 radians, unless the cap is all but a hemisphere and an edge's ends are all but opposite. Any other region's cap may be loose, and even the whole sphere.
 
-A `LoopError` names an edge by an `EdgeId`, whose `loop_index` and `index` give the position of the edge's first point in your lists.
+### When you compare
+- Every hairline may count as area where borders meet beside an edge that's longer than 170 degrees, or at a vertex that more than 16 of its own region's edges miss by less than 1e-10 radians.
+- A sliver or a speck of a region, or of its outside, that's thinner than 1e-10 radians from end to end may count as a hairline where the other border runs along it. If a region or its outside is nothing more than that, every hairline may count as area.
 
-| Refusal | Why |
+Even then, a point that's more than 1e-10 radians from both borders never contradicts a relation.
+
+### When you combine
+- **A result may have a seam or a sliver, or disagree with `relation_to`,** beside an edge that's longer than 170 degrees, or where the borders meet at an input's own fine detail. Such detail may also be lost or reshaped.
+- Fine detail is an edge that's shorter than 1e-9 radians (6 millimeters on Earth), a point that more than four of one input's edges come that close to, or a sliver that's thinner than that from end to end. Sharp corners, ponds that touch their shores, parcels with four decimal places and boxes in whole degrees aren't fine detail. Nor are two inputs' borders that just miss or barely cross.
+- An intersection or a difference may be empty, whatever the relation, if all that it would hold is a speck that's thinner than the tolerance.
+- **Many cuts in a row can drift,** since a result only agrees with its own two inputs. After hundreds of cuts, what's left of a zone may be `:overlapping` the original, and not `:within` it.
+
+Even then, a point that's more than 1e-9 radians from every input's border is in the result exactly when it should be. No area is made or lost, beyond rounding and 1e-9 times the inputs' perimeters. NOTES.md gives these rules in full.
+
+### When you round
+- **A rounded piece can stick out of its zone.** To 1 place, the overlap in the program above has 85 km2 outside the fishing zone. A vertex in the middle of a neighbor's edge usually leaves that edge, and the middle of a very long edge can move much farther than its ends do.
+- **Mending can move a border into a neighbor, and you aren't told.** Neighbors that both have an edge's two ends still share it, unless it's bent in one of them, as it is when a pond is rounded across it. That can happen to an edge that needed no rounding.
+- **A sliver that's turned inside out disappears, however large it is.** (0.4, 0), (0.6, 5), (1.4, 10) covers 18,772 km2, and is empty to 0 places.
+- A rock or a spit that's rounded flat along a meridian may stay as a hairline, and so be published.
+- From about latitude 89, north or south, a longitude that you typed as halfway may round toward zero, since the stored point's longitude is a little different.
+- Within 0.003 degrees of a pole, `longitude()` may not give back the last place that a vertex was rounded to. The point that it names is less than 1e-12 radians away. But if the detail there is finer than a millimeter, the printed corners may be refused, or build the other side.
+
+### Speed
+These times are for one core.
+
+| Job | Time |
 |-|-|
-| `:opposite_ends(edge)` | Its ends are opposite, or within about 5e-10 radians of that, so it has no one route. |
-| `:too_few_points(loop_index)` | The loop has fewer than three different points. |
-| `:edges_cross(edge, edge)` | They cross, in their middles or at a vertex. |
-| `:edges_overlap(edge, edge)` | They share a stretch, as in a spike or a seam that's cut to a pole. |
-| `:wrong_way(loop_index)` | That loop and loop 0 disagree about which side is inside. |
+| Building a coast of a million vertices, or a million needle-thin spikes | 1.3 s or 15 s |
+| `contains`, on that coast | 1 or 2 microseconds |
+| `relation_to`, for each vertex that's on or near the other border | 10 microseconds, or 100 if it also just misses its own |
+| Combining coasts of 100,000 vertices, or a million, that cross at every twentieth | 0.5 s or 8 s |
+| Merging neighbors that share 100,000 vertices, or a million | 1.7 s or 21 s |
+| `union_of` 10,000 small squares, or 100,000 | Up to 1.1 s or 17 s |
+| `union_of` 10,000 fields of 32 sides | Up to 6.5 s |
+| Rounding a coast of 100,000 vertices, or a million | Up to 0.8 s or 13 s |
 
-## Combining regions
-This finds how much of a fishing zone is in a reserve:
-
-```stet
-import local/globe { Direction, Region }
-
-fn zone(corners: [(F64, F64)]) -> Region {
-  Region.from_loop(corners.map(((north, east)) => Direction.from_degrees(north, east)))
-}
-
-fn main() {
-  fishing = zone([(40.0, -52.0), (40.0, -42.0), (60.0, -42.0), (60.0, -52.0)])
-  reserve = zone([(50.0, -47.0), (50.0, -30.0), (65.0, -30.0), (65.0, -47.0)])
-  overlap = fishing.intersection(reserve)
-  Console.print("{(overlap.area() * 6371.0 * 6371.0).to_fixed(0)} km2")  // 350240 km2
-}
-```
-
-The four calls take any regions, and never refuse. A result is an ordinary region. It may be empty, or the whole sphere, or have several pieces, holes and loops that touch. The same inputs always give the same loops.
-
-- **Borders are shared just as in `relation_to`,** which is described below. So merged neighbors have no seam, and a cut along a shared border leaves no sliver.
-- **Results agree with `relation_to`.** Regions that are apart have an empty intersection, and nothing is left of a nested region when the outer one is taken away. An intersection is within or equal to each input, and a difference is apart from what was taken away, unless they're empty. Either may be empty, whatever the relation, if all that it would hold is a speck that's thinner than the tolerance.
-- **A result's vertices** are its inputs' vertices, unmoved, and the rounded points where their borders cross. An edge that's longer than 90 degrees may gain one in its middle.
-
-**There are two limits.** The first two rules may give way beside an edge that's longer than 170 degrees. All three may where the borders meet at one input's own fine detail, which may be lost or reshaped. Fine detail is an edge that's shorter than 1e-9 radians (6 millimeters on Earth), a point that more than four of one input's edges come that close to, or a sliver that's thinner than that from end to end, such as a triangle whose corners are in line. A sharp corner isn't fine detail, and nor is a pond that touches its shore at a point, or two inputs' borders that just miss or barely cross. Even at those limits:
-
-- A point that's more than 1e-9 radians from every input's border is in the result exactly when it should be.
-- No area is made or lost, beyond rounding and 1e-9 times the inputs' perimeters.
-- `from_loops` accepts the result's loops, and rebuilds it.
-
-A loop that stays more than 1e-9 radians from the other inputs' borders is kept as it is, or dropped whole, however tiny it is. That only gives way if it's wedged in its own region's fine detail: a loop that's beside an edge that has to bend may be reshaped, if more of that region's border is within about 1e-12 radians on the edge's other side.
-
-| On one core | Time for a call |
-|-|-|
-| Two coasts of 100,000 vertices that cross 5,000 times | 0.5 s |
-| Two coasts of a million vertices that cross 50,000 times | 8 s |
-| Two neighbors whose 100,000 vertices each just miss the other's | 1.3 s |
-| Two neighbors that share 100,000 vertices, or a million | 1.7 s or 21 s |
-| `union_of` 10,000 small square fields, from sparse to heavily overlapping | 1.1 s to 0.3 s |
-| `union_of` 10,000 fields of 32 sides, if few overlap or if most do | 6.5 s or 2.5 s |
-| `union_of` 100,000 square fields, from sparse to heavily overlapping | 17 s to 4 s |
-
-Each call builds its whole result, so `union_of` a list is much quicker than adding its regions one at a time. Like `from_loops`, it's quadratic where thousands of loops meet at one point: 4,000 triangles that only touch there take 19 s.
-
-## Rounding for publishing
-`rounded(places)` gives a region as it will be published, so that the area you quote matches the corners you print:
-
-```stet
-import local/globe { Direction, Region }
-
-fn main() {
-  corners = [(50.0, -47.0), (50.2587251, -42.0), (60.0, -42.0), (60.0944986, -47.0)]
-  overlap = Region.from_loop(corners.map(((north, east)) => Direction.from_degrees(north, east)))
-  published = overlap.rounded(2)
-  for points in published.loops() else [] {
-    for point in points {
-      Console.print("{point.latitude().to_fixed(2)}, {point.longitude().to_fixed(2)}")
-    }
-  }
-
-  Console.print("{(published.area() * 6371.0 * 6371.0).to_fixed(0)} km2")  // 350146 km2
-}
-```
-
-Each vertex's `latitude()` and `longitude()` go to the nearest number with that many places. One that's within 1e-9 degrees of halfway goes away from zero. Longitudes 180 and -180 are the same, and a latitude that rounds to 90 or -90 is the pole. A point that repeats the one before it is skipped. A loop that's left with fewer than three different points is dropped, so a rock or a pond that's too small to print disappears.
-
-**Loops that rounding tangles are mended,** so print the corners from the result's `loops()`. Mending adds no new point: every vertex of the result is one of the region's own, rounded.
-
-- A spit that folds exactly onto itself is cut off, and such a channel is closed. One that's left a hairline wide, as it can be along a meridian, may stay.
-- Where edges cross, one is bent through an end of the other. That can pinch a region in two, or join two pieces.
-- A sliver of land or water that's turned inside out disappears.
-
-A vertex that two regions share is rounded to the same point in both. So neighbors still share an edge if both have its two ends, unless mending changes it in one of them. A vertex in the middle of a neighbor's edge usually leaves that edge. The middle of a very long edge can move much farther than its ends do.
-
-| `RoundingError` | Why |
-|-|-|
-| `:places_out_of_range` | `places` isn't from 0 to 6. |
-| `:opposite_ends(edge)` | The ends of that edge of `loops()` round to opposite points, or within 1e-9 radians of that. Give it a point in between. |
-
-Within 0.003 degrees of a pole, `longitude()` may not give back the last place that a vertex was rounded to. The point that it names is then less than 1e-12 radians away.
-
-A coast of 100,000 vertices takes 0.1 to 0.8 s, and one of a million 0.6 to 13 s. Thin spikes that are rounded across each other are slower: 100,000 take up to 1.4 s if they're a degree long, and 4 s if they're 7 degrees long.
-
-## Precision and speed
-A direction is rounded once, by less than 1e-12 radians (6 micrometers on Earth). After that, sides and crossings are decided in exact integer arithmetic. A point that's exactly on a border belongs to just one of the regions that meet there.
-
-A vertex in the middle of a neighbor's edge is usually off it by rounding, which leaves a hairline gap or overlap. So **in `relation_to`, a vertex that's within 1e-11 radians of the other region's border counts as on it** (64 micrometers on Earth). Borders that run together between such points are one shared border, and the hairline between them is no area. Nor is the tip of a corner, beyond a vertex of the other border that's within 1e-11 radians of both its sides. The regions themselves don't change, and every other call is exact, apart from those that combine or round regions. So a point in a hairline may be in both neighbors, or in neither. A point that's more than 1e-10 radians from both borders never contradicts a relation.
-
-There are three limits:
-
-- Where borders meet beside an edge that's longer than 170 degrees, you may get the exact relation, in which every hairline is area.
-- So you may where they meet at a vertex that more than 16 of its own region's edges miss by less than 1e-10 radians.
-- A sliver or a speck of one region, or of its outside, that's thinner than 1e-10 radians from end to end may count as a hairline where the other border runs along it. If a region or its outside is nothing more than that, you may get the exact relation.
-
-A bounding cap is the smallest one, within rounding, if the region fits in a hemisphere, rim included. That rounding is under 1e-12 radians, unless the cap is all but a hemisphere and an edge's ends are all but opposite. Any other region's cap may be loose, and even the whole sphere.
-
-On one core, a coastline of a million vertices takes about 1.3 s to build, and `contains` takes a microsecond or two. Many long edges that lie close together are slower: a million needle-thin spikes take 15 s. The time is quadratic where thousands of loops meet at one point or nest inside each other, or where one loop spirals. So 4,000 triangles that meet take 4 s, 4,000 nested rings of 64 vertices take 6 s, and a square spiral of 32,000 vertices takes 5 s. `relation_to` takes under 10 microseconds for each vertex that two regions share, whichever way their border runs. If a vertex just misses the other border, it takes about 10 microseconds for each edge that's close to the other border, and about ten times that where a vertex just misses its own border too.
+- Each call that combines regions works through both of them. So `union_of` a list is much quicker than adding its regions one at a time, and **clipping a small field costs as much as the whole coast:** 0.2 s for a coast of 100,000 vertices, and 2.7 s for a million.
+- Thin spikes are slow to round. Around a wide island, 100,000 take 1.4 s if they're a degree long, and 4 s if they're 7 degrees long. If they fan out from near one point, those of a degree take 9 s or more.
+- The time is quadratic where thousands of loops meet at one point or nest, or where one loop spirals. So 4,000 triangles that meet take 4 s to build, or 19 s to merge.
+- Refusing a loop that keeps retracing itself, as a moored boat's log might, is quadratic too. It takes 1.8 s for 10,000 points, and 21 s for 40,000.
 
 ## What's proved
-These are about points as they're stored, which is within 1e-12 radians of what you gave. None covers how long a call takes, or running out of memory.
+The compiler proves these rules for every input. They're about points as they're stored, and none covers time or memory. Most are stated in globe.stet and laws.stet.
 
-**That `relation_to` gives the true relation is only tested.** The rules below prove that its answers agree with each other and with the calls that combine regions, and settle a few cases. It's also only tested that the tolerance in them is 1e-11 radians, and that hairlines, and only hairlines, are ignored.
+- `contains`, `relation_to`, `bounding_cap`, `perimeter` and `loops` always end, and never panic. `from_loops` always ends. No index, sum or conversion can go out of range, apart from a few that are checked at run time.
+- `from_loops` refuses loops as `:opposite_ends`, or else as `:too_few_points`, exactly when they have that fault, and names the first one.
+- Two edges on different great circles are taken to cross exactly when they share a point that's between the ends of both.
+- Every point is in exactly one of a region and its complement. Their areas are each from 0 to 4 pi, and add up to 4 pi within 1e-14. That an area is the true one is only tested.
+- A cap holds every vertex, and is the whole sphere if the region contains the point opposite its center. A region with no cap contains no point. That a cap holds the rest of the region is only tested, and so is how small it is.
+- `loops()` is none only for a region that contains every point, and an empty list only for one that contains none. That other loops rebuild their region is only tested.
+- Relations agree with those of complements. For example, a nested region is apart from the other's complement, and equal regions have equal complements. **That `relation_to` gives the true relation is only tested,** and so is which hairlines it ignores.
+- If `a` is `:apart` from `b`, their intersection is empty, and their difference is `a`. If it's `:within` or `:equal`, their intersection is `a`, their union is `b`, and their difference is empty. Every other result is only tested.
+- `union_of` sorts its regions, and two only tie if they have the same loops. That it then gives the same loops in any order is only tested.
+- `rounded` refuses `places` exactly when it isn't from 0 to 6, and otherwise leaves the empty region and the whole sphere as they are. The rest of rounding is only tested.
 
-- **Queries return.** `contains`, `relation_to`, `bounding_cap`, `perimeter` and `loops` always end, and never panic. `from_loops` always ends. No index, sum or conversion in the package can go out of range, apart from a few that are checked at run time, and are listed below.
-- **Refusals.** `from_loops` refuses loops as `:opposite_ends` exactly when an edge's ends are opposite, or within about 5e-10 radians of that, and names the first such edge. Otherwise it refuses them as `:too_few_points` exactly when a loop has fewer than three different points, and names the first such loop.
-- **Complements.** `contains` gives opposite answers for a region and its `complement()`, at every point. Their areas add up to 4 pi within 1e-14, and each is from 0 to 4 pi. That an area is the true one is only tested.
-- **Caps.** A cap contains every vertex in `loops()`. If the region contains the point opposite the cap's center, the cap is the whole sphere. A region with no cap contains no point. That a cap holds the rest of the edges and the inside is only tested, and so is how small it is.
-- **Saving.** `loops()` is none only for a region that contains every point, and a list of no loops only for one that contains no point. That other loops rebuild their region is only tested.
-- **Relations and complements.** A nested region is apart from the other's complement, and equal regions have equal complements. A region that's apart from another neither overlaps nor contains the other's complement, and one that overlaps another does one of those.
-- **Combining regions that are apart, nested or equal.** If `a.relation_to(b)` is `:apart`, their intersection is empty, and their difference is `a` itself. If it's `:within` or `:equal`, their intersection is `a` itself, their union is `b` itself, and their difference is empty. So those results are right if the relation is. Every other result is only tested, including the union of regions that are apart.
-- **The order of a list.** `union_of` first sorts its regions, and two only tie if they have the same loops. That it then gives the same loops in any order is only tested, and so is what it holds.
-- **Rounding.** `rounded` refuses as `:places_out_of_range` exactly when `places` isn't from 0 to 6. With 0 to 6 places, the empty region stays empty, and the whole sphere stays whole. The rounding itself, the mending and the refusal of opposite ends are only tested.
-- **Edges.** The test for crossing edges is true exactly when two edges on different great circles share a point that's between the ends of both. Reversing an edge moves every point to its other side, even a point that's on it.
+### Proved if the search misses nothing
+Edges are found through a tree of boxes, which uses floats. **That a box never hides an edge that matters is only tested.** The claims call that condition `boxes_hold`, and each of these depends on it.
 
-### Proved if the boxes hold
-Edges are found through a tree of boxes, and the test of an arc against a box uses floats. **That a box never rules out an arc that meets or just misses an edge beneath it is only tested.** The claims call that condition `boxes_hold`, and each of these depends on it.
-
-- **Searches.** A search finds each edge that crosses its arc, starts on it or passes through one of its ends, once, however many edges there are.
-- **Crossings.** Loops never become a region if two of their edges cross between their ends. Refusing a crossing at a vertex, or an overlap, is only tested.
-- **Containment.** Two points get different answers from `contains` exactly when the arc between them crosses the loops an odd number of times. That includes points on the border, which count as nudged off it by a fixed, tiny amount.
-- **Which side is inside.** The inside is on the left at the first loop's first point, if the border turns there and nothing else touches that point. With the rule above, that fixes every answer. Other first points are only tested, and so is the inside being on the left of every other edge.
-- **Reversed loops.** A region that's built from another's edges, each reversed, contains exactly the points that the other doesn't, if both start at the same such corner. Starting elsewhere, and the two areas adding up, are only tested.
-- **Relations.** Swapping two regions swaps `:contains` with `:within`, and changes no other relation. Regions whose edges cross between their ends are `:overlapping`, unless an end of one edge is within the tolerance of the other, or both regions have a vertex that's within it of both edges.
-- **Swapping the inputs** of an intersection or a union gives the very same result, unless they're `:equal` or have the same list of edges.
-- **The tolerance** changes a relation only if a vertex just misses the other border, and never changes it to `:overlapping`.
-- **Vertices on the other border.** If no vertex just misses the other border, `contains` agrees with the relation at each vertex that's exactly on it. Regions that are apart don't both contain that vertex, a nested one doesn't contain it unless the other does, and equal ones agree. That other points agree is only tested.
-
-The rules that compare several calls are in laws.stet, and their lemmas are in geometry/proofs/.
+- Loops never become a region if two of their edges cross between their ends. Refusing a crossing at a vertex, or an overlap, is only tested.
+- Two points get different answers from `contains` exactly when the arc between them crosses the loops an odd number of times. A point on the border counts as nudged off it by a fixed, tiny amount.
+- The inside is on the left at the first loop's first point, if the border turns there and nothing else touches that point. With the rule above, that fixes every answer. The same edges, reversed from that corner, enclose exactly the other points. Loops that start elsewhere are only tested, and so is the inside being on the left of every other edge.
+- Swapping two regions swaps `:contains` with `:within`, and changes no other relation. It gives the very same intersection and union, unless they're `:equal` or have the same list of edges.
+- Regions whose edges cross between their ends are `:overlapping`, unless an end of one edge is within the tolerance of the other, or both regions have a vertex that's within it of both edges.
+- The tolerance changes a relation only if a vertex just misses the other border, and never to `:overlapping`. Its size is only tested.
+- If no vertex just misses the other border, `contains` agrees with the relation at each vertex that's exactly on it. That other points agree is only tested.
 
 ## What's checked at run time
-Nineteen calls of `panic` remain, for facts that aren't proved. No input is known to reach one.
-
-- `Direction.from_degrees` has two: its angles fit in a turn, and its vector isn't zero.
-- `from_loops` has four: two that a box has axes, one that an area is in range, and one that each pass through a junction has two ends.
-- The calls that combine regions have ten. One is that `from_loops` accepts a new result's loops, so that rule is checked on every call. The others are that three computed points aren't zero, that some point is clear of both borders, that no bent edge has opposite ends, two that a count or a loop's number is in range, and two that the result's border is closed.
-- `rounded` shares some of those, including the check that `from_loops` accepts its loops. It has three of its own: that no latitude rounds past a pole, that one of two crossing edges can be bent through an end of the other, and that no bent edge has opposite ends.
+Nineteen calls of `panic` remain, for facts that aren't proved, such as that a computed point isn't the zero vector. No input is known to reach one. Two are in `Direction.from_degrees`, four are in `from_loops`, and the rest are in the calls that combine or round regions. One of those is that `from_loops` accepts a new region's loops, so that rule is checked on every call.
 
 The calls that combine or round regions aren't proved to end either. geometry/drawing.stet says why its loops do.
 
-`stet add` also counts one unproved guard, without naming it. `stet review --guards` lists none that the proofs leave. To rule the guards out, `stet prove` in your own project proves a few of this package's claims again, which takes about half a minute the first time.
+`stet add` also counts one unproved guard, without naming it. To rule that out, `stet prove` in your own project proves a few of this package's claims again.
 
 ## What's only tested
-Everything else, including that valid loops are accepted, that the test for a point being exactly on an edge is right, that crossings and overlaps are reported before a loop that runs the wrong way, and that opposite inputs stay opposite when they're rounded.
+Everything else is only tested. That includes that valid loops are accepted, that the test for a point being exactly on an edge is right, that crossings and overlaps are reported before a loop that runs the wrong way, and that opposite points stay opposite when they're stored.
 
-- Containment, area, perimeter and relations are compared with a model in which a region is a set of tiles, whose border is traced through its junctions in any valid way. Containment, crossings, small areas and relations are also compared with flat geometry.
-- Relations are compared with the same tiles when they're turned, shrunk, squeezed to needles and shaken by less than the tolerance. Borders that miss by about the tolerance, with specks, thin rings and very long edges, are set beside `contains` at points that are 1e-10 radians clear of them.
-- Intersections, unions and differences are compared with the same sets of tiles, exact or turned and shaken, and are set beside `relation_to`. Their areas are added up, their loops are rebuilt, and they're set beside `contains` at points that are just over 1e-9 radians from each edge. That includes specks, thin rings, fine combs, edges whose ends are all but opposite, and earlier results.
-- Regions with typed corners are set beside the relations of their results: zones with a pond on a shared meridian, triangles on grids from a degree to 0.00001 degrees, and reserves that are cut out in turn or together. So are triangles whose borders miss or cross by anything up to 1e-9 radians.
-- `union_of` is given shuffled lists, including those that have one area in several forms.
-- Rounded regions are compared with a plain version that rounds through text, for jagged loops, slivers and tiles whose detail is about as fine as the last place. Each vertex has to be a rounded one, loops that need no mending get none, a region and its complement keep one border, and points that are two units of the last place from the border don't change sides.
-- Areas are compared with the angles that loops turn through, with vertices that are opposite or nearly so.
-- Refusals are compared with walks along the tiles, whose faults can be told without geometry, and each pair of faults that has an order is tried both ways around.
-- Relations and caps are set beside `contains` at points that are exactly on borders.
-- Caps are compared with circles of every size that their regions were drawn in.
-- The boxes are tried with arcs aimed at the edges of loops of up to 1,500 vertices, at every scale. The edges that `contains` has to try are counted along straight, waving and jagged borders.
-- test/large.stet runs regions of 100,000 vertices. It tries both sides of a tenth of their edges, plants one crossing, and compares borders that just miss at every vertex.
-- test/large_borders.stet compares and merges neighbors that share 100,000 vertices, in four directions, and checks the times.
-- test/large_combinations.stet combines coasts of 100,000 vertices and lists of 10,000 fields, and prints the times.
-- test/large_rounding.stet rounds coasts and islands of 100,000 vertices to each number of places, and prints the times.
+- Containment, areas, perimeters, relations, refusals and combined regions are compared with a model in which a region is a set of tiles. For relations and combined regions, the tiles are also turned, squeezed and shaken by less than the tolerance.
+- Containment, crossings, small areas and relations are also compared with flat geometry, and areas with the angles that loops turn through.
+- Relations, caps and combined regions are checked against `contains`, at points that are on their borders or just clear of them. That includes regions at the limits above.
+- Combined regions are checked against `relation_to`, including those whose corners are typed in degrees, and `union_of` is given shuffled lists.
+- Rounded regions are compared with a plain version that rounds through text.
+- Caps are compared with the circles that their regions were drawn in, and the boxes are tried with arcs that are aimed at edges of every size.
+- The scripts in test/ build, compare, combine and round regions of 100,000 vertices. They check the answers, and print the times.
