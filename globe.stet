@@ -57,7 +57,7 @@ fn Region.of(take shape: Shape) -> Region {
 
 // The boundary that the region was built from, which its complement shares.
 spec fn Region.boundary(self) -> Boundary { @shape.boundary.value }
-spec fn Region.edges(self) -> [Edge] { @shape.edges() }
+spec fn Region.edges(self) -> [Edge] { @shape.boundary.outline.edges }
 
 // Whether the boxes in the region's search tree never rule out an arc that meets an edge. They're
 // built so that it's always true, but that's only tested, so it's a condition of some claims.

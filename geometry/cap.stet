@@ -90,7 +90,6 @@ fn farthest_angle(center: Direction, edge: Edge) -> F64 {
 fn moment(edges: [Edge]) -> Vector {
   var total = Vector.zero()
   for edge in edges { total += edge.unit_normal() * edge.length() }
-
   total
 }
 

@@ -4,9 +4,9 @@ import math { pi, tau }
 import random { Rng }
 import ../geometry/samples { along, anywhere, at, beside, star }
 import ../globe { Direction, Region }
-import ./helpers/rough_borders { divided, edges_within, shaken }
 import ./helpers/promises { border_of, expect_rebuilds, expect_sound, probes_around }
 import ./helpers/regions { loops_of }
+import ./helpers/rough_borders { divided, edges_within, shaken }
 
 // Draws loops until they make a region, and takes either side of them.
 fn first_valid(edit rng: Rng, draw: fn(edit Rng) -> List<List<Direction>>) -> Region {

@@ -1,9 +1,9 @@
 // Examples of rounding a region's vertices.
 import ../geometry/samples { at, box }
 import ../globe { Direction, EdgeId, Region }
-import ./helpers/rough_borders { edges_of }
 import ./helpers/promises { border_of }
 import ./helpers/regions { has_area, is_empty, is_whole, loops_of, points, region, zone, zone_a }
+import ./helpers/rough_borders { edges_of }
 
 // They may start anywhere, and come in any order.
 fn has_loops(found: Region, loops: [List<Direction>]) -> Bool {

@@ -3,8 +3,8 @@ import random { Rng }
 import ../geometry/direction { Places }
 import ../geometry/samples { along, anywhere, at, star }
 import ../globe { Direction, Region }
-import ./helpers/rough_borders { edges_within }
 import ./helpers/promises { border_of, expect_rebuilds }
+import ./helpers/rough_borders { edges_within }
 import ./helpers/tiles { all_tiles, region_of, some_of, top_face }
 import ./helpers/warps { Warp, warped_region }
 
