@@ -2,8 +2,6 @@
 //
 // Most legs show what's beside them. A tangled one doesn't, so the area around it is probed.
 import ./boundary { Boundary }
-import ./direction { Direction }
-import ./edge { Edge }
 import ./legs { Leg, Tangle, legs_of }
 import ./probes { Probes, Sides }
 
@@ -56,7 +54,7 @@ fn Survey.note(edit self, leg: Leg) {
     :shared(is_same_way) => @found.extend(sides_of_shared(is_same_way))
     :tangled(tangle) => {
       @probes.add(tangle)
-      @guess.consider(tangle)
+      if not has_both_own_sides(@found) { @guess.consider(tangle) }
     }
   }
 }
@@ -68,11 +66,10 @@ fn sides_of_shared(is_same_way: Bool) -> [Sides; 2] {
 fn Guess.consider(edit self, tangle: Tangle) {
   Tangle { walked, part, .. } = tangle
   for other in tangle.other_edges {
-    slope = max(gap_at(part.start, walked, other), gap_at(part.end, walked, other)) / part.length()
+    gaps = [part.start, part.end].map(end => walked.distance_to(end) + other.distance_to(end))
+    slope = max(gaps[0], gaps[1]) / part.length()
     if slope < @slope {
       self = Guess { sides: sides_of_shared(part.runs_with(other)), slope }
     }
   }
 }
-
-fn gap_at(point: Direction, a: Edge, b: Edge) -> F64 { a.distance_to(point) + b.distance_to(point) }
